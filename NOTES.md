@@ -1,0 +1,20 @@
+# Notes
+
+## Open questions
+- **Is a different body refused even after the retention period?** The spec says "always", but also
+  that old generations are dropped whole. Here a key is refused for as long as it's remembered. Once
+  its reply has expired, the key is new again, with any body.
+- **Does unresolved work expire?** The spec says that it's "never offered as new", so here it
+  doesn't. It stays, and takes room, until the caller finds out what happened and records a reply.
+- **When does the retention period start?** Here it starts when the reply is recorded, and not when
+  the request began, so that slow work gets the whole period too.
+
+## Rules that must always hold
+1. My request is carried out at most once: while its key is remembered, it's never new again.
+2. If my request finished, a retry gets the same reply, byte for byte, for the whole retention
+   period, whatever crashed in between.
+3. If I reuse a key with a different body, I'm refused, and never get the other request's reply.
+4. If a crash interrupted my request, I'm told that it's unresolved, however much later I ask.
+5. Expiring a generation takes one write, however many keys it has, and loses nothing that's still
+   within its retention period.
+6. A new key usually needs no reads, and a filter never hides a key that's there.
