@@ -1,0 +1,76 @@
+// The root says which part of the log is in use. Writing a new one is how any change other than an
+// append takes effect.
+//
+// The disk begins with two slots, which roots take in turn, so a torn write leaves the last root
+// whole. A slot has its root twice, since falling back on the older root after one damaged byte
+// would silently forget requests.
+
+import crc
+import ./fields
+import ./problem { Problem }
+import ./settings { Settings }
+
+const magic: [u8] = "outcome1"
+const copy_size = 512
+pub const slot_size = 2 * copy_size
+pub const area_size = 2 * slot_size
+
+pub type Secret = [u8; 16]
+
+pub data Root {
+  // Counts the roots that were written before this one.
+  sequence: Size = 0,
+  // Keys the store's hashes, so that no client can choose keys that collide, or forge a record.
+  secret: Secret,
+  settings: Settings,
+  // The size of the ring that the log runs around.
+  capacity: Size,
+  // The position of the oldest byte that's still needed.
+  head: Size = 0,
+}
+
+pub fn Root.offset(self) -> Size { (@sequence % 2) * slot_size }
+
+pub fn Root.slot_bytes(self) -> List<u8> {
+  claim result.size == slot_size
+
+  var out = copy magic
+  fields.put_number(edit out, @sequence)
+  out.extend(@secret)
+  @settings.put(edit out)
+  fields.put_number(edit out, @capacity)
+  fields.put_number(edit out, @head)
+  out.grow_to(copy_size - 4, 0)
+  out.put_le32(crc.crc32c(0, out))
+  out + out
+}
+
+// Returns the latest root in the disk's first bytes.
+pub fn latest(area: [u8]) -> Root fails Problem {
+  require area.size == area_size
+
+  roots = area.chunks(copy_size).filter(is_whole).map(decode)
+  if roots.max_by(root => root.sequence) is some(root) { return root }
+
+  // Creation fills the first slot and then the second. So if the second was ever written, a whole
+  // root came before it.
+  fail if area[slot_size..].all(byte => byte == 0) { :no_store } else { :damaged }
+}
+
+fn is_whole(bytes: [u8]) -> Bool {
+  bytes.size == copy_size
+    and bytes.starts_with(magic)
+    and bytes.le32(copy_size - 4) == crc.crc32c(0, bytes[..copy_size - 4])
+}
+
+fn decode(bytes: [u8]) -> Root fails Problem {
+  var reader = fields.Reader { rest: bytes }
+  _ = reader.bytes(magic.size)
+  Root {
+    sequence: reader.size(),
+    secret: reader.array<16>(),
+    settings: Settings.read(edit reader),
+    capacity: reader.size(),
+    head: reader.size(),
+  }
+}

@@ -1,0 +1,28 @@
+// What a caller chooses when it creates a store. The settings are kept on the disk, so opening a
+// store can't shorten a period that its clients were promised.
+
+import ./fields
+import ./problem { Problem }
+
+pub type Period = Duration where it > 0s
+
+pub data Settings {
+  // How long a reply is remembered, at the least.
+  retention: Period = 24h,
+  // How long a generation takes in replies. One may be remembered for this much longer.
+  slice: Period = 1h,
+}
+
+pub fn Settings.put(self, edit out: List<u8>) {
+  fields.put_number(edit out, @retention.micros())
+  fields.put_number(edit out, @slice.micros())
+}
+
+pub fn Settings.read(edit reader: fields.Reader) -> Settings fails Problem {
+  Settings { retention: read_period(edit reader), slice: read_period(edit reader) }
+}
+
+fn read_period(edit reader: fields.Reader) -> Period fails Problem {
+  duration = Duration.checked_from_micros(reader.number()) else fail :damaged
+  Period.of(duration) else fail :damaged
+}

@@ -1,0 +1,126 @@
+// A log that runs around a ring on the disk, and the root that says where it begins. Every write
+// that the store makes is made here, and is synced before the call returns.
+//
+// A position counts the bytes that were appended before it, so it's never used twice, although its
+// place in the ring is.
+
+import ../device { Device }
+import ./problem { Problem }
+import ./root as roots { Root, Secret }
+import ./settings { Settings }
+
+pub data Extent { position: Size, size: Size }
+
+pub fn Extent.end(self) -> Size { @position + @size }
+
+pub type Volume {
+  pub readonly root: Root,
+  // The position of the next append.
+  pub readonly tail: Size,
+  // True from the start of a write until it's synced, and so for good if either fails.
+  pub readonly is_in_doubt: Bool = false,
+}
+
+pub fn create(settings: Settings, secret: Secret) fails Problem {
+  is_blank = {
+    _ = read_root()
+    false
+  } catch e {
+    match e {
+      :no_store => true
+      :damaged => false
+      else => fail e
+    }
+  }
+
+  if not is_blank { fail :disk_in_use }
+  root = Root { secret, settings, capacity: Device.size() - roots.area_size }
+  write_root(root)
+  write_root(Root { ..root, sequence: 1 })
+}
+
+// Opens the log with its tail at its head. The caller finds the real one, and calls `resume_at`.
+pub fn open() -> Volume fails Problem {
+  // A program that crashed may have left a write that can be read but could still be lost. Nothing
+  // may be answered from it until it's safe.
+  sync()
+  root = read_root()
+  if Device.size() != roots.area_size + root.capacity { fail :disk_resized }
+  Volume { root, tail: root.head }
+}
+
+pub fn Volume.resume_at(edit self, tail: Size) {
+  require @root.head <= tail <= @limit()
+
+  @tail = tail
+}
+
+// The position at which the log would run into its own head.
+pub fn Volume.limit(self) -> Int { @root.head + @root.capacity }
+
+pub fn Volume.room(self) -> Int { @limit() - @tail }
+
+pub fn Volume.read(self, extent: Extent) -> List<u8> fails Problem {
+  if extent.position < @root.head or extent.end() > @limit() { fail :damaged }
+  var bytes = List.filled(extent.size, u8(0))
+  (offset, first_size) = place(@root.capacity, extent)
+  if first_size > 0 { read_at(offset, edit bytes[..first_size]) }
+  if first_size < bytes.size { read_at(roots.area_size, edit bytes[first_size..]) }
+  bytes
+}
+
+pub fn Volume.append(edit self, bytes: [u8]) -> Extent fails Problem {
+  if bytes.size > @room() { fail :full }
+  extent = Extent { position: @tail, size: bytes.size }
+  if bytes.is_empty() { return extent }
+
+  (offset, first_size) = place(@root.capacity, extent)
+  @is_in_doubt = true
+  write_at(offset, bytes[..first_size])
+  if first_size < bytes.size { write_at(roots.area_size, bytes[first_size..]) }
+  sync()
+  @is_in_doubt = false
+  @tail = extent.end()
+  extent
+}
+
+// Replaces the root, with one write.
+pub fn Volume.commit(edit self, changed: Root) fails Problem {
+  root = Root { ..changed, sequence: @root.sequence + 1 }
+  @is_in_doubt = true
+  write_root(root)
+  @is_in_doubt = false
+  @root = root
+}
+
+// Returns where an extent begins on the disk, and how much of it comes before the ring's end.
+fn place(capacity: Size, extent: Extent) -> (Size, Size) {
+  require capacity > 0
+
+  start = extent.position % capacity
+  (roots.area_size + start, min(extent.size, capacity - start))
+}
+
+fn read_root() -> Root fails Problem {
+  if Device.size() <= roots.area_size { fail :disk_too_small }
+  var area = [u8(0); roots.area_size]
+  read_at(0, edit area)
+  roots.latest(area)
+}
+
+fn write_root(root: Root) fails Problem {
+  write_at(root.offset(), root.slot_bytes())
+  sync()
+}
+
+fn read_at(offset: Size, edit into: [u8]) fails Problem {
+  Device.read(offset, edit into) catch e { fail :disk_failed(e.reason) }
+}
+
+fn write_at(offset: Size, bytes: [u8]) fails Problem {
+  Device.write(offset, bytes) catch e { fail :disk_failed(e.reason) }
+}
+
+fn sync() fails Problem {
+  Device.sync() catch e { fail :disk_failed(e.reason) }
+}

@@ -1,0 +1,74 @@
+import ../simulated_disk { SimulatedDisk }
+
+const secret = [u8(7); 16]
+
+with Device = SimulatedDisk.new(roots.area_size + 10)
+
+fn new_volume() -> Volume {
+  create(Settings { retention: 5m, slice: 1m }, secret)
+  open()
+}
+
+test "the log wraps around the ring, and stops short of its own head" {
+  var volume = new_volume()
+  first = volume.append("abcdefg")
+  expect volume.append("hijk") fails :full
+  volume.commit(Root { ..volume.root, head: 5 })
+  second = volume.append("hijklmno")
+  expect volume.append("p") fails :full
+  expect volume.read(second) == "hijklmno".bytes
+  expect volume.read(Extent { position: 5, size: 2 }) == "fg".bytes
+  expect volume.read(first) fails :damaged
+}
+
+test "a torn root leaves the old one or the new one" (seed: Int) {
+  var volume = new_volume()
+  _ = volume.append("abc")
+  before = copy volume.root
+  Device.fail_after(each(0, 1))
+  expect volume.commit(Root { ..before, head: 3 }) fails :disk_failed(_)
+  expect volume.is_in_doubt
+  Device.lose_power(seed)
+  expect [before, Root { ..before, sequence: 2, head: 3 }].has(open().root)
+}
+
+test "one damaged byte doesn't bring back an older root" {
+  var volume = new_volume()
+  _ = volume.append("abc")
+  volume.commit(Root { ..volume.root, head: 3 })
+  for offset in 0..roots.area_size {
+    Device.damage(offset)
+    expect open().root == volume.root
+    Device.damage(offset)
+  }
+}
+
+test "a store is never created over another, even a damaged one" {
+  expect open() fails :no_store
+  _ = new_volume()
+  expect create(Settings {}, secret) fails :disk_in_use
+  for offset in 0..roots.area_size by 512 { Device.damage(offset) }
+  expect open() fails :damaged
+  expect create(Settings {}, secret) fails :disk_in_use
+}
+
+test "a creation that was interrupted either opens or can be done again" (seed: Int) {
+  Device.fail_after(each(0..5))
+  expect create(Settings {}, secret) fails :disk_failed(_)
+  Device.lose_power(seed)
+  volume = open() catch :no_store { new_volume() }
+  expect volume.room() == 10
+}
+
+test "a disk of the wrong size is refused" {
+  _ = new_volume()
+  bytes = copy Device.bytes
+  with Device = SimulatedDisk.new(bytes.size + 1) {
+    Device.write(0, bytes)
+    expect open() fails :disk_resized
+  }
+
+  with Device = SimulatedDisk.new(roots.area_size) {
+    expect create(Settings {}, secret) fails :disk_too_small
+  }
+}
