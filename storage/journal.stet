@@ -1,0 +1,127 @@
+// The records of intentions and replies, and how they're found again after a crash.
+//
+//     header    the position's low half (4), the payload's CRC (4), its size (8), a tag (8)
+//     payload   the kind (1), the time (8), the fingerprint (32), the key's size (8), key, reply
+//
+// The tag is a keyed hash of the position and the rest of the header. So neither a record from the
+// ring's last lap, nor one that a client spelled out inside its key, can pass for a real one.
+
+import crc
+import siphash
+import ./fields
+import ./problem { Problem }
+import ./root { Secret }
+import ./volume { Extent, Volume }
+
+const header_size = 24
+const tag_offset = 16
+const intention_kind: u8 = 1
+const reply_kind: u8 = 2
+
+// The bytes that a record takes beside its key and its reply.
+pub const overhead = header_size + 1 + 8 + 32 + 8
+
+// How much a replay reads at a time.
+const window_size = 1 << 20
+
+// The SHA-256 of a request's body.
+pub type Fingerprint = [u8; 32]
+
+// A record with no reply is an intention. One with a reply says all that's needed to answer a
+// retry, since its intention may be in a generation that expires sooner.
+pub data Record { key: [u8], fingerprint: Fingerprint, time: Moment, reply: [u8]? }
+
+pub fn Record.size(self) -> Int { overhead + @key.size + (@reply?.size else 0) }
+
+pub fn append(edit volume: Volume, record: Record) -> Extent fails Problem {
+  bytes = encode(record, volume.root.secret, volume.tail)
+  volume.append(bytes)
+}
+
+// Checks and decodes the bytes of a record that was once synced at `position`.
+pub fn decode(bytes: [u8], secret: Secret, position: Size) -> Record fails Problem {
+  if size_in_header(bytes, secret, position) != bytes.size or not has_whole_payload(bytes) {
+    fail :damaged
+  }
+
+  decode_payload(bytes[header_size..])
+}
+
+// Visits the records from `start` on, and returns the position after the last whole one.
+pub fn replay(volume: Volume, start: Size, visit: fn(Record, Extent)) -> Size fails Problem {
+  var window = Window {}, position = start
+  while position + header_size <= volume.limit() {
+    decreases volume.limit() - position
+
+    header = window.fetch(volume, Extent { position, size: header_size })
+    size = size_in_header(header, volume.root.secret, position) else break
+    extent = Extent { position, size }
+    bytes = window.fetch(volume, extent)
+    if not has_whole_payload(bytes) { break }
+    visit(decode_payload(bytes[header_size..]), extent)
+    position = extent.end()
+  }
+
+  position
+}
+
+fn encode(record: Record, secret: Secret, position: Size) -> List<u8> {
+  var out = List<u8>()
+  out.reserve_exact(record.size())
+  out.grow_by(header_size, 0)
+  out.push(if record.reply is none { intention_kind } else { reply_kind })
+  fields.put_moment(edit out, record.time)
+  out.extend(record.fingerprint)
+  fields.put_sized_bytes(edit out, record.key)
+  if record.reply is some(reply) { out.extend(reply) }
+
+  out.store_le32(0, u32.wrap(position))
+  out.store_le32(4, crc.crc32c(0, out[header_size..]))
+  out.store_le64(8, u64(out.size - header_size))
+  out.store_le64(tag_offset, tag(out, secret, position))
+  out
+}
+
+fn decode_payload(payload: [u8]) -> Record fails Problem {
+  var reader = fields.Reader { rest: payload }
+  kind = reader.bytes(1)[0]
+  time = reader.moment()
+  fingerprint = reader.array<32>()
+  key = reader.sized_bytes()
+  match kind {
+    journal.intention_kind => Record { key, fingerprint, time, reply: none }
+    journal.reply_kind => Record { key, fingerprint, time, reply: reader.rest }
+    else => fail :damaged
+  }
+}
+
+// Returns the whole record's size, if the bytes begin with a header that was made for `position`.
+fn size_in_header(bytes: [u8], secret: Secret, position: Size) -> Size? {
+  claim if result is some(size) { size >= header_size }
+
+  if bytes.size < header_size or bytes.load_le32(0) != u32.wrap(position) { return none }
+  if bytes.load_le64(tag_offset) != tag(bytes, secret, position) { return none }
+  payload_size = try Size.of(bytes.load_le64(8))
+  Size.of(header_size + payload_size)
+}
+
+fn tag(header: [u8], secret: Secret, position: Size) -> u64 {
+  siphash.siphash13(secret, u64(position), header[..tag_offset])
+}
+
+fn has_whole_payload(bytes: [u8]) -> Bool {
+  bytes.load_le32(4) == crc.crc32c(0, bytes[header_size..])
+}
+
+// The part of the log that a replay read last, so that it needn't read each record by itself.
+type Window { position: Size = 0, bytes: List<u8> = [] }
+
+fn Window.fetch(edit self, volume: Volume, extent: Extent) -> edit [u8] fails Problem {
+  if extent.position < @position or extent.end() > @position + @bytes.size {
+    size = max(extent.size, min(window_size, volume.limit() - extent.position))
+    @bytes = volume.read(Extent { position: extent.position, size })
+    @position = extent.position
+  }
+
+  @bytes[extent.position - @position..][..extent.size]
+}
