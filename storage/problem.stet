@@ -15,6 +15,8 @@ pub type Problem =
   | damaged
   // There's no room until older replies expire.
   | full
+  // The ticket's request has already finished, or belongs to another store.
+  | stale_ticket
 
 pub Problem is Shown {
   fn text(self) -> Text {
@@ -27,6 +29,7 @@ pub Problem is Shown {
       :needs_reopening => "the store has to be opened again, since a write failed"
       :damaged => "the store's data is damaged"
       :full => "the disk is full"
+      :stale_ticket => "the ticket's request isn't waiting for a reply in this store"
     }
   }
 }

@@ -8,7 +8,7 @@
 import crc
 import ./fields
 import ./problem { Problem }
-import ./settings { Settings }
+import ./settings { Settings, put_settings, read_settings }
 
 const magic: [u8] = "outcome1"
 const copy_size = 512
@@ -37,7 +37,7 @@ pub fn Root.slot_bytes(self) -> List<u8> {
   var out = copy magic
   fields.put_number(edit out, @sequence)
   out.extend(@secret)
-  @settings.put(edit out)
+  put_settings(edit out, @settings)
   fields.put_number(edit out, @capacity)
   fields.put_number(edit out, @head)
   out.grow_to(copy_size - 4, 0)
@@ -69,7 +69,7 @@ fn decode(bytes: [u8]) -> Root fails Problem {
   Root {
     sequence: reader.size(),
     secret: reader.array<16>(),
-    settings: Settings.read(edit reader),
+    settings: read_settings(edit reader),
     capacity: reader.size(),
     head: reader.size(),
   }

@@ -13,12 +13,12 @@ pub data Settings {
   slice: Period = 1h,
 }
 
-pub fn Settings.put(self, edit out: List<u8>) {
-  fields.put_number(edit out, @retention.micros())
-  fields.put_number(edit out, @slice.micros())
+pub fn put_settings(edit out: List<u8>, settings: Settings) {
+  fields.put_number(edit out, settings.retention.micros())
+  fields.put_number(edit out, settings.slice.micros())
 }
 
-pub fn Settings.read(edit reader: fields.Reader) -> Settings fails Problem {
+pub fn read_settings(edit reader: fields.Reader) -> Settings fails Problem {
   Settings { retention: read_period(edit reader), slice: read_period(edit reader) }
 }
 

@@ -1,0 +1,30 @@
+test "a search is offered exactly the records with its hash" (seeds: [u8]) {
+  // These hashes often repeat, and crowd both ends of the table.
+  hashes = seeds.map(seed => u64(seed % 32) -% 16)
+  var table = Table.new()
+  for position, hash in hashes {
+    table.add(Entry { hash, extent: Extent { position, size: 1 } })
+  }
+
+  for hash in hashes + [u64(99)] {
+    var offered = List<Int>()
+    _ = table.find<Int>(hash, extent => {
+      offered.push(extent.position)
+      none
+    })
+
+    expect offered.sorted()
+      == List.filled_by(hashes.size, at => at).filter(at => hashes[at] == hash)
+  }
+}
+
+test "entries are still found after the table has grown" {
+  var table = Table.new()
+  for position in 0..1000 {
+    table.add(Entry { hash: u64(position) << 54, extent: Extent { position, size: 1 } })
+  }
+
+  for position in 0..1000 {
+    expect table.find<Int>(u64(position) << 54, extent => extent.position) == position
+  }
+}

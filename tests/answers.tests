@@ -1,0 +1,110 @@
+import ../device { Device }
+import ../outcomes { Store }
+import ../simulated_disk { SimulatedDisk }
+import ./helpers { ask, at, serve, start }
+
+with Device = SimulatedDisk.new(100_000)
+
+const now = at(0s)
+
+test "a request is new, then in progress, then finished" {
+  var store = Store.create()
+  ticket = start(edit store, "a", now)
+  expect ask(edit store, "a", now) == "in progress"
+  expect ask(edit store, "a", now, "other") == "conflict"
+  store.finish(ticket, "paid", now)
+  expect ask(edit store, "a", now) == "paid"
+  expect ask(edit store, "a", now, "other") == "conflict"
+  expect ask(edit store, "b", now) == "new"
+}
+
+test "any reply comes back byte for byte after a crash" (key: [u8], body: [u8], reply: [u8]) {
+  var store = Store.create()
+  :new(ticket) = store.begin(key, body, now) else panic("an empty store knows no key")
+  store.finish(ticket, reply, now)
+  Device.lose_power(1)
+  store = Store.open()
+  expect store.begin(key, body, now) is :finished(again) and again == reply
+  expect store.begin(key, body + [u8(0)], now) is :conflict
+}
+
+test "interrupted work is unresolved until a reply is recorded" {
+  var store = Store.create()
+  serve(edit store, "done", now)
+  _ = start(edit store, "b", at(1s))
+  _ = start(edit store, "a", at(2s))
+  Device.lose_power(1)
+  store = Store.open()
+  _ = start(edit store, "running", now)
+  expect ask(edit store, "a", now) == "unresolved"
+  expect ask(edit store, "a", now, "other") == "conflict"
+
+  tickets = store.unresolved()
+  expect tickets.map(ticket => (ticket.key.utf8_lossy(), ticket.began))
+    == [("b", at(1s)), ("a", at(2s))]
+
+  store.finish(tickets[1], "was paid", now)
+  expect ask(edit store, "a", now) == "was paid"
+  expect store.unresolved().size == 1
+}
+
+test "an abandoned request is unresolved" {
+  var store = Store.create()
+  store.abandon(start(edit store, "a", now))
+  expect ask(edit store, "a", now) == "unresolved"
+}
+
+test "a reply can't be replaced" {
+  var store = Store.create()
+  ticket = start(edit store, "a", now)
+  store.finish(ticket, "first", now)
+  expect store.finish(ticket, "second", now) fails :stale_ticket
+  expect store.abandon(ticket) fails :stale_ticket
+  expect ask(edit store, "a", now) == "first"
+}
+
+test "another store's ticket is refused" {
+  foreign = with Device = SimulatedDisk.new(100_000) {
+    var other = Store.create()
+    start(edit other, "a", now)
+  }
+
+  var store = Store.create()
+  _ = start(edit store, "a", now)
+  expect store.finish(foreign, "paid", now) fails :stale_ticket
+}
+
+test "after a failed write, nothing is answered until the store is opened again" {
+  var store = Store.create()
+  ticket = start(edit store, "a", now)
+  Device.fail_after(0)
+  expect store.finish(ticket, "paid", now) fails :disk_failed(_)
+  Device.restart()
+  expect store.begin("b", "body", now) fails :needs_reopening
+  expect store.finish(ticket, "paid", now) fails :needs_reopening
+  store = Store.open()
+  store.finish(ticket, "paid", now)
+  expect ask(edit store, "a", now) == "paid"
+}
+
+test "a failed read doesn't make a finished request new" {
+  var store = Store.create()
+  serve(edit store, "a", now)
+  Device.fail_after(0)
+  expect store.begin("a", "body", now) fails :disk_failed(_)
+  Device.restart()
+  expect ask(edit store, "a", now) == "reply to a"
+}
+
+test "a reply that was never synced can't be shown and then lost" (seed: Int) {
+  var store = Store.create()
+  ticket = start(edit store, "a", now)
+  Device.fail_after(1)
+  expect store.finish(ticket, "paid", now) fails :disk_failed(_)
+  Device.restart()
+  store = Store.open()
+  expect ask(edit store, "a", now) == "paid"
+  Device.lose_power(seed)
+  store = Store.open()
+  expect ask(edit store, "a", now) == "paid"
+}

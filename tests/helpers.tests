@@ -1,0 +1,29 @@
+import ../outcomes { Answer, Store, Ticket }
+
+pub fn at(since_start: Duration) -> Moment { Moment.from_seconds(1_800_000_000) + since_start }
+
+// Begins a request that has to be new.
+pub fn start(edit store: Store, key: Str, now: Moment) -> Ticket {
+  :new(ticket) = store.begin(key, "body", now) else panic("{key} isn't new")
+  ticket
+}
+
+// Carries out a new request, whose reply names its key.
+pub fn serve(edit store: Store, key: Str, now: Moment) {
+  store.finish(start(edit store, key, now), "reply to {key}", now)
+}
+
+// Sends a request, and returns the answer in words, or the reply if there is one.
+pub fn ask(edit store: Store, key: Str, now: Moment, body: Str = "body") -> Text {
+  describe(store.begin(key, body, now))
+}
+
+pub fn describe(answer: Answer) -> Text {
+  match answer {
+    :new(_) => "new"
+    :in_progress => "in progress"
+    :finished(reply) => reply.utf8_lossy()
+    :conflict => "conflict"
+    :unresolved => "unresolved"
+  }
+}
