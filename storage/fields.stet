@@ -1,6 +1,9 @@
 // The fields that the store's formats are made of. Numbers are little-endian.
 
+import crc
 import ./problem { Problem }
+
+pub const checksum_size = 4
 
 pub fn put_number(edit out: List<u8>, number: Int) { out.put_le_i64(number) }
 
@@ -9,6 +12,16 @@ pub fn put_moment(edit out: List<u8>, moment: Moment) { out.put_le_i64(moment.mi
 pub fn put_sized_bytes(edit out: List<u8>, bytes: [u8]) {
   put_number(edit out, bytes.size)
   out.extend(bytes)
+}
+
+// Ends a block that begins at `out[from]`, and will be written at `position`. The checksum covers
+// the position too, so that a block from the ring's last lap doesn't pass.
+pub fn put_checksum(edit out: List<u8>, position: Size, from: Size) {
+  out.put_le32(checksum(position, out[from..]))
+}
+
+pub fn checksum(position: Size, bytes: [u8]) -> u32 {
+  crc.crc32c(crc.crc32c(0, u64(position).le_bytes()), bytes)
 }
 
 // Reads fields in order, from bytes that have passed their checksum. So a field that's missing or

@@ -5,6 +5,7 @@
 // place in the ring is.
 
 import ../device { Device }
+import ./fields
 import ./problem { Problem }
 import ./root as roots { Root, Secret }
 import ./settings { Settings }
@@ -12,6 +13,15 @@ import ./settings { Settings }
 pub data Extent { position: Size, size: Size }
 
 pub fn Extent.end(self) -> Size { @position + @size }
+
+pub fn Extent.put(self, edit out: List<u8>) {
+  fields.put_number(edit out, @position)
+  fields.put_number(edit out, @size)
+}
+
+pub fn Extent.read(edit reader: fields.Reader) -> Extent fails Problem {
+  Extent { position: reader.size(), size: reader.size() }
+}
 
 pub type Volume {
   pub readonly root: Root,
@@ -66,6 +76,18 @@ pub fn Volume.read(self, extent: Extent) -> List<u8> fails Problem {
   (offset, first_size) = place(@root.capacity, extent)
   if first_size > 0 { read_at(offset, edit bytes[..first_size]) }
   if first_size < bytes.size { read_at(roots.area_size, edit bytes[first_size..]) }
+  bytes
+}
+
+// Reads a block that ends with a checksum, and returns the rest of it.
+pub fn Volume.read_checked(self, extent: Extent) -> List<u8> fails Problem {
+  var bytes = @read(extent)
+  size = bytes.size - fields.checksum_size
+  if size < 0 or bytes.le32(size) != fields.checksum(extent.position, bytes[..size]) {
+    fail :damaged
+  }
+
+  bytes.truncate(size)
   bytes
 }
 
