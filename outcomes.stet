@@ -9,10 +9,13 @@ pub module
 import sha256
 import siphash
 import ./device
+import ./storage/filter { Probe }
+import ./storage/generation { Current, Sealed }
 import ./storage/journal { Fingerprint, Record }
 import ./storage/problem
+import ./storage/root { Root }
 import ./storage/settings
-import ./storage/table { Entry, Table }
+import ./storage/table { Entry }
 import ./storage/unfinished { Intention, Unfinished }
 import ./storage/volume as volumes { Extent, Volume }
 
@@ -35,7 +38,13 @@ pub type Answer =
 pub type Ticket { pub readonly key: List<u8>, pub readonly began: Moment, hash: u64, serial: Size }
 
 // Only one Store may use a disk at a time.
-pub unique type Store { volume: Volume, unfinished: Unfinished, replies: Table }
+pub unique type Store {
+  volume: Volume,
+  unfinished: Unfinished,
+  current: Current,
+  // The oldest is first.
+  sealed: List<Sealed>,
+}
 
 // A reply that was read back, and the body that it answered.
 data Remembered { fingerprint: Fingerprint, reply: List<u8> }
@@ -51,24 +60,26 @@ pub fn Store.create(settings: Settings = Settings {}) -> Store fails Problem
 
 // Opens the disk's store. Every request that had begun and not finished is now unresolved.
 pub fn Store.open() -> Store fails Problem uses device.Device {
-  var volume = volumes.open(), unfinished = Unfinished.new(), replies = Table.new()
-  tail = journal.replay(volume, volume.root.head, (record, extent) => {
+  var volume = volumes.open()
+  var unfinished = Unfinished.read_carried(volume), current = Current.new()
+  tail = journal.replay(volume, volume.root.carried.end(), (record, extent) => {
     if record.reply is none {
       unfinished.add(record.key, Intention.of(record, extent, is_running: false))
     } else {
       unfinished.remove(record.key)
-      replies.add(Entry { hash: key_hash(volume, record.key), extent })
+      current.add(Entry { hash: key_hash(volume, record.key), extent }, record.time)
     }
   })
 
   volume.resume_at(tail)
-  Store { volume, unfinished, replies }
+  sealed = generation.read_sealed(volume)
+  Store { volume, unfinished, current, sealed }
 }
 
 // Says what's known of a request, and records the intention to carry it out if it's new.
 pub fn Store.begin(edit self, key: [u8], body: [u8], now: Moment) -> Answer fails Problem
     uses device.Device {
-  if @volume.is_in_doubt { fail :needs_reopening }
+  @advance(now)
   fingerprint = sha256.sha256(body)
   if @unfinished.by_key.get(key) is some(intention) {
     if intention.fingerprint != fingerprint { return :conflict }
@@ -89,11 +100,11 @@ pub fn Store.begin(edit self, key: [u8], body: [u8], now: Moment) -> Answer fail
 // Records a request's reply, which is safely on the disk when this returns.
 pub fn Store.finish(edit self, ticket: Ticket, reply: [u8], now: Moment) fails Problem
     uses device.Device {
-  if @volume.is_in_doubt { fail :needs_reopening }
+  @advance(now)
   fingerprint = @intention_for(ticket).fingerprint
   extent = journal.append(edit @volume, Record { key: ticket.key, fingerprint, time: now, reply })
   @unfinished.remove(ticket.key)
-  @replies.add(Entry { hash: ticket.hash, extent })
+  @current.add(Entry { hash: ticket.hash, extent }, now)
 }
 
 // Makes a request unresolved, for when its worker has stopped without knowing the outcome.
@@ -116,6 +127,22 @@ pub fn Store.unresolved(self) -> List<Ticket> {
   tickets
 }
 
+fn Store.advance(edit self, now: Moment) fails Problem {
+  if @volume.is_in_doubt { fail :needs_reopening }
+  if @current.is_slice_over(@volume.root.settings, now) { @seal() }
+}
+
+// Until the root is written, the seal is only bytes past the last record, which a replay ignores.
+fn Store.seal(edit self) fails Problem {
+  var out = List<u8>()
+  sealed = @current.seal(@volume, edit out)
+  carried = @unfinished.carry(@volume.tail, edit out)
+  _ = @volume.append(out)
+  @volume.commit(Root { ..@volume.root, newest_summary: sealed.summary, carried })
+  @sealed.push(sealed)
+  @current = Current.new()
+}
+
 fn Store.intention_for(self, ticket: Ticket) -> Intention fails Problem {
   intention = @unfinished.by_key.get(ticket.key) else fail :stale_ticket
 
@@ -128,7 +155,19 @@ fn Store.intention_for(self, ticket: Ticket) -> Intention fails Problem {
 }
 
 fn Store.recall(self, key: [u8], hash: u64) -> Remembered? fails Problem {
-  @replies.find(hash, extent => read_reply(@volume, extent, key))
+  // The filters' cache misses overlap if they're all started first.
+  probe = Probe.new(hash)
+  for sealed in @sealed { sealed.filter.prefetch(probe) }
+
+  recent = @current.replies.find(hash, extent => read_reply(@volume, extent, key))
+  if recent is not none { return recent }
+  for sealed in reverse @sealed {
+    if not sealed.filter.may_have(probe) { continue }
+    older = sealed.index.find(@volume, hash, extent => read_reply(@volume, extent, key))
+    if older is not none { return older }
+  }
+
+  none
 }
 
 // Returns none if the record is another key's.

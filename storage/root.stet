@@ -9,6 +9,7 @@ import crc
 import ./fields
 import ./problem { Problem }
 import ./settings { Settings, put_settings, read_settings }
+import ./volume { Extent }
 
 const magic: [u8] = "outcome1"
 const copy_size = 512
@@ -27,6 +28,10 @@ pub data Root {
   capacity: Size,
   // The position of the oldest byte that's still needed.
   head: Size = 0,
+  // The summary of the generation that was sealed last.
+  newest_summary: Extent = Extent { position: 0, size: 0 },
+  // The requests that were unfinished when the current generation began. Its records follow them.
+  carried: Extent = Extent { position: 0, size: 0 },
 }
 
 pub fn Root.offset(self) -> Size { (@sequence % 2) * slot_size }
@@ -40,6 +45,8 @@ pub fn Root.slot_bytes(self) -> List<u8> {
   put_settings(edit out, @settings)
   fields.put_number(edit out, @capacity)
   fields.put_number(edit out, @head)
+  @newest_summary.put(edit out)
+  @carried.put(edit out)
   out.grow_to(copy_size - 4, 0)
   out.put_le32(crc.crc32c(0, out))
   out + out
@@ -72,5 +79,7 @@ fn decode(bytes: [u8]) -> Root fails Problem {
     settings: read_settings(edit reader),
     capacity: reader.size(),
     head: reader.size(),
+    newest_summary: Extent.read(edit reader),
+    carried: Extent.read(edit reader),
   }
 }

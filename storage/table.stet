@@ -46,6 +46,12 @@ pub fn Table.find<T: Owned>(self, hash: u64, inspect: fn(Extent) -> T? fails Pro
   none
 }
 
+pub fn Table.sorted_entries(self) -> List<Entry> {
+  var entries = @slots.filter(entry => not entry.is_vacant())
+  entries.sort_by(entry => entry.hash)
+  entries
+}
+
 fn put(edit slots: [Entry], entry: Entry) {
   var at = home(slots, entry.hash)
   for _ in 0..slots.size {

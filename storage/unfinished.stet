@@ -1,7 +1,10 @@
-// The requests that have begun and have no reply yet. They're all kept in memory.
+// The requests that have begun and have no reply yet. They're all kept in memory, and each
+// generation begins with a copy of them, so dropping an older generation never forgets one.
 
+import ./fields
 import ./journal { Fingerprint, Record }
-import ./volume { Extent }
+import ./problem { Problem }
+import ./volume { Extent, Volume }
 
 pub data Intention {
   fingerprint: Fingerprint,
@@ -30,3 +33,41 @@ pub fn Unfinished.add(edit self, key: [u8], intention: Intention) { @by_key[key]
 pub fn Unfinished.remove(edit self, key: [u8]) { @by_key.swap_remove(key) }
 
 pub fn Unfinished.abandon(edit self, key: [u8]) { @by_key[key].is_running = false }
+
+// Adds the copy for a new generation to `out`, whose first byte will be written at `start`.
+pub fn Unfinished.carry(self, start: Size, edit out: List<u8>) -> Extent {
+  from = out.size
+  for key, intention in @by_key {
+    out.extend(intention.fingerprint)
+    fields.put_moment(edit out, intention.began)
+    fields.put_number(edit out, intention.serial)
+    fields.put_sized_bytes(edit out, key)
+  }
+
+  fields.put_checksum(edit out, start + from, from)
+  Extent { position: start + from, size: out.size - from }
+}
+
+// Reads the copy that the current generation began with. The first generation has none.
+pub fn Unfinished.read_carried(volume: Volume) -> Unfinished fails Problem {
+  var unfinished = Unfinished.new()
+  if volume.root.carried.size == 0 { return unfinished }
+
+  bytes = volume.read_checked(volume.root.carried)
+  var reader = fields.Reader { rest: bytes }
+  while not reader.rest.is_empty() {
+    decreases reader.rest.size
+
+    fingerprint = reader.array<32>()
+    began = reader.moment()
+    serial = reader.size()
+    unfinished.add(reader.sized_bytes(), Intention {
+      fingerprint,
+      began,
+      serial,
+      is_running: false,
+    })
+  }
+
+  unfinished
+}

@@ -1,0 +1,88 @@
+// A generation holds the replies that were recorded in one slice of time. On the disk it's
+//
+//     the requests that were unfinished when it began | its records | index pages | a summary
+//
+// The last two are written when it's sealed. A summary has the place of the summary before it, the
+// time of the latest reply, the index's first hashes and the filter.
+
+import ./fields
+import ./filter as filters { Filter, Probe }
+import ./index as indexes { Index }
+import ./problem { Problem }
+import ./settings { Settings }
+import ./table { Entry, Table }
+import ./volume { Extent, Volume }
+
+// The times of a generation's first reply and its latest one. The latest isn't always the last,
+// since a clock can go back.
+pub data Span { first: Moment, latest: Moment }
+
+// The generation that's taking replies.
+pub type Current { pub readonly replies: Table, pub readonly span: Span? }
+
+pub type Sealed {
+  pub readonly summary: Extent,
+  pub readonly latest: Moment,
+  pub readonly filter: Filter,
+  pub readonly index: Index,
+}
+
+pub fn Current.new() -> Current { Current { replies: Table.new(), span: none } }
+
+pub fn Current.add(edit self, entry: Entry, time: Moment) {
+  @replies.add(entry)
+  span = @span else Span { first: time, latest: time }
+  @span = Span { ..span, latest: max(span.latest, time) }
+}
+
+// A clock that has gone back by a slice ends it too, or the generation might never be sealed.
+pub fn Current.is_slice_over(self, settings: Settings, now: Moment) -> Bool {
+  @span is some(span) and (now - span.first).abs() >= settings.slice
+}
+
+// Puts the index pages and the summary in `out`, which has to be appended at the volume's tail.
+pub fn Current.seal(self, volume: Volume, edit out: List<u8>) -> Sealed {
+  span = @span else panic("only a generation with a reply is sealed")
+  entries = @replies.sorted_entries()
+  var filter = Filter.new(filter_bits(volume.root.settings, entries.size))
+  for entry in entries { filter.add(Probe.new(entry.hash)) }
+  index = indexes.build(entries, volume.tail, edit out)
+
+  summary_at = out.size
+  position = volume.tail + summary_at
+  volume.root.newest_summary.put(edit out)
+  fields.put_moment(edit out, span.latest)
+  index.put(edit out)
+  filter.put(edit out)
+  fields.put_checksum(edit out, position, from: summary_at)
+
+  summary = Extent { position, size: out.size - summary_at }
+  Sealed { summary, latest: span.latest, filter, index }
+}
+
+// Reads the summary of each generation that hasn't been dropped, and returns the oldest first.
+pub fn read_sealed(volume: Volume) -> List<Sealed> fails Problem {
+  var sealed = List<Sealed>(), summary = volume.root.newest_summary
+  while summary.end() > volume.root.head {
+    decreases summary.end()
+
+    bytes = volume.read_checked(summary)
+    var reader = fields.Reader { rest: bytes }
+    previous = Extent.read(edit reader)
+    if previous.end() > summary.position { fail :damaged }
+    latest = reader.moment()
+    index = Index.read(edit reader)
+    sealed.push(Sealed { summary, latest, index, filter: Filter.read(edit reader) })
+    summary = previous
+  }
+
+  sealed.reverse()
+  sealed
+}
+
+// A new key is tested against every generation's filter, so the more generations are kept, the more
+// bits each key gets. With 25 of them it gets 18.
+fn filter_bits(settings: Settings, key_count: Size) -> Int {
+  generations = u64(settings.retention / settings.slice) + 1
+  key_count * (8 + 2 * generations.bit_width())
+}
