@@ -79,7 +79,7 @@ pub fn Store.open() -> Store fails Problem uses device.Device {
 // Says what's known of a request, and records the intention to carry it out if it's new.
 pub fn Store.begin(edit self, key: [u8], body: [u8], now: Moment) -> Answer fails Problem
     uses device.Device {
-  @advance(now)
+  @expire(now)
   fingerprint = sha256.sha256(body)
   if @unfinished.by_key.get(key) is some(intention) {
     if intention.fingerprint != fingerprint { return :conflict }
@@ -100,7 +100,7 @@ pub fn Store.begin(edit self, key: [u8], body: [u8], now: Moment) -> Answer fail
 // Records a request's reply, which is safely on the disk when this returns.
 pub fn Store.finish(edit self, ticket: Ticket, reply: [u8], now: Moment) fails Problem
     uses device.Device {
-  @advance(now)
+  @expire(now)
   fingerprint = @intention_for(ticket).fingerprint
   extent = journal.append(edit @volume, Record { key: ticket.key, fingerprint, time: now, reply })
   @unfinished.remove(ticket.key)
@@ -127,9 +127,19 @@ pub fn Store.unresolved(self) -> List<Ticket> {
   tickets
 }
 
-fn Store.advance(edit self, now: Moment) fails Problem {
+// Seals the current generation if its slice is over, and drops the generations that have expired.
+// `begin` and `finish` do this themselves, so it's only needed to move the work to a quiet moment.
+pub fn Store.expire(edit self, now: Moment) fails Problem uses device.Device {
   if @volume.is_in_doubt { fail :needs_reopening }
   if @current.is_slice_over(@volume.root.settings, now) { @seal() }
+  @drop_expired(now)
+}
+
+fn Store.drop_expired(edit self, now: Moment) fails Problem {
+  count = generation.count_expired(@sealed, @volume.root.settings, now)
+  if count == 0 { return }
+  @volume.commit(Root { ..@volume.root, head: @sealed[count - 1].summary.end() })
+  @sealed.remove_range(0, count)
 }
 
 // Until the root is written, the seal is only bytes past the last record, which a replay ignores.

@@ -9,7 +9,7 @@ import ./fields
 import ./filter as filters { Filter, Probe }
 import ./index as indexes { Index }
 import ./problem { Problem }
-import ./settings { Settings }
+import ./settings { Settings, has_expired }
 import ./table { Entry, Table }
 import ./volume { Extent, Volume }
 
@@ -58,6 +58,13 @@ pub fn Current.seal(self, volume: Volume, edit out: List<u8>) -> Sealed {
 
   summary = Extent { position, size: out.size - summary_at }
   Sealed { summary, latest: span.latest, filter, index }
+}
+
+// Counts the oldest generations whose every reply has expired. The log is freed from its head, so
+// one that hasn't expired keeps all that follow it.
+pub fn count_expired(sealed: [Sealed], settings: Settings, now: Moment) -> Size {
+  sealed.find_where(generation => not has_expired(settings, generation.latest, now))
+    else sealed.size
 }
 
 // Reads the summary of each generation that hasn't been dropped, and returns the oldest first.

@@ -13,6 +13,11 @@ pub data Settings {
   slice: Period = 1h,
 }
 
+// A reply is still owed at the very end of its period.
+pub fn has_expired(settings: Settings, recorded: Moment, now: Moment) -> Bool {
+  now - recorded > settings.retention
+}
+
 pub fn put_settings(edit out: List<u8>, settings: Settings) {
   fields.put_number(edit out, settings.retention.micros())
   fields.put_number(edit out, settings.slice.micros())
