@@ -13,6 +13,7 @@ import ./storage/filter { Probe }
 import ./storage/generation { Current, Sealed }
 import ./storage/journal { Fingerprint, Record }
 import ./storage/problem
+import ./storage/reserve { Load }
 import ./storage/root { Root }
 import ./storage/settings
 import ./storage/table { Entry }
@@ -92,17 +93,21 @@ pub fn Store.begin(edit self, key: [u8], body: [u8], now: Moment) -> Answer fail
   }
 
   record = Record { key, fingerprint, time: now, reply: none }
+  @check_room(record, @load().after_begin(key.size))
   extent = journal.append(edit @volume, record)
   @unfinished.add(key, Intention.of(record, extent, is_running: true))
   :new(Ticket { key: copy key, began: now, hash, serial: extent.position })
 }
 
-// Records a request's reply, which is safely on the disk when this returns.
+// Records a request's reply, which is safely on the disk when this returns. If it fails, the
+// ticket can be used again.
 pub fn Store.finish(edit self, ticket: Ticket, reply: [u8], now: Moment) fails Problem
     uses device.Device {
   @expire(now)
   fingerprint = @intention_for(ticket).fingerprint
-  extent = journal.append(edit @volume, Record { key: ticket.key, fingerprint, time: now, reply })
+  record = Record { key: ticket.key, fingerprint, time: now, reply }
+  @check_room(record, @load().after_finish(ticket.key.size))
+  extent = journal.append(edit @volume, record)
   @unfinished.remove(ticket.key)
   @current.add(Entry { hash: ticket.hash, extent }, now)
 }
@@ -131,8 +136,22 @@ pub fn Store.unresolved(self) -> List<Ticket> {
 // `begin` and `finish` do this themselves, so it's only needed to move the work to a quiet moment.
 pub fn Store.expire(edit self, now: Moment) fails Problem uses device.Device {
   if @volume.is_in_doubt { fail :needs_reopening }
-  if @current.is_slice_over(@volume.root.settings, now) { @seal() }
+  if @should_seal(now) { @seal() }
   @drop_expired(now)
+}
+
+// A seal copies the unfinished requests, and then needs the room to copy them again. On a disk too
+// full for that, it waits for older generations to be dropped, or until it can be dropped itself.
+fn Store.should_seal(self, now: Moment) -> Bool {
+  settings = @volume.root.settings
+  if not @current.is_slice_over(settings, now) { return false }
+  load = @load()
+  if load.seal_size(settings) + load.after_seal().reserve(settings) <= @volume.room() {
+    return true
+  }
+
+  @current.has_expired(settings, now)
+    and generation.count_expired(@sealed, settings, now) == @sealed.size
 }
 
 fn Store.drop_expired(edit self, now: Moment) fails Problem {
@@ -151,6 +170,18 @@ fn Store.seal(edit self) fails Problem {
   @volume.commit(Root { ..@volume.root, newest_summary: sealed.summary, carried })
   @sealed.push(sealed)
   @current = Current.new()
+}
+
+fn Store.load(self) -> Load {
+  Load {
+    replies: @current.replies.size,
+    unfinished: @unfinished.by_key.size,
+    key_bytes: @unfinished.key_bytes,
+  }
+}
+
+fn Store.check_room(self, record: Record, load_after: Load) fails Problem {
+  if record.size() + load_after.reserve(@volume.root.settings) > @volume.room() { fail :full }
 }
 
 fn Store.intention_for(self, ticket: Ticket) -> Intention fails Problem {

@@ -40,6 +40,10 @@ pub fn Current.is_slice_over(self, settings: Settings, now: Moment) -> Bool {
   @span is some(span) and (now - span.first).abs() >= settings.slice
 }
 
+pub fn Current.has_expired(self, settings: Settings, now: Moment) -> Bool {
+  @span is some(span) and has_expired(settings, span.latest, now)
+}
+
 // Puts the index pages and the summary in `out`, which has to be appended at the volume's tail.
 pub fn Current.seal(self, volume: Volume, edit out: List<u8>) -> Sealed {
   span = @span else panic("only a generation with a reply is sealed")
@@ -58,6 +62,15 @@ pub fn Current.seal(self, volume: Volume, edit out: List<u8>) -> Sealed {
 
   summary = Extent { position, size: out.size - summary_at }
   Sealed { summary, latest: span.latest, filter, index }
+}
+
+// The bytes that `seal` writes for this many replies.
+pub fn seal_size(settings: Settings, reply_count: Size) -> Int {
+  indexes.stored_size(reply_count)
+    + filters.stored_size(filter_bits(settings, reply_count))
+    + 16
+    + 8
+    + fields.checksum_size
 }
 
 // Counts the oldest generations whose every reply has expired. The log is freed from its head, so

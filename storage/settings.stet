@@ -11,6 +11,9 @@ pub data Settings {
   retention: Period = 24h,
   // How long a generation takes in replies. One may be remembered for this much longer.
   slice: Period = 1h,
+  // The bytes that are set aside for each unfinished request's reply, so that work is refused
+  // before it's done and not after. A longer reply is recorded too, if there's room to spare.
+  reply_room: Size = 4096,
 }
 
 // A reply is still owed at the very end of its period.
@@ -21,10 +24,15 @@ pub fn has_expired(settings: Settings, recorded: Moment, now: Moment) -> Bool {
 pub fn put_settings(edit out: List<u8>, settings: Settings) {
   fields.put_number(edit out, settings.retention.micros())
   fields.put_number(edit out, settings.slice.micros())
+  fields.put_number(edit out, settings.reply_room)
 }
 
 pub fn read_settings(edit reader: fields.Reader) -> Settings fails Problem {
-  Settings { retention: read_period(edit reader), slice: read_period(edit reader) }
+  Settings {
+    retention: read_period(edit reader),
+    slice: read_period(edit reader),
+    reply_room: reader.size(),
+  }
 }
 
 fn read_period(edit reader: fields.Reader) -> Period fails Problem {

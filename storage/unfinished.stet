@@ -24,15 +24,24 @@ pub fn Intention.of(record: Record, extent: Extent, is_running: Bool) -> Intenti
   }
 }
 
-pub type Unfinished { pub readonly by_key: Map<List<u8>, Intention> }
+pub type Unfinished { pub readonly by_key: Map<List<u8>, Intention>, pub readonly key_bytes: Size }
 
-pub fn Unfinished.new() -> Unfinished { Unfinished { by_key: Map() } }
+pub fn Unfinished.new() -> Unfinished { Unfinished { by_key: Map(), key_bytes: 0 } }
 
-pub fn Unfinished.add(edit self, key: [u8], intention: Intention) { @by_key[key] = intention }
+pub fn Unfinished.add(edit self, key: [u8], intention: Intention) {
+  if @by_key.put(key, intention) is none { @key_bytes += key.size }
+}
 
-pub fn Unfinished.remove(edit self, key: [u8]) { @by_key.swap_remove(key) }
+pub fn Unfinished.remove(edit self, key: [u8]) {
+  if @by_key.swap_remove(key) is not none { @key_bytes -= key.size }
+}
 
 pub fn Unfinished.abandon(edit self, key: [u8]) { @by_key[key].is_running = false }
+
+// The bytes that `carry` writes for this many requests.
+pub fn carried_size(count: Size, key_bytes: Size) -> Int {
+  (32 + 8 + 8 + 8) * count + key_bytes + fields.checksum_size
+}
 
 // Adds the copy for a new generation to `out`, whose first byte will be written at `start`.
 pub fn Unfinished.carry(self, start: Size, edit out: List<u8>) -> Extent {

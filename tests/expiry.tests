@@ -1,5 +1,5 @@
 import ../device { Device }
-import ../outcomes { Store }
+import ../outcomes { Settings, Store }
 import ../simulated_disk { SimulatedDisk }
 import ./helpers { ask, at, serve, start }
 
@@ -16,7 +16,7 @@ test "a reply is kept to the last microsecond of its period, counted from when i
 }
 
 test "generations are dropped with one write and no reads, and stay dropped" {
-  var store = Store.create()
+  var store = Store.create(Settings { reply_room: 20 })
   _ = start(edit store, "running", at(0s))
   for n in 0..300 { serve(edit store, "{n}", at(n * 30s)) }
   store.expire(at(4h))

@@ -1,12 +1,12 @@
 import ../device { Device }
-import ../outcomes { Store }
+import ../outcomes { Settings, Store }
 import ../simulated_disk { SimulatedDisk }
 import ./helpers { ask, at, serve, start }
 
 with Device = SimulatedDisk.new(1_000_000)
 
 fn store_with_a_day_of_requests(each_hour: Size) -> Store {
-  var store = Store.create()
+  var store = Store.create(Settings { reply_room: 20 })
   for hour in 0..24 {
     for n in 0..each_hour { serve(edit store, "{hour}-{n}", at(hour * 1h)) }
   }

@@ -1,0 +1,33 @@
+// The room that the log keeps free, so that a full disk can always finish the work that it has
+// accepted, and then seal its generation. Without a seal, nothing in it could ever expire.
+
+import ./generation
+import ./journal
+import ./settings { Settings }
+import ./unfinished { carried_size }
+
+// The current generation's replies, the unfinished requests, and the size of those requests' keys.
+pub data Load { replies: Size, unfinished: Size, key_bytes: Size }
+
+pub fn Load.after_begin(self, key_size: Size) -> Load {
+  Load { ..self, unfinished: @unfinished + 1, key_bytes: @key_bytes + key_size }
+}
+
+pub fn Load.after_finish(self, key_size: Size) -> Load {
+  Load { replies: @replies + 1, unfinished: @unfinished - 1, key_bytes: @key_bytes - key_size }
+}
+
+pub fn Load.after_seal(self) -> Load { Load { ..self, replies: 0 } }
+
+// The bytes that sealing the generation now would write.
+pub fn Load.seal_size(self, settings: Settings) -> Int {
+  generation.seal_size(settings, @replies) + carried_size(@unfinished, @key_bytes)
+}
+
+// Enough for a reply to each unfinished request, and for a seal before or after any of them.
+pub fn Load.reserve(self, settings: Settings) -> i128 {
+  replies = i128(@unfinished) * (journal.overhead + settings.reply_room) + @key_bytes
+  replies
+    + generation.seal_size(settings, @replies + @unfinished)
+    + carried_size(@unfinished, @key_bytes)
+}

@@ -1,0 +1,64 @@
+import ../device { Device }
+import ../outcomes { Settings, Store, Ticket }
+import ../simulated_disk { SimulatedDisk }
+import ./helpers { ask, at, serve, start }
+
+with Device = SimulatedDisk.new(20_000)
+
+const settings = Settings { reply_room: 100 }
+const longest_reply = [u8('r'); 100]
+
+// Begins requests until the disk is full.
+fn fill(edit store: Store, prefix: Str, now: Moment) -> List<Ticket> {
+  var tickets = List<Ticket>()
+  loop {
+    answer = store.begin("{prefix}{tickets.size}", "body", now) catch :full { return tickets }
+    :new(ticket) = answer else panic("each key is new")
+    tickets.push(ticket)
+  }
+}
+
+test "all accepted work can finish on a full disk, however slowly" (key_size: u8) {
+  var store = Store.create(settings)
+  pause = each(0s, 1h, 7h, 30h)
+  tickets = fill(edit store, "k".repeat(key_size), at(0s))
+  expect tickets.size >= 10
+  for n, ticket in tickets {
+    store.finish(ticket, longest_reply, at(n * pause))
+    if n % 7 == 0 { store = Store.open() }
+  }
+
+  expect store.unresolved().is_empty()
+}
+
+test "a full disk still answers retries, and has all its room back once they expire" {
+  var store = Store.create(settings)
+  tickets = fill(edit store, "a", at(0s))
+  for ticket in tickets { store.finish(ticket, longest_reply, at(0s)) }
+  _ = fill(edit store, "b", at(0s))
+  expect ask(edit store, "a0", at(24h)) == longest_reply.utf8_lossy()
+
+  store = Store.open()
+  for ticket in store.unresolved() { store.finish(ticket, longest_reply, at(24h)) }
+  expect fill(edit store, "a", at(49h)).size == tickets.size
+}
+
+test "a reply that doesn't fit leaves its request in progress" {
+  var store = Store.create(settings)
+  ticket = start(edit store, "a", at(0s))
+  expect store.finish(ticket, "r".repeat(20_000), at(0s)) fails :full
+  expect ask(edit store, "a", at(0s)) == "in progress"
+  store.finish(ticket, "r".repeat(10_000), at(0s))
+}
+
+test "a request that's refused for lack of room leaves no trace" {
+  var store = Store.create(settings)
+  expect store.begin("k".repeat(10_000), "body", at(0s)) fails :full
+  serve(edit store, "a", at(0s))
+  expect Store.open().unresolved().is_empty()
+}
+
+test "the largest settings make a disk full, and don't overflow" {
+  var store = Store.create(Settings { retention: 300_000_000h, slice: 1us, reply_room: 1 << 56 })
+  expect store.begin("a", "body", at(0s)) fails :full
+}
