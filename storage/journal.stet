@@ -21,7 +21,7 @@ const reply_kind: u8 = 2
 // The bytes that a record takes beside its key and its reply.
 pub const overhead = header_size + 1 + 8 + 32 + 8
 
-// How much a replay reads at a time.
+// How much a replay reads at a time, and how far past a broken header it looks for another.
 const window_size = 1 << 20
 
 // The SHA-256 of a request's body.
@@ -57,12 +57,26 @@ pub fn replay(volume: Volume, start: Size, visit: fn(Record, Extent)) -> Size fa
     size = size_in_header(header, volume.root.secret, position) else break
     extent = Extent { position, size }
     bytes = window.fetch(volume, extent)
-    if not has_whole_payload(bytes) { break }
+    if not has_whole_payload(bytes) {
+      check_nothing_follows(volume, extent.end())
+      return position
+    }
+
     visit(decode_payload(bytes[header_size..]), extent)
     position = extent.end()
   }
 
+  check_nothing_follows(volume, position)
   position
+}
+
+// Each record is synced before the next is written, so a crash can only tear the last. If a header
+// follows a broken record, ending the log there would forget requests that were answered.
+fn check_nothing_follows(volume: Volume, position: Size) fails Problem {
+  bytes = volume.read(Extent { position, size: min(window_size, volume.limit() - position) })
+  for at in 0..bytes.size {
+    if size_in_header(bytes[at..], volume.root.secret, position + at) is not none { fail :damaged }
+  }
 }
 
 fn encode(record: Record, secret: Secret, position: Size) -> List<u8> {
