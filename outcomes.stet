@@ -80,6 +80,26 @@ pub fn Store.open() -> Store fails Problem uses device.Device {
 // Says what's known of a request, and records the intention to carry it out if it's new.
 pub fn Store.begin(edit self, key: [u8], body: [u8], now: Moment) -> Answer fails Problem
     uses device.Device {
+  // Work is only offered once all that was written has been synced, and it's then unfinished.
+  claim if succeeds and result is :new(_) {
+    journal.append returned _ and @unfinished.by_key.has(key)
+  }
+
+  claim if succeeds {
+    after device.Device.write returned _ { device.Device.sync returned _ }
+  }
+
+  // An unfinished request is never offered again, however much time has passed.
+  claim if succeeds and (old @unfinished).by_key.get(key) is some(intention) {
+    if intention.fingerprint != sha256.sha256(body) {
+      result is :conflict
+    } else if intention.is_running {
+      result is :in_progress
+    } else {
+      result is :unresolved
+    }
+  }
+
   @expire(now)
   fingerprint = sha256.sha256(body)
   if @unfinished.by_key.get(key) is some(intention) {
@@ -103,6 +123,11 @@ pub fn Store.begin(edit self, key: [u8], body: [u8], now: Moment) -> Answer fail
 // ticket can be used again.
 pub fn Store.finish(edit self, ticket: Ticket, reply: [u8], now: Moment) fails Problem
     uses device.Device {
+  claim if succeeds { journal.append returned _ }
+  claim if succeeds {
+    after device.Device.write returned _ { device.Device.sync returned _ }
+  }
+
   @expire(now)
   fingerprint = @intention_for(ticket).fingerprint
   record = Record { key: ticket.key, fingerprint, time: now, reply }
@@ -135,6 +160,8 @@ pub fn Store.unresolved(self) -> List<Ticket> {
 // Seals the current generation if its slice is over, and drops the generations that have expired.
 // `begin` and `finish` do this themselves, so it's only needed to move the work to a quiet moment.
 pub fn Store.expire(edit self, now: Moment) fails Problem uses device.Device {
+  claim identical(@unfinished, old @unfinished)
+
   if @volume.is_in_doubt { fail :needs_reopening }
   if @should_seal(now) { @seal() }
   @drop_expired(now)
@@ -155,6 +182,15 @@ fn Store.should_seal(self, now: Moment) -> Bool {
 }
 
 fn Store.drop_expired(edit self, now: Moment) fails Problem {
+  claim device.Device.write.calls.size <= 1 and device.Device.read never called
+
+  // It drops generations whose latest reply is past its period, up to the first whose isn't.
+  spec before = old @sealed
+  spec cutoff = now.micros() - (old @volume).root.settings.retention.micros()
+  claim @sealed.size <= before.size and identical(@sealed[..], before[before.size - @sealed.size..])
+  claim every gone in before[..before.size - @sealed.size] { gone.latest.micros() < cutoff }
+  claim if succeeds and @sealed.first() is some(kept) { kept.latest.micros() >= cutoff }
+
   count = generation.count_expired(@sealed, @volume.root.settings, now)
   if count == 0 { return }
   @volume.commit(Root { ..@volume.root, head: @sealed[count - 1].summary.end() })

@@ -1,6 +1,7 @@
 // A split-block Bloom filter. A key sets one bit in each of a block's eight words, so testing it
 // costs one cache miss.
 
+import arrays
 import ./fields
 import ./problem { Problem }
 
@@ -31,6 +32,12 @@ pub fn Filter.new(bits: Size) -> Filter {
 }
 
 pub fn Filter.add(edit self, probe: Probe) {
+  // A filter never hides a key that's there.
+  claim @may_have(probe)
+  claim every other: Probe {
+    if (old self).may_have(other) { @may_have(other) }
+  }
+
   at = @block_for(probe)
   @blocks[at] = with_bits(@blocks[at], probe.mask)
 }
@@ -68,12 +75,17 @@ fn block_count(bits: Size) -> Int { bits / block_bits + 1 }
 fn Filter.block_for(self, probe: Probe) -> Int { Int(probe.hash.mul_high(u64(@blocks.size))) }
 
 fn with_bits(block: Block, mask: Block) -> Block {
-  var out = block
-  for k in 0..8 { out[k] |= mask[k] }
-  out
+  claim has_bits(result, mask)
+  claim every other: Block {
+    if has_bits(block, other) { has_bits(result, other) }
+  }
+
+  arrays.filled_by(k => block[k] | mask[k])
 }
 
 fn has_bits(block: Block, mask: Block) -> Bool {
+  claim result == every k in 0..8 { (mask[k] & ~block[k]) == 0 }
+
   var missing: u32 = 0
   for k in 0..8 { missing |= mask[k] & ~block[k] }
   missing == 0

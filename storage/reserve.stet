@@ -31,3 +31,14 @@ pub fn Load.reserve(self, settings: Settings) -> i128 {
     + generation.seal_size(settings, @replies + @unfinished)
     + carried_size(@unfinished, @key_bytes)
 }
+
+// A reply within its room is paid for by the reserve, so it can't be refused for lack of room.
+pub proof fn reply_is_paid_for(load: Load, settings: Settings, key_size: Size, reply_size: Size) {
+  require load.unfinished >= 1, key_size <= load.key_bytes, reply_size <= settings.reply_room
+
+  // These are counts of things in memory, and 2^48 of them would take petabytes.
+  require load.replies + load.unfinished <= 1 << 48
+
+  claim journal.overhead + key_size + reply_size + load.after_finish(key_size).reserve(settings)
+    <= load.reserve(settings)
+}

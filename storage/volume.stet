@@ -119,6 +119,9 @@ pub fn Volume.commit(edit self, changed: Root) fails Problem {
 fn place(capacity: Size, extent: Extent) -> (Size, Size) {
   require capacity > 0
 
+  // It's past the roots, and doesn't run off the disk.
+  claim roots.area_size <= result.0 and result.0 + result.1 <= roots.area_size + capacity
+
   start = extent.position % capacity
   (roots.area_size + start, min(extent.size, capacity - start))
 }
