@@ -108,3 +108,17 @@ test "a reply that was never synced can't be shown and then lost" (seed: Int) {
   store = Store.open()
   expect ask(edit store, "a", now) == "paid"
 }
+
+test "keys and replies of megabytes come back, from the journal and from a sealed generation" {
+  with Device = SimulatedDisk.new(16 << 20) {
+    key = "k".repeat(1_200_000)
+    var store = Store.create()
+    serve(edit store, "small", now)
+    serve(edit store, key, now)
+    for later in [now, at(2h), at(3h)] {
+      store = Store.open()
+      expect ask(edit store, key, later) == "reply to {key}"
+      expect ask(edit store, "small", later) == "reply to small"
+    }
+  }
+}
