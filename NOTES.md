@@ -18,3 +18,19 @@
 5. Expiring a generation takes one write, however many keys it has, and loses nothing that's still
    within its retention period.
 6. A new key usually needs no reads, and a filter never hides a key that's there.
+7. If my request was accepted, a full disk doesn't stop its reply from being recorded, so long as
+   the reply fits `reply_room`.
+
+## Other rules
+- Bodies are compared by their SHA-256, and aren't stored. Bodies that differ in any byte conflict.
+- A different body is a conflict whether the key is in progress, unresolved or finished.
+- A reply is still given at the exact end of its period, and may be given for up to one slice more.
+  On a nearly full disk a seal can be put off, and then it may be given for longer. A retry doesn't
+  extend the period.
+- A reply is never replaced: a second `finish` fails with `:stale_ticket`.
+- A full disk refuses new keys with `:full`, and still answers known ones. Nothing is dropped early
+  to make room.
+- A `begin` that fails on a write may have been recorded, and is then unresolved after reopening.
+- The caller's clock is trusted. One that goes back expires nothing early. One that jumps ahead
+  expires replies by the time that it shows, and a reply that's recorded then keeps its generation,
+  and all later ones, on the disk until its own period has passed.
