@@ -1,7 +1,6 @@
 // A split-block Bloom filter. A key sets one bit in each of a block's eight words, so testing it
 // costs one cache miss.
 
-import arrays
 import ./fields
 import ./problem { Problem }
 
@@ -80,7 +79,9 @@ fn with_bits(block: Block, mask: Block) -> Block {
     if has_bits(block, other) { has_bits(result, other) }
   }
 
-  arrays.filled_by(k => block[k] | mask[k])
+  var out = block
+  for k in 0..8 { out[k] |= mask[k] }
+  out
 }
 
 fn has_bits(block: Block, mask: Block) -> Bool {
