@@ -8,6 +8,7 @@
 
 import crc
 import siphash
+import ../device { Device }
 import ./fields
 import ./problem { Problem }
 import ./root { Secret }
@@ -34,6 +35,8 @@ pub data Record { key: [u8], fingerprint: Fingerprint, time: Moment, reply: [u8]
 pub fn Record.size(self) -> Int { overhead + @key.size + (@reply?.size else 0) }
 
 pub fn append(edit volume: Volume, record: Record) -> Extent fails Problem {
+  claim if succeeds { Device.write returned _ }
+
   bytes = encode(record, volume.root.secret, volume.tail)
   volume.append(bytes)
 }

@@ -1,4 +1,3 @@
-import ../device { Device }
 import ../simulated_disk { SimulatedDisk }
 import ./fixtures { new_volume }
 import ./root as roots
