@@ -43,8 +43,6 @@ pub fn Reader.array<n>(edit self) -> [u8; n] fails Problem {
   array
 }
 
-pub fn Reader.u32(edit self) -> u32 fails Problem { @bytes(4).load_le32(0) }
-
 pub fn Reader.u64(edit self) -> u64 fails Problem { @bytes(8).load_le64(0) }
 
 pub fn Reader.number(edit self) -> Int fails Problem { Int.wrap(@u64()) }
