@@ -163,7 +163,7 @@ pub fn Store.expire(edit self, now: Moment) fails Problem uses device.Device {
   claim identical(@unfinished, old @unfinished)
 
   if @volume.is_in_doubt { fail :needs_reopening }
-  if @should_seal(now) { @seal() }
+  if @should_seal(now) { @seal(now) }
   @drop_expired(now)
 }
 
@@ -173,10 +173,12 @@ fn Store.should_seal(self, now: Moment) -> Bool {
   settings = @volume.root.settings
   if not @current.is_slice_over(settings, now) { return false }
   load = @load()
-  if load.seal_size(settings) + load.after_seal().reserve(settings) <= @volume.room() {
-    return true
-  }
+  load.seal_size(settings) + load.after_seal().reserve(settings) <= @volume.room()
+    or @has_every_reply_expired(now)
+}
 
+fn Store.has_every_reply_expired(self, now: Moment) -> Bool {
+  settings = @volume.root.settings
   @current.has_expired(settings, now)
     and generation.count_expired(@sealed, settings, now) == @sealed.size
 }
@@ -198,13 +200,18 @@ fn Store.drop_expired(edit self, now: Moment) fails Problem {
 }
 
 // Until the root is written, the seal is only bytes past the last record, which a replay ignores.
-fn Store.seal(edit self) fails Problem {
+fn Store.seal(edit self, now: Moment) fails Problem {
   var out = List<u8>()
   sealed = @current.seal(@volume, edit out)
   carried = @unfinished.carry(@volume.tail, edit out)
   _ = @volume.append(out)
-  @volume.commit(Root { ..@volume.root, newest_summary: sealed.summary, carried })
-  @sealed.push(sealed)
+
+  // A seal may have used the reserve if its generation can be dropped. So one root does both, and
+  // no crash can come between them.
+  drops_all = @has_every_reply_expired(now)
+  head = if drops_all { sealed.summary.end() } else { @volume.root.head }
+  @volume.commit(Root { ..@volume.root, head, newest_summary: sealed.summary, carried })
+  if drops_all { @sealed.clear() } else { @sealed.push(sealed) }
   @current = Current.new()
 }
 

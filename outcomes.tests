@@ -12,7 +12,7 @@ test "keys with the same hash keep their own replies" {
     store.current.add(Entry { hash: 7, extent: journal.append(edit store.volume, record) }, now)
   }
 
-  if each(false, true) { store.seal() }
+  if each(false, true) { store.seal(now) }
   expect store.recall("a", 7)?.reply == ['a'] and store.recall("b", 7)?.reply == ['b']
   expect store.recall("c", 7) is none
 }
@@ -26,6 +26,6 @@ test "a seal takes exactly the room that was worked out for it" (replies: u8, ke
   }
 
   expected = store.volume.tail + store.load().seal_size(store.volume.root.settings)
-  store.seal()
+  store.seal(now)
   expect store.volume.tail == expected
 }

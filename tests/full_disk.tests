@@ -62,3 +62,17 @@ test "the largest settings make a disk full, and don't overflow" {
   var store = Store.create(Settings { retention: 300_000_000h, slice: 1us, reply_room: 1 << 56 })
   expect store.begin("a", "body", at(0s)) fails :full
 }
+
+// The disk is too full for this seal unless its generation is dropped too. If a crash could come
+// between the two, a clock that had gone back would keep the generation, and the reserve be gone.
+test "accepted work can finish after a crash in a full disk's expiry, though the clock goes back" {
+  var store = Store.create(settings)
+  serve(edit store, "old", at(0s))
+  tickets = fill(edit store, "a", at(0s))
+  Device.fail_after(each(0..7))
+  store.expire(at(25h)) catch :disk_failed(_) {}
+  Device.lose_power(each(0..8))
+
+  store = Store.open()
+  for ticket in tickets { expect store.finish(ticket, longest_reply, at(23h)) succeeds }
+}
