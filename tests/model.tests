@@ -1,4 +1,5 @@
-// Runs a store beside a plain model, through failing calls, crashes and power cuts.
+// Runs a store beside a plain model, through failing calls, crashes and power cuts, with a clock
+// that goes both ways.
 
 import random
 import ../device { Device }
@@ -16,12 +17,16 @@ type Step =
   | finish(Key, u8)
   | abandon(Key)
   | wait(u8)
+  | set_clock_back(u8)
   | expire
   | fail_after(Calls)
   | crash
   | lose_power(u8)
 
-type State = absent | running(Body) | interrupted(Body) | replied(Body, List<u8>, Moment)
+// A reply has to be given until one time. On a disk with room, it has to be gone after another.
+type Reply { bytes: List<u8>, owed_until: Moment, gone_after: Moment }
+
+type State = absent | running(Body) | interrupted(Body) | replied(Body, Reply)
 
 // A call that failed may or may not have happened, so the model keeps each state that a key could
 // be in. An answer has to fit one of them, and rules out the rest.
@@ -30,6 +35,7 @@ type World {
   store: Store,
   is_roomy: Bool,
   now: Moment = Moment.epoch(),
+  latest_finish: Moment = Moment.epoch(),
   states: List<List<State>> = List.filled(8, [State.absent]),
   tickets: Map<Int, Ticket> = Map(),
   replies_made: Int = 0,
@@ -42,11 +48,10 @@ fn fits(state: State, body: Body, answer: Answer, now: Moment, is_roomy: Bool) -
     :absent => answer is :new(_)
     :running(first) => if first == body { answer is :in_progress } else { answer is :conflict }
     :interrupted(first) => if first == body { answer is :unresolved } else { answer is :conflict }
-    :replied(first, reply, time) => {
-      if answer is :new(_) { return now > time + 100s }
-      if is_roomy and now > time + 120s { return false }
+    :replied(first, reply) => {
+      if is_roomy and now > reply.gone_after { return false }
       if first == body {
-        answer is :finished(given) and given == reply
+        answer is :finished(given) and given == reply.bytes
       } else {
         answer is :conflict
       }
@@ -54,13 +59,20 @@ fn fits(state: State, body: Body, answer: Answer, now: Moment, is_roomy: Bool) -
   }
 }
 
-fn World.could_be_new(self, key: Key) -> Bool {
-  @states[key].any(
-    state => state is :absent or (state is :replied(_, _, time) and @now > time + 100s)
-  )
+fn World.could_be_new(self, key: Key) -> Bool { @states[key].has(:absent) }
+
+// A reply may be forgotten once a call has shown the store a time past its period.
+fn World.allow_expiry(edit self) {
+  now = @now
+  for edit states in @states {
+    if states.any(state => state is :replied(_, reply) and now > reply.owed_until) {
+      states.push_unique(:absent)
+    }
+  }
 }
 
 fn World.send(edit self, key: Key, body: Body) {
+  @allow_expiry()
   answer = with Device = edit @disk { @store.begin(key_bytes(key), body.name, @now) } catch e {
     if e is :full {
       expect not @is_roomy and @could_be_new(key)
@@ -84,13 +96,20 @@ fn World.send(edit self, key: Key, body: Body) {
 fn World.finish(edit self, key: Key, size: u8) {
   ticket = copy @tickets.get(key) else return
   @replies_made += 1
-  reply = random.new(@replies_made).bytes(2 * Int(size))
+  @allow_expiry()
+  @latest_finish = max(@latest_finish, @now)
+  reply = Reply {
+    bytes: random.new(@replies_made).bytes(settings.reply_room * size / 255),
+    owed_until: @now + 100s,
+    gone_after: @latest_finish + 120s,
+  }
+
   replied = @states[key].filter_map(state => match state {
-    :running(body) | :interrupted(body) => some(State.replied(body, reply, @now))
+    :running(body) | :interrupted(body) => some(State.replied(body, reply))
     else => none
   })
 
-  with Device = edit @disk { @store.finish(ticket, reply, @now) } catch e {
+  with Device = edit @disk { @store.finish(ticket, reply.bytes, @now) } catch e {
     expect e is :disk_failed(_)
     @states[key].extend(replied)
     @recover(size % 2 == 0, size)
@@ -100,6 +119,13 @@ fn World.finish(edit self, key: Key, size: u8) {
   expect not replied.is_empty()
   @states[key] = replied
   @tickets.swap_remove(key)
+}
+
+fn World.expire(edit self) {
+  @allow_expiry()
+  with Device = edit @disk { @store.expire(@now) } catch :disk_failed(_) {
+    @recover(true, @replies_made)
+  }
 }
 
 fn World.interrupt(edit self, key: Key) {
@@ -128,9 +154,8 @@ fn World.take_step(edit self, step: Step) {
       @interrupt(key)
     }
     :wait(seconds) => @now += Int(seconds) * 1s
-    :expire => with Device = edit @disk { @store.expire(@now) } catch :disk_failed(_) {
-      @recover(true, @replies_made)
-    }
+    :set_clock_back(seconds) => @now -= Int(seconds) * 1s
+    :expire => @expire()
     :fail_after(calls) => @disk.fail_after(calls)
     :crash => @recover(false, 0)
     :lose_power(seed) => @recover(true, seed)
@@ -145,18 +170,20 @@ fn run(steps: [Step], is_roomy: Bool) -> Int {
   for step in steps { world.take_step(step) }
   world.recover(true, 0)
   for key in 0..8 { world.send(key, :tea) }
-  world.replies_made
+  replies_made = world.replies_made
+
+  // Whatever has happened, each accepted request still has room for the longest reply.
+  for key in 0..8 { world.finish(key, 255) }
+  replies_made
 }
 
 test "a store agrees with the model" (steps: List<Step>, is_roomy: Bool) {
   _ = run(steps, is_roomy)
 }
 
-test "a store agrees with the model over a long run" (seed: Int, is_roomy: Bool) {
-  set_time_limit(120s)
-  var rng = random.new(seed)
-  steps = List.filled_by(3000, _ => match rng.below(20) {
-    0..=6 => Step.send(rng.below(8), Body.all[rng.below(2)])
+fn random_step(edit rng: random.Rng) -> Step {
+  match rng.below(20) {
+    0..=6 => :send(rng.below(8), Body.all[rng.below(2)])
     7..=11 => :finish(rng.below(8), u8(rng.below(256)))
     12..=14 => :wait(u8(rng.below(4) * 10))
     15 => :abandon(rng.below(8))
@@ -164,8 +191,32 @@ test "a store agrees with the model over a long run" (seed: Int, is_roomy: Bool)
     17 => :fail_after(rng.below(8))
     18 => :crash
     else => :lose_power(u8(rng.below(256)))
-  })
+  }
+}
+
+test "a store agrees with the model over a long run" (seed: Int, is_roomy: Bool) {
+  set_time_limit(120s)
+  var rng = random.new(seed)
+  steps = List.filled_by(3000, _ => random_step(edit rng))
 
   // A store that stayed full would fit the model too.
   expect run(steps, is_roomy) >= 50
+}
+
+test "a store agrees with the model while its clock jumps both ways" (seed: Int, is_roomy: Bool) {
+  set_time_limit(120s)
+  var rng = random.new(seed), steps = List<Step>()
+  for _ in 0..40 {
+    for _ in 0..15 { steps.push(random_step(edit rng)) }
+    steps.push(:set_clock_back(u8(rng.below(30))))
+    for _ in 0..8 { steps.push(:send(rng.below(8), :tea)) }
+
+    // The small disk is now full. A call fails while the clock is ahead, and then it comes back.
+    jump = u8(rng.below(256))
+    steps.extend([:wait(jump), :fail_after(rng.below(8)), :expire, :set_clock_back(jump)])
+    for _ in 0..8 { steps.push(:finish(rng.below(8), 255)) }
+    steps.push(:wait(60))
+  }
+
+  expect run(steps, is_roomy) >= 30
 }
