@@ -1,4 +1,4 @@
-import ../device { Device }
+import ../device { Device, DeviceError }
 import ../outcomes { Settings, Store }
 import ../simulated_disk { SimulatedDisk }
 import ./helpers { ask, at, serve, start }
@@ -58,4 +58,45 @@ test "a crash at any point of a seal loses nothing" (seed: Int) {
   store = Store.open()
   for n in 0..30 { expect ask(edit store, "{n}", at(1h)) == "reply to {n}" }
   expect ask(edit store, "interrupted", at(1h)) == "unresolved"
+}
+
+test "opening fails if the disk stops at any point, and can then be tried again" {
+  var store = store_with_a_day_of_requests(1)
+  _ = start(edit store, "interrupted", at(23h))
+  before = copy Device.counts
+  store = Store.open()
+  for calls in 0..Device.counts.reads - before.reads + Device.counts.syncs - before.syncs {
+    Device.fail_after(calls)
+    expect Store.open() fails :disk_failed(_)
+    Device.lose_power(calls)
+  }
+
+  store = Store.open()
+  for hour in 0..24 {
+    expect ask(edit store, "{hour}-0", at(23h)) == "reply to {hour}-0"
+  }
+
+  expect ask(edit store, "interrupted", at(23h)) == "unresolved"
+}
+
+// Fails one read only, so that a later failure can't cover for a store that ignored it.
+type OneBadRead { reads_before: Int }
+
+OneBadRead is Device {
+  forward size, write, sync
+
+  fn read(edit self, offset: Size, edit into: [u8]) fails DeviceError {
+    @reads_before -= 1
+    if @reads_before == -1 { fail DeviceError { reason: "a bad read" } }
+    Device.read(offset, edit into)
+  }
+}
+
+test "opening never passes over a read that failed" {
+  _ = store_with_a_day_of_requests(1)
+  before = Device.counts.reads
+  _ = Store.open()
+  for reads_before in 0..Device.counts.reads - before {
+    with Device = OneBadRead { reads_before } { expect Store.open() fails :disk_failed(_) }
+  }
 }

@@ -8,18 +8,23 @@ import ../simulated_disk { SimulatedDisk }
 
 const settings = Settings { retention: 100s, slice: 20s, reply_room: 600 }
 
-type Key = Int where 0 <= it < 8
+// Steps name only eight keys, so that they often meet. A crowd uses the rest.
+const key_count = 8 + 150
+
+type Key = Int where 0 <= it < key_count
+type BusyKey = Int where 0 <= it < 8
 type Body = tea | coffee
 type Calls = Int where 0 <= it < 8
 
 type Step =
-  | send(Key, Body)
-  | finish(Key, u8)
-  | abandon(Key)
+  | send(BusyKey, Body)
+  | finish(BusyKey, u8)
+  | abandon(BusyKey)
   | wait(u8)
   | set_clock_back(u8)
   | expire
   | fail_after(Calls)
+  | fail_opening_after(Calls)
   | crash
   | lose_power(u8)
 
@@ -36,12 +41,24 @@ type World {
   is_roomy: Bool,
   now: Moment = Moment.epoch(),
   latest_finish: Moment = Moment.epoch(),
-  states: List<List<State>> = List.filled(8, [State.absent]),
+  states: List<List<State>>,
   tickets: Map<Int, Ticket> = Map(),
   replies_made: Int = 0,
+  // How many calls of the disk will succeed in each of the next attempts to open the store.
+  opening_faults: List<Size> = [],
 }
 
-fn key_bytes(key: Key) -> Text { "k".repeat(key * 30) }
+fn World.new(disk_size: Size, is_roomy: Bool, keys: Size) -> World {
+  var disk = SimulatedDisk.new(disk_size)
+  store = with Device = edit disk { Store.create(settings) }
+  World { disk, store, is_roomy, states: List.filled(keys, [State.absent]) }
+}
+
+fn key_bytes(key: Key) -> Text {
+  if key < 8 { "k".repeat(key * 30) } else { "{key}" }
+}
+
+fn key_of(ticket: Ticket) -> Int { ticket.key.to_int() else (ticket.key.size / 30) }
 
 fn fits(state: State, body: Body, answer: Answer, now: Moment, is_roomy: Bool) -> Bool {
   match state {
@@ -134,11 +151,25 @@ fn World.interrupt(edit self, key: Key) {
   }
 }
 
-fn World.recover(edit self, loses_power: Bool, seed: Int) {
+fn World.reopen(edit self, loses_power: Bool, seed: Int) {
   if loses_power { @disk.lose_power(seed) } else { @disk.restart() }
+  while @opening_faults.pop() is some(calls) {
+    @disk.fail_after(calls)
+    @store = with Device = edit @disk { Store.open() } catch :disk_failed(_) {
+      if seed % 3 == 0 { @disk.restart() } else { @disk.lose_power(seed) }
+      continue
+    }
+
+    return
+  }
+
   @store = with Device = edit @disk { Store.open() }
-  @tickets = Map.of(@store.unresolved(), ticket => (ticket.key.size / 30, ticket))
-  for key in 0..8 {
+}
+
+fn World.recover(edit self, loses_power: Bool, seed: Int) {
+  @reopen(loses_power, seed)
+  @tickets = Map.of(@store.unresolved(), ticket => (key_of(ticket), ticket))
+  for key in 0..@states.size {
     @interrupt(key)
     @states[key].retain(state => (state is :interrupted(_)) == @tickets.has(key))
     expect not @states[key].is_empty()
@@ -157,6 +188,7 @@ fn World.take_step(edit self, step: Step) {
     :set_clock_back(seconds) => @now -= Int(seconds) * 1s
     :expire => @expire()
     :fail_after(calls) => @disk.fail_after(calls)
+    :fail_opening_after(calls) => @opening_faults.push(calls)
     :crash => @recover(false, 0)
     :lose_power(seed) => @recover(true, seed)
   }
@@ -164,9 +196,7 @@ fn World.take_step(edit self, step: Step) {
 
 // The small disk is often full. The larger one never is, but a long run still laps it.
 fn run(steps: [Step], is_roomy: Bool) -> Int {
-  var disk = SimulatedDisk.new(if is_roomy { 30_000 } else { 6000 })
-  store = with Device = edit disk { Store.create(settings) }
-  var world = World { disk, store, is_roomy }
+  var world = World.new(if is_roomy { 30_000 } else { 6000 }, is_roomy, keys: 8)
   for step in steps { world.take_step(step) }
   world.recover(true, 0)
   for key in 0..8 { world.send(key, :tea) }
@@ -182,14 +212,15 @@ test "a store agrees with the model" (steps: List<Step>, is_roomy: Bool) {
 }
 
 fn random_step(edit rng: random.Rng) -> Step {
-  match rng.below(20) {
+  match rng.below(21) {
     0..=6 => :send(rng.below(8), Body.all[rng.below(2)])
     7..=11 => :finish(rng.below(8), u8(rng.below(256)))
     12..=14 => :wait(u8(rng.below(4) * 10))
     15 => :abandon(rng.below(8))
     16 => :expire
     17 => :fail_after(rng.below(8))
-    18 => :crash
+    18 => :fail_opening_after(rng.below(8))
+    19 => :crash
     else => :lose_power(u8(rng.below(256)))
   }
 }
@@ -219,4 +250,36 @@ test "a store agrees with the model while its clock jumps both ways" (seed: Int,
   }
 
   expect run(steps, is_roomy) >= 30
+}
+
+// Sends each of the crowd's requests and finishes nearly all, and returns how many it finished.
+fn World.serve_crowd(edit self, edit rng: random.Rng) -> Int {
+  before = @replies_made
+  for key in 8..key_count {
+    @send(key, Body.all[rng.below(2)])
+    if rng.below(10) > 0 { @finish(key, u8(rng.below(10))) }
+    if rng.below(100) == 0 { @disk.fail_after(rng.below(8)) }
+  }
+
+  @replies_made - before
+}
+
+test "a store agrees with the model when its indexes have several pages" (seed: Int) {
+  set_time_limit(120s)
+  var rng = random.new(seed), world = World.new(150_000, is_roomy: true, key_count)
+  var large_generations = 0
+  for round in 0..18 {
+    // Only new keys add replies, so every third crowd waits until all have expired.
+    if round % 3 == 0 { world.take_step(:wait(121)) }
+
+    // A page holds 42 entries.
+    if world.serve_crowd(edit rng) > 2 * 42 { large_generations += 1 }
+    for step in [Step.wait(40), :fail_opening_after(rng.below(8)), :fail_after(rng.below(8))] {
+      world.take_step(step)
+    }
+
+    for _ in 0..5 { world.take_step(random_step(edit rng)) }
+  }
+
+  expect large_generations >= 6
 }
