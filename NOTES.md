@@ -31,6 +31,7 @@
 - A full disk refuses new keys with `:full`, and still answers known ones. Nothing is dropped early
   to make room.
 - A `begin` that fails on a write may have been recorded, and is then unresolved after reopening.
+  Opening settles for good whether a failed call was recorded, and may write to the disk to do so.
 - The caller's clock is trusted. One that goes back expires nothing early, and doesn't bring back
   what has expired. One that jumps ahead expires replies by the time that it shows. A reply that's
   stamped later than those that follow it keeps them all on the disk until its own period has passed.

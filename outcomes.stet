@@ -74,6 +74,7 @@ pub fn Store.open() -> Store fails Problem uses device.Device {
 
   volume.resume_at(tail)
   sealed = generation.read_sealed(volume)
+  journal.erase_torn_record(edit volume)
   Store { volume, unfinished, current, sealed }
 }
 

@@ -73,6 +73,10 @@ pub fn replay(volume: Volume, start: Size, visit: fn(Record, Extent)) -> Size fa
   position
 }
 
+// A torn record has to stay torn. If its header were left, the next write to tear there could
+// supply the bytes that it lacks, and bring back a record that the store had denied.
+pub fn erase_torn_record(edit volume: Volume) fails Problem { volume.erase_past_tail(header_size) }
+
 // Each record is synced before the next is written, so a crash can only tear the last. If a header
 // follows a broken record, ending the log there would forget requests that were answered.
 fn check_nothing_follows(volume: Volume, position: Size) fails Problem {

@@ -96,14 +96,24 @@ pub fn Volume.append(edit self, bytes: [u8]) -> Extent fails Problem {
   extent = Extent { position: @tail, size: bytes.size }
   if bytes.is_empty() { return extent }
 
-  (offset, first_size) = place(@root.capacity, extent)
+  @write_at_tail(bytes)
+  @tail = extent.end()
+  extent
+}
+
+// Makes sure that the free room begins with this many zeros, or is all zeros if it's smaller.
+pub fn Volume.erase_past_tail(edit self, size: Size) fails Problem {
+  bytes = @read(Extent { position: @tail, size: min(size, @room()) })
+  if bytes.any(byte => byte != 0) { @write_at_tail(List.filled(bytes.size, u8(0))) }
+}
+
+fn Volume.write_at_tail(edit self, bytes: [u8]) fails Problem {
+  (offset, first_size) = place(@root.capacity, Extent { position: @tail, size: bytes.size })
   @is_in_doubt = true
   write_at(offset, bytes[..first_size])
   if first_size < bytes.size { write_at(roots.area_size, bytes[first_size..]) }
   sync()
   @is_in_doubt = false
-  @tail = extent.end()
-  extent
 }
 
 // Replaces the root, with one write.

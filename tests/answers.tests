@@ -122,3 +122,20 @@ test "keys and replies of megabytes come back, from the journal and from a seale
     }
   }
 }
+
+// The second write lands where the first did, and may supply just the sectors that it lacked. The
+// first reply would then come back with its old time, and expire at once.
+test "two torn writes of a reply never make its request new" {
+  var store = Store.create()
+  ticket = start(edit store, "a", now)
+  reply = "r".repeat(600)
+  for time in [now, at(48h)] {
+    Device.fail_after(1)
+    expect store.finish(ticket, reply, time) fails :disk_failed(_)
+    Device.lose_power(each(0..16))
+    store = Store.open()
+    answer = ask(edit store, "a", time)
+    if answer == reply { return }
+    expect answer == "unresolved"
+  }
+}
