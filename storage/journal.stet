@@ -22,7 +22,7 @@ const reply_kind: u8 = 2
 // The bytes that a record takes beside its key and its reply.
 pub const overhead = header_size + 1 + 8 + 32 + 8
 
-// How much a replay reads at a time, and how far past a broken header it looks for another.
+// How much a replay reads at a time, and how far past the log's end it always looks for a header.
 const window_size = 1 << 20
 
 // The SHA-256 of a request's body.
@@ -79,11 +79,29 @@ pub fn erase_torn_record(edit volume: Volume) fails Problem { volume.erase_past_
 
 // Each record is synced before the next is written, so a crash can only tear the last. If a header
 // follows a broken record, ending the log there would forget requests that were answered.
-fn check_nothing_follows(volume: Volume, position: Size) fails Problem {
-  bytes = volume.read(Extent { position, size: min(window_size, volume.limit() - position) })
-  for at in 0..bytes.size {
-    if size_in_header(bytes[at..], volume.root.secret, position + at) is not none { fail :damaged }
+fn check_nothing_follows(volume: Volume, start: Size) fails Problem {
+  secret = volume.root.secret
+
+  // The windows overlap, so that each header is whole in one of them.
+  for position in start..volume.limit() by window_size - header_size {
+    bytes = volume.read(Extent { position, size: min(window_size, volume.limit() - position) })
+    for at in 0..bytes.size {
+      if size_in_header(bytes[at..], secret, position + at) is not none { fail :damaged }
+    }
+
+    // A broken header's record could be of any size, so then all the free room has to be searched.
+    if position == start and not has_part_of_header(bytes, secret, start) { return }
   }
+}
+
+// True if the bytes begin with the right position, or with a header that lacks only that.
+fn has_part_of_header(bytes: [u8], secret: Secret, position: Size) -> Bool {
+  // A blank disk would pass for position 0.
+  if bytes.size < header_size or bytes[..header_size].all(byte => byte == 0) { return false }
+
+  var mended = copy bytes[..header_size]
+  mended.store_le32(0, u32.wrap(position))
+  bytes.starts_with(mended) or size_in_header(mended, secret, position) is not none
 }
 
 fn encode(record: Record, secret: Secret, position: Size) -> List<u8> {

@@ -1,9 +1,8 @@
 import ../device { Device }
 import ../outcomes { Settings, Store }
 import ../simulated_disk { SimulatedDisk }
+import ../storage/journal
 import ./helpers { ask, at, serve, start }
-
-with Device = SimulatedDisk.new(4000)
 
 // Gives "damaged" for a request that the store refuses to answer.
 fn answers_after_opening() -> List<Text> {
@@ -13,21 +12,86 @@ fn answers_after_opening() -> List<Text> {
   })
 }
 
-test "no damaged byte gives an earlier request a wrong answer" {
-  var store = Store.create(Settings { reply_room: 20 })
-  _ = start(edit store, "carried", at(0s))
-  serve(edit store, "sealed", at(0s))
-  _ = start(edit store, "interrupted", at(1h))
-  serve(edit store, "recent", at(1h))
-
-  // Damage to the very last record can't be told from a write that a crash tore.
-  _ = start(edit store, "last", at(1h))
-  right: List<Text> = ["unresolved", "reply to sealed", "unresolved", "reply to recent"]
-  expect answers_after_opening() == right
-
-  for offset in 0..4000 {
-    Device.damage(offset)
-    for n, answer in answers_after_opening() { expect answer == right[n] or answer == "damaged" }
-    Device.damage(offset)
+fn damage_each_byte(disk: SimulatedDisk, right: [Text]) {
+  with Device = copy disk { expect answers_after_opening() == right }
+  for offset in 0..disk.bytes.size {
+    var damaged = copy disk
+    damaged.damage(offset)
+    answers = with Device = edit damaged { answers_after_opening() }
+    for n, answer in answers { expect answer == right[n] or answer == "damaged" }
   }
+}
+
+test "no damaged byte gives an earlier request a wrong answer" {
+  var disk = SimulatedDisk.new(4000)
+  with Device = edit disk {
+    var store = Store.create(Settings { reply_room: 20 })
+    _ = start(edit store, "carried", at(0s))
+    serve(edit store, "sealed", at(0s))
+    _ = start(edit store, "interrupted", at(1h))
+    serve(edit store, "recent", at(1h))
+
+    // Damage to the very last record can't be told from a write that a crash tore.
+    _ = start(edit store, "last", at(1h))
+  }
+
+  damage_each_byte(disk, ["unresolved", "reply to sealed", "unresolved", "reply to recent"])
+}
+
+// Sends the log round its ring, and lets all of those requests expire.
+fn lapped_store(laps: Size, further_bytes: Size) -> Store {
+  var store = Store.create(Settings { reply_room: 20 })
+  sizes = List.filled(2 * laps, Device.size() / 2) + [further_bytes / 2, further_bytes / 2]
+  for n, size in sizes {
+    now = at((n - sizes.size) * 48h)
+    store.finish(start(edit store, "expired", now), "x".repeat(size), now)
+  }
+
+  store
+}
+
+test "no damaged byte gives a wrong answer on a lapped disk, wherever the ring ends" {
+  set_time_limit(120s)
+  long_reply = "over a sector ".repeat(45)
+  var disk = SimulatedDisk.new(5000)
+  with Device = edit disk {
+    var store = lapped_store(laps: 2, further_bytes: 200 * each(0..15))
+    _ = start(edit store, "carried", at(0s))
+    store.finish(start(edit store, "sealed", at(0s)), "1 {long_reply}", at(0s))
+    _ = start(edit store, "interrupted", at(1h))
+    store.finish(start(edit store, "recent", at(1h)), "2 {long_reply}", at(1h))
+    _ = start(edit store, "last", at(1h))
+  }
+
+  damage_each_byte(disk, ["unresolved", "1 {long_reply}", "unresolved", "2 {long_reply}"])
+}
+
+test "damage to a record of megabytes doesn't end the log, and make the requests after it new" {
+  set_time_limit(120s)
+  var disk = SimulatedDisk.new(2 << 20)
+  with Device = edit disk {
+    var store = lapped_store(laps: each(0, 1), further_bytes: 0)
+    store.finish(start(edit store, "huge", at(0s)), "r".repeat(1_200_000), at(0s))
+    serve(edit store, "later", at(0s))
+  }
+
+  // These are the record's header, its fields, its key and the start of its reply.
+  key_at = disk.bytes.find_bytes("hugerrrr") else panic("the reply was recorded")
+  for offset in key_at - journal.overhead..key_at + 8 {
+    disk.damage(offset)
+    with Device = edit disk { expect Store.open() fails :damaged }
+    disk.damage(offset)
+  }
+}
+
+test "opening a store that isn't damaged doesn't search all its free room" {
+  var disk = SimulatedDisk.new(16 << 20)
+  with Device = edit disk {
+    var store = Store.create()
+    if each(false, true) { serve(edit store, "a", at(0s)) }
+  }
+
+  before = disk.counts.reads
+  with Device = edit disk { _ = Store.open() }
+  expect disk.counts.reads - before == 4
 }
