@@ -12,7 +12,7 @@ import ./settings { Settings, put_settings, read_settings }
 import ./volume { Extent }
 
 const magic: [u8] = "outcome1"
-const copy_size = 512
+pub const copy_size = 512
 pub const slot_size = 2 * copy_size
 pub const area_size = 2 * slot_size
 

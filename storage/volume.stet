@@ -56,6 +56,7 @@ pub fn open() -> Volume fails Problem {
   sync()
   root = read_root()
   if Device.size() != roots.area_size + root.capacity { fail :disk_resized }
+  mend_copies(root)
   Volume { root, tail: root.head }
 }
 
@@ -146,6 +147,20 @@ fn read_root() -> Root fails Problem {
 fn write_root(root: Root) fails Problem {
   write_at(root.offset(), root.slot_bytes())
   sync()
+}
+
+// A crash or damage may have left only one of the root's copies whole. This writes just the other,
+// so that another crash can't lose both.
+fn mend_copies(root: Root) fails Problem {
+  right = root.slot_bytes()
+  var found = [u8(0); roots.slot_size]
+  read_at(root.offset(), edit found)
+  for at in 0..roots.slot_size by roots.copy_size {
+    end = at + roots.copy_size
+    if found[at..end] == right[at..end] { continue }
+    write_at(root.offset() + at, right[at..end])
+    sync()
+  }
 }
 
 fn read_at(offset: Size, edit into: [u8]) fails Problem {

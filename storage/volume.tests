@@ -36,11 +36,23 @@ test "one damaged byte doesn't bring back an older root" {
   var volume = new_volume()
   _ = volume.append("abc")
   volume.commit(Root { ..volume.root, head: 3 })
+  undamaged = copy Device.bytes
   for offset in 0..roots.area_size {
     Device.damage(offset)
     expect open().root == volume.root
-    Device.damage(offset)
+    Device.write(offset, undamaged[offset..offset + 1])
   }
+}
+
+test "one damaged byte doesn't undo a root that a crash left half written" {
+  var volume = new_volume()
+  _ = volume.append("abc")
+  Device.fail_after(0)
+  expect volume.commit(Root { ..volume.root, head: 3 }) fails :disk_failed(_)
+  Device.restart()
+  expect open().root.head == 3
+  Device.damage(each(0..roots.slot_size))
+  expect open().root.head == 3
 }
 
 test "a store is never created over another, even a damaged one" {

@@ -93,5 +93,5 @@ test "opening a store that isn't damaged doesn't search all its free room" {
 
   before = disk.counts.reads
   with Device = edit disk { _ = Store.open() }
-  expect disk.counts.reads - before == 4
+  expect disk.counts.reads - before == 5
 }
