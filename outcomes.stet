@@ -6,6 +6,8 @@
 
 pub module
 
+part rules
+
 import sha256
 import siphash
 import ./device
@@ -17,7 +19,7 @@ import ./storage/reserve { Load }
 import ./storage/root { Root }
 import ./storage/settings
 import ./storage/table { Entry }
-import ./storage/unfinished { Intention, Unfinished }
+import ./storage/unfinished { Intention, Unfinished, carried_overhead }
 import ./storage/volume as volumes { Extent, Volume }
 
 pub type Period = settings.Period
@@ -46,6 +48,10 @@ pub unique type Store {
   // The oldest is first.
   sealed: List<Sealed>,
 }
+  // No call uses up the reserve, even one that fails, unless the store then has to be opened again.
+  claim every pub method {
+    if (old self).has_reserve() { @has_reserve() or @volume.is_in_doubt }
+  }
 
 // A reply that was read back, and the body that it answered.
 data Remembered { fingerprint: Fingerprint, reply: List<u8> }
@@ -61,6 +67,8 @@ pub fn Store.create(settings: Settings = Settings {}) -> Store fails Problem
 
 // Opens the disk's store. Every request that had begun and not finished is now unresolved.
 pub fn Store.open() -> Store fails Problem uses device.Device {
+  tested claim if succeeds { result.has_reserve() }
+
   var volume = volumes.open()
   var unfinished = Unfinished.read_carried(volume), current = Current.new()
   tail = journal.replay(volume, volume.root.carried.end(), (record, extent) => {
@@ -124,6 +132,11 @@ pub fn Store.begin(edit self, key: [u8], body: [u8], now: Moment) -> Answer fail
 // ticket can be used again.
 pub fn Store.finish(edit self, ticket: Ticket, reply: [u8], now: Moment) fails Problem
     uses device.Device {
+  // A full disk never refuses a reply that fits its room.
+  claim if (old self).has_reserve() and reply.size <= (old @volume).root.settings.reply_room {
+    never fails :full
+  }
+
   claim if succeeds { journal.append returned _ }
   claim if succeeds {
     after device.Device.write returned _ { device.Device.sync returned _ }
@@ -162,6 +175,9 @@ pub fn Store.unresolved(self) -> List<Ticket> {
 // `begin` and `finish` do this themselves, so it's only needed to move the work to a quiet moment.
 pub fn Store.expire(edit self, now: Moment) fails Problem uses device.Device {
   claim identical(@unfinished, old @unfinished)
+  claim @volume.has_settings_of(old @volume)
+  claim if succeeds { not @volume.is_in_doubt }
+  claim if (old self).has_reserve() { never fails :full }
 
   if @volume.is_in_doubt { fail :needs_reopening }
   if @should_seal(now) { @seal(now) }
@@ -186,6 +202,7 @@ fn Store.has_every_reply_expired(self, now: Moment) -> Bool {
 
 fn Store.drop_expired(edit self, now: Moment) fails Problem {
   claim device.Device.write.calls.size <= 1 and device.Device.read never called
+  claim if (old self).has_reserve() { @has_reserve() }
 
   // It drops generations whose latest reply is past its period, up to the first whose isn't.
   spec before = old @sealed
@@ -202,6 +219,16 @@ fn Store.drop_expired(edit self, now: Moment) fails Problem {
 
 // Until the root is written, the seal is only bytes past the last record, which a replay ignores.
 fn Store.seal(edit self, now: Moment) fails Problem {
+  proved require @should_seal(now) and not @volume.is_in_doubt
+  claim identical(@unfinished, old @unfinished)
+  claim @volume.has_settings_of(old @volume)
+  claim if succeeds { not @volume.is_in_doubt }
+  claim if (old self).has_reserve() { never fails :full }
+
+  // The reserve is whole as soon as the one root is written, so a crash can't find it short.
+  claim Volume.commit.calls.size <= 1
+  claim if (old self).has_reserve() { @has_reserve() or @volume.is_in_doubt }
+
   var out = List<u8>()
   sealed = @current.seal(@volume, edit out)
   carried = @unfinished.carry(@volume.tail, edit out)

@@ -37,6 +37,8 @@ pub fn Filter.add(edit self, probe: Probe) {
     if (old self).may_have(other) { @may_have(other) }
   }
 
+  claim @size_on_disk() == (old self).size_on_disk()
+
   at = @block_for(probe)
   @blocks[at] = with_bits(@blocks[at], probe.mask)
 }
@@ -52,7 +54,11 @@ pub fn Filter.prefetch(self, probe: Probe) { @blocks.prefetch(@block_for(probe))
 // The bytes that `put` writes for a filter that was made with this many bits.
 pub fn stored_size(bits: Size) -> Int { 8 + block_size * block_count(bits) }
 
+pub spec fn Filter.size_on_disk(self) -> Int { 8 + block_size * @blocks.size }
+
 pub fn Filter.put(self, edit out: List<u8>) {
+  claim out.size == old out.size + @size_on_disk()
+
   fields.put_number(edit out, block_size * @blocks.size)
   for block in @blocks { out.put_le32s(block, word => word) }
 }

@@ -19,6 +19,7 @@ pub data Span { first: Moment, latest: Moment }
 
 // The generation that's taking replies.
 pub type Current { pub readonly replies: Table, pub readonly span: Span? }
+  claim (@span is none) == (@replies.size == 0)
 
 pub type Sealed {
   pub readonly summary: Extent,
@@ -26,6 +27,8 @@ pub type Sealed {
   pub readonly filter: Filter,
   pub readonly index: Index,
 }
+
+pub spec fn Sealed.end(self) -> Int { @summary.position + @summary.size }
 
 pub fn Current.new() -> Current { Current { replies: Table.new(), span: none } }
 
@@ -46,10 +49,19 @@ pub fn Current.has_expired(self, settings: Settings, now: Moment) -> Bool {
 
 // Puts the index pages and the summary in `out`, which has to be appended at the volume's tail.
 pub fn Current.seal(self, volume: Volume, edit out: List<u8>) -> Sealed {
+  claim out.size == old out.size + seal_size(volume.root.settings, @replies.size)
+  claim result.end() == volume.tail + out.size
+
   span = @span else panic("only a generation with a reply is sealed")
   entries = @replies.sorted_entries()
   var filter = Filter.new(filter_bits(volume.root.settings, entries.size))
-  for entry in entries { filter.add(Probe.new(entry.hash)) }
+  for entry in entries {
+    invariant filter.size_on_disk()
+      == filters.stored_size(filter_bits(volume.root.settings, entries.size))
+
+    filter.add(Probe.new(entry.hash))
+  }
+
   index = indexes.build(entries, volume.tail, edit out)
 
   summary_at = out.size

@@ -14,20 +14,37 @@ pub type Index { pages: Extent, first_hashes: List<u64> }
 
 // Adds the pages for some sorted entries to `out`, whose first byte will be written at `start`.
 pub fn build(entries: [Entry], start: Size, edit out: List<u8>) -> Index {
+  claim out.size + result.size_in_summary() == old out.size + stored_size(entries.size)
+
   pages_at = out.size
   var first_hashes = List<u64>()
-  for page in entries.chunks(page_entries) {
-    first_hashes.push(page[0].hash)
-    page_at = out.size
-    for entry in page {
-      out.put_le64(entry.hash)
-      entry.extent.put(edit out)
-    }
+  for page in 0..entries.size.ceil_div(page_entries) {
+    invariant first_hashes.size == page
+    invariant out.size
+      == pages_at
+        + entry_size * min(page * page_entries, entries.size)
+        + fields.checksum_size * page
 
-    fields.put_checksum(edit out, position: start + page_at, from: page_at)
+    first = page * page_entries
+    first_hashes.push(entries[first].hash)
+    put_page(entries[first..min(first + page_entries, entries.size)], start, edit out)
   }
 
   Index { pages: Extent { position: start + pages_at, size: out.size - pages_at }, first_hashes }
+}
+
+fn put_page(entries: [Entry], start: Size, edit out: List<u8>) {
+  claim out.size == old out.size + entry_size * entries.size + fields.checksum_size
+
+  page_at = out.size
+  for at, entry in entries {
+    invariant out.size == page_at + entry_size * at
+
+    out.put_le64(entry.hash)
+    entry.extent.put(edit out)
+  }
+
+  fields.put_checksum(edit out, position: start + page_at, from: page_at)
 }
 
 // The bytes that `build` and `put` write between them.
@@ -35,7 +52,11 @@ pub fn stored_size(entry_count: Size) -> Int {
   entry_size * entry_count + (fields.checksum_size + 8) * entry_count.ceil_div(page_entries) + 16
 }
 
+pub spec fn Index.size_in_summary(self) -> Int { 16 + 8 * @first_hashes.size }
+
 pub fn Index.put(self, edit out: List<u8>) {
+  claim out.size == old out.size + @size_in_summary()
+
   @pages.put(edit out)
   out.put_le64s(@first_hashes, hash => hash)
 }

@@ -13,16 +13,21 @@ fn Entry.is_vacant(self) -> Bool { @extent.size == 0 }
 
 // The slots are probed in order, and at least a quarter of them are vacant.
 pub type Table { slots: List<Entry>, pub readonly size: Size }
+  claim @size == @slots.count(entry => not entry.is_vacant())
 
 pub fn Table.new() -> Table { Table { slots: List.filled(16, vacant), size: 0 } }
 
 pub fn Table.add(edit self, entry: Entry) {
   require entry.extent.size > 0
+  claim @size == old @size + 1
 
   @size += 1
   if 4 * @size > 3 * @slots.size {
     var larger = List.filled(2 * @slots.size, vacant)
-    for moved in @slots {
+    for at, moved in @slots {
+      invariant larger.count(slot => not slot.is_vacant())
+        == @slots[..at].count(slot => not slot.is_vacant())
+
       if not moved.is_vacant() { put(edit larger, moved) }
     }
 
@@ -47,14 +52,22 @@ pub fn Table.find<T: Owned>(self, hash: u64, inspect: fn(Extent) -> T? fails Pro
 }
 
 pub fn Table.sorted_entries(self) -> List<Entry> {
+  claim result.size == @size
+
   var entries = @slots.filter(entry => not entry.is_vacant())
   entries.sort_by(entry => entry.hash)
   entries
 }
 
 fn put(edit slots: [Entry], entry: Entry) {
+  proved require not entry.is_vacant()
+  claim slots.count(slot => not slot.is_vacant())
+    == (old slots).count(slot => not slot.is_vacant()) + 1
+
   var at = home(slots, entry.hash)
   for _ in 0..slots.size {
+    invariant slots == old slots
+
     if slots[at].is_vacant() {
       slots[at] = entry
       return

@@ -6,6 +6,9 @@ import ./journal { Fingerprint, Record }
 import ./problem { Problem }
 import ./volume { Extent, Volume }
 
+// The bytes that a request's copy takes beside its key.
+pub const carried_overhead = 32 + 8 + 8 + 8
+
 pub data Intention {
   fingerprint: Fingerprint,
   began: Moment,
@@ -25,6 +28,7 @@ pub fn Intention.of(record: Record, extent: Extent, is_running: Bool) -> Intenti
 }
 
 pub type Unfinished { pub readonly by_key: Map<List<u8>, Intention>, pub readonly key_bytes: Size }
+  claim @key_bytes == @by_key.entry_list().sum(entry => entry.key.size)
 
 pub fn Unfinished.new() -> Unfinished { Unfinished { by_key: Map(), key_bytes: 0 } }
 
@@ -40,13 +44,21 @@ pub fn Unfinished.abandon(edit self, key: [u8]) { @by_key[key].is_running = fals
 
 // The bytes that `carry` writes for this many requests.
 pub fn carried_size(count: Size, key_bytes: Size) -> Int {
-  (32 + 8 + 8 + 8) * count + key_bytes + fields.checksum_size
+  carried_overhead * count + key_bytes + fields.checksum_size
 }
 
 // Adds the copy for a new generation to `out`, whose first byte will be written at `start`.
 pub fn Unfinished.carry(self, start: Size, edit out: List<u8>) -> Extent {
+  claim result.position == start + old out.size and out.size == old out.size + result.size
+  claim result.size == carried_size(@by_key.size, @key_bytes)
+
   from = out.size
   for key, intention in @by_key {
+    invariant out.size
+        + carried_overhead * _rest.size()
+        + _rest.entry_list().sum(entry => entry.key.size)
+      == from + carried_overhead * @by_key.size + @key_bytes
+
     out.extend(intention.fingerprint)
     fields.put_moment(edit out, intention.began)
     fields.put_number(edit out, intention.serial)

@@ -31,6 +31,13 @@ pub type Volume {
   pub readonly is_in_doubt: Bool = false,
 }
 
+// True if the two have the same values for all that's chosen when a store is created.
+pub spec fn Volume.has_settings_of(self, other: Volume) -> Bool {
+  @root.settings == other.root.settings
+    and @root.secret == other.root.secret
+    and @root.capacity == other.root.capacity
+}
+
 pub fn create(settings: Settings, secret: Secret) fails Problem {
   is_blank = {
     _ = read_root()
