@@ -98,6 +98,15 @@ pub fn Store.begin(edit self, key: [u8], body: [u8], now: Moment) -> Answer fail
     after device.Device.write returned _ { device.Device.sync returned _ }
   }
 
+  // The intention that's recorded is this request's.
+  claim before journal.append(_, record) {
+    record.key == key and record.fingerprint == sha256.sha256(body) and record.reply is none
+  }
+
+  claim if succeeds and result is :new(ticket) {
+    ticket.key == key and @unfinished.by_key.get(key)?.fingerprint == sha256.sha256(body)
+  }
+
   // An unfinished request is never offered again, however much time has passed.
   claim if succeeds and (old @unfinished).by_key.get(key) is some(intention) {
     if intention.fingerprint != sha256.sha256(body) {
@@ -135,6 +144,14 @@ pub fn Store.finish(edit self, ticket: Ticket, reply: [u8], now: Moment) fails P
   // A full disk never refuses a reply that fits its room.
   claim if (old self).has_reserve() and reply.size <= (old @volume).root.settings.reply_room {
     never fails :full
+  }
+
+  // The record has this reply and time, and the key and body that the request began with.
+  claim before journal.append(_, record) {
+    record.key == ticket.key
+      and record.fingerprint == (old @unfinished).by_key.get(ticket.key)?.fingerprint
+      and record.time == now
+      and record.reply == reply
   }
 
   claim if succeeds { journal.append returned _ }

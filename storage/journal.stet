@@ -34,8 +34,35 @@ pub data Record { key: [u8], fingerprint: Fingerprint, time: Moment, reply: [u8]
 
 pub fn Record.size(self) -> Int { overhead + @key.size + (@reply?.size else 0) }
 
+// True if the bytes after the header are this record's fields.
+pub spec fn spells(bytes: [u8], record: Record) -> Bool {
+  opaque
+
+  key_end = overhead + record.key.size
+  key_end <= bytes.size
+    and Int.wrap(bytes.load_le64(header_size + 1)) == record.time.micros()
+    and bytes[header_size + 9..header_size + 41] == record.fingerprint[..]
+    and Int.wrap(bytes.load_le64(header_size + 41)) == record.key.size
+    and bytes[overhead..key_end] == record.key
+    and match record.reply {
+      none => bytes[header_size] == intention_kind
+      some(reply) => bytes[header_size] == reply_kind and bytes[key_end..] == reply
+    }
+}
+
+// No bytes can be read as two different records.
+pub proof fn spells_one_record(bytes: [u8], a: Record, b: Record) {
+  claim if spells(bytes, a) and spells(bytes, b) { a == b }
+}
+
+// A record reads back as it was written, and isn't taken for damage.
+pub proof fn reads_back(record: Record, secret: Secret, position: Size) {
+  claim decode(encode(record, secret, position), secret, position) == record
+}
+
 pub fn append(edit volume: Volume, record: Record) -> Extent fails Problem {
   claim if succeeds { Device.write returned _ }
+  claim before Volume.append(_, bytes) { spells(bytes, record) }
 
   bytes = encode(record, volume.root.secret, volume.tail)
   volume.append(bytes)
@@ -43,10 +70,12 @@ pub fn append(edit volume: Volume, record: Record) -> Extent fails Problem {
 
 // Checks and decodes the bytes of a record that was once synced at `position`.
 pub fn decode(bytes: [u8], secret: Secret, position: Size) -> Record fails Problem {
-  if size_in_header(bytes, secret, position) != bytes.size or not has_whole_payload(bytes) {
-    fail :damaged
+  claim if succeeds { spells(bytes, result) }
+  claim every record: Record {
+    if spells(bytes, record) and is_whole(bytes, secret, position) { succeeds }
   }
 
+  if not is_whole(bytes, secret, position) { fail :damaged }
   decode_payload(bytes[header_size..])
 }
 
@@ -105,6 +134,9 @@ fn has_part_of_header(bytes: [u8], secret: Secret, position: Size) -> Bool {
 }
 
 fn encode(record: Record, secret: Secret, position: Size) -> List<u8> {
+  claim spells(result, record) and result.size == record.size()
+  claim is_whole(result, secret, position)
+
   var out = List<u8>()
   out.reserve_exact(record.size())
   out.grow_by(header_size, 0)
@@ -146,6 +178,10 @@ fn size_in_header(bytes: [u8], secret: Secret, position: Size) -> Size? {
 
 fn tag(header: [u8], secret: Secret, position: Size) -> u64 {
   siphash.siphash13(secret, u64(position), header[..tag_offset])
+}
+
+fn is_whole(bytes: [u8], secret: Secret, position: Size) -> Bool {
+  size_in_header(bytes, secret, position) == bytes.size and has_whole_payload(bytes)
 }
 
 fn has_whole_payload(bytes: [u8]) -> Bool {
