@@ -288,12 +288,20 @@ fn Store.recall(self, key: [u8], hash: u64) -> Remembered? fails Problem {
   probe = Probe.new(hash)
   for sealed in @sealed { sealed.filter.prefetch(probe) }
 
-  recent = @current.replies.find(hash, extent => read_reply(@volume, extent, key))
+  recent = find_reply(@volume, @current.replies.extents_with(hash), key)
   if recent is not none { return recent }
   for sealed in reverse @sealed {
     if not sealed.filter.may_have(probe) { continue }
     older = sealed.index.find(@volume, hash, extent => read_reply(@volume, extent, key))
     if older is not none { return older }
+  }
+
+  none
+}
+
+fn find_reply(volume: Volume, extents: [Extent], key: [u8]) -> Remembered? fails Problem {
+  for extent in extents {
+    if read_reply(volume, extent, key) is some(found) { return found }
   }
 
   none

@@ -1,7 +1,6 @@
 // The hash table that finds the current generation's replies. It holds no keys, so a search offers
 // every record whose key has the same hash.
 
-import ./problem { Problem }
 import ./volume { Extent }
 
 pub data Entry { hash: u64, extent: Extent }
@@ -12,61 +11,101 @@ const vacant = Entry { hash: 0, extent: Extent { position: 0, size: 0 } }
 fn Entry.is_vacant(self) -> Bool { @extent.size == 0 }
 
 // The slots are probed in order, and at least a quarter of them are vacant.
-pub type Table { slots: List<Entry>, pub readonly size: Size }
-  claim @size == @slots.count(entry => not entry.is_vacant())
+pub type Table { slots: List<Entry>, pub readonly size: Size } where slots.size > 0
+  claim @size == taken_count(@slots)
+  claim has_no_gaps(@slots)
 
-pub fn Table.new() -> Table { Table { slots: List.filled(16, vacant), size: 0 } }
+pub spec fn Table.has(self, entry: Entry) -> Bool { not entry.is_vacant() and @slots.has(entry) }
+
+pub fn Table.new() -> Table {
+  claim result.size == 0 and every entry: Entry { not result.has(entry) }
+
+  Table { slots: List.filled(16, vacant), size: 0 }
+}
 
 pub fn Table.add(edit self, entry: Entry) {
   require entry.extent.size > 0
   claim @size == old @size + 1
+  claim every other: Entry { @has(other) == (other == entry or (old self).has(other)) }
 
   @size += 1
-  if 4 * @size > 3 * @slots.size {
-    var larger = List.filled(2 * @slots.size, vacant)
-    for at, moved in @slots {
-      invariant larger.count(slot => not slot.is_vacant())
-        == @slots[..at].count(slot => not slot.is_vacant())
-
-      if not moved.is_vacant() { put(edit larger, moved) }
-    }
-
-    @slots = larger
-  }
-
+  if 4 * @size > 3 * @slots.size { @slots = doubled(@slots) }
   put(edit @slots, entry)
 }
 
-// Returns the first thing that `inspect` finds in a record with this hash.
-pub fn Table.find<T: Owned>(self, hash: u64, inspect: fn(Extent) -> T? fails Problem) -> T?
-    fails Problem {
-  var at = home(@slots, hash)
-  for _ in 0..@slots.size {
+// Returns the place of each record whose key has this hash.
+pub fn Table.extents_with(self, hash: u64) -> List<Extent> {
+  claim every extent: Extent { result.has(extent) == @has(Entry { hash, extent }) }
+
+  var extents = List<Extent>(), at = home(@slots.size, hash)
+  for probes in 0..@slots.size {
+    invariant 0 <= at < @slots.size
+    invariant probes == @slots.size or probes == probes_before(@slots.size, hash, at)
+    invariant every extent in extents { @has(Entry { hash, extent }) }
+    invariant every slot, seen in @slots {
+      if seen.hash == hash and probes_before(@slots.size, hash, slot) < probes {
+        extents.has(seen.extent)
+      }
+    }
+
     entry = @slots[at]
     if entry.is_vacant() { break }
-    if entry.hash == hash and inspect(entry.extent) is some(found) { return found }
+    if entry.hash == hash { extents.push(entry.extent) }
     at = next(@slots, at)
   }
 
-  none
+  extents
 }
 
 pub fn Table.sorted_entries(self) -> List<Entry> {
-  claim result.size == @size
+  claim result.size == @size and is_sorted(result)
+  claim every entry: Entry { result.has(entry) == @has(entry) }
 
   var entries = @slots.filter(entry => not entry.is_vacant())
   entries.sort_by(entry => entry.hash)
   entries
 }
 
-fn put(edit slots: [Entry], entry: Entry) {
-  proved require not entry.is_vacant()
-  claim slots.count(slot => not slot.is_vacant())
-    == (old slots).count(slot => not slot.is_vacant()) + 1
+pub spec fn is_sorted(entries: [Entry]) -> Bool {
+  every j in 0..entries.size {
+    every i in 0..j { entries[i].hash <= entries[j].hash }
+  }
+}
 
-  var at = home(slots, entry.hash)
-  for _ in 0..slots.size {
+fn doubled(slots: [Entry]) -> List<Entry> {
+  claim result.size == 2 * slots.size
+  claim taken_count(result) == taken_count(slots) and has_no_gaps(result)
+  claim every entry: Entry { entry.is_vacant() or result.has(entry) == slots.has(entry) }
+
+  var larger = List.filled(2 * slots.size, vacant)
+  for at, moved in slots {
+    invariant larger.size == 2 * slots.size
+    invariant taken_count(larger) == taken_count(slots[..at]) and has_no_gaps(larger)
+    invariant every entry: Entry {
+      entry.is_vacant() or larger.has(entry) == slots[..at].has(entry)
+    }
+
+    if not moved.is_vacant() { put(edit larger, moved) }
+  }
+
+  larger
+}
+
+fn put(edit slots: [Entry], entry: Entry) {
+  proved require not entry.is_vacant() and has_no_gaps(slots)
+  claim taken_count(slots) == taken_count(old slots) + 1 and has_no_gaps(slots)
+  claim every other: Entry {
+    other.is_vacant() or slots.has(other) == (other == entry or (old slots).has(other))
+  }
+
+  var at = home(slots.size, entry.hash)
+  for probes in 0..slots.size {
     invariant slots == old slots
+    invariant probes == slots.size
+      or (0 <= at < slots.size and probes == probes_before(slots.size, entry.hash, at))
+    invariant every slot, seen in slots {
+      if probes_before(slots.size, entry.hash, slot) < probes { not seen.is_vacant() }
+    }
 
     if slots[at].is_vacant() {
       slots[at] = entry
@@ -80,8 +119,31 @@ fn put(edit slots: [Entry], entry: Entry) {
 }
 
 // The hash's high bits choose the slot, so the slots are nearly in order of hash.
-fn home(slots: [Entry], hash: u64) -> Int { Int(hash.mul_high(u64(slots.size))) }
+fn home(slot_count: Size, hash: u64) -> Int {
+  claim 0 <= result and (result < slot_count or slot_count == 0)
+
+  Int(hash.mul_high(u64(slot_count)))
+}
 
 fn next(slots: [Entry], at: Int) -> Int {
   if at + 1 == slots.size { 0 } else { at + 1 }
+}
+
+spec fn taken_count(slots: [Entry]) -> Int { slots.count(entry => not entry.is_vacant()) }
+
+// How many slots a search for this hash tries before it comes to `slot`.
+spec fn probes_before(slot_count: Size, hash: u64, slot: Int) -> Int {
+  first = home(slot_count, hash)
+  if slot >= first { slot - first } else { slot + slot_count - first }
+}
+
+// A search stops at a vacant slot, so it mustn't come to one before an entry with its hash.
+spec fn has_no_gaps(slots: [Entry]) -> Bool {
+  Size.of(slots.size) is some(count) and every slot, entry in slots {
+    every gap, other in slots {
+      if other.is_vacant() and not entry.is_vacant() {
+        probes_before(count, entry.hash, slot) < probes_before(count, entry.hash, gap)
+      }
+    }
+  }
 }

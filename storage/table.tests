@@ -7,12 +7,7 @@ test "a search is offered exactly the records with its hash" (seeds: [u8]) {
   }
 
   for hash in hashes + [u64(99)] {
-    var offered = List<Int>()
-    _ = table.find<Int>(hash, extent => {
-      offered.push(extent.position)
-      none
-    })
-
+    offered = table.extents_with(hash).map(extent => extent.position)
     expect offered.sorted()
       == List.filled_by(hashes.size, at => at).filter(at => hashes[at] == hash)
   }
@@ -25,6 +20,6 @@ test "entries are still found after the table has grown" {
   }
 
   for position in 0..1000 {
-    expect table.find<Int>(u64(position) << 54, extent => extent.position) == position
+    expect table.extents_with(u64(position) << 54) == [Extent { position, size: 1 }]
   }
 }
