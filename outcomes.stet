@@ -292,8 +292,11 @@ fn Store.recall(self, key: [u8], hash: u64) -> Remembered? fails Problem {
   if recent is not none { return recent }
   for sealed in reverse @sealed {
     if not sealed.filter.may_have(probe) { continue }
-    older = sealed.index.find(@volume, hash, extent => read_reply(@volume, extent, key))
-    if older is not none { return older }
+    (first, end) = sealed.index.pages_for(hash)
+    for page in reverse first..end {
+      older = find_reply(@volume, sealed.index.extents_with(@volume, page, hash), key)
+      if older is not none { return older }
+    }
   }
 
   none

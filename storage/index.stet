@@ -3,48 +3,127 @@
 
 import ./fields
 import ./problem { Problem }
-import ./table { Entry }
-import ./volume { Extent, Volume }
+import ./table { Entry, is_sorted }
+import ./volume { Extent, Volume, between, reads_from }
 
 const entry_size = 24
 const page_entries = 42
 const page_size = page_entries * entry_size + fields.checksum_size
 
-pub type Index { pages: Extent, first_hashes: List<u64> }
+pub type Index { pub readonly pages: Extent, first_hashes: List<u64> }
+  claim @first_hashes.is_sorted()
+
+// True if the entry is in the log, on a page where a search for its hash looks.
+pub spec fn Index.has(self, log: [u8], entry: Entry) -> Bool {
+  any page in 0..@first_hashes.size { @spans(page, entry.hash) and @has_on(log, page, entry) }
+}
+
+pub spec fn Index.spans(self, page: Int, hash: u64) -> Bool {
+  0 <= page < @first_hashes.size
+    and @first_hashes[page] <= hash
+    and (page + 1 == @first_hashes.size or hash <= @first_hashes[page + 1])
+}
+
+pub spec fn Index.has_on(self, log: [u8], page: Int, entry: Entry) -> Bool {
+  end = min((page + 1) * page_size, @pages.size) - fields.checksum_size
+  lists(between(log, @pages.position + page * page_size, @pages.position + end), entry)
+}
+
+spec fn lists(page: [u8], entry: Entry) -> Bool {
+  opaque
+
+  any at in 0..page.size / entry_size { is_at(page, at * entry_size, entry) }
+}
+
+spec fn is_at(bytes: [u8], offset: Int, entry: Entry) -> Bool {
+  0 <= offset <= bytes.size - entry_size
+    and bytes.load_le64(offset) == entry.hash
+    and Int.wrap(bytes.load_le64(offset + 8)) == entry.extent.position
+    and Int.wrap(bytes.load_le64(offset + 16)) == entry.extent.size
+}
 
 // Adds the pages for some sorted entries to `out`, whose first byte will be written at `start`.
 pub fn build(entries: [Entry], start: Size, edit out: List<u8>) -> Index {
+  proved require is_sorted(entries)
   claim out.size + result.size_in_summary() == old out.size + stored_size(entries.size)
+  claim result.pages.position == start + old out.size
+  claim every log: List<u8> {
+    if appears_at(log, out, start) {
+      every entry: Entry { result.has(log, entry) == entries.has(entry) }
+    }
+  }
 
   pages_at = out.size
   var first_hashes = List<u64>()
   for page in 0..entries.size.ceil_div(page_entries) {
     invariant first_hashes.size == page
-    invariant out.size
-      == pages_at
-        + entry_size * min(page * page_entries, entries.size)
-        + fields.checksum_size * page
+    invariant out.size == pages_at + size_of_pages(entries, page)
+    invariant every done in 0..page { first_hashes[done] == entries[done * page_entries].hash }
+    invariant every done in 0..page { has_page(out, pages_at, entries, done) }
 
     first = page * page_entries
     first_hashes.push(entries[first].hash)
+    spec before = out
     put_page(entries[first..min(first + page_entries, entries.size)], start, edit out)
+    prove every done in 0..page { has_page(out, pages_at, entries, done) } by {
+      page_is_kept(before, pages_at, entries, done, out, 0)
+    }
+
+    prove has_page(out, pages_at, entries, page)
   }
 
-  Index { pages: Extent { position: start + pages_at, size: out.size - pages_at }, first_hashes }
+  index = Index {
+    pages: Extent { position: start + pages_at, size: out.size - pages_at },
+    first_hashes,
+  }
+
+  prove every log: List<u8> {
+    if appears_at(log, out, start) {
+      every entry: Entry { index.has(log, entry) == entries.has(entry) }
+    }
+  } by {
+    prove every page in 0..index.first_hashes.size {
+      has_page(log, start + pages_at, entries, page)
+    } by {
+      page_is_kept(out, pages_at, entries, page, log, start)
+    }
+
+    prove every entry: Entry { index.has(log, entry) == entries.has(entry) } by {
+      has_its_entries(index, log, entries, entry)
+    }
+  }
+
+  index
 }
 
 fn put_page(entries: [Entry], start: Size, edit out: List<u8>) {
   claim out.size == old out.size + entry_size * entries.size + fields.checksum_size
+  claim appears_at(out, old out, 0)
+  claim every entry: Entry {
+    lists(out[old out.size..out.size - fields.checksum_size], entry) == entries.has(entry)
+  }
 
   page_at = out.size
   for at, entry in entries {
-    invariant out.size == page_at + entry_size * at
+    invariant out.size == page_at + entry_size * at and out[..page_at] == old out
+    invariant every done in 0..at { is_at(out, page_at + done * entry_size, entries[done]) }
 
-    out.put_le64(entry.hash)
-    entry.extent.put(edit out)
+    put_entry(entry, edit out)
   }
 
+  spec page = out[page_at..]
+  prove every at in 0..entries.size { is_at(page, at * entry_size, entries[at]) }
+  proof lists_its_entries(page, entries)
   fields.put_checksum(edit out, position: start + page_at, from: page_at)
+  prove out[page_at..out.size - fields.checksum_size] == page
+}
+
+fn put_entry(entry: Entry, edit out: List<u8>) {
+  claim out.size == old out.size + entry_size and out[..old out.size] == old out
+  claim is_at(out, old out.size, entry)
+
+  out.put_le64(entry.hash)
+  entry.extent.put(edit out)
 }
 
 // The bytes that `build` and `put` write between them.
@@ -64,34 +143,115 @@ pub fn Index.put(self, edit out: List<u8>) {
 pub fn Index.read(edit reader: fields.Reader) -> Index fails Problem {
   pages = Extent.read(edit reader)
   first_hashes = reader.bytes(8 * pages.size.ceil_div(page_size)).load_le64s(hash => hash)
+  if not first_hashes.is_sorted() { fail :damaged }
   Index { pages, first_hashes }
 }
 
-// Returns the first thing that `inspect` finds in a record with this hash.
-pub fn Index.find<T: Owned>(
-  self,
-  volume: Volume,
-  hash: u64,
-  inspect: fn(Extent) -> T? fails Problem,
-) -> T? fails Problem {
-  // Entries with equal hashes can span pages, so this starts at the last page that could hold one,
-  // and goes back for as long as a page begins with the hash.
-  for page in reverse 0..@first_hashes.partition_point(first => first <= hash) {
-    entries = @read_page(volume, page)
-    for at in 0..entries.size / entry_size {
-      if entries.load_le64(at * entry_size) != hash { continue }
-      var reader = fields.Reader { rest: entries[at * entry_size + 8..] }
-      if inspect(Extent.read(edit reader)) is some(found) { return found }
-    }
+// Returns the first page that could hold this hash, and the one after the last. There's usually one
+// such page, but entries with equal hashes can span several.
+pub fn Index.pages_for(self, hash: u64) -> (Size, Size) {
+  claim every page: Int { @spans(page, hash) == (result.0 <= page < result.1) }
 
-    if @first_hashes[page] != hash { break }
-  }
-
-  none
+  end = @first_hashes.partition_point(first => first <= hash)
+  (@first_hashes[..end].find_last_where(first => first < hash) else 0, end)
 }
 
-fn Index.read_page(self, volume: Volume, page: Size) -> List<u8> fails Problem {
+// Reads a page, and returns the place of each record on it whose key has this hash.
+pub fn Index.extents_with(self, volume: Volume, page: Size, hash: u64) -> List<Extent>
+    fails Problem {
+  claim every log: List<u8> {
+    if succeeds and reads_from(log) {
+      every extent: Extent {
+        result.has(extent) == @has_on(log, page, Entry { hash, extent })
+      }
+    }
+  }
+
   start = page * page_size
   size = min(page_size, @pages.size - start)
-  volume.read_checked(Extent { position: @pages.position + start, size })
+  search_page(volume.read_checked(Extent { position: @pages.position + start, size }), hash)
+}
+
+fn search_page(page: [u8], hash: u64) -> List<Extent> fails Problem {
+  claim if succeeds {
+    every extent: Extent { result.has(extent) == lists(page, Entry { hash, extent }) }
+  }
+
+  var extents = List<Extent>()
+  for at in 0..page.size / entry_size {
+    invariant every extent: Extent {
+      extents.has(extent)
+        == any done in 0..at { is_at(page, done * entry_size, Entry { hash, extent }) }
+    }
+
+    if page.load_le64(at * entry_size) != hash { continue }
+    var reader = fields.Reader { rest: page[at * entry_size + 8..] }
+    extents.push(Extent.read(edit reader))
+  }
+
+  extents
+}
+
+// ## Why an index has just the entries that it was built from
+
+spec fn size_of_pages(entries: [Entry], pages: Int) -> Int {
+  entry_size * min(pages * page_entries, entries.size) + fields.checksum_size * pages
+}
+
+// True if this page of an index at `bytes[at]` lists its share of the entries.
+spec fn has_page(bytes: [u8], at: Int, entries: [Entry], page: Int) -> Bool {
+  opaque
+
+  first = page * page_entries
+  from = at + page * page_size
+  to = at + size_of_pages(entries, page + 1) - fields.checksum_size
+  0 <= first < entries.size and 0 <= from <= to <= bytes.size and every entry: Entry {
+    lists(bytes[from..to], entry)
+      == entries[first..min(first + page_entries, entries.size)].has(entry)
+  }
+}
+
+proof fn lists_its_entries(page: [u8], entries: [Entry]) {
+  require page.size == entry_size * entries.size
+  require every at in 0..entries.size { is_at(page, at * entry_size, entries[at]) }
+  claim every entry: Entry { lists(page, entry) == entries.has(entry) }
+}
+
+proof fn page_is_kept(bytes: [u8], at: Int, entries: [Entry], page: Int, whole: [u8], start: Int) {
+  require has_page(bytes, at, entries, page), appears_at(whole, bytes, start)
+  claim has_page(whole, start + at, entries, page)
+
+  from = at + page * page_size
+  to = at + size_of_pages(entries, page + 1) - fields.checksum_size
+  prove whole[start + from..start + to] == bytes[from..to]
+}
+
+proof fn has_its_entries(index: Index, log: [u8], entries: [Entry], entry: Entry) {
+  spec pages = index.first_hashes.size
+
+  require is_sorted(entries), pages == entries.size.ceil_div(page_entries)
+  require index.pages.size == size_of_pages(entries, pages)
+  require every page in 0..pages {
+    index.first_hashes[page] == entries[page * page_entries].hash
+  }
+
+  require every page in 0..pages { has_page(log, index.pages.position, entries, page) }
+
+  claim index.has(log, entry) == entries.has(entry)
+
+  prove every page in 0..pages {
+    first = page * page_entries
+    index.has_on(log, page, entry)
+      == entries[first..min(first + page_entries, entries.size)].has(entry)
+  } by {
+    prove has_page(log, index.pages.position, entries, page)
+    prove min((page + 1) * page_size, index.pages.size) == size_of_pages(entries, page + 1)
+  }
+
+  if entries.find(entry) is some(at) {
+    page = at / page_entries
+    first = page * page_entries
+    prove entries[first..min(first + page_entries, entries.size)][at - first] == entry
+    prove index.spans(page, entry.hash) and index.has_on(log, page, entry)
+  }
 }

@@ -22,10 +22,10 @@ fn stored_index(edit volume: Volume, hashes: [u64]) -> Index {
 
 fn offered(index: Index, volume: Volume, hash: u64) -> List<Int> {
   var positions = List<Int>()
-  _ = index.find<Int>(volume, hash, extent => {
-    positions.push(extent.position)
-    none
-  })
+  (first, end) = index.pages_for(hash)
+  for page in first..end {
+    for extent in index.extents_with(volume, page, hash) { positions.push(extent.position) }
+  }
 
   positions.sorted()
 }

@@ -38,6 +38,18 @@ pub spec fn Volume.has_settings_of(self, other: Volume) -> Bool {
     and @root.capacity == other.root.capacity
 }
 
+// Since no position is used twice, claims can picture the log as one list of all the bytes that are
+// ever appended. This says that a call's reads agree with that list. It's what the proofs assume of
+// the ring and the disk.
+pub spec fn reads_from(log: [u8]) -> Bool {
+  every Volume.read(_, extent) returned bytes { appears_at(log, bytes, extent.position) }
+}
+
+// The log's bytes between two positions, or no bytes if it has no such part.
+pub spec fn between(log: [u8], from: Int, to: Int) -> [u8] {
+  if 0 <= from <= to <= log.size { log[from..to] } else { [] }
+}
+
 pub fn create(settings: Settings, secret: Secret) fails Problem {
   is_blank = {
     _ = read_root()
@@ -79,6 +91,8 @@ pub fn Volume.limit(self) -> Int { @root.head + @root.capacity }
 pub fn Volume.room(self) -> Int { @limit() - @tail }
 
 pub fn Volume.read(self, extent: Extent) -> List<u8> fails Problem {
+  claim if succeeds { result.size == extent.size }
+
   if extent.position < @root.head or extent.end() > @limit() { fail :damaged }
   var bytes = List.filled(extent.size, u8(0))
   (offset, first_size) = place(@root.capacity, extent)
@@ -89,6 +103,12 @@ pub fn Volume.read(self, extent: Extent) -> List<u8> fails Problem {
 
 // Reads a block that ends with a checksum, and returns the rest of it.
 pub fn Volume.read_checked(self, extent: Extent) -> List<u8> fails Problem {
+  claim every log: List<u8> {
+    if succeeds and reads_from(log) {
+      result == between(log, extent.position, extent.position + extent.size - fields.checksum_size)
+    }
+  }
+
   var bytes = @read(extent)
   size = bytes.size - fields.checksum_size
   if size < 0 or bytes.le32(size) != fields.checksum(extent.position, bytes[..size]) {
