@@ -20,7 +20,7 @@ import ./storage/root { Root }
 import ./storage/settings
 import ./storage/table { Entry }
 import ./storage/unfinished { Intention, Unfinished, carried_overhead }
-import ./storage/volume as volumes { Extent, Volume }
+import ./storage/volume as volumes { Extent, Volume, runs_on }
 
 pub type Period = settings.Period
 pub type Problem = problem.Problem
@@ -196,6 +196,15 @@ pub fn Store.expire(edit self, now: Moment) fails Problem uses device.Device {
   claim if succeeds { not @volume.is_in_doubt }
   claim if (old self).has_reserve() { never fails :full }
 
+  // It loses no reply that's within its period, even if it fails.
+  claim every log: List<u8> {
+    if runs_on(log) and (old self).is_laid_out(log) {
+      @is_laid_out(log)
+        and @keeps_replies_of(old self, log, now)
+        and @adds_nothing_to(old self, log)
+    }
+  }
+
   if @volume.is_in_doubt { fail :needs_reopening }
   if @should_seal(now) { @seal(now) }
   @drop_expired(now)
@@ -227,6 +236,13 @@ fn Store.drop_expired(edit self, now: Moment) fails Problem {
   claim @sealed.size <= before.size and identical(@sealed[..], before[before.size - @sealed.size..])
   claim every gone in before[..before.size - @sealed.size] { gone.latest.micros() < cutoff }
   claim if succeeds and @sealed.first() is some(kept) { kept.latest.micros() >= cutoff }
+  claim every log: List<u8> {
+    if (old self).is_laid_out(log) {
+      @is_laid_out(log)
+        and @keeps_replies_of(old self, log, now)
+        and @adds_nothing_to(old self, log)
+    }
+  }
 
   count = generation.count_expired(@sealed, @volume.root.settings, now)
   if count == 0 { return }
@@ -245,6 +261,13 @@ fn Store.seal(edit self, now: Moment) fails Problem {
   // The reserve is whole as soon as the one root is written, so a crash can't find it short.
   claim Volume.commit.calls.size <= 1
   claim if (old self).has_reserve() { @has_reserve() or @volume.is_in_doubt }
+  claim every log: List<u8> {
+    if runs_on(log) and (old self).is_laid_out(log) {
+      @is_laid_out(log)
+        and @keeps_replies_of(old self, log, now)
+        and @adds_nothing_to(old self, log)
+    }
+  }
 
   var out = List<u8>()
   sealed = @current.seal(@volume, edit out)

@@ -57,7 +57,7 @@ pub fn stored_size(bits: Size) -> Int { 8 + block_size * block_count(bits) }
 pub spec fn Filter.size_on_disk(self) -> Int { 8 + block_size * @blocks.size }
 
 pub fn Filter.put(self, edit out: List<u8>) {
-  claim out.size == old out.size + @size_on_disk()
+  claim out.size == old out.size + @size_on_disk() and appears_at(out, old out, 0)
 
   fields.put_number(edit out, block_size * @blocks.size)
   for block in @blocks { out.put_le32s(block, word => word) }

@@ -8,6 +8,7 @@
 import ./fields
 import ./filter as filters { Filter, Probe }
 import ./index as indexes { Index }
+import ./journal { Record }
 import ./problem { Problem }
 import ./settings { Settings, has_expired }
 import ./table { Entry, Table }
@@ -30,6 +31,39 @@ pub type Sealed {
 
 pub spec fn Sealed.end(self) -> Int { @summary.position + @summary.size }
 
+// True if a search finds the entry: the filter lets it through, and the index has it.
+pub spec fn Sealed.has(self, log: [u8], entry: Entry) -> Bool {
+  opaque
+
+  @filter.may_have(Probe.new(entry.hash)) and @index.has(log, entry)
+}
+
+// What dropping relies on: the generation's records, index and summary all lie between `start` and
+// its end, and none of its replies is later than `latest`.
+pub spec fn Sealed.is_bounded(self, log: [u8], start: Int) -> Bool {
+  @index.pages.is_within(start, @summary.position) and every entry: Entry {
+    if @has(log, entry) {
+      entry.extent.is_within(start, @summary.position) and is_no_later(log, entry.extent, @latest)
+    }
+  }
+}
+
+pub spec fn Current.is_bounded(self, log: [u8], start: Int, end: Int) -> Bool {
+  every entry: Entry {
+    if @replies.has(entry) {
+      entry.extent.is_within(start, end)
+        and @span is some(span)
+        and is_no_later(log, entry.extent, span.latest)
+    }
+  }
+}
+
+spec fn is_no_later(log: [u8], extent: Extent, time: Moment) -> Bool {
+  every record: Record {
+    if record.is_at(log, extent) { record.time <= time }
+  }
+}
+
 pub fn Current.new() -> Current { Current { replies: Table.new(), span: none } }
 
 pub fn Current.add(edit self, entry: Entry, time: Moment) {
@@ -51,11 +85,21 @@ pub fn Current.has_expired(self, settings: Settings, now: Moment) -> Bool {
 pub fn Current.seal(self, volume: Volume, edit out: List<u8>) -> Sealed {
   claim out.size == old out.size + seal_size(volume.root.settings, @replies.size)
   claim result.end() == volume.tail + out.size
+  claim result.index.pages.is_within(volume.tail, result.summary.position)
+
+  // Sealing loses no reply, invents none, and keeps the latest time.
+  claim result.latest == @span?.latest
+  claim every log: List<u8> {
+    if appears_at(log, out, volume.tail) {
+      every entry: Entry { result.has(log, entry) == @replies.has(entry) }
+    }
+  }
 
   span = @span else panic("only a generation with a reply is sealed")
   entries = @replies.sorted_entries()
   var filter = Filter.new(filter_bits(volume.root.settings, entries.size))
-  for entry in entries {
+  for at, entry in entries {
+    invariant every done in entries[..at] { filter.may_have(Probe.new(done.hash)) }
     invariant filter.size_on_disk()
       == filters.stored_size(filter_bits(volume.root.settings, entries.size))
 
@@ -64,6 +108,7 @@ pub fn Current.seal(self, volume: Volume, edit out: List<u8>) -> Sealed {
 
   index = indexes.build(entries, volume.tail, edit out)
 
+  spec with_pages = out
   summary_at = out.size
   position = volume.tail + summary_at
   volume.root.newest_summary.put(edit out)
@@ -71,6 +116,10 @@ pub fn Current.seal(self, volume: Volume, edit out: List<u8>) -> Sealed {
   index.put(edit out)
   filter.put(edit out)
   fields.put_checksum(edit out, position, from: summary_at)
+  prove appears_at(out, with_pages, 0)
+  prove every log: List<u8> {
+    if appears_at(log, out, volume.tail) { appears_at(log, with_pages, volume.tail) }
+  }
 
   summary = Extent { position, size: out.size - summary_at }
   Sealed { summary, latest: span.latest, filter, index }

@@ -46,7 +46,7 @@ spec fn is_at(bytes: [u8], offset: Int, entry: Entry) -> Bool {
 pub fn build(entries: [Entry], start: Size, edit out: List<u8>) -> Index {
   proved require is_sorted(entries)
   claim out.size + result.size_in_summary() == old out.size + stored_size(entries.size)
-  claim result.pages.position == start + old out.size
+  claim result.pages.is_within(start + old out.size, start + out.size)
   claim every log: List<u8> {
     if appears_at(log, out, start) {
       every entry: Entry { result.has(log, entry) == entries.has(entry) }
@@ -134,7 +134,7 @@ pub fn stored_size(entry_count: Size) -> Int {
 pub spec fn Index.size_in_summary(self) -> Int { 16 + 8 * @first_hashes.size }
 
 pub fn Index.put(self, edit out: List<u8>) {
-  claim out.size == old out.size + @size_in_summary()
+  claim out.size == old out.size + @size_in_summary() and appears_at(out, old out, 0)
 
   @pages.put(edit out)
   out.put_le64s(@first_hashes, hash => hash)

@@ -12,7 +12,7 @@ import ../device { Device }
 import ./fields
 import ./problem { Problem }
 import ./root { Secret }
-import ./volume { Extent, Volume }
+import ./volume { Extent, Volume, between, runs_on }
 
 const header_size = 24
 const tag_offset = 16
@@ -50,8 +50,13 @@ pub spec fn spells(bytes: [u8], record: Record) -> Bool {
     }
 }
 
+pub spec fn Record.is_at(self, log: [u8], extent: Extent) -> Bool {
+  spells(between(log, extent.position, extent.position + extent.size), self)
+}
+
 // No bytes can be read as two different records.
 pub proof fn spells_one_record(bytes: [u8], a: Record, b: Record) {
+  about spells(bytes, a), spells(bytes, b)
   claim if spells(bytes, a) and spells(bytes, b) { a == b }
 }
 
@@ -63,6 +68,9 @@ pub proof fn reads_back(record: Record, secret: Secret, position: Size) {
 pub fn append(edit volume: Volume, record: Record) -> Extent fails Problem {
   claim if succeeds { Device.write returned _ }
   claim before Volume.append(_, bytes) { spells(bytes, record) }
+  claim every log: List<u8> {
+    if succeeds and runs_on(log) { record.is_at(log, result) }
+  }
 
   bytes = encode(record, volume.root.secret, volume.tail)
   volume.append(bytes)

@@ -51,6 +51,7 @@ pub fn carried_size(count: Size, key_bytes: Size) -> Int {
 pub fn Unfinished.carry(self, start: Size, edit out: List<u8>) -> Extent {
   claim result.position == start + old out.size and out.size == old out.size + result.size
   claim result.size == carried_size(@by_key.size, @key_bytes)
+  claim appears_at(out, old out, 0)
 
   from = out.size
   for key, intention in @by_key {

@@ -14,6 +14,10 @@ pub data Extent { position: Size, size: Size }
 
 pub fn Extent.end(self) -> Size { @position + @size }
 
+pub spec fn Extent.is_within(self, from: Int, to: Int) -> Bool {
+  from <= @position and @position + @size <= to
+}
+
 pub fn Extent.put(self, edit out: List<u8>) {
   fields.put_number(edit out, @position)
   fields.put_number(edit out, @size)
@@ -43,6 +47,12 @@ pub spec fn Volume.has_settings_of(self, other: Volume) -> Bool {
 // the ring and the disk.
 pub spec fn reads_from(log: [u8]) -> Bool {
   every Volume.read(_, extent) returned bytes { appears_at(log, bytes, extent.position) }
+}
+
+// True if all that a call appended and read agrees with the log.
+pub spec fn runs_on(log: [u8]) -> Bool {
+  reads_from(log)
+    and every Volume.append(_, bytes) returned extent { appears_at(log, bytes, extent.position) }
 }
 
 // The log's bytes between two positions, or no bytes if it has no such part.
