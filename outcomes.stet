@@ -13,14 +13,14 @@ import siphash
 import ./device
 import ./storage/filter { Probe }
 import ./storage/generation { Current, Sealed }
-import ./storage/journal { Fingerprint, Record }
+import ./storage/journal { Record, Remembered }
 import ./storage/problem
 import ./storage/reserve { Load }
 import ./storage/root { Root }
 import ./storage/settings
 import ./storage/table { Entry }
 import ./storage/unfinished { Intention, Unfinished, carried_overhead }
-import ./storage/volume as volumes { Extent, Volume, runs_on }
+import ./storage/volume as volumes { Extent, Volume, reads_from, runs_on }
 
 pub type Period = settings.Period
 pub type Problem = problem.Problem
@@ -52,9 +52,12 @@ pub unique type Store {
   claim every pub method {
     if (old self).has_reserve() { @has_reserve() or @volume.is_in_doubt }
   }
-
-// A reply that was read back, and the body that it answered.
-data Remembered { fingerprint: Fingerprint, reply: List<u8> }
+  // No call gives a key a second outcome, or frees a part of the log that's needed.
+  claim every pub method {
+    every log: List<u8> {
+      if runs_on(log) and (old self).is_sound(log) { @is_sound(log) }
+    }
+  }
 
 // Makes an empty store, which takes the whole of a blank disk.
 pub fn Store.create(settings: Settings = Settings {}) -> Store fails Problem
@@ -118,6 +121,50 @@ pub fn Store.begin(edit self, key: [u8], body: [u8], now: Moment) -> Answer fail
     }
   }
 
+  // For its whole period, a finished key gets its reply, or a conflict if the body differs.
+  claim every log: List<u8> {
+    if succeeds and runs_on(log) and (old self).is_sound(log) {
+      every record: Record {
+        if record.key == key and (old self).owes(log, record, now) {
+          if record.fingerprint == sha256.sha256(body) {
+            result is :finished(reply) and record.reply == reply[..]
+          } else {
+            result is :conflict
+          }
+        }
+      }
+    }
+  }
+
+  // A key that the store doesn't know is new.
+  claim every log: List<u8> {
+    if succeeds and result is not :new(_) and runs_on(log) and (old self).is_sound(log) {
+      (old @unfinished).by_key.has(key)
+        or any record: Record { (old self).remembers(log, record) and record.key == key }
+    }
+  }
+
+  // Nobody gets another request's reply.
+  claim every log: List<u8> {
+    if succeeds and result is :finished(reply) and runs_on(log) and (old self).is_sound(log) {
+      any record: Record {
+        (old self).remembers(log, record)
+          and record.key == key
+          and record.fingerprint == sha256.sha256(body)
+          and record.reply == reply[..]
+      }
+    }
+  }
+
+  // It forgets nothing that's still owed, even if it fails.
+  claim every other, intention in (old @unfinished).by_key {
+    @unfinished.by_key.get(other) == intention
+  }
+
+  claim every log: List<u8> {
+    if runs_on(log) and (old self).is_sound(log) { @keeps_replies_of(old self, log, now) }
+  }
+
   @expire(now)
   fingerprint = sha256.sha256(body)
   if @unfinished.by_key.get(key) is some(intention) {
@@ -159,6 +206,22 @@ pub fn Store.finish(edit self, ticket: Ticket, reply: [u8], now: Moment) fails P
     after device.Device.write returned _ { device.Device.sync returned _ }
   }
 
+  // The store then remembers that record.
+  claim every log: List<u8> {
+    if succeeds and runs_on(log) {
+      every journal.append(_, record) returned _ { @remembers(log, record) }
+    }
+  }
+
+  // It forgets nothing that's still owed, even if it fails.
+  claim every other, intention in (old @unfinished).by_key {
+    @unfinished.by_key.get(other) == intention or (succeeds and other == ticket.key)
+  }
+
+  claim every log: List<u8> {
+    if runs_on(log) and (old self).is_sound(log) { @keeps_replies_of(old self, log, now) }
+  }
+
   @expire(now)
   fingerprint = @intention_for(ticket).fingerprint
   record = Record { key: ticket.key, fingerprint, time: now, reply }
@@ -170,6 +233,14 @@ pub fn Store.finish(edit self, ticket: Ticket, reply: [u8], now: Moment) fails P
 
 // Makes a request unresolved, for when its worker has stopped without knowing the outcome.
 pub fn Store.abandon(edit self, ticket: Ticket) fails Problem {
+  // It forgets nothing.
+  claim identical(@volume, old @volume)
+    and identical(@current, old @current)
+    and identical(@sealed, old @sealed)
+  claim every key: List<u8> {
+    @unfinished.by_key.get(key)?.fingerprint == (old @unfinished).by_key.get(key)?.fingerprint
+  }
+
   _ = @intention_for(ticket)
   @unfinished.abandon(ticket.key)
 }
@@ -307,39 +378,44 @@ fn Store.intention_for(self, ticket: Ticket) -> Intention fails Problem {
 }
 
 fn Store.recall(self, key: [u8], hash: u64) -> Remembered? fails Problem {
+  claim every log: List<u8> {
+    if succeeds and reads_from(log) {
+      match result {
+        some(found) => any extent: Extent {
+          @has(log, Entry { hash, extent }) and found.is_at(log, extent, key)
+        }
+        none => every extent: Extent {
+          if @has(log, Entry { hash, extent }) { journal.lacks_key(log, extent, key) }
+        }
+      }
+    }
+  }
+
   // The filters' cache misses overlap if they're all started first.
   probe = Probe.new(hash)
   for sealed in @sealed { sealed.filter.prefetch(probe) }
 
-  recent = find_reply(@volume, @current.replies.extents_with(hash), key)
+  recent = journal.find_reply(@volume, @current.replies.extents_with(hash), key)
   if recent is not none { return recent }
-  for sealed in reverse @sealed {
-    if not sealed.filter.may_have(probe) { continue }
-    (first, end) = sealed.index.pages_for(hash)
-    for page in reverse first..end {
-      older = find_reply(@volume, sealed.index.extents_with(@volume, page, hash), key)
-      if older is not none { return older }
+  for at, sealed in reverse @sealed {
+    invariant every log: List<u8> {
+      if reads_from(log) {
+        every extent: Extent {
+          entry = Entry { hash, extent }
+          if @current.replies.has(entry)
+              or any done in at..@sealed.size { @sealed[done].has(log, entry) } {
+            journal.lacks_key(log, extent, key)
+          }
+        }
+      }
     }
+
+    if not sealed.filter.may_have(probe) { continue }
+    older = sealed.index.find_reply(@volume, hash, key)
+    if older is not none { return older }
   }
 
   none
-}
-
-fn find_reply(volume: Volume, extents: [Extent], key: [u8]) -> Remembered? fails Problem {
-  for extent in extents {
-    if read_reply(volume, extent, key) is some(found) { return found }
-  }
-
-  none
-}
-
-// Returns none if the record is another key's.
-fn read_reply(volume: Volume, extent: Extent, key: [u8]) -> Remembered? fails Problem {
-  bytes = volume.read(extent)
-  record = journal.decode(bytes, volume.root.secret, extent.position)
-  reply = record.reply else fail :damaged
-  if record.key != key { return none }
-  Remembered { fingerprint: record.fingerprint, reply: copy reply }
 }
 
 // A record's tag starts its hash with a position, and no position is this large.

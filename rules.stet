@@ -37,23 +37,42 @@ spec fn Store.is_laid_out(self, log: [u8]) -> Bool {
     }
 }
 
-// The store still has each reply that it had before, unless that reply's own period is over.
-spec fn Store.keeps_replies_of(self, before: Store, log: [u8], now: Moment) -> Bool {
-  retention = before.volume.root.settings.retention
-  every entry: Entry {
-    every record: Record {
-      if before.has(log, entry)
-          and record.is_at(log, entry.extent)
-          and now - record.time <= retention {
-        @has(log, entry)
+// True if a search for the record's key is led to it.
+spec fn Store.remembers(self, log: [u8], record: Record) -> Bool {
+  any extent: Extent {
+    @has(log, Entry { hash: key_hash(@volume, record.key), extent }) and record.is_at(log, extent)
+  }
+}
+
+// A key is unfinished, or has one reply, or is unknown.
+spec fn Store.has_one_outcome_each(self, log: [u8]) -> Bool {
+  every record: Record {
+    if @remembers(log, record) {
+      not @unfinished.by_key.has(record.key) and every other: Record {
+        if @remembers(log, other) and other.key == record.key { other == record }
       }
     }
   }
 }
 
+// What the claims about replies start from. That opening gives such a store is only tested.
+spec fn Store.is_sound(self, log: [u8]) -> Bool { @is_laid_out(log) and @has_one_outcome_each(log) }
+
+// True if the store remembers the reply, and its retention period isn't over.
+spec fn Store.owes(self, log: [u8], record: Record, now: Moment) -> Bool {
+  @remembers(log, record)
+    and now.micros() <= record.time.micros() + @volume.root.settings.retention.micros()
+}
+
+spec fn Store.keeps_replies_of(self, before: Store, log: [u8], now: Moment) -> Bool {
+  every record: Record {
+    if before.owes(log, record, now) { @owes(log, record, now) }
+  }
+}
+
 spec fn Store.adds_nothing_to(self, before: Store, log: [u8]) -> Bool {
-  every entry: Entry {
-    if @has(log, entry) { before.has(log, entry) }
+  every record: Record {
+    if @remembers(log, record) { before.remembers(log, record) }
   }
 }
 
@@ -70,4 +89,14 @@ pub proof fn needs_nothing_that_is_free(store: Store, log: [u8]) {
   claim every sealed in store.sealed {
     sealed.index.pages.is_within(head, tail) and sealed.summary.is_within(head, tail)
   }
+}
+
+// A store with nothing in its log meets the conditions of the other claims.
+pub proof fn starts_sound(store: Store, log: [u8]) {
+  spec root = store.volume.root
+
+  require root.head == 0, root.carried == Extent { position: 0, size: 0 }, store.volume.tail == 0
+  require store.sealed.is_empty(), store.current.span is none, store.unfinished.by_key.size == 0
+
+  claim store.is_sound(log) and store.has_reserve()
 }

@@ -2,6 +2,7 @@
 // with a checksum. Only each page's first hash stays in memory, so a search reads one page.
 
 import ./fields
+import ./journal { Remembered, lacks_key }
 import ./problem { Problem }
 import ./table { Entry, is_sorted }
 import ./volume { Extent, Volume, between, reads_from }
@@ -18,13 +19,13 @@ pub spec fn Index.has(self, log: [u8], entry: Entry) -> Bool {
   any page in 0..@first_hashes.size { @spans(page, entry.hash) and @has_on(log, page, entry) }
 }
 
-pub spec fn Index.spans(self, page: Int, hash: u64) -> Bool {
+spec fn Index.spans(self, page: Int, hash: u64) -> Bool {
   0 <= page < @first_hashes.size
     and @first_hashes[page] <= hash
     and (page + 1 == @first_hashes.size or hash <= @first_hashes[page + 1])
 }
 
-pub spec fn Index.has_on(self, log: [u8], page: Int, entry: Entry) -> Bool {
+spec fn Index.has_on(self, log: [u8], page: Int, entry: Entry) -> Bool {
   end = min((page + 1) * page_size, @pages.size) - fields.checksum_size
   lists(between(log, @pages.position + page * page_size, @pages.position + end), entry)
 }
@@ -147,9 +148,44 @@ pub fn Index.read(edit reader: fields.Reader) -> Index fails Problem {
   Index { pages, first_hashes }
 }
 
+// Looks for the key's reply among the records with this hash.
+pub fn Index.find_reply(self, volume: Volume, hash: u64, key: [u8]) -> Remembered? fails Problem {
+  claim every log: List<u8> {
+    if succeeds and reads_from(log) {
+      match result {
+        some(found) => any extent: Extent {
+          @has(log, Entry { hash, extent }) and found.is_at(log, extent, key)
+        }
+        none => every extent: Extent {
+          if @has(log, Entry { hash, extent }) { lacks_key(log, extent, key) }
+        }
+      }
+    }
+  }
+
+  (first, end) = @pages_for(hash)
+  for page in reverse first..end {
+    invariant every log: List<u8> {
+      if reads_from(log) {
+        every done in page..end {
+          every extent: Extent {
+            if @has_on(log, done, Entry { hash, extent }) { lacks_key(log, extent, key) }
+          }
+        }
+      }
+    }
+
+    found = journal.find_reply(volume, @extents_with(volume, page, hash), key)
+    prove @spans(page, hash)
+    if found is not none { return found }
+  }
+
+  none
+}
+
 // Returns the first page that could hold this hash, and the one after the last. There's usually one
 // such page, but entries with equal hashes can span several.
-pub fn Index.pages_for(self, hash: u64) -> (Size, Size) {
+fn Index.pages_for(self, hash: u64) -> (Size, Size) {
   claim every page: Int { @spans(page, hash) == (result.0 <= page < result.1) }
 
   end = @first_hashes.partition_point(first => first <= hash)
@@ -157,8 +193,7 @@ pub fn Index.pages_for(self, hash: u64) -> (Size, Size) {
 }
 
 // Reads a page, and returns the place of each record on it whose key has this hash.
-pub fn Index.extents_with(self, volume: Volume, page: Size, hash: u64) -> List<Extent>
-    fails Problem {
+fn Index.extents_with(self, volume: Volume, page: Size, hash: u64) -> List<Extent> fails Problem {
   claim every log: List<u8> {
     if succeeds and reads_from(log) {
       every extent: Extent {

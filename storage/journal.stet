@@ -12,7 +12,7 @@ import ../device { Device }
 import ./fields
 import ./problem { Problem }
 import ./root { Secret }
-import ./volume { Extent, Volume, between, runs_on }
+import ./volume { Extent, Volume, between, reads_from, runs_on }
 
 const header_size = 24
 const tag_offset = 16
@@ -31,6 +31,9 @@ pub type Fingerprint = [u8; 32]
 // A record with no reply is an intention. One with a reply says all that's needed to answer a
 // retry, since its intention may be in a generation that expires sooner.
 pub data Record { key: [u8], fingerprint: Fingerprint, time: Moment, reply: [u8]? }
+
+// A reply that was read back, and the body that it answered.
+pub data Remembered { fingerprint: Fingerprint, reply: List<u8> }
 
 pub fn Record.size(self) -> Int { overhead + @key.size + (@reply?.size else 0) }
 
@@ -52,6 +55,21 @@ pub spec fn spells(bytes: [u8], record: Record) -> Bool {
 
 pub spec fn Record.is_at(self, log: [u8], extent: Extent) -> Bool {
   spells(between(log, extent.position, extent.position + extent.size), self)
+}
+
+pub spec fn Remembered.is_at(self, log: [u8], extent: Extent, key: [u8]) -> Bool {
+  any record: Record {
+    record.is_at(log, extent)
+      and record.key == key
+      and record.fingerprint == @fingerprint
+      and record.reply == @reply[..]
+  }
+}
+
+pub spec fn lacks_key(log: [u8], extent: Extent, key: [u8]) -> Bool {
+  every record: Record {
+    if record.is_at(log, extent) { record.key != key }
+  }
 }
 
 // No bytes can be read as two different records.
@@ -76,8 +94,43 @@ pub fn append(edit volume: Volume, record: Record) -> Extent fails Problem {
   volume.append(bytes)
 }
 
+// Reads each of these records, until it comes to the key's.
+pub fn find_reply(volume: Volume, extents: [Extent], key: [u8]) -> Remembered? fails Problem {
+  claim every log: List<u8> {
+    if succeeds and reads_from(log) {
+      match result {
+        some(found) => any extent in extents { found.is_at(log, extent, key) }
+        none => every extent in extents { lacks_key(log, extent, key) }
+      }
+    }
+  }
+
+  for at, extent in extents {
+    invariant every log: List<u8> {
+      if reads_from(log) {
+        every done in 0..at { lacks_key(log, extents[done], key) }
+      }
+    }
+
+    bytes = volume.read(extent)
+    record = decode(bytes, volume.root.secret, extent.position)
+    prove every log: List<u8> {
+      if reads_from(log) { record.is_at(log, extent) }
+    } by {
+      prove between(log, extent.position, extent.position + extent.size) == bytes
+    }
+
+    reply = record.reply else fail :damaged
+    if record.key == key {
+      return Remembered { fingerprint: record.fingerprint, reply: copy reply }
+    }
+  }
+
+  none
+}
+
 // Checks and decodes the bytes of a record that was once synced at `position`.
-pub fn decode(bytes: [u8], secret: Secret, position: Size) -> Record fails Problem {
+fn decode(bytes: [u8], secret: Secret, position: Size) -> Record fails Problem {
   claim if succeeds { spells(bytes, result) }
   claim every record: Record {
     if spells(bytes, record) and is_whole(bytes, secret, position) { succeeds }
