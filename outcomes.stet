@@ -101,6 +101,9 @@ pub fn Store.begin(edit self, key: [u8], body: [u8], now: Moment) -> Answer fail
     after device.Device.write returned _ { device.Device.sync returned _ }
   }
 
+  // It writes only through the two functions whose claims say where they write.
+  claim never uses device.Device.write except [Volume.append, Volume.commit]
+
   // The intention that's recorded is this request's.
   claim before journal.append(_, record) {
     record.key == key and record.fingerprint == sha256.sha256(body) and record.reply is none
@@ -205,6 +208,9 @@ pub fn Store.finish(edit self, ticket: Ticket, reply: [u8], now: Moment) fails P
   claim if succeeds {
     after device.Device.write returned _ { device.Device.sync returned _ }
   }
+
+  // It writes only through the two functions whose claims say where they write.
+  claim never uses device.Device.write except [Volume.append, Volume.commit]
 
   // The store then remembers that record.
   claim every log: List<u8> {

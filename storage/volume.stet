@@ -60,6 +60,17 @@ pub spec fn between(log: [u8], from: Int, to: Int) -> [u8] {
   if 0 <= from <= to <= log.size { log[from..to] } else { [] }
 }
 
+// True if this part of the disk is in the ring, and has no position from the head up to the tail.
+pub spec fn Volume.is_free(self, offset: Int, size: Int) -> Bool {
+  start = offset - roots.area_size
+  @root.capacity > 0
+    and 0 <= start
+    and start + size <= @root.capacity
+    and every position in @root.head..@tail {
+      not (start <= position % @root.capacity < start + size)
+    }
+}
+
 pub fn create(settings: Settings, secret: Secret) fails Problem {
   is_blank = {
     _ = read_root()
@@ -130,6 +141,11 @@ pub fn Volume.read_checked(self, extent: Extent) -> List<u8> fails Problem {
 }
 
 pub fn Volume.append(edit self, bytes: [u8]) -> Extent fails Problem {
+  // It overwrites no root, and no part of the log that's in use.
+  claim before Device.write(offset, written) {
+    if (old @root).head <= old @tail { (old self).is_free(offset, written.size) }
+  }
+
   if bytes.size > @room() { fail :full }
   extent = Extent { position: @tail, size: bytes.size }
   if bytes.is_empty() { return extent }
@@ -146,7 +162,17 @@ pub fn Volume.erase_past_tail(edit self, size: Size) fails Problem {
 }
 
 fn Volume.write_at_tail(edit self, bytes: [u8]) fails Problem {
+  proved require bytes.size <= @room()
+  claim before Device.write(offset, written) {
+    if (old @root).head <= old @tail { (old self).is_free(offset, written.size) }
+  }
+
   (offset, first_size) = place(@root.capacity, Extent { position: @tail, size: bytes.size })
+  prove every position in @root.head..@tail {
+    behind = @tail % @root.capacity - (@tail - position)
+    position % @root.capacity == if behind >= 0 { behind } else { behind + @root.capacity }
+  }
+
   @is_in_doubt = true
   write_at(offset, bytes[..first_size])
   if first_size < bytes.size { write_at(roots.area_size, bytes[first_size..]) }
@@ -156,6 +182,11 @@ fn Volume.write_at_tail(edit self, bytes: [u8]) fails Problem {
 
 // Replaces the root, with one write.
 pub fn Volume.commit(edit self, changed: Root) fails Problem {
+  // It writes only to the slot that the present root isn't in.
+  claim before Device.write(offset, written) {
+    offset == roots.slot_size - (old @root).offset() and written.size == roots.slot_size
+  }
+
   root = Root { ..changed, sequence: @root.sequence + 1 }
   @is_in_doubt = true
   write_root(root)

@@ -84,3 +84,21 @@ test "a disk of the wrong size is refused" {
     expect create(Settings {}, secret) fails :disk_too_small
   }
 }
+
+// The proofs about replies assume this.
+test "the log reads back what was appended, on every lap" (steps: [(u8, u8)]) {
+  var volume = new_volume(), log = List<u8>()
+  for (appended, freed) in steps {
+    bytes = List.filled_by(appended % (volume.room() + 1), at => u8.wrap(log.size + at + 1))
+    expect volume.append(bytes) == Extent { position: log.size, size: bytes.size }
+    log.extend(bytes)
+    head = volume.root.head
+    for from in head..=log.size {
+      for to in from..=log.size {
+        expect volume.read(Extent { position: from, size: to - from }) == log[from..to]
+      }
+    }
+
+    volume.commit(Root { ..volume.root, head: head + freed % (log.size - head + 1) })
+  }
+}
