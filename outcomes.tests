@@ -1,3 +1,4 @@
+import random
 import ./device { Device }
 import ./simulated_disk { SimulatedDisk }
 
@@ -28,4 +29,68 @@ test "a seal takes exactly the room that was worked out for it" (replies: u8, ke
   expected = store.volume.tail + store.load().seal_size(store.volume.root.settings)
   store.seal(now)
   expect store.volume.tail == expected
+}
+
+// All that a store knows, apart from which requests are running and whether a write has failed.
+type Snapshot {
+  root: Root,
+  tail: Size,
+  unfinished: Unfinished,
+  current: Current,
+  sealed: List<Sealed>,
+}
+
+fn Store.snapshot(self) -> Snapshot {
+  var unfinished = copy @unfinished
+  for key, _ in @unfinished.by_key { unfinished.abandon(key) }
+  Snapshot {
+    root: @volume.root,
+    tail: @volume.tail,
+    unfinished,
+    current: @current,
+    sealed: @sealed,
+  }
+}
+
+fn Store.begin_or_finish(edit self, key: Str, now: Moment) {
+  if @unresolved().first_where(ticket => ticket.key == key.bytes) is some(ticket) {
+    @finish(ticket, "r".repeat(@volume.root.settings.reply_room), now)
+  } else {
+    _ = @begin(key, "body", now) catch :full { return }
+  }
+}
+
+// Cuts the power at each of a call's disk calls in turn, and returns the disks that this leaves.
+fn crash_everywhere(disk: SimulatedDisk, key: Str, now: Moment, seed: Int) -> List<SimulatedDisk> {
+  var disks = List.filled(12, disk), held = List<Snapshot>(), recovered = List<Snapshot>()
+  for calls, edit crashed in disks {
+    var store = with Device = edit crashed { Store.open() }
+    crashed.fail_after(calls)
+    with Device = edit crashed { store.begin_or_finish(key, now) } catch :disk_failed(_) {}
+    crashed.lose_power(seed)
+
+    opened = with Device = edit crashed { Store.open() }
+    expect opened.load().reserve(opened.volume.root.settings) <= opened.volume.room()
+    expect store.volume.is_in_doubt or opened.snapshot() == store.snapshot()
+    held.push(store.snapshot())
+    recovered.push(opened.snapshot())
+  }
+
+  expect recovered.all(snapshot => held.has(snapshot))
+  disks
+}
+
+// The claims go from one call to the next. This is what carries them across a crash.
+test "opening rebuilds a state that the store held, or was about to, with its reserve" (seed: Int) {
+  set_time_limit(120s)
+  var rng = random.new(seed), disk = SimulatedDisk.new(3500), now = Moment.epoch()
+  with Device = edit disk {
+    _ = Store.create(Settings { retention: 5s, slice: 2s, reply_room: 100 })
+  }
+
+  for _ in 0..40 {
+    now += (rng.below(8) - 2) * 1s
+    disks = crash_everywhere(disk, "{rng.below(8)}", now, rng.below(1000))
+    disk = disks[rng.below(disks.size)]
+  }
 }
