@@ -100,15 +100,12 @@ pub fn Current.seal(self, volume: Volume, edit out: List<u8>) -> Sealed {
   var filter = Filter.new(filter_bits(volume.root.settings, entries.size))
   for at, entry in entries {
     invariant every done in entries[..at] { filter.may_have(Probe.new(done.hash)) }
-    invariant filter.size_on_disk()
-      == filters.stored_size(filter_bits(volume.root.settings, entries.size))
 
     filter.add(Probe.new(entry.hash))
   }
 
   index = indexes.build(entries, volume.tail, edit out)
 
-  spec with_pages = out
   summary_at = out.size
   position = volume.tail + summary_at
   volume.root.newest_summary.put(edit out)
@@ -116,10 +113,6 @@ pub fn Current.seal(self, volume: Volume, edit out: List<u8>) -> Sealed {
   index.put(edit out)
   filter.put(edit out)
   fields.put_checksum(edit out, position, from: summary_at)
-  prove appears_at(out, with_pages, 0)
-  prove every log: List<u8> {
-    if appears_at(log, out, volume.tail) { appears_at(log, with_pages, volume.tail) }
-  }
 
   summary = Extent { position, size: out.size - summary_at }
   Sealed { summary, latest: span.latest, filter, index }

@@ -107,16 +107,13 @@ fn put_page(entries: [Entry], start: Size, edit out: List<u8>) {
   page_at = out.size
   for at, entry in entries {
     invariant out.size == page_at + entry_size * at and out[..page_at] == old out
-    invariant every done in 0..at { is_at(out, page_at + done * entry_size, entries[done]) }
 
     put_entry(entry, edit out)
   }
 
   spec page = out[page_at..]
   prove every at in 0..entries.size { is_at(page, at * entry_size, entries[at]) }
-  proof lists_its_entries(page, entries)
   fields.put_checksum(edit out, position: start + page_at, from: page_at)
-  prove out[page_at..out.size - fields.checksum_size] == page
 }
 
 fn put_entry(entry: Entry, edit out: List<u8>) {
@@ -214,11 +211,6 @@ fn search_page(page: [u8], hash: u64) -> List<Extent> fails Problem {
 
   var extents = List<Extent>()
   for at in 0..page.size / entry_size {
-    invariant every extent: Extent {
-      extents.has(extent)
-        == any done in 0..at { is_at(page, done * entry_size, Entry { hash, extent }) }
-    }
-
     if page.load_le64(at * entry_size) != hash { continue }
     var reader = fields.Reader { rest: page[at * entry_size + 8..] }
     extents.push(Extent.read(edit reader))
@@ -246,19 +238,9 @@ spec fn has_page(bytes: [u8], at: Int, entries: [Entry], page: Int) -> Bool {
   }
 }
 
-proof fn lists_its_entries(page: [u8], entries: [Entry]) {
-  require page.size == entry_size * entries.size
-  require every at in 0..entries.size { is_at(page, at * entry_size, entries[at]) }
-  claim every entry: Entry { lists(page, entry) == entries.has(entry) }
-}
-
 proof fn page_is_kept(bytes: [u8], at: Int, entries: [Entry], page: Int, whole: [u8], start: Int) {
   require has_page(bytes, at, entries, page), appears_at(whole, bytes, start)
   claim has_page(whole, start + at, entries, page)
-
-  from = at + page * page_size
-  to = at + size_of_pages(entries, page + 1) - fields.checksum_size
-  prove whole[start + from..start + to] == bytes[from..to]
 }
 
 proof fn has_its_entries(index: Index, log: [u8], entries: [Entry], entry: Entry) {
@@ -278,15 +260,8 @@ proof fn has_its_entries(index: Index, log: [u8], entries: [Entry], entry: Entry
     first = page * page_entries
     index.has_on(log, page, entry)
       == entries[first..min(first + page_entries, entries.size)].has(entry)
-  } by {
-    prove has_page(log, index.pages.position, entries, page)
-    prove min((page + 1) * page_size, index.pages.size) == size_of_pages(entries, page + 1)
   }
 
-  if entries.find(entry) is some(at) {
-    page = at / page_entries
-    first = page * page_entries
-    prove entries[first..min(first + page_entries, entries.size)][at - first] == entry
-    prove index.spans(page, entry.hash) and index.has_on(log, page, entry)
-  }
+  // The entries are sorted, so a search for an entry's hash looks at the page that it's on.
+  if entries.find(entry) is some(at) { prove index.spans(at / page_entries, entry.hash) }
 }

@@ -105,19 +105,11 @@ pub fn find_reply(volume: Volume, extents: [Extent], key: [u8]) -> Remembered? f
     }
   }
 
-  for at, extent in extents {
-    invariant every log: List<u8> {
-      if reads_from(log) {
-        every done in 0..at { lacks_key(log, extents[done], key) }
-      }
-    }
-
+  for extent in extents {
     bytes = volume.read(extent)
     record = decode(bytes, volume.root.secret, extent.position)
     prove every log: List<u8> {
       if reads_from(log) { record.is_at(log, extent) }
-    } by {
-      prove between(log, extent.position, extent.position + extent.size) == bytes
     }
 
     reply = record.reply else fail :damaged

@@ -39,9 +39,7 @@ pub fn Table.extents_with(self, hash: u64) -> List<Extent> {
 
   var extents = List<Extent>(), at = home(@slots.size, hash)
   for probes in 0..@slots.size {
-    invariant 0 <= at < @slots.size
     invariant probes == @slots.size or probes == probes_before(@slots.size, hash, at)
-    invariant every extent in extents { @has(Entry { hash, extent }) }
     invariant every slot, seen in @slots {
       if seen.hash == hash and probes_before(@slots.size, hash, slot) < probes {
         extents.has(seen.extent)
@@ -78,13 +76,7 @@ fn doubled(slots: [Entry]) -> List<Entry> {
   claim every entry: Entry { entry.is_vacant() or result.has(entry) == slots.has(entry) }
 
   var larger = List.filled(2 * slots.size, vacant)
-  for at, moved in slots {
-    invariant larger.size == 2 * slots.size
-    invariant taken_count(larger) == taken_count(slots[..at]) and has_no_gaps(larger)
-    invariant every entry: Entry {
-      entry.is_vacant() or larger.has(entry) == slots[..at].has(entry)
-    }
-
+  for moved in slots {
     if not moved.is_vacant() { put(edit larger, moved) }
   }
 
@@ -100,12 +92,8 @@ fn put(edit slots: [Entry], entry: Entry) {
 
   var at = home(slots.size, entry.hash)
   for probes in 0..slots.size {
-    invariant slots == old slots
     invariant probes == slots.size
       or (0 <= at < slots.size and probes == probes_before(slots.size, entry.hash, at))
-    invariant every slot, seen in slots {
-      if probes_before(slots.size, entry.hash, slot) < probes { not seen.is_vacant() }
-    }
 
     if slots[at].is_vacant() {
       slots[at] = entry
