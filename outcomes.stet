@@ -52,6 +52,8 @@ pub unique type Store {
   claim every pub method {
     if (old self).has_reserve() { @has_reserve() or @volume.is_in_doubt }
   }
+  // No call changes the retention period, or anything else that was chosen at creation.
+  claim every pub method { @volume.has_settings_of(old @volume) }
   // No call gives a key a second outcome, or frees a part of the log that's needed.
   claim every pub method {
     every log: List<u8> {
@@ -269,7 +271,6 @@ pub fn Store.unresolved(self) -> List<Ticket> {
 // `begin` and `finish` do this themselves, so it's only needed to move the work to a quiet moment.
 pub fn Store.expire(edit self, now: Moment) fails Problem uses device.Device {
   claim identical(@unfinished, old @unfinished)
-  claim @volume.has_settings_of(old @volume)
   claim if succeeds { not @volume.is_in_doubt }
   claim if (old self).has_reserve() { never fails :full }
 
