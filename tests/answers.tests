@@ -139,3 +139,17 @@ test "two torn writes of a reply never make its request new" {
     expect answer == "unresolved"
   }
 }
+
+// These five bytes are CRC-32C's polynomial, so the reply has the same CRC with zeros in their
+// place.
+test "a torn reply is never given, though it has the CRC of the whole one" {
+  var store = Store.create(), reply = List.filled(1500, u8(0))
+  reply[600..605].copy_from([u8(0xf1), 0x76, 0xec, 0x05, 0x01])
+  ticket = start(edit store, "a", now)
+  Device.fail_after(1)
+  expect store.finish(ticket, reply, now) fails :disk_failed(_)
+  Device.lose_power(each(0..40))
+  store = Store.open()
+  answer = store.begin("a", "body", now)
+  expect answer is :unresolved or (answer is :finished(again) and again == reply)
+}
