@@ -1,3 +1,4 @@
+import random
 import ../simulated_disk { SimulatedDisk }
 import ./fixtures { new_volume }
 import ./root as roots
@@ -53,4 +54,30 @@ test "a replay ignores the records of the ring's last lap" {
   volume.commit(roots.Root { ..volume.root, head: volume.tail })
   _ = append(edit volume, intention("e".repeat(1000 - overhead)))
   expect replayed_keys() == ["e".repeat(1000 - overhead)]
+}
+
+fn record_with(chosen: [u8], is_reply: Bool) -> Record {
+  if is_reply { Record { ..intention("key"), reply: chosen } } else { intention(chosen) }
+}
+
+// Searches, as a client could in a store of its own, for two choices whose records share a header.
+fn look_alikes(is_reply: Bool) -> (List<u8>, List<u8>) {
+  var rng = random.new(1), by_header = Map<List<u8>, List<u8>>()
+  loop {
+    chosen = rng.bytes(16)
+    bytes = encode(record_with(chosen, is_reply), [u8(0); 16], 5)
+    if by_header.put(bytes[..header_size], chosen) is some(earlier) { return (earlier, chosen) }
+  }
+}
+
+test "bytes that pass for a record's own in one store don't in another" {
+  set_time_limit(120s)
+  is_reply = each(false, true)
+  (written, left_by_crash) = look_alikes(is_reply)
+  for n in 1..=255 {
+    secret = [u8(n); 16]
+    var bytes = encode(record_with(written, is_reply), secret, 5)
+    bytes[bytes.size - written.size..].copy_from(left_by_crash)
+    expect decode(bytes, secret, 5) fails :damaged
+  }
 }
