@@ -1,6 +1,6 @@
 // The records of intentions and replies, and how they're found again after a crash.
 //
-//     header    the position's low half (4), the payload's CRC (4), its size (8), a tag (8)
+//     header    the position's low half (4), the payload's hash (4), its size (8), a tag (8)
 //     payload   the kind (1), the time (8), the fingerprint (32), the key's size (8), key, reply
 //
 // The tag is a keyed hash of the position and the rest of the header. So neither a record from the
@@ -142,7 +142,7 @@ pub fn replay(volume: Volume, start: Size, visit: fn(Record, Extent)) -> Size fa
     size = size_in_header(header, volume.root.secret, position) else break
     extent = Extent { position, size }
     bytes = window.fetch(volume, extent)
-    if not has_whole_payload(bytes) {
+    if not has_whole_payload(bytes, volume.root.secret) {
       check_nothing_follows(volume, extent.end())
       return position
     }
@@ -200,7 +200,7 @@ fn encode(record: Record, secret: Secret, position: Size) -> List<u8> {
   if record.reply is some(reply) { out.extend(reply) }
 
   out.store_le32(0, u32.wrap(position))
-  out.store_le32(4, crc.crc32c(0, out[header_size..]))
+  out.store_le32(4, payload_hash(out[header_size..], secret))
   out.store_le64(8, u64(out.size - header_size))
   out.store_le64(tag_offset, tag(out, secret, position))
   out
@@ -234,11 +234,21 @@ fn tag(header: [u8], secret: Secret, position: Size) -> u64 {
 }
 
 fn is_whole(bytes: [u8], secret: Secret, position: Size) -> Bool {
-  size_in_header(bytes, secret, position) == bytes.size and has_whole_payload(bytes)
+  size_in_header(bytes, secret, position) == bytes.size and has_whole_payload(bytes, secret)
 }
 
-fn has_whole_payload(bytes: [u8]) -> Bool {
-  bytes.load_le32(4) == crc.crc32c(0, bytes[header_size..])
+// Early stores' records have a CRC in place of the hash. Accepting that doesn't help a client, who
+// can't know what hash a CRC would have to match.
+fn has_whole_payload(bytes: [u8], secret: Secret) -> Bool {
+  stored = bytes.load_le32(4)
+  payload = bytes[header_size..]
+  stored == payload_hash(payload, secret) or stored == crc.crc32c(0, payload)
+}
+
+// It's keyed, so that no client can choose bytes that still pass once a crash has torn them. It
+// starts with a number that no tag or key's hash does.
+fn payload_hash(payload: [u8], secret: Secret) -> u32 {
+  u32.wrap(siphash.siphash13(secret, u64.max_value() - 1, payload))
 }
 
 // The part of the log that a replay read last, so that it needn't read each record by itself.
