@@ -95,3 +95,13 @@ test "opening a store that isn't damaged doesn't search all its free room" {
   with Device = edit disk { _ = Store.open() }
   expect disk.counts.reads - before == 5
 }
+
+test "a store whose first block was wiped isn't taken for a blank disk" {
+  with Device = SimulatedDisk.new(100_000) {
+    var store = Store.create()
+    for n in 0..100 { serve(edit store, "{n}", at(0s)) }
+    Device.write(0, List.filled(4096, u8(0)))
+    expect Store.open() fails :damaged
+    expect Store.create() fails :disk_in_use
+  }
+}
