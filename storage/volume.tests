@@ -102,3 +102,32 @@ test "the log reads back what was appended, on every lap" (steps: [(u8, u8)]) {
     volume.commit(Root { ..volume.root, head: head + freed % (log.size - head + 1) })
   }
 }
+
+// A creation that was interrupted can leave anything in the first slot, and nothing past it.
+fn expect_refused_with_a_byte_at(offsets: [Int], disk_size: Size) {
+  var disk = SimulatedDisk.new(disk_size)
+  for offset in offsets {
+    disk.damage(offset)
+    with Device = edit disk {
+      expect open() fails :damaged
+      expect create(Settings {}, secret) fails :disk_in_use
+    }
+
+    disk.damage(offset)
+  }
+
+  expect disk.counts.writes == 0
+}
+
+test "a disk with any byte past the first slot isn't blank" {
+  expect_refused_with_a_byte_at(
+    List.filled_by(2000, n => roots.slot_size + n),
+    roots.slot_size + 2000,
+  )
+}
+
+test "a large disk isn't blank, however far in its one byte is" {
+  set_time_limit(120s)
+  size = 2_500_000
+  expect_refused_with_a_byte_at(List.filled_by(5, n => size - 1 - n * 500_000), size)
+}
