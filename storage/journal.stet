@@ -12,7 +12,7 @@ import ../device { Device }
 import ./fields
 import ./problem { Problem }
 import ./root { Secret }
-import ./volume { Extent, Volume, between, reads_from, runs_on }
+import ./volume { Extent, Volume, between, reads_from, runs_on, window_size }
 
 const header_size = 24
 const tag_offset = 16
@@ -21,9 +21,6 @@ const reply_kind: u8 = 2
 
 // The bytes that a record takes beside its key and its reply.
 pub const overhead = header_size + 1 + 8 + 32 + 8
-
-// How much a replay reads at a time, and how far past the log's end it always looks for a header.
-const window_size = 1 << 20
 
 // The SHA-256 of a request's body.
 pub type Fingerprint = [u8; 32]

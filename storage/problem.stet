@@ -11,7 +11,7 @@ pub type Problem =
   | disk_failed(Text)
   // A write or a sync has failed, so only opening the store again can tell what the disk holds.
   | needs_reopening
-  // Bytes that were once synced are now wrong.
+  // Bytes that were once synced are now wrong, or the disk holds something other than a store.
   | damaged
   // There's no room until older replies expire.
   | full

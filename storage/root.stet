@@ -52,16 +52,12 @@ pub fn Root.slot_bytes(self) -> List<u8> {
   out + out
 }
 
-// Returns the latest root in the disk's first bytes.
-pub fn latest(area: [u8]) -> Root fails Problem {
+// Returns the latest root in the disk's first bytes, or none if no root there is whole.
+pub fn latest(area: [u8]) -> Root? fails Problem {
   require area.size == area_size
 
   roots = area.chunks(copy_size).filter(is_whole).map(decode)
-  if roots.max_by(root => root.sequence) is some(root) { return root }
-
-  // Creation fills the first slot and then the second. So if the second was ever written, a whole
-  // root came before it.
-  fail if area[slot_size..].all(byte => byte == 0) { :no_store } else { :damaged }
+  roots.max_by(root => root.sequence)
 }
 
 fn is_whole(bytes: [u8]) -> Bool {

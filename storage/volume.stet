@@ -10,6 +10,9 @@ import ./problem { Problem }
 import ./root as roots { Root, Secret }
 import ./settings { Settings }
 
+// How much a search of the disk reads at a time.
+pub const window_size = 1 << 20
+
 pub data Extent { position: Size, size: Size }
 
 pub fn Extent.end(self) -> Size { @position + @size }
@@ -209,7 +212,22 @@ fn read_root() -> Root fails Problem {
   if Device.size() <= roots.area_size { fail :disk_too_small }
   var area = [u8(0); roots.area_size]
   read_at(0, edit area)
-  roots.latest(area)
+  if roots.latest(area) is some(root) { return root }
+
+  // Creation fills the first slot before it writes anything else, so that's all that an interrupted
+  // one can leave. Anything further on is another program's, or a store that has lost its roots.
+  fail if is_blank_from(roots.slot_size) { :no_store } else { :damaged }
+}
+
+fn is_blank_from(start: Size) -> Bool fails Problem {
+  end = Device.size()
+  for offset in start..end by window_size {
+    var bytes = List.filled(min(window_size, end - offset), u8(0))
+    read_at(offset, edit bytes)
+    if bytes.any(byte => byte != 0) { return false }
+  }
+
+  true
 }
 
 fn write_root(root: Root) fails Problem {

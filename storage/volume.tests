@@ -65,7 +65,7 @@ test "a store is never created over another, even a damaged one" {
 }
 
 test "a creation that was interrupted either opens or can be done again" (seed: Int) {
-  Device.fail_after(each(0..5))
+  Device.fail_after(each(0..6))
   expect create(Settings {}, secret) fails :disk_failed(_)
   Device.lose_power(seed)
   volume = open() catch :no_store { new_volume() }
