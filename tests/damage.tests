@@ -105,3 +105,18 @@ test "a store whose first block was wiped isn't taken for a blank disk" {
     expect Store.create() fails :disk_in_use
   }
 }
+
+test "a ruined sector at the start of a large record doesn't make the requests after it new" {
+  var disk = SimulatedDisk.new(2 << 20)
+  with Device = edit disk {
+    var store = Store.create()
+    store.finish(start(edit store, "huge", at(0s)), "r".repeat(1_200_000), at(0s))
+    serve(edit store, "later", at(0s))
+  }
+
+  key_at = disk.bytes.find_bytes("hugerrrr") else panic("the reply was recorded")
+  with Device = edit disk {
+    Device.write(key_at - key_at % 512, List.filled(512, u8(0)))
+    expect Store.open() fails :damaged
+  }
+}
