@@ -1,7 +1,9 @@
+import random
 import ../device { Device }
 import ../outcomes { Settings, Store }
 import ../simulated_disk { SimulatedDisk }
 import ../storage/journal
+import ../storage/root as roots
 import ./helpers { ask, at, serve, start }
 
 // Gives "damaged" for a request that the store refuses to answer.
@@ -118,5 +120,34 @@ test "a ruined sector at the start of a large record doesn't make the requests a
   with Device = edit disk {
     Device.write(key_at - key_at % 512, List.filled(512, u8(0)))
     expect Store.open() fails :damaged
+  }
+}
+
+// Any size up to 2 MiB, with small ones as likely as large ones.
+fn random_size(edit rng: random.Rng) -> Size { 1 + rng.below(1 << [6, 12, 21][rng.below(3)]) }
+
+test "a run of damage of any length is reported, if a record outlasts it" {
+  set_time_limit(120s)
+  var rng = random.new(each(0..12)), disk = SimulatedDisk.new(9 << 20)
+  with Device = edit disk {
+    var store = Store.create()
+    for n in 0..4 {
+      store.finish(start(edit store, "{n}", at(0s)), "r".repeat(random_size(edit rng)), at(0s))
+      if rng.below(2) == 0 { store = Store.open() }
+    }
+
+    _ = start(edit store, "the last key", at(0s))
+  }
+
+  last = (disk.bytes.find_bytes("the last key") else panic("it was recorded")) - journal.overhead
+  for _ in 0..6 {
+    from = min(roots.area_size + random_size(edit rng), last - 1)
+    to = max(last + 1 - random_size(edit rng), from + 1)
+    ruin = if rng.below(2) == 0 { List.filled(to - from, u8(0)) } else { rng.bytes(to - from) }
+    if ruin == disk.bytes[from..to] { continue }
+    with Device = copy disk {
+      Device.write(from, ruin)
+      expect Store.open() fails :damaged
+    }
   }
 }
