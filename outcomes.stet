@@ -54,6 +54,8 @@ pub unique type Store {
   }
   // No call changes the retention period, or anything else that was chosen at creation.
   claim every pub method { @volume.has_settings_of(old @volume) }
+  // No call moves the horizon back, and so leaves a record past it.
+  claim every pub method { @volume.root.horizon >= (old @volume).root.horizon }
   // No call gives a key a second outcome, or frees a part of the log that's needed.
   claim every pub method {
     every log: List<u8> {

@@ -87,6 +87,10 @@ pub fn append(edit volume: Volume, record: Record) -> Extent fails Problem {
     if succeeds and runs_on(log) { record.is_at(log, result) }
   }
 
+  // A search that stops at the horizon can't miss the record.
+  claim before Volume.append(ready, _) { ready.tail < ready.root.horizon }
+
+  volume.keep_horizon_ahead()
   bytes = encode(record, volume.root.secret, volume.tail)
   volume.append(bytes)
 }
@@ -160,27 +164,15 @@ pub fn erase_torn_record(edit volume: Volume) fails Problem { volume.erase_past_
 // follows a broken record, ending the log there would forget requests that were answered.
 fn check_nothing_follows(volume: Volume, start: Size) fails Problem {
   secret = volume.root.secret
-
-  // The windows overlap, so that each header is whole in one of them.
-  for position in start..volume.limit() by window_size - header_size {
-    bytes = volume.read(Extent { position, size: min(window_size, volume.limit() - position) })
+  end = volume.search_end()
+  for position in start..end by window_size {
+    // The windows overlap, so that each header is whole in one of them.
+    size = min(min(window_size, end - position) + header_size, volume.limit() - position)
+    bytes = volume.read(Extent { position, size })
     for at in 0..bytes.size {
       if size_in_header(bytes[at..], secret, position + at) is not none { fail :damaged }
     }
-
-    // A broken header's record could be of any size, so then all the free room has to be searched.
-    if position == start and not has_part_of_header(bytes, secret, start) { return }
   }
-}
-
-// True if the bytes begin with the right position, or with a header that lacks only that.
-fn has_part_of_header(bytes: [u8], secret: Secret, position: Size) -> Bool {
-  // A blank disk would pass for position 0.
-  if bytes.size < header_size or bytes[..header_size].all(byte => byte == 0) { return false }
-
-  var mended = copy bytes[..header_size]
-  mended.store_le32(0, u32.wrap(position))
-  bytes.starts_with(mended) or size_in_header(mended, secret, position) is not none
 }
 
 fn encode(record: Record, secret: Secret, position: Size) -> List<u8> {

@@ -17,6 +17,7 @@ pub const slot_size = 2 * copy_size
 pub const area_size = 2 * slot_size
 
 pub type Secret = [u8; 16]
+pub type Capacity = Size where it > 0
 
 pub data Root {
   // Counts the roots that were written before this one.
@@ -25,13 +26,16 @@ pub data Root {
   secret: Secret,
   settings: Settings,
   // The size of the ring that the log runs around.
-  capacity: Size,
+  capacity: Capacity,
   // The position of the oldest byte that's still needed.
   head: Size = 0,
   // The summary of the generation that was sealed last.
   newest_summary: Extent = Extent { position: 0, size: 0 },
   // The requests that were unfinished when the current generation began. Its records follow them.
   carried: Extent = Extent { position: 0, size: 0 },
+  // Every record starts before this position, so a search for one can stop there. It's 0 in an
+  // early store's root, which doesn't say.
+  horizon: Size,
 }
 
 pub fn Root.offset(self) -> Size { (@sequence % 2) * slot_size }
@@ -47,6 +51,7 @@ pub fn Root.slot_bytes(self) -> List<u8> {
   fields.put_number(edit out, @head)
   @newest_summary.put(edit out)
   @carried.put(edit out)
+  fields.put_number(edit out, @horizon)
   out.grow_to(copy_size - 4, 0)
   out.put_le32(crc.crc32c(0, out))
   out + out
@@ -73,9 +78,10 @@ fn decode(bytes: [u8]) -> Root fails Problem {
     sequence: reader.size(),
     secret: reader.array<16>(),
     settings: read_settings(edit reader),
-    capacity: reader.size(),
+    capacity: Capacity.of(reader.size()) else fail :damaged,
     head: reader.size(),
     newest_summary: Extent.read(edit reader),
     carried: Extent.read(edit reader),
+    horizon: reader.size(),
   }
 }

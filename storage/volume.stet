@@ -7,7 +7,7 @@
 import ../device { Device }
 import ./fields
 import ./problem { Problem }
-import ./root as roots { Root, Secret }
+import ./root as roots { Capacity, Root, Secret }
 import ./settings { Settings }
 
 // How much a search of the disk reads at a time.
@@ -87,7 +87,8 @@ pub fn create(settings: Settings, secret: Secret) fails Problem {
   }
 
   if not is_blank { fail :disk_in_use }
-  root = Root { secret, settings, capacity: Device.size() - roots.area_size }
+  capacity = Device.size() - roots.area_size
+  root = Root { secret, settings, capacity, horizon: horizon_from(0, capacity) }
   write_root(root)
   write_root(Root { ..root, sequence: 1 })
 }
@@ -197,10 +198,22 @@ pub fn Volume.commit(edit self, changed: Root) fails Problem {
   @root = root
 }
 
-// Returns where an extent begins on the disk, and how much of it comes before the ring's end.
-fn place(capacity: Size, extent: Extent) -> (Size, Size) {
-  require capacity > 0
+// Makes sure that a record may start at the tail.
+pub fn Volume.keep_horizon_ahead(edit self) fails Problem {
+  if @tail < @root.horizon { return }
+  @commit(Root { ..@root, horizon: horizon_from(@tail, @root.capacity) })
+}
 
+// No record starts at this position or past it.
+pub fn Volume.search_end(self) -> Int {
+  if @root.horizon == 0 { @limit() } else { min(@root.horizon, @limit()) }
+}
+
+// The horizon is kept near enough for one read to reach it.
+fn horizon_from(tail: Size, capacity: Capacity) -> Size { tail + min(window_size, capacity) }
+
+// Returns where an extent begins on the disk, and how much of it comes before the ring's end.
+fn place(capacity: Capacity, extent: Extent) -> (Size, Size) {
   // It's past the roots, and doesn't run off the disk.
   claim roots.area_size <= result.0 and result.0 + result.1 <= roots.area_size + capacity
 

@@ -151,3 +151,20 @@ test "a run of damage of any length is reported, if a record outlasts it" {
     }
   }
 }
+
+test "opening after a torn write doesn't search all the free room" {
+  set_time_limit(120s)
+  var disk = SimulatedDisk.new(8 << 20)
+  var store = with Device = edit disk { Store.create() }
+  with Device = edit disk {
+    _ = start(edit store, "k".repeat(500 - journal.overhead), at(0s))
+  }
+
+  // The next header lies across two sectors.
+  disk.fail_after(1)
+  with Device = edit disk { expect store.begin("torn", "", at(0s)) fails :disk_failed(_) }
+  disk.lose_power(each(0..8))
+  before = disk.counts.reads
+  with Device = edit disk { _ = Store.open() }
+  expect disk.counts.reads - before == 5
+}
