@@ -1,0 +1,46 @@
+// What opening makes of a slot whose root is ruined.
+
+import ../device { Device }
+import ../outcomes { Settings, Store }
+import ../simulated_disk { SimulatedDisk }
+import ../storage/root { slot_size }
+import ./helpers { ask, at, serve, start }
+
+test "losing the root of a large seal doesn't make the requests after it new" {
+  with Device = SimulatedDisk.new(5 << 20) {
+    var store = Store.create()
+    serve(edit store, "sealed", at(0s))
+    _ = start(edit store, "k".repeat(500_000), at(0s))
+    _ = start(edit store, "l".repeat(600_000), at(0s))
+    serve(edit store, "later", at(1h))
+
+    Device.write(each(0, slot_size), List.filled(slot_size, u8(0)))
+    store = Store.open() catch :damaged { return }
+    expect ask(edit store, "later", at(1h)) == "reply to later"
+  }
+}
+
+// With either slot ruined, the key has to get its latest reply, or no answer.
+fn expect_no_wrong_answer(disk: SimulatedDisk, key: Str, reply: Str, now: Moment) {
+  for slot in [0, slot_size] {
+    with Device = copy disk {
+      Device.write(slot, List.filled(slot_size, u8(0)))
+      var store = Store.open() catch :damaged { continue }
+      expect (ask(edit store, key, now) catch :damaged { continue }) == reply
+    }
+  }
+}
+
+test "losing the root of a drop doesn't hide the records in the room that it freed" {
+  var disk = SimulatedDisk.new(4048)
+  with Device = edit disk {
+    var store = Store.create(Settings { reply_room: 20 })
+    for n, size in [1000, 400, 700, 10 * each(0..50)] {
+      store.finish(start(edit store, "{n}", at(n * 20h)), "r".repeat(size), at(n * 20h))
+    }
+
+    serve(edit store, "later", at(60h))
+  }
+
+  expect_no_wrong_answer(disk, "later", "reply to later", at(60h))
+}
