@@ -1,5 +1,6 @@
 // What opening makes of a slot whose root is ruined.
 
+import random
 import ../device { Device }
 import ../outcomes { Settings, Store }
 import ../simulated_disk { SimulatedDisk }
@@ -43,4 +44,23 @@ test "losing the root of a drop doesn't hide the records in the room that it fre
   }
 
   expect_no_wrong_answer(disk, "later", "reply to later", at(60h))
+}
+
+test "losing a root never gives a wrong answer, whatever it recorded" (seed: Int) {
+  set_time_limit(120s)
+  var rng = random.new(seed), disk = SimulatedDisk.new(3500), now = at(0s)
+  settings = Settings { retention: 3s, slice: 1s, reply_room: 200 }
+  var store = with Device = edit disk { Store.create(settings) }
+  for n in 0..100 {
+    now += rng.below(5) * 1s
+    key = "{rng.below(4)}"
+    reply = "{n}".pad_end(rng.below(200))
+    with Device = edit disk {
+      answer = store.begin(key, "body", now) catch :full { continue }
+      :new(ticket) = answer else continue
+      store.finish(ticket, reply, now)
+    }
+
+    expect_no_wrong_answer(disk, key, reply, now)
+  }
 }
