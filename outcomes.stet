@@ -89,8 +89,13 @@ pub fn Store.open() -> Store fails Problem uses device.Device {
 
   volume.resume_at(tail)
   sealed = generation.read_sealed(volume)
-  journal.erase_torn_record(edit volume)
-  Store { volume, unfinished, current, sealed }
+  var store = Store { volume, unfinished, current, sealed }
+
+  // Records that reach into this root's reserve were written under a newer one.
+  if store.is_short_of_reserve() and store.volume.may_have_lost_root() { fail :damaged }
+
+  journal.erase_torn_record(edit store.volume)
+  store
 }
 
 // Says what's known of a request, and records the intention to carry it out if it's new.
@@ -369,6 +374,11 @@ fn Store.load(self) -> Load {
     unfinished: @unfinished.by_key.size,
     key_bytes: @unfinished.key_bytes,
   }
+}
+
+fn Store.is_short_of_reserve(self) -> Bool {
+  load = @load()
+  load.replies + load.unfinished > 0 and load.reserve(@volume.root.settings) > @volume.room()
 }
 
 fn Store.check_room(self, record: Record, load_after: Load) fails Problem {

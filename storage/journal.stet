@@ -167,8 +167,8 @@ fn check_nothing_follows(volume: Volume, start: Size) fails Problem {
   end = volume.search_end()
   for position in start..end by window_size {
     // The windows overlap, so that each header is whole in one of them.
-    size = min(min(window_size, end - position) + header_size, volume.limit() - position)
-    bytes = volume.read(Extent { position, size })
+    size = min(window_size, end - position) + header_size
+    bytes = volume.read_ring(Extent { position, size })
     for at in 0..bytes.size {
       if size_in_header(bytes[at..], secret, position + at) is not none { fail :damaged }
     }

@@ -57,11 +57,9 @@ pub fn Root.slot_bytes(self) -> List<u8> {
   out + out
 }
 
-// Returns the latest root in the disk's first bytes, or none if no root there is whole.
-pub fn latest(area: [u8]) -> Root? fails Problem {
-  require area.size == area_size
-
-  roots = area.chunks(copy_size).filter(is_whole).map(decode)
+// Returns the latest root in these slots, or none if no root there is whole.
+pub fn latest(slots: [u8]) -> Root? fails Problem {
+  roots = slots.chunks(copy_size).filter(is_whole).map(decode)
   roots.max_by(root => root.sequence)
 }
 

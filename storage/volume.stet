@@ -119,10 +119,21 @@ pub fn Volume.read(self, extent: Extent) -> List<u8> fails Problem {
   claim if succeeds { result.size == extent.size }
 
   if extent.position < @root.head or extent.end() > @limit() { fail :damaged }
-  var bytes = List.filled(extent.size, u8(0))
-  (offset, first_size) = place(@root.capacity, extent)
-  if first_size > 0 { read_at(offset, edit bytes[..first_size]) }
-  if first_size < bytes.size { read_at(roots.area_size, edit bytes[first_size..]) }
+  @read_ring(extent)
+}
+
+// Reads whatever is now in these positions' places, whichever lap wrote it.
+pub fn Volume.read_ring(self, extent: Extent) -> List<u8> fails Problem {
+  var bytes = List.filled(extent.size, u8(0)), done = 0
+  while done < extent.size {
+    decreases extent.size - done
+
+    rest = Extent { position: extent.position + done, size: extent.size - done }
+    (offset, size) = place(@root.capacity, rest)
+    read_at(offset, edit bytes[done..done + size])
+    done += size
+  }
+
   bytes
 }
 
@@ -204,9 +215,15 @@ pub fn Volume.keep_horizon_ahead(edit self) fails Problem {
   @commit(Root { ..@root, horizon: horizon_from(@tail, @root.capacity) })
 }
 
-// No record starts at this position or past it.
+// No record starts at this position or past it. It can be past the limit, since a newer root that
+// has been lost may have freed more room.
 pub fn Volume.search_end(self) -> Int {
-  if @root.horizon == 0 { @limit() } else { min(@root.horizon, @limit()) }
+  if @root.horizon == 0 { @limit() + @root.capacity } else { @root.horizon }
+}
+
+// True if the other slot has no whole root, and so may have held a newer one.
+pub fn Volume.may_have_lost_root(self) -> Bool fails Problem {
+  roots.latest(read_slot(roots.slot_size - @root.offset())) is none
 }
 
 // The horizon is kept near enough for one read to reach it.
@@ -252,14 +269,19 @@ fn write_root(root: Root) fails Problem {
 // so that another crash can't lose both.
 fn mend_copies(root: Root) fails Problem {
   right = root.slot_bytes()
-  var found = [u8(0); roots.slot_size]
-  read_at(root.offset(), edit found)
+  found = read_slot(root.offset())
   for at in 0..roots.slot_size by roots.copy_size {
     end = at + roots.copy_size
     if found[at..end] == right[at..end] { continue }
     write_at(root.offset() + at, right[at..end])
     sync()
   }
+}
+
+fn read_slot(offset: Size) -> [u8; roots.slot_size] fails Problem {
+  var slot = [u8(0); roots.slot_size]
+  read_at(offset, edit slot)
+  slot
 }
 
 fn read_at(offset: Size, edit into: [u8]) fails Problem {
