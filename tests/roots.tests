@@ -4,7 +4,7 @@ import random
 import ../device { Device }
 import ../outcomes { Settings, Store }
 import ../simulated_disk { SimulatedDisk }
-import ../storage/root { slot_size }
+import ../storage/root { copy_size, slot_size }
 import ./helpers { ask, at, serve, start }
 
 test "losing the root of a large seal doesn't make the requests after it new" {
@@ -63,4 +63,43 @@ test "losing a root never gives a wrong answer, whatever it recorded" (seed: Int
 
     expect_no_wrong_answer(disk, key, reply, now)
   }
+}
+
+// Crashes in a store's first seal. `left` makes each byte of its slot from the old one and the new.
+fn tear_seal(edit disk: SimulatedDisk, left: fn(Int, u8, u8) -> u8) {
+  var store = with Device = edit disk { Store.open() }
+  before = copy disk.bytes[..slot_size]
+  disk.fail_after(3)
+  with Device = edit disk { expect store.expire(at(1h)) fails :disk_failed(_) }
+  disk.restart()
+  torn = List.filled_by(slot_size, n => left(n, before[n], disk.bytes[n]))
+  with Device = edit disk { Device.write(0, torn) }
+}
+
+// The second crash leaves just the bytes that the first one garbled.
+fn tear_two_roots(garbled: [Int], reaches: Size) {
+  var disk = SimulatedDisk.new(8000)
+  with Device = edit disk {
+    var store = Store.create()
+    serve(edit store, "a", at(0s))
+  }
+
+  tear_seal(edit disk, (n, was, written) => {
+    if n >= reaches { was } else if garbled.has(n) { ~written } else { written }
+  })
+
+  with Device = edit disk {
+    var store = Store.open()
+    serve(edit store, "b", at(59m))
+  }
+
+  tear_seal(edit disk, (n, was, written) => if garbled.has(n) { written } else { was })
+  with Device = edit disk {
+    var store = Store.open()
+    for key in ["a", "b"] { expect ask(edit store, key, at(1h)) == "reply to {key}" }
+  }
+}
+
+test "two torn writes of a root don't bring back the first" {
+  tear_two_roots([0, copy_size], reaches: slot_size)
 }
