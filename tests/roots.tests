@@ -103,3 +103,9 @@ fn tear_two_roots(garbled: [Int], reaches: Size) {
 test "two torn writes of a root don't bring back the first" {
   tear_two_roots([0, copy_size], reaches: slot_size)
 }
+
+test "a torn root stays torn, whichever byte it lacks, and however far its write got" {
+  set_time_limit(120s)
+  lacking = each(0..copy_size)
+  tear_two_roots([lacking, copy_size + lacking], reaches: each(copy_size, slot_size))
+}
