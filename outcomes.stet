@@ -94,6 +94,7 @@ pub fn Store.open() -> Store fails Problem uses device.Device {
   // Records that reach into this root's reserve were written under a newer one.
   if store.is_short_of_reserve() and store.volume.may_have_lost_root() { fail :damaged }
 
+  store.volume.mend_roots()
   journal.erase_torn_record(edit store.volume)
   store
 }

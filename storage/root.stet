@@ -63,7 +63,7 @@ pub fn latest(slots: [u8]) -> Root? fails Problem {
   roots.max_by(root => root.sequence)
 }
 
-fn is_whole(bytes: [u8]) -> Bool {
+pub fn is_whole(bytes: [u8]) -> Bool {
   bytes.size == copy_size
     and bytes.starts_with(magic)
     and bytes.le32(copy_size - 4) == crc.crc32c(0, bytes[..copy_size - 4])

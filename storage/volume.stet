@@ -94,13 +94,13 @@ pub fn create(settings: Settings, secret: Secret) fails Problem {
 }
 
 // Opens the log with its tail at its head. The caller finds the real one, and calls `resume_at`.
+// If it finds no damage, it then calls `mend_roots`, before it writes anything else.
 pub fn open() -> Volume fails Problem {
   // A program that crashed may have left a write that can be read but could still be lost. Nothing
   // may be answered from it until it's safe.
   sync()
   root = read_root()
   if Device.size() != roots.area_size + root.capacity { fail :disk_resized }
-  mend_copies(root)
   Volume { root, tail: root.head }
 }
 
@@ -223,7 +223,22 @@ pub fn Volume.search_end(self) -> Int {
 
 // True if the other slot has no whole root, and so may have held a newer one.
 pub fn Volume.may_have_lost_root(self) -> Bool fails Problem {
-  roots.latest(read_slot(roots.slot_size - @root.offset())) is none
+  roots.latest(read_slots()[roots.slot_size - @root.offset()..][..roots.slot_size]) is none
+}
+
+// Gives the root both of its copies again. It also puts it over any broken copy in the other slot,
+// which the next write to tear there could otherwise complete. It never overwrites a copy of the
+// root, so another crash can't lose that.
+pub fn Volume.mend_roots(self) fails Problem {
+  right = @root.slot_bytes()[..roots.copy_size]
+  slots = read_slots()
+  for offset in 0..roots.area_size by roots.copy_size {
+    found = slots[offset..offset + roots.copy_size]
+    is_own_slot = @root.offset() <= offset < @root.offset() + roots.slot_size
+    if found == right or (not is_own_slot and roots.is_whole(found)) { continue }
+    write_at(offset, right)
+    sync()
+  }
 }
 
 // The horizon is kept near enough for one read to reach it.
@@ -240,9 +255,7 @@ fn place(capacity: Capacity, extent: Extent) -> (Size, Size) {
 
 fn read_root() -> Root fails Problem {
   if Device.size() <= roots.area_size { fail :disk_too_small }
-  var area = [u8(0); roots.area_size]
-  read_at(0, edit area)
-  if roots.latest(area) is some(root) { return root }
+  if roots.latest(read_slots()) is some(root) { return root }
 
   // Creation fills the first slot before it writes anything else, so that's all that an interrupted
   // one can leave. Anything further on is another program's, or a store that has lost its roots.
@@ -265,23 +278,10 @@ fn write_root(root: Root) fails Problem {
   sync()
 }
 
-// A crash or damage may have left only one of the root's copies whole. This writes just the other,
-// so that another crash can't lose both.
-fn mend_copies(root: Root) fails Problem {
-  right = root.slot_bytes()
-  found = read_slot(root.offset())
-  for at in 0..roots.slot_size by roots.copy_size {
-    end = at + roots.copy_size
-    if found[at..end] == right[at..end] { continue }
-    write_at(root.offset() + at, right[at..end])
-    sync()
-  }
-}
-
-fn read_slot(offset: Size) -> [u8; roots.slot_size] fails Problem {
-  var slot = [u8(0); roots.slot_size]
-  read_at(offset, edit slot)
-  slot
+fn read_slots() -> [u8; roots.area_size] fails Problem {
+  var slots = [u8(0); roots.area_size]
+  read_at(0, edit slots)
+  slots
 }
 
 fn read_at(offset: Size, edit into: [u8]) fails Problem {

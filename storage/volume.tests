@@ -51,6 +51,7 @@ test "one damaged byte doesn't undo a root that a crash left half written" {
   expect volume.commit(Root { ..volume.root, head: 3 }) fails :disk_failed(_)
   Device.restart()
   expect open().root.head == 3
+  open().mend_roots()
   Device.damage(each(0..roots.slot_size))
   expect open().root.head == 3
 }

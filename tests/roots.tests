@@ -109,3 +109,16 @@ test "a torn root stays torn, whichever byte it lacks, and however far its write
   lacking = each(0..copy_size)
   tear_two_roots([lacking, copy_size + lacking], reaches: each(copy_size, slot_size))
 }
+
+test "opening gives a half-written root its second copy" {
+  var disk = SimulatedDisk.new(8000)
+  var store = with Device = edit disk { Store.create() }
+  with Device = edit disk { serve(edit store, "a", at(0s)) }
+  tear_seal(edit disk, (n, was, written) => if n < copy_size { written } else { was })
+  store = with Device = edit disk { Store.open() }
+  with Device = edit disk { serve(edit store, "b", at(1h)) }
+
+  disk.damage(0)
+  store = with Device = edit disk { Store.open() }
+  with Device = edit disk { expect ask(edit store, "b", at(1h)) == "reply to b" }
+}
