@@ -66,3 +66,16 @@ test "the earliest and latest times are handled" {
   store = Store.open()
   expect ask(edit store, "a", Moment.from_seconds(-576_460_752_303)) == "reply to a"
 }
+
+test "a generation that expires before it was sealed is dropped with one write too" {
+  var store = Store.create(Settings { reply_room: 20 })
+  for n in 0..300 { serve(edit store, "{n}", at(0s)) }
+
+  before = copy Device.counts
+  store.expire(at(48h))
+  expect Device.counts.writes - before.writes == 1 and Device.counts.reads == before.reads
+
+  Device.lose_power(1)
+  store = Store.open()
+  for n in 0..300 { expect ask(edit store, "{n}", at(0s)) == "new" }
+}
