@@ -19,7 +19,7 @@ import ./storage/reserve { Load }
 import ./storage/root { Root }
 import ./storage/settings
 import ./storage/table { Entry }
-import ./storage/unfinished { Intention, Unfinished, carried_overhead }
+import ./storage/unfinished { Intention, Unfinished, carried_overhead, carried_size }
 import ./storage/volume as volumes { Extent, Volume, reads_from, runs_on }
 
 pub type Period = settings.Period
@@ -281,6 +281,17 @@ pub fn Store.expire(edit self, now: Moment) fails Problem uses device.Device {
   claim identical(@unfinished, old @unfinished)
   claim if succeeds { not @volume.is_in_doubt }
   claim if (old self).has_reserve() { never fails :full }
+
+  // Unless it leaves a generation sealed, it writes just a root and the unfinished requests.
+  claim if succeeds and @sealed.is_empty() {
+    every Volume.append(_, bytes) returned _ {
+      bytes.size <= carried_size(@unfinished.by_key.size, @unfinished.key_bytes)
+    }
+  }
+
+  claim if succeeds and @sealed.is_empty() and @unfinished.by_key.size == 0 {
+    device.Device.write.calls.size <= 1
+  }
 
   // It loses no reply that's within its period, even if it fails.
   claim every log: List<u8> {
