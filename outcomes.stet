@@ -303,18 +303,20 @@ pub fn Store.expire(edit self, now: Moment) fails Problem uses device.Device {
   }
 
   if @volume.is_in_doubt { fail :needs_reopening }
-  if @should_seal(now) { @seal(now) }
+  if @current.is_slice_over(@volume.root.settings, now) {
+    if @has_every_reply_expired(now) { return @drop_all(now) }
+    if @has_room_to_seal() { @seal(now) }
+  }
+
   @drop_expired(now)
 }
 
 // A seal copies the unfinished requests, and then needs the room to copy them again. On a disk too
 // full for that, it waits for older generations to be dropped, or until it can be dropped itself.
-fn Store.should_seal(self, now: Moment) -> Bool {
+fn Store.has_room_to_seal(self) -> Bool {
   settings = @volume.root.settings
-  if not @current.is_slice_over(settings, now) { return false }
   load = @load()
   load.seal_size(settings) + load.after_seal().reserve(settings) <= @volume.room()
-    or @has_every_reply_expired(now)
 }
 
 fn Store.has_every_reply_expired(self, now: Moment) -> Bool {
@@ -347,9 +349,44 @@ fn Store.drop_expired(edit self, now: Moment) fails Problem {
   @sealed.remove_range(0, count)
 }
 
+// Drops the current generation too, without sealing it. The log starts again with a copy of the
+// unfinished requests, if there are any.
+fn Store.drop_all(edit self, now: Moment) fails Problem {
+  proved require @has_every_reply_expired(now) and not @volume.is_in_doubt
+  claim identical(@unfinished, old @unfinished)
+  claim @volume.has_settings_of(old @volume)
+  claim if succeeds { not @volume.is_in_doubt }
+  claim if (old self).has_reserve() { never fails :full }
+
+  // The copy uses the reserve, and the one root gives it back, so a crash can't find it short.
+  claim Volume.commit.calls.size <= 1
+  claim if (old self).has_reserve() { @has_reserve() or @volume.is_in_doubt }
+  claim every log: List<u8> {
+    if (old self).is_laid_out(log) {
+      @is_laid_out(log)
+        and @keeps_replies_of(old self, log, now)
+        and @adds_nothing_to(old self, log)
+    }
+  }
+
+  carried = if @unfinished.by_key.is_empty() {
+    // If this root is lost, the gap stops a replay from taking the two generations for one.
+    Extent { position: @volume.tail + 1, size: 0 }
+  } else {
+    var out = List<u8>()
+    _ = @unfinished.carry(@volume.tail, edit out)
+    @volume.append(out)
+  }
+
+  @volume.commit(Root { ..@volume.root, head: carried.position, carried })
+  @volume.resume_at(carried.end())
+  @sealed.clear()
+  @current = Current.new()
+}
+
 // Until the root is written, the seal is only bytes past the last record, which a replay ignores.
 fn Store.seal(edit self, now: Moment) fails Problem {
-  proved require @should_seal(now) and not @volume.is_in_doubt
+  proved require @has_room_to_seal() and not @volume.is_in_doubt
   claim identical(@unfinished, old @unfinished)
   claim @volume.has_settings_of(old @volume)
   claim if succeeds { not @volume.is_in_doubt }
@@ -370,13 +407,8 @@ fn Store.seal(edit self, now: Moment) fails Problem {
   sealed = @current.seal(@volume, edit out)
   carried = @unfinished.carry(@volume.tail, edit out)
   _ = @volume.append(out)
-
-  // A seal may have used the reserve if its generation can be dropped. So one root does both, and
-  // no crash can come between them.
-  drops_all = @has_every_reply_expired(now)
-  head = if drops_all { sealed.summary.end() } else { @volume.root.head }
-  @volume.commit(Root { ..@volume.root, head, newest_summary: sealed.summary, carried })
-  if drops_all { @sealed.clear() } else { @sealed.push(sealed) }
+  @volume.commit(Root { ..@volume.root, newest_summary: sealed.summary, carried })
+  @sealed.push(sealed)
   @current = Current.new()
 }
 

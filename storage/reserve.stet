@@ -1,5 +1,5 @@
 // The room that the log keeps free, so that a full disk can always finish the work that it has
-// accepted, and then seal its generation. Without a seal, nothing in it could ever expire.
+// accepted, and then seal its generation. Dropping it unsealed takes less room than that.
 
 import ./generation
 import ./journal

@@ -70,7 +70,7 @@ pub fn Unfinished.carry(self, start: Size, edit out: List<u8>) -> Extent {
   Extent { position: start + from, size: out.size - from }
 }
 
-// Reads the copy that the current generation began with. The first generation has none.
+// Reads the copy that the current generation began with, if it has one.
 pub fn Unfinished.read_carried(volume: Volume) -> Unfinished fails Problem {
   var unfinished = Unfinished.new()
   if volume.root.carried.size == 0 { return unfinished }

@@ -1,8 +1,8 @@
 // A log that runs around a ring on the disk, and the root that says where it begins. Every write
 // that the store makes is made here, and is synced before the call returns.
 //
-// A position counts the bytes that were appended before it, so it's never used twice, although its
-// place in the ring is.
+// A position counts the bytes of the log that came before it, so it's never used twice, although
+// its place in the ring is.
 
 import ../device { Device }
 import ./fields
