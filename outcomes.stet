@@ -54,6 +54,10 @@ pub unique type Store {
   }
   // No call changes the retention period, or anything else that was chosen at creation.
   claim every pub method { @volume.has_settings_of(old @volume) }
+  // A store that has to be opened again stays so, and writes nothing more.
+  claim every pub method {
+    if (old @volume).is_in_doubt { @volume.is_in_doubt and device.Device.write never called }
+  }
   // No call moves the horizon back, and so leaves a record past it.
   claim every pub method { @volume.root.horizon >= (old @volume).root.horizon }
   // No call gives a key a second outcome, or frees a part of the log that's needed.
@@ -74,6 +78,10 @@ pub fn Store.create(settings: Settings = Settings {}) -> Store fails Problem
 
 // Opens the disk's store. Every request that had begun and not finished is now unresolved.
 pub fn Store.open() -> Store fails Problem uses device.Device {
+  claim if succeeds {
+    every _, intention in result.unfinished.by_key { not intention.is_running }
+  }
+
   tested claim if succeeds { result.has_reserve() }
 
   var volume = volumes.open()
@@ -102,9 +110,9 @@ pub fn Store.open() -> Store fails Problem uses device.Device {
 // Says what's known of a request, and records the intention to carry it out if it's new.
 pub fn Store.begin(edit self, key: [u8], body: [u8], now: Moment) -> Answer fails Problem
     uses device.Device {
-  // Work is only offered once all that was written has been synced, and it's then unfinished.
+  // Work is only offered once all that was written has been synced, and it's then in progress.
   claim if succeeds and result is :new(_) {
-    journal.append returned _ and @unfinished.by_key.has(key)
+    journal.append returned _ and @unfinished.by_key.get(key)?.is_running == true
   }
 
   claim if succeeds {
@@ -122,6 +130,8 @@ pub fn Store.begin(edit self, key: [u8], body: [u8], now: Moment) -> Answer fail
   claim if succeeds and result is :new(ticket) {
     ticket.key == key and @unfinished.by_key.get(key)?.fingerprint == sha256.sha256(body)
   }
+
+  claim if (old @volume).is_in_doubt { fails :needs_reopening }
 
   // An unfinished request is never offered again, however much time has passed.
   claim if succeeds and (old @unfinished).by_key.get(key) is some(intention) {
@@ -179,6 +189,13 @@ pub fn Store.begin(edit self, key: [u8], body: [u8], now: Moment) -> Answer fail
   }
 
   @expire(now)
+  spec expired = self
+  prove every log: List<u8> {
+    if runs_on(log) and (old self).is_sound(log) {
+      @is_sound(log) and @keeps_replies_of(old self, log, now)
+    }
+  }
+
   fingerprint = sha256.sha256(body)
   if @unfinished.by_key.get(key) is some(intention) {
     if intention.fingerprint != fingerprint { return :conflict }
@@ -194,6 +211,12 @@ pub fn Store.begin(edit self, key: [u8], body: [u8], now: Moment) -> Answer fail
   @check_room(record, @load().after_begin(key.size))
   extent = journal.append(edit @volume, record)
   @unfinished.add(key, Intention.of(record, extent, is_running: true))
+
+  // Recording an intention changes none of the replies.
+  prove every log: List<u8> {
+    every other: Record { @remembers(log, other) == expired.remembers(log, other) }
+  }
+
   :new(Ticket { key: copy key, began: now, hash, serial: extent.position })
 }
 
@@ -204,6 +227,13 @@ pub fn Store.finish(edit self, ticket: Ticket, reply: [u8], now: Moment) fails P
   // A full disk never refuses a reply that fits its room.
   claim if (old self).has_reserve() and reply.size <= (old @volume).root.settings.reply_room {
     never fails :full
+  }
+
+  claim if (old @volume).is_in_doubt { fails :needs_reopening }
+
+  // A ticket can't finish a later request with the same key.
+  claim if succeeds {
+    (old @unfinished).by_key.get(ticket.key)?.serial == ticket.serial
   }
 
   // The record has this reply and time, and the key and body that the request began with.
@@ -249,6 +279,12 @@ pub fn Store.finish(edit self, ticket: Ticket, reply: [u8], now: Moment) fails P
 
 // Makes a request unresolved, for when its worker has stopped without knowing the outcome.
 pub fn Store.abandon(edit self, ticket: Ticket) fails Problem {
+  claim if succeeds { @unfinished.by_key.get(ticket.key)?.is_running == false }
+  claim every other, intention in (old @unfinished).by_key {
+    @unfinished.by_key.get(other) == intention
+      or (succeeds and other == ticket.key and intention.serial == ticket.serial)
+  }
+
   // It forgets nothing.
   claim identical(@volume, old @volume)
     and identical(@current, old @current)
@@ -264,6 +300,13 @@ pub fn Store.abandon(edit self, ticket: Ticket) fails Problem {
 // Returns a ticket for each unresolved request, in the order that they began. Once you've found out
 // what became of one, pass it to `finish`.
 pub fn Store.unresolved(self) -> List<Ticket> {
+  claim every key, intention in @unfinished.by_key {
+    intention.is_running
+      or any ticket in result { ticket.key == key and ticket.serial == intention.serial }
+  }
+
+  claim every ticket in result { @unfinished.by_key.get(ticket.key)?.is_running == false }
+
   var tickets = List<Ticket>()
   for key, intention in @unfinished.by_key {
     if intention.is_running { continue }

@@ -156,6 +156,8 @@ pub fn Volume.read_checked(self, extent: Extent) -> List<u8> fails Problem {
 }
 
 pub fn Volume.append(edit self, bytes: [u8]) -> Extent fails Problem {
+  claim if fails and Device.write called { @is_in_doubt }
+
   // It overwrites no root, and no part of the log that's in use.
   claim before Device.write(offset, written) {
     if (old @root).head <= old @tail { (old self).is_free(offset, written.size) }
@@ -197,6 +199,8 @@ fn Volume.write_at_tail(edit self, bytes: [u8]) fails Problem {
 
 // Replaces the root, with one write.
 pub fn Volume.commit(edit self, changed: Root) fails Problem {
+  claim fails == @is_in_doubt
+
   // It writes only to the slot that the present root isn't in.
   claim before Device.write(offset, written) {
     offset == roots.slot_size - (old @root).offset() and written.size == roots.slot_size
