@@ -163,14 +163,36 @@ pub fn erase_torn_record(edit volume: Volume) fails Problem { volume.erase_past_
 // Each record is synced before the next is written, so a crash can only tear the last. If a header
 // follows a broken record, ending the log there would forget requests that were answered.
 fn check_nothing_follows(volume: Volume, start: Size) fails Problem {
+  claim every ring: List<u8> {
+    if succeeds and searches(ring) { has_no_header(volume, ring, start, volume.search_end()) }
+  }
+
   secret = volume.root.secret
   end = volume.search_end()
   for position in start..end by window_size {
+    invariant every ring: List<u8> {
+      if searches(ring) { has_no_header(volume, ring, start, min(position, end)) }
+    }
+
     // The windows overlap, so that each header is whole in one of them.
     size = min(window_size, end - position) + header_size
     bytes = volume.read_ring(Extent { position, size })
     for at in 0..bytes.size {
       if size_in_header(bytes[at..], secret, position + at) is not none { fail :damaged }
+    }
+  }
+}
+
+// True if each read of the ring agreed with this list, which has a byte for each position.
+spec fn searches(ring: [u8]) -> Bool {
+  every Volume.read_ring(_, extent) returned bytes { appears_at(ring, bytes, extent.position) }
+}
+
+spec fn has_no_header(volume: Volume, ring: [u8], from: Int, to: Int) -> Bool {
+  every position: Size {
+    if from <= position < to {
+      size_in_header(between(ring, position, position + header_size), volume.root.secret, position)
+        is none
     }
   }
 }

@@ -168,3 +168,17 @@ test "opening after a torn write doesn't search all the free room" {
   with Device = edit disk { _ = Store.open() }
   expect disk.counts.reads - before == 5
 }
+
+// Opening searches a MiB at a time, and these sizes move the next header across the first one's
+// end.
+test "damage is reported when the one header that follows it lies across two reads" {
+  set_time_limit(120s)
+  with Device = SimulatedDisk.new(8 << 20) {
+    var store = Store.create()
+    ticket = start(edit store, "a", at(0s))
+    store.finish(ticket, "r".repeat(each(1_048_479..=1_048_501)), at(0s))
+    _ = start(edit store, "b", at(0s))
+    Device.damage(2123)
+    expect Store.open() fails :damaged
+  }
+}
