@@ -70,6 +70,11 @@ pub unique type Store {
 // Makes an empty store, which takes the whole of a blank disk.
 pub fn Store.create(settings: Settings = Settings {}) -> Store fails Problem
     uses Random, device.Device {
+  // Every byte of the secret is drawn at random.
+  claim before volumes.create(_, chosen) {
+    any Random.bytes(_) returned drawn { drawn == chosen[..] }
+  }
+
   var secret = [u8(0); 16]
   secret.copy_from(Random.bytes(16))
   volumes.create(settings, secret)

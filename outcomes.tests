@@ -4,6 +4,13 @@ import ./simulated_disk { SimulatedDisk }
 
 with Device = SimulatedDisk.new(100_000)
 
+test "a store's secret is the 16 bytes that it drew" {
+  drawn = random.new(1).bytes(16)
+  Random.bytes.answer_next(drawn)
+  _ = Store.create()
+  expect Store.open().volume.root.secret[..] == drawn
+}
+
 // Nobody can find two keys with the same hash, so this gives them one.
 test "keys with the same hash keep their own replies" {
   var store = Store.create()

@@ -74,6 +74,22 @@ test "another store's ticket is refused" {
   expect store.finish(foreign, "paid", now) fails :stale_ticket
 }
 
+test "none of 5,000 other stores takes a store's ticket" {
+  set_time_limit(120s)
+  foreign = with Device = SimulatedDisk.new(20_000) {
+    var first = Store.create()
+    start(edit first, "a", now)
+  }
+
+  for _ in 0..5000 {
+    with Device = SimulatedDisk.new(20_000) {
+      var store = Store.create()
+      _ = start(edit store, "a", now)
+      expect store.finish(foreign, "paid", now) fails :stale_ticket
+    }
+  }
+}
+
 test "after a failed write, nothing is answered until the store is opened again" {
   var store = Store.create()
   ticket = start(edit store, "a", now)
