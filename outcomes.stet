@@ -75,6 +75,8 @@ pub fn Store.create(settings: Settings = Settings {}) -> Store fails Problem
     any Random.bytes(_) returned drawn { drawn == chosen[..] }
   }
 
+  claim if succeeds { has_synced_each_write() }
+
   var secret = [u8(0); 16]
   secret.copy_from(Random.bytes(16))
   volumes.create(settings, secret)
@@ -87,6 +89,7 @@ pub fn Store.open() -> Store fails Problem uses device.Device {
     every _, intention in result.unfinished.by_key { not intention.is_running }
   }
 
+  claim if succeeds { has_synced_each_write() }
   tested claim if succeeds { result.has_reserve() }
 
   var volume = volumes.open()
@@ -120,9 +123,7 @@ pub fn Store.begin(edit self, key: [u8], body: [u8], now: Moment) -> Answer fail
     journal.append returned _ and @unfinished.by_key.get(key)?.is_running == true
   }
 
-  claim if succeeds {
-    after device.Device.write returned _ { device.Device.sync returned _ }
-  }
+  claim if succeeds { has_synced_each_write() }
 
   // It writes only through the two functions whose claims say where they write.
   claim never uses device.Device.write except [Volume.append, Volume.commit]
@@ -250,9 +251,7 @@ pub fn Store.finish(edit self, ticket: Ticket, reply: [u8], now: Moment) fails P
   }
 
   claim if succeeds { journal.append returned _ }
-  claim if succeeds {
-    after device.Device.write returned _ { device.Device.sync returned _ }
-  }
+  claim if succeeds { has_synced_each_write() }
 
   // It writes only through the two functions whose claims say where they write.
   claim never uses device.Device.write except [Volume.append, Volume.commit]
@@ -327,7 +326,7 @@ pub fn Store.unresolved(self) -> List<Ticket> {
 // `begin` and `finish` do this themselves, so it's only needed to move the work to a quiet moment.
 pub fn Store.expire(edit self, now: Moment) fails Problem uses device.Device {
   claim identical(@unfinished, old @unfinished)
-  claim if succeeds { not @volume.is_in_doubt }
+  claim if succeeds { not @volume.is_in_doubt and has_synced_each_write() }
   claim if (old self).has_reserve() { never fails :full }
 
   // Unless it leaves a generation sealed, it writes just a root and the unfinished requests.

@@ -2,6 +2,11 @@
 
 part of outcomes
 
+// True if a sync has followed each of the call's writes.
+spec fn has_synced_each_write() -> Bool {
+  after device.Device.write returned _ { device.Device.sync returned _ }
+}
+
 // The sealed generations end one after another, between the log's head and the current generation.
 spec fn Store.is_in_order(self) -> Bool {
   root = @volume.root

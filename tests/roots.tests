@@ -122,3 +122,15 @@ test "opening gives a half-written root its second copy" {
   store = with Device = edit disk { Store.open() }
   with Device = edit disk { expect ask(edit store, "b", at(1h)) == "reply to b" }
 }
+
+test "a power failure doesn't undo the repair of any copy of a root" {
+  with Device = SimulatedDisk.new(20_000) {
+    var store = Store.create()
+    serve(edit store, "a", at(0s))
+    Device.damage(20 + copy_size * each(0..4))
+    _ = Store.open()
+    mended = copy Device.bytes
+    Device.lose_power(each(0..100))
+    expect Device.bytes == mended
+  }
+}
