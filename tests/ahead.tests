@@ -1,0 +1,111 @@
+// Replies that were stamped while the clock was ahead.
+
+import ../device { Device }
+import ../outcomes { Store }
+import ../simulated_disk { SimulatedDisk }
+import ./helpers { ask, at, start }
+
+with Device = SimulatedDisk.new(1 << 20)
+
+const day = 24h
+const year = 365 * day
+
+fn pay(edit store: Store, key: Str, time: Duration, reply: Str = "paid") {
+  store.finish(start(edit store, key, at(time)), reply, at(time))
+}
+
+fn long_reply(n: Int) -> Text { "{n}".pad_end(300) }
+
+// Serves one request every 36 seconds, which is a hundred in an hour.
+fn serve_traffic(edit store: Store, from: Int, to: Int) {
+  for n in from..to { pay(edit store, "k{n}", n * 36s, long_reply(n)) }
+}
+
+test "one reply that's a year ahead doesn't fill the disk" {
+  set_time_limit(120s)
+  loses_power = each(false, true)
+  with Device = SimulatedDisk.new(each(3_600_000, 1_500_000)) {
+    var store = Store.create()
+    pay(edit store, "odd", year)
+    for n in 0..24_000 by 500 {
+      serve_traffic(edit store, n, n + 500)
+      if loses_power {
+        Device.lose_power(n)
+        store = Store.open()
+      }
+    }
+
+    expect ask(edit store, "odd", at(240h)) == "paid"
+    expect ask(edit store, "odd", at(240h), "other") == "conflict"
+    expect ask(edit store, "k23999", at(240h)) == long_reply(23_999)
+    expect ask(edit store, "k0", at(240h)) == "new"
+  }
+}
+
+test "a reply is like any other once the clock reaches its time" {
+  set_time_limit(120s)
+  with Device = SimulatedDisk.new(3_600_000) {
+    var store = Store.create()
+    pay(edit store, "odd", 7 * day)
+    serve_traffic(edit store, 0, 19_200)
+    expect ask(edit store, "odd", at(8 * day)) == "paid"
+    serve_traffic(edit store, 19_200, 24_000)
+    expect ask(edit store, "odd", at(240h)) == "new"
+  }
+}
+
+fn store_with_three_replies() -> Store {
+  var store = Store.create()
+  pay(edit store, "odd", year)
+  pay(edit store, "a", 0s)
+  pay(edit store, "b", 2h)
+  store
+}
+
+test "a reply that's ahead and those that follow it each last for their own period" {
+  var store = store_with_three_replies()
+  expect ask(edit store, "a", at(24h)) == "paid"
+  expect ask(edit store, "a", at(25h + 1us)) == "new"
+  expect ask(edit store, "b", at(25h + 1us)) == "paid"
+  Device.lose_power(1)
+  store = Store.open()
+  expect ask(edit store, "odd", at(year + day)) == "paid"
+  expect ask(edit store, "odd", at(year + day + 1h + 1us)) == "new"
+}
+
+test "a crash at any point of expiring past a reply that's ahead loses nothing" (seed: Int) {
+  var store = store_with_three_replies()
+  _ = start(edit store, "c", at(2h))
+  now = at(25h + 1us)
+  calls = each(0..=12)
+  Device.fail_after(calls)
+  store.expire(now) catch :disk_failed(_) { expect calls < 12 }
+  Device.lose_power(seed)
+  store = Store.open()
+  expect ["odd", "b", "c", "a"].map(key => ask(edit store, key, now))
+    == ["paid", "paid", "unresolved", "new"]
+}
+
+test "several generations that are ahead hold up nothing" {
+  var store = Store.create()
+  pay(edit store, "a", year)
+  pay(edit store, "b", year + 2h)
+  pay(edit store, "c", 0s)
+  expect ask(edit store, "c", at(25h + 1us)) == "new"
+  store = Store.open()
+  for key in ["a", "b"] { expect ask(edit store, key, at(year + day)) == "paid" }
+}
+
+// It was written before replies could be moved, and refused "7". Don't make it again.
+const clogged_store: [u8] = embed "clogged_store.bin"
+
+test "a disk that an earlier version let fill up behind such a reply takes requests again" {
+  with Device = SimulatedDisk.new(clogged_store.size) {
+    Device.write(0, clogged_store)
+    var store = Store.open()
+    for n in 7..50 { pay(edit store, "{n}", n * 12h) }
+    store = Store.open()
+    expect ["odd", "carried", "49", "0"].map(key => ask(edit store, key, at(600h)))
+      == ["reply to odd", "unresolved", "paid", "new"]
+  }
+}
