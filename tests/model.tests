@@ -22,14 +22,16 @@ type Step =
   | abandon(BusyKey)
   | wait(u8)
   | set_clock_back(u8)
+  // The clock is ahead by that many times ten seconds, for just one request.
+  | serve_ahead(BusyKey, u8)
   | expire
   | fail_after(Calls)
   | fail_opening_after(Calls)
   | crash
   | lose_power(u8)
 
-// A reply has to be given until one time. On a disk with room, it has to be gone after another.
-type Reply { bytes: List<u8>, owed_until: Moment, gone_after: Moment }
+// A reply waits its turn to be forgotten, behind the first `place` of the world's stamps.
+type Reply { bytes: List<u8>, time: Moment, place: Size }
 
 type State = absent | running(Body) | interrupted(Body) | replied(Body, Reply)
 
@@ -40,7 +42,10 @@ type World {
   store: Store,
   is_roomy: Bool,
   now: Moment = Moment.epoch(),
-  latest_finish: Moment = Moment.epoch(),
+  latest_call: Moment? = none,
+  has_gone_back_a_period: Bool = false,
+  // The time of each reply that may have been recorded.
+  stamps: List<Moment> = [],
   states: List<List<State>>,
   tickets: Map<Int, Ticket> = Map(),
   replies_made: Int = 0,
@@ -60,13 +65,21 @@ fn key_bytes(key: Key) -> Text {
 
 fn key_of(ticket: Ticket) -> Int { ticket.key.to_int() else (ticket.key.size / 30) }
 
-fn fits(state: State, body: Body, answer: Answer, now: Moment, is_roomy: Bool) -> Bool {
+// On a disk with room, a reply is gone a slice after its period, unless it's waiting for another.
+// It never waits for one that's stamped later than now.
+fn World.has_to_forget(self, reply: Reply) -> Bool {
+  @is_roomy
+    and @now > reply.time + 120s
+    and not @stamps[..reply.place].any(stamp => stamp <= @now <= stamp + 120s)
+}
+
+fn World.fits(self, state: State, body: Body, answer: Answer) -> Bool {
   match state {
     :absent => answer is :new(_)
     :running(first) => if first == body { answer is :in_progress } else { answer is :conflict }
     :interrupted(first) => if first == body { answer is :unresolved } else { answer is :conflict }
     :replied(first, reply) => {
-      if is_roomy and now > reply.gone_after { return false }
+      if @has_to_forget(reply) { return false }
       if first == body {
         answer is :finished(given) and given == reply.bytes
       } else {
@@ -81,9 +94,19 @@ fn World.could_be_new(self, key: Key) -> Bool { @states[key].has(:absent) }
 // A reply may be forgotten once a call has shown the store a time past its period.
 fn World.allow_expiry(edit self) {
   now = @now
+  latest = max(@latest_call else now, now)
+  @latest_call = latest
+  if latest - now > 100s { @has_gone_back_a_period = true }
   for edit states in @states {
-    if states.any(state => state is :replied(_, reply) and now > reply.owed_until) {
+    if states.any(state => state is :replied(_, reply) and now > reply.time + 100s) {
       states.push_unique(:absent)
+    }
+
+    // One that's ahead may go to the back, to let others pass.
+    for edit state in states {
+      if @has_gone_back_a_period and edit state is :replied(_, reply) and reply.time > now {
+        reply.place = @stamps.size
+      }
     }
   }
 }
@@ -102,7 +125,7 @@ fn World.send(edit self, key: Key, body: Body) {
     return
   }
 
-  @states[key] = @states[key].filter(state => fits(state, body, answer, @now, @is_roomy))
+  @states[key] = @states[key].filter(state => @fits(state, body, answer))
   expect not @states[key].is_empty()
   if answer is :new(ticket) {
     @states[key] = [:running(body)]
@@ -114,11 +137,11 @@ fn World.finish(edit self, key: Key, size: u8) {
   ticket = copy @tickets.get(key) else return
   @replies_made += 1
   @allow_expiry()
-  @latest_finish = max(@latest_finish, @now)
+  @stamps.push(@now)
   reply = Reply {
     bytes: random.new(@replies_made).bytes(settings.reply_room * size / 255),
-    owed_until: @now + 100s,
-    gone_after: @latest_finish + 120s,
+    time: @now,
+    place: @stamps.size,
   }
 
   replied = @states[key].filter_map(state => match state {
@@ -186,6 +209,12 @@ fn World.take_step(edit self, step: Step) {
     }
     :wait(seconds) => @now += Int(seconds) * 1s
     :set_clock_back(seconds) => @now -= Int(seconds) * 1s
+    :serve_ahead(key, tens) => {
+      @now += Int(tens) * 10s
+      @send(key, :tea)
+      @finish(key, tens)
+      @now -= Int(tens) * 10s
+    }
     :expire => @expire()
     :fail_after(calls) => @disk.fail_after(calls)
     :fail_opening_after(calls) => @opening_faults.push(calls)
@@ -247,6 +276,20 @@ test "a store agrees with the model while its clock jumps both ways" (seed: Int,
     steps.extend([:wait(jump), :fail_after(rng.below(8)), :expire, :set_clock_back(jump)])
     for _ in 0..8 { steps.push(:finish(rng.below(8), 255)) }
     steps.push(:wait(60))
+  }
+
+  expect run(steps, is_roomy) >= 30
+}
+
+test "a store agrees with the model when some replies are stamped far ahead" (
+  seed: Int,
+  is_roomy: Bool,
+) {
+  set_time_limit(120s)
+  var rng = random.new(seed), steps = List<Step>()
+  for _ in 0..12 {
+    for _ in 0..=rng.below(3) { steps.push(:serve_ahead(rng.below(8), u8(rng.below(100)))) }
+    for _ in 0..150 { steps.push(random_step(edit rng)) }
   }
 
   expect run(steps, is_roomy) >= 30
