@@ -11,6 +11,7 @@ part rules
 import sha256
 import siphash
 import ./device
+import ./storage/ahead { Move, Owed }
 import ./storage/filter { Probe }
 import ./storage/generation { Current, Sealed }
 import ./storage/journal { Record, Remembered }
@@ -47,6 +48,8 @@ pub unique type Store {
   current: Current,
   // The oldest is first.
   sealed: List<Sealed>,
+  // The move that was last worked out, which may still be waiting.
+  planned: Move? = none,
 }
   // No call uses up the reserve, even one that fails, unless the store then has to be opened again.
   claim every pub method {
@@ -356,6 +359,7 @@ pub fn Store.expire(edit self, now: Moment) fails Problem uses device.Device {
   }
 
   @drop_expired(now)
+  @let_expired_pass(now)
 }
 
 // A seal copies the unfinished requests, and then needs the room to copy them again. On a disk too
@@ -451,11 +455,66 @@ fn Store.seal(edit self, now: Moment) fails Problem {
   }
 
   var out = List<u8>()
-  sealed = @current.seal(@volume, edit out)
+  sealed = @current.seal(@volume, @volume.root.newest_summary, edit out)
   carried = @unfinished.carry(@volume.tail, edit out)
   _ = @volume.append(out)
   @volume.commit(Root { ..@volume.root, newest_summary: sealed.summary, carried })
   @sealed.push(sealed)
+  @current = Current.new()
+}
+
+// Moves generations that are ahead of the clock, one at a time, until they hold up no expired one.
+fn Store.let_expired_pass(edit self, now: Moment) fails Problem {
+  for _ in 0..@sealed.size {
+    settings = @volume.root.settings
+    if not ahead.holds_up_expiry(@sealed, settings, now) or @is_move_waiting(now) { return }
+
+    owed = ahead.read_owed(@sealed[0], @volume, now)
+    move = Move(@sealed[0], owed, settings)
+    @planned = move
+    if not @can_move(move, now) { return }
+    @move_oldest(owed, now)
+  }
+}
+
+fn Store.is_move_waiting(self, now: Moment) -> Bool {
+  @planned is some(move) and move.summary == @sealed[0].summary and not @can_move(move, now)
+}
+
+// A move may write in the reserve, so long as the room that it frees makes that up.
+fn Store.can_move(self, move: Move, now: Moment) -> Bool {
+  settings = @volume.root.settings
+  load = @load()
+  size = @current.seal_size(settings) + move.size + carried_size(load.unfinished, load.key_bytes)
+  freed = @sealed[@count_freed_by_move(now) - 1].summary.end() - @volume.root.head
+  size <= @volume.room() and size + load.after_seal().reserve(settings) <= @volume.room() + freed
+}
+
+// The oldest generation goes, along with the expired ones right after it.
+fn Store.count_freed_by_move(self, now: Moment) -> Size {
+  1 + generation.count_expired(@sealed[1..], @volume.root.settings, now)
+}
+
+// Ends the current generation, and puts the oldest one's replies after it. As with a seal, nothing
+// has happened until the one root is written.
+fn Store.move_oldest(edit self, owed: [Owed], now: Moment) fails Problem {
+  var out = List<u8>(), added = List<Sealed>(), previous = @volume.root.newest_summary
+  if @current.span is not none {
+    added.push(@current.seal(@volume, previous, edit out))
+    previous = added[0].summary
+  }
+
+  copies = ahead.put_copies(owed, @volume, edit out)
+  moved = copies.seal(@volume, previous, edit out)
+  carried = @unfinished.carry(@volume.tail, edit out)
+  _ = @volume.append(out)
+
+  count = @count_freed_by_move(now)
+  head = @sealed[count - 1].summary.end()
+  @volume.commit(Root { ..@volume.root, head, newest_summary: moved.summary, carried })
+  @sealed.remove_range(0, count)
+  @sealed.append(added)
+  @sealed.push(moved)
   @current = Current.new()
 }
 

@@ -69,11 +69,17 @@ fn Store.begin_or_finish(edit self, key: Str, now: Moment) {
 
 // Cuts the power at each of a call's disk calls in turn, and returns the disks that this leaves.
 fn crash_everywhere(disk: SimulatedDisk, key: Str, now: Moment, seed: Int) -> List<SimulatedDisk> {
-  var disks = List.filled(12, disk), held = List<Snapshot>(), recovered = List<Snapshot>()
-  for calls, edit crashed in disks {
+  var disks = List<SimulatedDisk>(), held = List<Snapshot>(), recovered = List<Snapshot>()
+  var has_failed = true
+  while has_failed {
+    var crashed = copy disk
     var store = with Device = edit crashed { Store.open() }
-    crashed.fail_after(calls)
-    with Device = edit crashed { store.begin_or_finish(key, now) } catch :disk_failed(_) {}
+    crashed.fail_after(disks.size)
+    has_failed = false
+    with Device = edit crashed { store.begin_or_finish(key, now) } catch :disk_failed(_) {
+      has_failed = true
+    }
+
     crashed.lose_power(seed)
 
     opened = with Device = edit crashed { Store.open() }
@@ -81,6 +87,7 @@ fn crash_everywhere(disk: SimulatedDisk, key: Str, now: Moment, seed: Int) -> Li
     expect store.volume.is_in_doubt or opened.snapshot() == store.snapshot()
     held.push(store.snapshot())
     recovered.push(opened.snapshot())
+    disks.push(crashed)
   }
 
   expect recovered.all(snapshot => held.has(snapshot))
@@ -95,9 +102,12 @@ test "opening rebuilds a state that the store held, or was about to, with its re
     _ = Store.create(Settings { retention: 5s, slice: 2s, reply_room: 100 })
   }
 
-  for _ in 0..40 {
+  for step in 0..80 {
     now += (rng.below(8) - 2) * 1s
+
+    // The replies so far are then stamped ahead.
+    if step == 40 { now -= rng.below(100) * 1s }
     disks = crash_everywhere(disk, "{rng.below(8)}", now, rng.below(1000))
-    disk = disks[rng.below(disks.size)]
+    disk = if rng.below(2) == 0 { disks[disks.size - 1] } else { disks[rng.below(disks.size)] }
   }
 }

@@ -82,7 +82,7 @@ pub fn Current.has_expired(self, settings: Settings, now: Moment) -> Bool {
 }
 
 // Puts the index pages and the summary in `out`, which has to be appended at the volume's tail.
-pub fn Current.seal(self, volume: Volume, edit out: List<u8>) -> Sealed {
+pub fn Current.seal(self, volume: Volume, previous: Extent, edit out: List<u8>) -> Sealed {
   claim out.size == old out.size + seal_size(volume.root.settings, @replies.size)
   claim result.end() == volume.tail + out.size
   claim result.index.pages.is_within(volume.tail, result.summary.position)
@@ -108,7 +108,7 @@ pub fn Current.seal(self, volume: Volume, edit out: List<u8>) -> Sealed {
 
   summary_at = out.size
   position = volume.tail + summary_at
-  volume.root.newest_summary.put(edit out)
+  previous.put(edit out)
   fields.put_moment(edit out, span.latest)
   index.put(edit out)
   filter.put(edit out)
@@ -116,6 +116,11 @@ pub fn Current.seal(self, volume: Volume, edit out: List<u8>) -> Sealed {
 
   summary = Extent { position, size: out.size - summary_at }
   Sealed { summary, latest: span.latest, filter, index }
+}
+
+// The bytes that it takes to seal this generation, if there's anything to seal.
+pub fn Current.seal_size(self, settings: Settings) -> Int {
+  if @span is none { 0 } else { seal_size(settings, @replies.size) }
 }
 
 // The bytes that `seal` writes for this many replies.

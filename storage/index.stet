@@ -180,6 +180,35 @@ pub fn Index.find_reply(self, volume: Volume, hash: u64, key: [u8]) -> Remembere
   none
 }
 
+// Reads every page, and returns all that a search could find.
+pub fn Index.entries(self, volume: Volume) -> List<Entry> fails Problem {
+  var entries = List<Entry>()
+  for page in 0..@first_hashes.size {
+    for entry in entries_on(volume.read_checked(@place_of(page))) {
+      (first, end) = @pages_for(entry.hash)
+      if not (first <= page < end) { fail :damaged }
+      entries.push(entry)
+    }
+  }
+
+  entries
+}
+
+fn entries_on(page: [u8]) -> List<Entry> fails Problem {
+  var entries = List<Entry>()
+  for at in 0..page.size / entry_size {
+    var reader = fields.Reader { rest: page[at * entry_size..] }
+    entries.push(Entry { hash: reader.u64(), extent: Extent.read(edit reader) })
+  }
+
+  entries
+}
+
+fn Index.place_of(self, page: Size) -> Extent {
+  start = page * page_size
+  Extent { position: @pages.position + start, size: min(page_size, @pages.size - start) }
+}
+
 // Returns the first page that could hold this hash, and the one after the last. There's usually one
 // such page, but entries with equal hashes can span several.
 fn Index.pages_for(self, hash: u64) -> (Size, Size) {
@@ -199,9 +228,7 @@ fn Index.extents_with(self, volume: Volume, page: Size, hash: u64) -> List<Exten
     }
   }
 
-  start = page * page_size
-  size = min(page_size, @pages.size - start)
-  search_page(volume.read_checked(Extent { position: @pages.position + start, size }), hash)
+  search_page(volume.read_checked(@place_of(page)), hash)
 }
 
 fn search_page(page: [u8], hash: u64) -> List<Extent> fails Problem {

@@ -5,7 +5,11 @@
 //
 // The tag is a keyed hash of the position and the rest of the header. So neither a record from the
 // ring's last lap, nor one that a client spelled out inside its key, can pass for a real one.
+//
+// A reply that has been moved is a copy, which is hashed with another secret. Only an index leads
+// to it. A replay mustn't see it, or a move that a crash interrupted would look like damage.
 
+import arrays
 import crc
 import siphash
 import ../device { Device }
@@ -31,6 +35,13 @@ pub data Record { key: [u8], fingerprint: Fingerprint, time: Moment, reply: [u8]
 
 // A reply that was read back, and the body that it answered.
 pub data Remembered { fingerprint: Fingerprint, reply: List<u8> }
+
+// A reply's record that was read back to be copied.
+pub data StoredReply { key: List<u8>, fingerprint: Fingerprint, time: Moment, bytes: List<u8> }
+
+pub fn StoredReply.record(self) -> Record {
+  Record { key: @key, fingerprint: @fingerprint, time: @time, reply: @bytes[..] }
+}
 
 pub fn Record.size(self) -> Int { overhead + @key.size + (@reply?.size else 0) }
 
@@ -108,7 +119,7 @@ pub fn find_reply(volume: Volume, extents: [Extent], key: [u8]) -> Remembered? f
 
   for extent in extents {
     bytes = volume.read(extent)
-    record = decode(bytes, volume.root.secret, extent.position)
+    record = decode_indexed(bytes, volume.root.secret, extent.position)
     prove every log: List<u8> {
       if reads_from(log) { record.is_at(log, extent) }
     }
@@ -122,8 +133,29 @@ pub fn find_reply(volume: Volume, extents: [Extent], key: [u8]) -> Remembered? f
   none
 }
 
+pub fn read_reply(volume: Volume, extent: Extent) -> StoredReply fails Problem {
+  bytes = volume.read(extent)
+  record = decode_indexed(bytes, volume.root.secret, extent.position)
+  reply = record.reply else fail :damaged
+  StoredReply { key: record.key, fingerprint: record.fingerprint, time: record.time, bytes: reply }
+}
+
+// Puts a copy of the record in `out`, which has to be appended at the volume's tail.
+pub fn put_copy(record: Record, volume: Volume, edit out: List<u8>) -> Extent {
+  position = volume.tail + out.size
+  out.extend(encode(record, secret_of_copies(volume.root.secret), position))
+  Extent { position, size: record.size() }
+}
+
+fn secret_of_copies(secret: Secret) -> Secret { arrays.map(secret, byte => ~byte) }
+
+// Decodes a record or a copy.
+fn decode_indexed(bytes: [u8], secret: Secret, position: Size) -> Record fails Problem {
+  decode(bytes, secret, position) catch _ { decode(bytes, secret_of_copies(secret), position) }
+}
+
 // Checks and decodes the bytes of a record that was once synced at `position`.
-fn decode(bytes: [u8], secret: Secret, position: Size) -> Record fails Problem {
+fn decode(bytes: [u8], take secret: Secret, position: Size) -> Record fails Problem {
   claim if succeeds { spells(bytes, result) }
   claim every record: Record {
     if spells(bytes, record) and is_whole(bytes, secret, position) { succeeds }

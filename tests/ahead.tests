@@ -1,8 +1,9 @@
 // Replies that were stamped while the clock was ahead.
 
+import random
 import ../device { Device }
-import ../outcomes { Store }
-import ../simulated_disk { SimulatedDisk }
+import ../outcomes { Settings, Store }
+import ../simulated_disk { Counts, SimulatedDisk }
 import ./helpers { ask, at, start }
 
 with Device = SimulatedDisk.new(1 << 20)
@@ -73,14 +74,14 @@ test "a reply that's ahead and those that follow it each last for their own peri
   expect ask(edit store, "odd", at(year + day + 1h + 1us)) == "new"
 }
 
-test "a crash at any point of expiring past a reply that's ahead loses nothing" (seed: Int) {
+test "a crash at any point of expiring past a reply that's ahead loses nothing" {
   var store = store_with_three_replies()
   _ = start(edit store, "c", at(2h))
   now = at(25h + 1us)
   calls = each(0..=12)
   Device.fail_after(calls)
   store.expire(now) catch :disk_failed(_) { expect calls < 12 }
-  Device.lose_power(seed)
+  Device.lose_power(each(0..16))
   store = Store.open()
   expect ["odd", "b", "c", "a"].map(key => ask(edit store, key, now))
     == ["paid", "paid", "unresolved", "new"]
@@ -107,5 +108,73 @@ test "a disk that an earlier version let fill up behind such a reply takes reque
     store = Store.open()
     expect ["odd", "carried", "49", "0"].map(key => ask(edit store, key, at(600h)))
       == ["reply to odd", "unresolved", "paid", "new"]
+  }
+}
+
+fn cost_of_ten_days_of_expiry(has_odd_reply: Bool) -> Counts {
+  with Device = SimulatedDisk.new(100_000) {
+    var store = Store.create(), spent = Counts {}
+    if has_odd_reply { pay(edit store, "odd", year) }
+    for n in 0..960 {
+      before = copy Device.counts
+      store.expire(at(n * 15m))
+      spent.reads += Device.counts.reads - before.reads
+      spent.writes += Device.counts.writes - before.writes
+      pay(edit store, "{n}", n * 15m)
+    }
+
+    spent
+  }
+}
+
+test "keeping a reply that's ahead costs a few reads and writes in each period" {
+  usual = cost_of_ten_days_of_expiry(has_odd_reply: false)
+  keeping = cost_of_ten_days_of_expiry(has_odd_reply: true)
+  expect usual.reads == 0 and keeping.reads <= 10 * 2
+  expect keeping.writes <= usual.writes + 10 * 2
+}
+
+test "expiry reads nothing if the clock is never back by more than a period" (seed: Int) {
+  var rng = random.new(seed), latest = 0s
+  var store = Store.create(Settings { retention: 10s, slice: [1s, 10s, 30s][rng.below(3)] })
+  for n in 0..100 {
+    latest += rng.below(6) * 1s
+    time = latest - [0s, 1s, 10s][rng.below(3)]
+    reads = Device.counts.reads
+    store.expire(at(time))
+    expect Device.counts.reads == reads
+    pay(edit store, "{n}", time)
+  }
+}
+
+test "expiry waits without reading while there's no room for a copy, and accepted work finishes" {
+  with Device = SimulatedDisk.new(30_000) {
+    var store = Store.create()
+    odd = "r".repeat(15_000)
+    pay(edit store, "odd", year, odd)
+    pay(edit store, "a", 0s)
+    ticket = start(edit store, "slow", at(0s))
+    store.expire(at(25h))
+
+    before = copy Device.counts
+    for hours in 25..100 { store.expire(at(hours * 1h)) }
+    expect Device.counts == before
+    store.finish(ticket, "r".repeat(4096), at(100h))
+    expect ask(edit store, "a", at(100h)) == "paid"
+    expect ask(edit store, "odd", at(year + day)) == odd
+    expect ask(edit store, "a", at(year + day + 1us)) == "new"
+  }
+}
+
+test "a day of replies that are ahead is moved with room for a few hours of them" {
+  set_time_limit(120s)
+  with Device = SimulatedDisk.new(2_700_000) {
+    var store = Store.create()
+    for n in 0..2400 { pay(edit store, "odd{n}", year + n * 36s, long_reply(n)) }
+    serve_traffic(edit store, 0, 10_000)
+    store = Store.open()
+    for n in 0..2400 {
+      expect ask(edit store, "odd{n}", at(year + day)) == long_reply(n)
+    }
   }
 }

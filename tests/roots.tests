@@ -51,8 +51,11 @@ test "losing a root never gives a wrong answer, whatever it recorded" (seed: Int
   var rng = random.new(seed), disk = SimulatedDisk.new(3500), now = at(0s)
   settings = Settings { retention: 3s, slice: 1s, reply_room: 200 }
   var store = with Device = edit disk { Store.create(settings) }
-  for n in 0..100 {
+  for n in 0..150 {
     now += rng.below(5) * 1s
+
+    // The replies so far are then stamped ahead.
+    if n == 100 { now -= 60s }
     key = "{rng.below(4)}"
     reply = "{n}".pad_end(rng.below(200))
     with Device = edit disk {
