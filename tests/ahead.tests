@@ -178,3 +178,33 @@ test "a day of replies that are ahead is moved with room for a few hours of them
     }
   }
 }
+
+// Copying the large key again would take the reserve, so no generation can be sealed until it
+// finishes. Its reply then shares one with the others, and leaves plenty of room.
+fn store_with_one_generation_of(times: [Duration], large_key_time: Duration) -> Store {
+  var store = Store.create(Settings { reply_room: 20 })
+  large = start(edit store, large_key, at(0s))
+  tickets = List.filled_by(times.size, n => start(edit store, "{n}", at(0s)))
+  for n, ticket in tickets { store.finish(ticket, "paid", at(times[n])) }
+  store.finish(large, "paid", at(large_key_time))
+  store
+}
+
+const large_key = "k".repeat(9000)
+
+test "a reply that's ahead doesn't keep those that share its generation" {
+  with Device = SimulatedDisk.new(35_000) {
+    ahead = each(30h, year)
+    var store = store_with_one_generation_of([ahead, 0s], 5h)
+    reopens = each(false, true)
+    for hours in each(6, 28)..=29 {
+      store.expire(at(hours * 1h))
+      if reopens { store = Store.open() }
+    }
+
+    expect ask(edit store, large_key, at(29h)) == "paid"
+    expect ask(edit store, "1", at(29h + 1us)) == "new"
+    expect ask(edit store, large_key, at(29h + 1us)) == "new"
+    expect ask(edit store, "0", at(ahead + day)) == "paid"
+  }
+}
