@@ -208,3 +208,42 @@ test "a reply that's ahead doesn't keep those that share its generation" {
     expect ask(edit store, "0", at(ahead + day)) == "paid"
   }
 }
+
+// Asks a copy of the disk, so that a key that's new leaves no trace.
+fn is_remembered(disk: SimulatedDisk, key: Str, now: Moment) -> Bool {
+  with Device = copy disk {
+    var store = Store.open()
+    ask(edit store, key, now) == "paid"
+  }
+}
+
+test "replies of any times in one generation are kept while owed, and wait only for owed ones" (
+  hours: [u8; 4],
+  reopens: Bool,
+) {
+  set_time_limit(120s)
+  times = [year] + hours.map(hour => Int(hour) * 1h)
+  var disk = SimulatedDisk.new(35_000)
+  var store = with Device = edit disk { store_with_one_generation_of(times, 0s) }
+  for hour in 0..290 by 7 {
+    now = hour * 1h
+    with Device = edit disk {
+      if reopens { store = Store.open() }
+      store.expire(at(now))
+    }
+
+    // Another call at the same time has nothing to read.
+    before = disk.counts
+    with Device = edit disk { store.expire(at(now)) }
+    expect disk.counts == before
+
+    is_any_in_period = (times + [0s]).any(time => time <= now <= time + day)
+    for n, time in times {
+      if now <= time + day {
+        expect is_remembered(disk, "{n}", at(now))
+      } else if not is_any_in_period {
+        expect not is_remembered(disk, "{n}", at(now))
+      }
+    }
+  }
+}
