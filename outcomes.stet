@@ -355,7 +355,7 @@ pub fn Store.expire(edit self, now: Moment) fails Problem uses device.Device {
   if @volume.is_in_doubt { fail :needs_reopening }
   if @current.is_slice_over(@volume.root.settings, now) {
     if @has_every_reply_expired(now) { return @drop_all(now) }
-    if @has_room_to_seal() { @seal(now) }
+    if @has_room_to_seal(now) { @seal(now) }
   }
 
   @drop_expired(now)
@@ -364,10 +364,14 @@ pub fn Store.expire(edit self, now: Moment) fails Problem uses device.Device {
 
 // A seal copies the unfinished requests, and then needs the room to copy them again. On a disk too
 // full for that, it waits for older generations to be dropped, or until it can be dropped itself.
-fn Store.has_room_to_seal(self) -> Bool {
-  settings = @volume.root.settings
-  load = @load()
-  load.seal_size(settings) + load.after_seal().reserve(settings) <= @volume.room()
+fn Store.has_room_to_seal(self, now: Moment) -> Bool {
+  @seal_size(now) + @load().after_seal().reserve(@volume.root.settings) <= @volume.room()
+}
+
+// The bytes that it would take to end the current generation, and begin the next.
+fn Store.seal_size(self, now: Moment) -> Int {
+  @current.seal_size(@volume.root.settings, now)
+    + carried_size(@unfinished.by_key.size, @unfinished.key_bytes)
 }
 
 fn Store.has_every_reply_expired(self, now: Moment) -> Bool {
@@ -437,7 +441,7 @@ fn Store.drop_all(edit self, now: Moment) fails Problem {
 
 // Until the root is written, the seal is only bytes past the last record, which a replay ignores.
 fn Store.seal(edit self, now: Moment) fails Problem {
-  proved require @has_room_to_seal() and not @volume.is_in_doubt
+  proved require @has_room_to_seal(now) and not @volume.is_in_doubt
   claim identical(@unfinished, old @unfinished)
   claim @volume.has_settings_of(old @volume)
   claim if succeeds { not @volume.is_in_doubt }
@@ -455,7 +459,7 @@ fn Store.seal(edit self, now: Moment) fails Problem {
   }
 
   var out = List<u8>()
-  sealed = @current.seal(@volume, @volume.root.newest_summary, edit out)
+  sealed = @current.seal(@volume, @volume.root.newest_summary, now, edit out)
   carried = @unfinished.carry(@volume.tail, edit out)
   _ = @volume.append(out)
   @volume.commit(Root { ..@volume.root, newest_summary: sealed.summary, carried })
@@ -470,7 +474,7 @@ fn Store.let_expired_pass(edit self, now: Moment) fails Problem {
     if not ahead.holds_up_expiry(@sealed, settings, now) or @is_move_waiting(now) { return }
 
     owed = ahead.read_owed(@sealed[0], @volume, now)
-    move = Move(@sealed[0], owed, settings)
+    move = Move(@sealed[0], owed, settings, now)
     @planned = move
     if not @can_move(move, now) { return }
     @move_oldest(owed, now)
@@ -478,16 +482,18 @@ fn Store.let_expired_pass(edit self, now: Moment) fails Problem {
 }
 
 fn Store.is_move_waiting(self, now: Moment) -> Bool {
-  @planned is some(move) and move.summary == @sealed[0].summary and not @can_move(move, now)
+  @planned is some(move)
+    and move.summary == @sealed[0].summary
+    and not settings.has_expired(@volume.root.settings, move.time, now)
+    and not @can_move(move, now)
 }
 
 // A move may write in the reserve, so long as the room that it frees makes that up.
 fn Store.can_move(self, move: Move, now: Moment) -> Bool {
-  settings = @volume.root.settings
-  load = @load()
-  size = @current.seal_size(settings) + move.size + carried_size(load.unfinished, load.key_bytes)
+  size = @seal_size(now) + move.size
+  reserve = @load().after_seal().reserve(@volume.root.settings)
   freed = @sealed[@count_freed_by_move(now) - 1].summary.end() - @volume.root.head
-  size <= @volume.room() and size + load.after_seal().reserve(settings) <= @volume.room() + freed
+  move.time > now and size <= @volume.room() and size + reserve <= @volume.room() + freed
 }
 
 // The oldest generation goes, along with the expired ones right after it.
@@ -500,12 +506,12 @@ fn Store.count_freed_by_move(self, now: Moment) -> Size {
 fn Store.move_oldest(edit self, owed: [Owed], now: Moment) fails Problem {
   var out = List<u8>(), added = List<Sealed>(), previous = @volume.root.newest_summary
   if @current.span is not none {
-    added.push(@current.seal(@volume, previous, edit out))
+    added.push(@current.seal(@volume, previous, now, edit out))
     previous = added[0].summary
   }
 
   copies = ahead.put_copies(owed, @volume, edit out)
-  moved = copies.seal(@volume, previous, edit out)
+  moved = copies.seal(@volume, previous, now, edit out)
   carried = @unfinished.carry(@volume.tail, edit out)
   _ = @volume.append(out)
 

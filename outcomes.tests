@@ -33,7 +33,7 @@ test "a seal takes exactly the room that was worked out for it" (replies: u8, ke
     if store.begin("key {n}", "", now) is :new(ticket) { store.finish(ticket, "", now) }
   }
 
-  expected = store.volume.tail + store.load().seal_size(store.volume.root.settings)
+  expected = store.volume.tail + store.seal_size(now)
   store.seal(now)
   expect store.volume.tail == expected
 }

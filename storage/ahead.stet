@@ -15,17 +15,31 @@ pub data Owed { hash: u64, reply: StoredReply }
 
 // What it takes to move the generation with this summary. It's kept while the move has to wait, so
 // that the generation isn't read again on each call.
-pub data Move { summary: Extent, size: Size }
-
-pub fn Move.new(oldest: Sealed, owed: [Owed], settings: Settings) -> Move {
-  size = owed.sum(one => one.reply.record().size()) + generation.seal_size(settings, owed.size)
-  Move { summary: oldest.summary, size }
+pub data Move {
+  summary: Extent,
+  // The most that the copies, their index and their summary can take.
+  size: Size,
+  // The latest reply whose time has come, which holds up others as any reply does, or else the
+  // earliest. Only a move whose time is ahead is made. Once it expires, there's less to move.
+  time: Moment,
 }
 
-// True if an expired generation is kept only by others that are stamped later than now.
+pub fn Move.new(oldest: Sealed, owed: [Owed], settings: Settings, now: Moment) -> Move {
+  copies = owed.sum(one => one.reply.record().size())
+  size = copies + generation.seal_size(settings, owed.size) + generation.moment_size
+  times = owed.map(one => one.reply.time)
+  time = times.filter(stamp => stamp <= now).max() else times.min()
+  Move { summary: oldest.summary, size, time: time else panic("the latest reply is ahead") }
+}
+
+// True if an expired reply may be kept only by others that are stamped later than now.
 pub fn holds_up_expiry(sealed: [Sealed], settings: Settings, now: Moment) -> Bool {
-  at = sealed.find_where(one => one.latest <= now) else return false
-  at > 0 and has_expired(settings, sealed[at].latest, now)
+  for at, one in sealed {
+    if one.latest <= now { return at > 0 and has_expired(settings, one.latest, now) }
+    if has_expired(settings, one.earliest, now) { return true }
+  }
+
+  false
 }
 
 // Reads each of a generation's replies that hasn't expired.

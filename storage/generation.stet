@@ -3,7 +3,8 @@
 //     the requests that were unfinished when it began | its records | index pages | a summary
 //
 // The last two are written when it's sealed. A summary has the place of the summary before it, the
-// time of the latest reply, the index's first hashes and the filter.
+// time of the latest reply, the index's first hashes and the filter. A mixed generation's ends with
+// the time of its earliest reply.
 
 import ./fields
 import ./filter as filters { Filter, Probe }
@@ -14,9 +15,11 @@ import ./settings { Settings, has_expired }
 import ./table { Entry, Table }
 import ./volume { Extent, Volume }
 
-// The times of a generation's first reply and its latest one. The latest isn't always the last,
-// since a clock can go back.
-pub data Span { first: Moment, latest: Moment }
+pub const moment_size = 8
+
+// The times of a generation's replies. The first isn't always the earliest, since a clock can go
+// back. `setback` is the furthest that it went back from one reply to a later one.
+pub data Span { first: Moment, earliest: Moment, latest: Moment, setback: Duration = 0s }
 
 // The generation that's taking replies.
 pub type Current { pub readonly replies: Table, pub readonly span: Span? }
@@ -25,6 +28,8 @@ pub type Current { pub readonly replies: Table, pub readonly span: Span? }
 pub type Sealed {
   pub readonly summary: Extent,
   pub readonly latest: Moment,
+  // The same as `latest`, unless the generation is mixed.
+  pub readonly earliest: Moment,
   pub readonly filter: Filter,
   pub readonly index: Index,
 }
@@ -68,8 +73,21 @@ pub fn Current.new() -> Current { Current { replies: Table.new(), span: none } }
 
 pub fn Current.add(edit self, entry: Entry, time: Moment) {
   @replies.add(entry)
-  span = @span else Span { first: time, latest: time }
-  @span = Span { ..span, latest: max(span.latest, time) }
+  span = @span else Span { first: time, earliest: time, latest: time }
+  @span = Span {
+    first: span.first,
+    earliest: min(span.earliest, time),
+    latest: max(span.latest, time),
+    setback: max(span.setback, span.latest - time),
+  }
+}
+
+// True if the clock has gone back by more than a period, and one of these replies can expire while
+// another is still ahead. That takes a seal that was put off, or a slice as long as the period.
+fn Current.is_mixed(self, settings: Settings, now: Moment) -> Bool {
+  @span is some(span)
+    and span.latest - span.earliest > settings.retention
+    and max(span.setback, span.latest - now) > settings.retention
 }
 
 // A clock that has gone back by a slice ends it too, or the generation might never be sealed.
@@ -82,8 +100,14 @@ pub fn Current.has_expired(self, settings: Settings, now: Moment) -> Bool {
 }
 
 // Puts the index pages and the summary in `out`, which has to be appended at the volume's tail.
-pub fn Current.seal(self, volume: Volume, previous: Extent, edit out: List<u8>) -> Sealed {
-  claim out.size == old out.size + seal_size(volume.root.settings, @replies.size)
+pub fn Current.seal(
+  self,
+  volume: Volume,
+  previous: Extent,
+  now: Moment,
+  edit out: List<u8>,
+) -> Sealed {
+  claim out.size == old out.size + @seal_size(volume.root.settings, now)
   claim result.end() == volume.tail + out.size
   claim result.index.pages.is_within(volume.tail, result.summary.position)
 
@@ -112,23 +136,27 @@ pub fn Current.seal(self, volume: Volume, previous: Extent, edit out: List<u8>) 
   fields.put_moment(edit out, span.latest)
   index.put(edit out)
   filter.put(edit out)
+  is_mixed = @is_mixed(volume.root.settings, now)
+  if is_mixed { fields.put_moment(edit out, span.earliest) }
   fields.put_checksum(edit out, position, from: summary_at)
 
   summary = Extent { position, size: out.size - summary_at }
-  Sealed { summary, latest: span.latest, filter, index }
+  earliest = if is_mixed { span.earliest } else { span.latest }
+  Sealed { summary, latest: span.latest, earliest, filter, index }
 }
 
 // The bytes that it takes to seal this generation, if there's anything to seal.
-pub fn Current.seal_size(self, settings: Settings) -> Int {
-  if @span is none { 0 } else { seal_size(settings, @replies.size) }
+pub fn Current.seal_size(self, settings: Settings, now: Moment) -> Int {
+  if @span is none { return 0 }
+  seal_size(settings, @replies.size) + if @is_mixed(settings, now) { moment_size } else { 0 }
 }
 
-// The bytes that `seal` writes for this many replies.
+// The bytes that `seal` writes for this many replies, if they aren't mixed.
 pub fn seal_size(settings: Settings, reply_count: Size) -> Int {
   indexes.stored_size(reply_count)
     + filters.stored_size(filter_bits(settings, reply_count))
     + 16
-    + 8
+    + moment_size
     + fields.checksum_size
 }
 
@@ -151,7 +179,9 @@ pub fn read_sealed(volume: Volume) -> List<Sealed> fails Problem {
     if previous.end() > summary.position { fail :damaged }
     latest = reader.moment()
     index = Index.read(edit reader)
-    sealed.push(Sealed { summary, latest, index, filter: Filter.read(edit reader) })
+    filter = Filter.read(edit reader)
+    earliest = if reader.rest.is_empty() { latest } else { reader.moment() }
+    sealed.push(Sealed { summary, latest, earliest, index, filter })
     summary = previous
   }
 

@@ -19,11 +19,6 @@ pub fn Load.after_finish(self, key_size: Size) -> Load {
 
 pub fn Load.after_seal(self) -> Load { Load { ..self, replies: 0 } }
 
-// The bytes that sealing the generation now would write.
-pub fn Load.seal_size(self, settings: Settings) -> Int {
-  generation.seal_size(settings, @replies) + carried_size(@unfinished, @key_bytes)
-}
-
 // Enough for a reply to each unfinished request, and for a seal before or after any of them.
 pub fn Load.reserve(self, settings: Settings) -> i128 {
   replies = i128(@unfinished) * (journal.overhead + settings.reply_room) + @key_bytes
