@@ -197,7 +197,7 @@ pub fn Store.begin(edit self, key: [u8], body: [u8], now: Moment) -> Answer fail
     if runs_on(log) and (old self).is_sound(log) { @keeps_replies_of(old self, log, now) }
   }
 
-  @expire(now)
+  @expire_before_request(now)
   spec expired = self
   prove every log: List<u8> {
     if runs_on(log) and (old self).is_sound(log) {
@@ -275,7 +275,7 @@ pub fn Store.finish(edit self, ticket: Ticket, reply: [u8], now: Moment) fails P
     if runs_on(log) and (old self).is_sound(log) { @keeps_replies_of(old self, log, now) }
   }
 
-  @expire(now)
+  @expire_before_request(now)
   fingerprint = @intention_for(ticket).fingerprint
   record = Record { key: ticket.key, fingerprint, time: now, reply }
   @check_room(record, @load().after_finish(ticket.key.size))
@@ -360,6 +360,13 @@ pub fn Store.expire(edit self, now: Moment) fails Problem uses device.Device {
 
   @drop_expired(now)
   @let_expired_pass(now)
+}
+
+// If a move can't read another request's reply, this one goes ahead, and the next call tries again.
+fn Store.expire_before_request(edit self, now: Moment) fails Problem {
+  @expire(now) catch :disk_failed(reason) {
+    if @volume.is_in_doubt { fail :disk_failed(reason) }
+  }
 }
 
 // A seal copies the unfinished requests, and then needs the room to copy them again. On a disk too
@@ -473,7 +480,11 @@ fn Store.let_expired_pass(edit self, now: Moment) fails Problem {
     settings = @volume.root.settings
     if not ahead.holds_up_expiry(@sealed, settings, now) or @is_move_waiting(now) { return }
 
-    owed = ahead.read_owed(@sealed[0], @volume, now)
+    owed = ahead.read_owed(@sealed[0], @volume, now) catch :damaged {
+      @planned = Move.of_damaged(@sealed[0], now)
+      return
+    }
+
     move = Move(@sealed[0], owed, settings, now)
     @planned = move
     if not @can_move(move, now) { return }
@@ -490,7 +501,7 @@ fn Store.is_move_waiting(self, now: Moment) -> Bool {
 
 // A move may write in the reserve, so long as the room that it frees makes that up.
 fn Store.can_move(self, move: Move, now: Moment) -> Bool {
-  size = @seal_size(now) + move.size
+  size = @seal_size(now) + (move.size else return false)
   reserve = @load().after_seal().reserve(@volume.root.settings)
   freed = @sealed[@count_freed_by_move(now) - 1].summary.end() - @volume.root.head
   move.time > now and size <= @volume.room() and size + reserve <= @volume.room() + freed

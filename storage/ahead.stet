@@ -17,8 +17,9 @@ pub data Owed { hash: u64, reply: StoredReply }
 // that the generation isn't read again on each call.
 pub data Move {
   summary: Extent,
-  // The most that the copies, their index and their summary can take.
-  size: Size,
+  // The most that the copies, their index and their summary can take, or none if they can't be
+  // made.
+  size: Size?,
   // The latest reply whose time has come, which holds up others as any reply does, or else the
   // earliest. Only a move whose time is ahead is made. Once it expires, there's less to move.
   time: Moment,
@@ -30,6 +31,12 @@ pub fn Move.new(oldest: Sealed, owed: [Owed], settings: Settings, now: Moment) -
   times = owed.map(one => one.reply.time)
   time = times.filter(stamp => stamp <= now).max() else times.min()
   Move { summary: oldest.summary, size, time: time else panic("the latest reply is ahead") }
+}
+
+// A damaged generation stays where it is, since dropping it could make a request new. It's read
+// again after a period.
+pub fn Move.of_damaged(oldest: Sealed, now: Moment) -> Move {
+  Move { summary: oldest.summary, size: none, time: now }
 }
 
 // True if an expired reply may be kept only by others that are stamped later than now.

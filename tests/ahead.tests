@@ -1,9 +1,11 @@
 // Replies that were stamped while the clock was ahead.
 
 import random
-import ../device { Device }
+import ../device { Device, DeviceError }
 import ../outcomes { Settings, Store }
 import ../simulated_disk { Counts, SimulatedDisk }
+import ../storage/journal
+import ../storage/root { area_size }
 import ./helpers { ask, at, start }
 
 with Device = SimulatedDisk.new(1 << 20)
@@ -246,4 +248,56 @@ test "replies of any times in one generation are kept while owed, and wait only 
       }
     }
   }
+}
+
+test "no damaged byte, before a move or after, makes a request new or stops another finishing" {
+  set_time_limit(120s)
+  var disk = SimulatedDisk.new(4000)
+  is_moved = each(false, true)
+  var store = with Device = edit disk { Store.create(Settings { reply_room: 20 }) }
+  ticket = with Device = edit disk {
+    pay(edit store, "odd", year)
+    pay(edit store, "a", 0s)
+    store.expire(at(if is_moved { 25h } else { 1h }))
+    start(edit store, "last", at(1h))
+  }
+
+  last = (disk.bytes.find_bytes("last") else panic("it was recorded")) - journal.overhead
+  for offset in area_size..last {
+    with Device = copy disk {
+      Device.damage(offset)
+      store = Store.open() catch :damaged { continue }
+      store.finish(ticket, "paid", at(25h))
+
+      reads = Device.counts.reads
+      store.expire(at(25h))
+      expect Device.counts.reads == reads
+      expect (ask(edit store, "odd", at(25h)) catch :damaged { continue }) == "paid"
+    }
+  }
+}
+
+// The start of the log can't be read.
+type BadSector {}
+
+BadSector is Device {
+  forward size, write, sync
+
+  fn read(self, offset: Size, edit into: [u8]) fails DeviceError {
+    if area_size <= offset < area_size + 200 { fail DeviceError { reason: "a bad sector" } }
+    Device.read(offset, edit into)
+  }
+}
+
+test "a reply that can't be read for a move stops no other request, and is moved once it can be" {
+  var store = store_with_three_replies()
+  now = at(25h + 1us)
+  with Device = BadSector {} {
+    expect store.expire(now) fails :disk_failed(_)
+    pay(edit store, "c", 25h + 1us)
+    expect ask(edit store, "c", now) == "paid"
+    expect store.begin("odd", "body", now) fails :disk_failed(_)
+  }
+
+  expect ["a", "odd"].map(key => ask(edit store, key, now)) == ["new", "paid"]
 }
