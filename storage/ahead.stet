@@ -51,8 +51,10 @@ pub fn holds_up_expiry(sealed: [Sealed], settings: Settings, now: Moment) -> Boo
 
 // Reads each of a generation's replies that hasn't expired.
 pub fn read_owed(sealed: Sealed, volume: Volume, now: Moment) -> List<Owed> fails Problem {
-  var owed = List<Owed>()
-  for entry in sealed.index.entries(volume) {
+  // In the index's order the reads would be scattered, and the copies would pile up in their table.
+  var entries = sealed.index.entries(volume), owed = List<Owed>()
+  entries.sort_by_int(entry => entry.extent.position)
+  for entry in entries {
     if not sealed.filter.may_have(Probe.new(entry.hash)) { fail :damaged }
     reply = journal.read_reply(volume, entry.extent)
     if not has_expired(volume.root.settings, reply.time, now) {
