@@ -329,8 +329,15 @@ pub fn Store.unresolved(self) -> List<Ticket> {
 // `begin` and `finish` do this themselves, so it's only needed to move the work to a quiet moment.
 pub fn Store.expire(edit self, now: Moment) fails Problem uses device.Device {
   claim identical(@unfinished, old @unfinished)
-  claim if succeeds { not @volume.is_in_doubt and has_synced_each_write() }
+  claim if succeeds { not @volume.is_in_doubt }
+  claim if not @volume.is_in_doubt { has_synced_each_write() }
+  claim if (old @volume).is_in_doubt { fails :needs_reopening }
   claim if (old self).has_reserve() { never fails :full }
+
+  // It reads nothing and moves nothing, unless a reply is stamped later than now.
+  claim if (old self).has_nothing_ahead_of(now) {
+    device.Device.read never called and Store.move_oldest never called
+  }
 
   // Unless it leaves a generation sealed, it writes just a root and the unfinished requests.
   claim if succeeds and @sealed.is_empty() {
@@ -359,11 +366,27 @@ pub fn Store.expire(edit self, now: Moment) fails Problem uses device.Device {
   }
 
   @drop_expired(now)
+  prove if Store.seal called { not @sealed.is_empty() }
   @let_expired_pass(now)
 }
 
 // If a move can't read another request's reply, this one goes ahead, and the next call tries again.
 fn Store.expire_before_request(edit self, now: Moment) fails Problem {
+  claim identical(@unfinished, old @unfinished) and @volume.has_settings_of(old @volume)
+  claim @volume.root.horizon >= (old @volume).root.horizon
+  claim if succeeds { not @volume.is_in_doubt and has_synced_each_write() }
+  claim if (old self).has_reserve() { never fails :full }
+  claim if (old self).has_reserve() { @has_reserve() or @volume.is_in_doubt }
+  claim if (old @volume).is_in_doubt {
+    fails :needs_reopening and @volume.is_in_doubt and device.Device.write never called
+  }
+
+  claim every log: List<u8> {
+    if runs_on(log) and (old self).is_sound(log) {
+      @is_sound(log) and @keeps_replies_of(old self, log, now) and @adds_nothing_to(old self, log)
+    }
+  }
+
   @expire(now) catch :disk_failed(reason) {
     if @volume.is_in_doubt { fail :disk_failed(reason) }
   }
@@ -476,7 +499,57 @@ fn Store.seal(edit self, now: Moment) fails Problem {
 
 // Moves generations that are ahead of the clock, one at a time, until they hold up no expired one.
 fn Store.let_expired_pass(edit self, now: Moment) fails Problem {
+  proved require not @volume.is_in_doubt
+  claim identical(@unfinished, old @unfinished)
+  claim @volume.has_settings_of(old @volume)
+  claim @volume.root.horizon == (old @volume).root.horizon
+  claim if succeeds { not @volume.is_in_doubt }
+  claim if not @volume.is_in_doubt { has_synced_each_write() }
+  claim never fails :full
+  claim if (old self).has_reserve() { @has_reserve() or @volume.is_in_doubt }
+
+  claim if (old self).has_nothing_ahead_of(now) {
+    device.Device.read never called and Store.move_oldest never called
+  }
+
+  // A move always leaves a generation.
+  claim @sealed.is_empty() == (old @sealed).is_empty()
+  claim if @sealed.is_empty() {
+    Volume.append never called and device.Device.write never called
+  }
+
+  claim every log: List<u8> {
+    if runs_on(log) and (old self).is_laid_out(log) {
+      @is_laid_out(log)
+        and @keeps_replies_of(old self, log, now)
+        and @adds_nothing_to(old self, log)
+    }
+  }
+
   for _ in 0..@sealed.size {
+    invariant identical(@unfinished, old @unfinished) and @volume.has_settings_of(old @volume)
+    invariant @volume.root.horizon == (old @volume).root.horizon
+    invariant not @volume.is_in_doubt and has_synced_each_write()
+    invariant if (old self).has_reserve() { @has_reserve() }
+    invariant @sealed.is_empty() == (old @sealed).is_empty()
+    invariant if (old self).has_nothing_ahead_of(now) {
+      @has_nothing_ahead_of(now)
+        and device.Device.read never called
+        and Store.move_oldest never called
+    }
+
+    invariant if @sealed.is_empty() {
+      Volume.append never called and device.Device.write never called
+    }
+
+    invariant every log: List<u8> {
+      if runs_on(log) and (old self).is_laid_out(log) {
+        @is_laid_out(log)
+          and @keeps_replies_of(old self, log, now)
+          and @adds_nothing_to(old self, log)
+      }
+    }
+
     settings = @volume.root.settings
     if not ahead.holds_up_expiry(@sealed, settings, now) or @is_move_waiting(now) { return }
 
@@ -488,7 +561,7 @@ fn Store.let_expired_pass(edit self, now: Moment) fails Problem {
     move = Move(@sealed[0], owed, settings, now)
     @planned = move
     if not @can_move(move, now) { return }
-    @move_oldest(owed, now)
+    @move_oldest(move, owed, now)
   }
 }
 
@@ -514,16 +587,45 @@ fn Store.count_freed_by_move(self, now: Moment) -> Size {
 
 // Ends the current generation, and puts the oldest one's replies after it. As with a seal, nothing
 // has happened until the one root is written.
-fn Store.move_oldest(edit self, owed: [Owed], now: Moment) fails Problem {
+fn Store.move_oldest(edit self, move: Move, owed: [Owed], now: Moment) fails Problem {
+  proved require not @sealed.is_empty() and not @volume.is_in_doubt
+  proved require @can_move(move, now)
+  proved require move.size is some(size) and size >= ahead.most_written(owed, @volume.root.settings)
+  claim identical(@unfinished, old @unfinished) and not @sealed.is_empty()
+  claim @volume.has_settings_of(old @volume)
+  claim @volume.root.horizon == (old @volume).root.horizon
+  claim if succeeds { not @volume.is_in_doubt }
+  claim if not @volume.is_in_doubt { has_synced_each_write() }
+  claim never fails :full
+
+  // The reserve is whole as soon as the one root is written, so a crash can't find it short.
+  claim Volume.commit.calls.size <= 1
+  claim if (old self).has_reserve() { @has_reserve() or @volume.is_in_doubt }
+
+  spec cutoff = now.micros() - (old @volume).root.settings.retention.micros()
+  claim every log: List<u8> {
+    if runs_on(log) and (old self).is_laid_out(log) { @is_laid_out(log) }
+  }
+
+  claim every log: List<u8> {
+    if runs_on(log)
+        and (old self).is_laid_out(log)
+        and ahead.are_owed_by(owed, (old @sealed)[0], log, cutoff) {
+      @keeps_replies_of(old self, log, now) and @adds_nothing_to(old self, log)
+    }
+  }
+
   var out = List<u8>(), added = List<Sealed>(), previous = @volume.root.newest_summary
   if @current.span is not none {
     added.push(@current.seal(@volume, previous, now, edit out))
     previous = added[0].summary
   }
 
-  copies = ahead.put_copies(owed, @volume, edit out)
-  moved = copies.seal(@volume, previous, now, edit out)
+  prove out.size == @current.seal_size(@volume.root.settings, now)
+  moved = ahead.put_moved(owed, @volume, previous, now, edit out)
   carried = @unfinished.carry(@volume.tail, edit out)
+  prove out.size <= @seal_size(now) + ahead.most_written(owed, @volume.root.settings)
+  prove out.size <= @volume.room()
   _ = @volume.append(out)
 
   count = @count_freed_by_move(now)
@@ -531,8 +633,65 @@ fn Store.move_oldest(edit self, owed: [Owed], now: Moment) fails Problem {
   @volume.commit(Root { ..@volume.root, head, newest_summary: moved.summary, carried })
   @sealed.remove_range(0, count)
   @sealed.append(added)
+  spec last = moved
   @sealed.push(moved)
   @current = Current.new()
+
+  spec before = old self
+  spec kept = before.sealed.size - count
+  prove every at in 0..kept { identical(@sealed[at], before.sealed[at + count]) }
+  prove if before.is_in_order() { @is_in_order() }
+  prove every log: List<u8> {
+    if runs_on(log) and before.is_laid_out(log) {
+      every at in 0..kept {
+        @sealed[at].is_bounded(log, if at == 0 { head } else { @sealed[at - 1].end() })
+      }
+    }
+  }
+
+  prove every log: List<u8> {
+    if runs_on(log) and before.is_laid_out(log) {
+      @sealed[kept].is_bounded(log, before.volume.root.carried.position)
+    }
+  }
+
+  prove every log: List<u8> {
+    if runs_on(log) and before.is_laid_out(log) and before.current.span is not none {
+      @sealed[kept + 1].is_bounded(log, @sealed[kept].end())
+    }
+  }
+
+  prove every log: List<u8> {
+    if runs_on(log) and before.is_laid_out(log) {
+      every at, sealed in @sealed {
+        sealed.is_bounded(log, if at == 0 { head } else { @sealed[at - 1].end() })
+      }
+    }
+  }
+
+  prove every log: List<u8> {
+    if runs_on(log) and before.is_laid_out(log) {
+      every entry: Entry {
+        @has(log, entry)
+          == (last.has(log, entry)
+            or before.current.replies.has(entry)
+            or any at in count..before.sealed.size { before.sealed[at].has(log, entry) })
+      }
+    }
+  }
+
+  prove every at in 1..count { before.sealed[at].latest.micros() < cutoff }
+  prove every log: List<u8> {
+    if runs_on(log)
+        and before.is_laid_out(log)
+        and ahead.are_owed_by(owed, before.sealed[0], log, cutoff) {
+      every record: Record {
+        hash = key_hash(@volume, record.key)
+        last.holds(log, hash, record)
+          == (before.sealed[0].holds(log, hash, record) and record.time.micros() >= cutoff)
+      }
+    }
+  }
 }
 
 fn Store.load(self) -> Load {

@@ -26,6 +26,10 @@ spec fn Store.has_reserve(self) -> Bool {
     and carried_overhead * load.unfinished + load.key_bytes <= @volume.tail - root.carried.position
 }
 
+spec fn Store.has_nothing_ahead_of(self, now: Moment) -> Bool {
+  (@current.span?.latest else now) <= now and every sealed in @sealed { sealed.latest <= now }
+}
+
 // True if a search of some generation finds the entry.
 spec fn Store.has(self, log: [u8], entry: Entry) -> Bool {
   @current.replies.has(entry) or any sealed in @sealed { sealed.has(log, entry) }

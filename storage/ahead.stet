@@ -4,14 +4,28 @@
 
 import ./filter { Probe }
 import ./generation { Current, Sealed }
-import ./journal { StoredReply }
+import ./journal { Record, StoredReply }
 import ./problem { Problem }
 import ./settings { Settings, has_expired }
 import ./table { Entry }
-import ./volume { Extent, Volume }
+import ./volume { Extent, Volume, reads_from }
 
 // A reply that has to be moved, and its key's hash.
 pub data Owed { hash: u64, reply: StoredReply }
+
+pub spec fn lists(owed: [Owed], hash: u64, record: Record) -> Bool {
+  any one in owed { one.hash == hash and one.reply.record() == record }
+}
+
+// True if these are the generation's replies, less those from before the cutoff.
+pub spec fn are_owed_by(owed: [Owed], sealed: Sealed, log: [u8], cutoff: Int) -> Bool {
+  every hash: u64 {
+    every record: Record {
+      lists(owed, hash, record)
+        == (sealed.holds(log, hash, record) and record.time.micros() >= cutoff)
+    }
+  }
+}
 
 // What it takes to move the generation with this summary. It's kept while the move has to wait, so
 // that the generation isn't read again on each call.
@@ -26,12 +40,20 @@ pub data Move {
 }
 
 pub fn Move.new(oldest: Sealed, owed: [Owed], settings: Settings, now: Moment) -> Move {
-  copies = owed.sum(one => one.reply.record().size())
+  claim result.size is some(room) and room >= most_written(owed, settings)
+
+  copies = owed.sum(one => one.size())
   size = copies + generation.seal_size(settings, owed.size) + generation.moment_size
   times = owed.map(one => one.reply.time)
   time = times.filter(stamp => stamp <= now).max() else times.min()
   Move { summary: oldest.summary, size, time: time else panic("the latest reply is ahead") }
 }
+
+pub spec fn most_written(owed: [Owed], settings: Settings) -> Int {
+  owed.sum(one => one.size()) + generation.seal_size(settings, owed.size) + generation.moment_size
+}
+
+fn Owed.size(self) -> Int { journal.overhead + @reply.key.size + @reply.bytes.size }
 
 // A damaged generation stays where it is, since dropping it could make a request new. It's read
 // again after a period.
@@ -41,6 +63,8 @@ pub fn Move.of_damaged(oldest: Sealed, now: Moment) -> Move {
 
 // True if an expired reply may be kept only by others that are stamped later than now.
 pub fn holds_up_expiry(sealed: [Sealed], settings: Settings, now: Moment) -> Bool {
+  claim if result { sealed.first() is some(oldest) and oldest.latest > now }
+
   for at, one in sealed {
     if one.latest <= now { return at > 0 and has_expired(settings, one.latest, now) }
     if has_expired(settings, one.earliest, now) { return true }
@@ -51,10 +75,39 @@ pub fn holds_up_expiry(sealed: [Sealed], settings: Settings, now: Moment) -> Boo
 
 // Reads each of a generation's replies that hasn't expired.
 pub fn read_owed(sealed: Sealed, volume: Volume, now: Moment) -> List<Owed> fails Problem {
+  claim never fails :full
+  claim every log: List<u8> {
+    if succeeds and reads_from(log) {
+      are_owed_by(result, sealed, log, now.micros() - volume.root.settings.retention.micros())
+    }
+  }
+
   // In the index's order the reads would be scattered, and the copies would pile up in their table.
   var entries = sealed.index.entries(volume), owed = List<Owed>()
   entries.sort_by_int(entry => entry.extent.position)
-  for entry in entries {
+  spec cutoff = now.micros() - volume.root.settings.retention.micros()
+  for at, entry in entries {
+    invariant every done in entries[..at] { sealed.filter.may_have(Probe.new(done.hash)) }
+    invariant every log: List<u8> {
+      if reads_from(log) {
+        every one in owed {
+          sealed.holds(log, one.hash, one.reply.record()) and one.reply.time.micros() >= cutoff
+        }
+      }
+    }
+
+    invariant every log: List<u8> {
+      if reads_from(log) {
+        every done in entries[..at] {
+          every record: Record {
+            if record.is_at(log, done.extent) and record.time.micros() >= cutoff {
+              lists(owed, done.hash, record)
+            }
+          }
+        }
+      }
+    }
+
     if not sealed.filter.may_have(Probe.new(entry.hash)) { fail :damaged }
     reply = journal.read_reply(volume, entry.extent)
     if not has_expired(volume.root.settings, reply.time, now) {
@@ -65,10 +118,62 @@ pub fn read_owed(sealed: Sealed, volume: Volume, now: Moment) -> List<Owed> fail
   owed
 }
 
-// Puts copies of the replies in `out`, which has to be appended at the volume's tail.
-pub fn put_copies(owed: [Owed], volume: Volume, edit out: List<u8>) -> Current {
+// Puts the replies in `out` as a sealed generation. It has to be appended at the volume's tail.
+pub fn put_moved(
+  owed: [Owed],
+  volume: Volume,
+  previous: Extent,
+  now: Moment,
+  edit out: List<u8>,
+) -> Sealed {
+  claim out.size <= old out.size + most_written(owed, volume.root.settings)
+  claim result.end() == volume.tail + out.size and appears_at(out, old out, 0)
+
+  // Moving loses no reply, invents none, and changes neither its bytes nor its time.
+  claim every log: List<u8> {
+    if appears_at(log, out, volume.tail) {
+      result.is_bounded(log, volume.tail + old out.size) and every hash: u64 {
+        every record: Record { result.holds(log, hash, record) == lists(owed, hash, record) }
+      }
+    }
+  }
+
+  copies = put_copies(owed, volume, edit out)
+  copies.seal(volume, previous, now, edit out)
+}
+
+fn put_copies(owed: [Owed], volume: Volume, edit out: List<u8>) -> Current {
+  claim out.size == old out.size + owed.sum(one => one.size()) and appears_at(out, old out, 0)
+  claim result.replies.size == owed.size
+  claim every log: List<u8> {
+    if appears_at(log, out, volume.tail) {
+      result.is_bounded(log, volume.tail + old out.size, volume.tail + out.size)
+        and every hash: u64 {
+          every record: Record { result.holds(log, hash, record) == lists(owed, hash, record) }
+        }
+    }
+  }
+
   var copies = Current.new()
-  for one in owed {
+  for at, one in owed {
+    invariant out.size == old out.size + owed[..at].sum(done => done.size())
+    invariant appears_at(out, old out, 0) and copies.replies.size == at
+    invariant every log: List<u8> {
+      if appears_at(log, out, volume.tail) {
+        copies.is_bounded(log, volume.tail + old out.size, volume.tail + out.size)
+      }
+    }
+
+    invariant every log: List<u8> {
+      if appears_at(log, out, volume.tail) {
+        every hash: u64 {
+          every record: Record {
+            copies.holds(log, hash, record) == lists(owed[..at], hash, record)
+          }
+        }
+      }
+    }
+
     extent = journal.put_copy(one.reply.record(), volume, edit out)
     copies.add(Entry { hash: one.hash, extent }, one.reply.time)
   }

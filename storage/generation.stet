@@ -43,6 +43,19 @@ pub spec fn Sealed.has(self, log: [u8], entry: Entry) -> Bool {
   @filter.may_have(Probe.new(entry.hash)) and @index.has(log, entry)
 }
 
+// True if a search for the hash is led to the record.
+pub spec fn Sealed.holds(self, log: [u8], hash: u64, record: Record) -> Bool {
+  any extent: Extent {
+    @has(log, Entry { hash, extent }) and record.is_at(log, extent)
+  }
+}
+
+pub spec fn Current.holds(self, log: [u8], hash: u64, record: Record) -> Bool {
+  any extent: Extent {
+    @replies.has(Entry { hash, extent }) and record.is_at(log, extent)
+  }
+}
+
 // What dropping relies on: the generation's records, index and summary all lie between `start` and
 // its end, and none of its replies is later than `latest`.
 pub spec fn Sealed.is_bounded(self, log: [u8], start: Int) -> Bool {
@@ -108,8 +121,8 @@ pub fn Current.seal(
   edit out: List<u8>,
 ) -> Sealed {
   claim out.size == old out.size + @seal_size(volume.root.settings, now)
-  claim result.end() == volume.tail + out.size
-  claim result.index.pages.is_within(volume.tail, result.summary.position)
+  claim result.end() == volume.tail + out.size and appears_at(out, old out, 0)
+  claim result.index.pages.is_within(volume.tail + old out.size, result.summary.position)
 
   // Sealing loses no reply, invents none, and keeps the latest time.
   claim result.latest == @span?.latest

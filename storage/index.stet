@@ -48,6 +48,7 @@ pub fn build(entries: [Entry], start: Size, edit out: List<u8>) -> Index {
   proved require is_sorted(entries)
   claim out.size + result.size_in_summary() == old out.size + stored_size(entries.size)
   claim result.pages.is_within(start + old out.size, start + out.size)
+  claim appears_at(out, old out, 0)
   claim every log: List<u8> {
     if appears_at(log, out, start) {
       every entry: Entry { result.has(log, entry) == entries.has(entry) }
@@ -182,19 +183,54 @@ pub fn Index.find_reply(self, volume: Volume, hash: u64, key: [u8]) -> Remembere
 
 // Reads every page, and returns all that a search could find.
 pub fn Index.entries(self, volume: Volume) -> List<Entry> fails Problem {
+  claim every log: List<u8> {
+    if succeeds and reads_from(log) {
+      every entry: Entry { result.has(entry) == @has(log, entry) }
+    }
+  }
+
   var entries = List<Entry>()
   for page in 0..@first_hashes.size {
-    for entry in entries_on(volume.read_checked(@place_of(page))) {
-      (first, end) = @pages_for(entry.hash)
-      if not (first <= page < end) { fail :damaged }
-      entries.push(entry)
+    invariant every log: List<u8> {
+      if reads_from(log) {
+        every entry: Entry {
+          entries.has(entry)
+            == any done in 0..page { @spans(done, entry.hash) and @has_on(log, done, entry) }
+        }
+      }
     }
+
+    entries.extend(@entries_on(volume, page))
   }
 
   entries
 }
 
-fn entries_on(page: [u8]) -> List<Entry> fails Problem {
+fn Index.entries_on(self, volume: Volume, page: Size) -> List<Entry> fails Problem {
+  claim if succeeds {
+    every entry in result { @spans(page, entry.hash) }
+  }
+
+  claim every log: List<u8> {
+    if succeeds and reads_from(log) {
+      every entry: Entry { result.has(entry) == @has_on(log, page, entry) }
+    }
+  }
+
+  entries = decode_page(volume.read_checked(@place_of(page)))
+  for entry in entries {
+    (first, end) = @pages_for(entry.hash)
+    if not (first <= page < end) { fail :damaged }
+  }
+
+  entries
+}
+
+fn decode_page(page: [u8]) -> List<Entry> fails Problem {
+  claim if succeeds {
+    every entry: Entry { result.has(entry) == lists(page, entry) }
+  }
+
   var entries = List<Entry>()
   for at in 0..page.size / entry_size {
     var reader = fields.Reader { rest: page[at * entry_size..] }

@@ -134,6 +134,11 @@ pub fn find_reply(volume: Volume, extents: [Extent], key: [u8]) -> Remembered? f
 }
 
 pub fn read_reply(volume: Volume, extent: Extent) -> StoredReply fails Problem {
+  claim never fails :full
+  claim every log: List<u8> {
+    if succeeds and reads_from(log) { result.record().is_at(log, extent) }
+  }
+
   bytes = volume.read(extent)
   record = decode_indexed(bytes, volume.root.secret, extent.position)
   reply = record.reply else fail :damaged
@@ -142,6 +147,12 @@ pub fn read_reply(volume: Volume, extent: Extent) -> StoredReply fails Problem {
 
 // Puts a copy of the record in `out`, which has to be appended at the volume's tail.
 pub fn put_copy(record: Record, volume: Volume, edit out: List<u8>) -> Extent {
+  claim result.position == volume.tail + old out.size and result.size == record.size()
+  claim out.size == old out.size + result.size and appears_at(out, old out, 0)
+  claim every log: List<u8> {
+    if appears_at(log, out, volume.tail) { record.is_at(log, result) }
+  }
+
   position = volume.tail + out.size
   out.extend(encode(record, secret_of_copies(volume.root.secret), position))
   Extent { position, size: record.size() }
