@@ -491,6 +491,9 @@ fn Store.seal(edit self, now: Moment) fails Problem {
   var out = List<u8>()
   sealed = @current.seal(@volume, @volume.root.newest_summary, now, edit out)
   carried = @unfinished.carry(@volume.tail, edit out)
+
+  // So the append can fail only on the disk.
+  prove out.size == @seal_size(now) and out.size <= @volume.room()
   _ = @volume.append(out)
   @volume.commit(Root { ..@volume.root, newest_summary: sealed.summary, carried })
   @sealed.push(sealed)
