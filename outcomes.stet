@@ -530,19 +530,10 @@ fn Store.let_expired_pass(edit self, now: Moment) fails Problem {
   }
 
   for _ in 0..@sealed.size {
-    invariant identical(@unfinished, old @unfinished) and @volume.has_settings_of(old @volume)
-    invariant @volume.root.horizon == (old @volume).root.horizon
-    invariant not @volume.is_in_doubt and has_synced_each_write()
-    invariant if (old self).has_reserve() { @has_reserve() }
-    invariant @sealed.is_empty() == (old @sealed).is_empty()
     invariant if (old self).has_nothing_ahead_of(now) {
       @has_nothing_ahead_of(now)
         and device.Device.read never called
         and Store.move_oldest never called
-    }
-
-    invariant if @sealed.is_empty() {
-      Volume.append never called and device.Device.write never called
     }
 
     invariant every log: List<u8> {

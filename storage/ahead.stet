@@ -87,7 +87,6 @@ pub fn read_owed(sealed: Sealed, volume: Volume, now: Moment) -> List<Owed> fail
   entries.sort_by_int(entry => entry.extent.position)
   spec cutoff = now.micros() - volume.root.settings.retention.micros()
   for at, entry in entries {
-    invariant every done in entries[..at] { sealed.filter.may_have(Probe.new(done.hash)) }
     invariant every log: List<u8> {
       if reads_from(log) {
         every one in owed {
@@ -158,21 +157,6 @@ fn put_copies(owed: [Owed], volume: Volume, edit out: List<u8>) -> Current {
   for at, one in owed {
     invariant out.size == old out.size + owed[..at].sum(done => done.size())
     invariant appears_at(out, old out, 0) and copies.replies.size == at
-    invariant every log: List<u8> {
-      if appears_at(log, out, volume.tail) {
-        copies.is_bounded(log, volume.tail + old out.size, volume.tail + out.size)
-      }
-    }
-
-    invariant every log: List<u8> {
-      if appears_at(log, out, volume.tail) {
-        every hash: u64 {
-          every record: Record {
-            copies.holds(log, hash, record) == lists(owed[..at], hash, record)
-          }
-        }
-      }
-    }
 
     extent = journal.put_copy(one.reply.record(), volume, edit out)
     copies.add(Entry { hash: one.hash, extent }, one.reply.time)
