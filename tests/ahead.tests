@@ -168,6 +168,14 @@ test "expiry waits without reading while there's no room for a copy, and accepte
   }
 }
 
+test "a move keeps the replies of the slice that it ends" {
+  var store = store_with_three_replies()
+  pay(edit store, "recent", day - 1m)
+  expect ask(edit store, "a", at(day + 1m)) == "new"
+  store = Store.open()
+  for key in ["odd", "b", "recent"] { expect ask(edit store, key, at(day + 1m)) == "paid" }
+}
+
 test "a day of replies that are ahead is moved with room for a few hours of them" {
   set_time_limit(120s)
   with Device = SimulatedDisk.new(2_700_000) {
@@ -208,6 +216,15 @@ test "a reply that's ahead doesn't keep those that share its generation" {
     expect ask(edit store, "1", at(29h + 1us)) == "new"
     expect ask(edit store, large_key, at(29h + 1us)) == "new"
     expect ask(edit store, "0", at(ahead + day)) == "paid"
+  }
+}
+
+test "a reply whose time has come isn't moved, and so made to wait for later ones" {
+  with Device = SimulatedDisk.new(35_000) {
+    var store = store_with_one_generation_of([year, 0s, 5h], 0s)
+    pay(edit store, "later", 20h)
+    store.expire(at(25h))
+    expect ask(edit store, "2", at(29h + 1us)) == "new"
   }
 }
 

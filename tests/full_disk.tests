@@ -76,3 +76,16 @@ test "accepted work can finish after a crash in a full disk's expiry, though the
   store = Store.open()
   for ticket in tickets { expect store.finish(ticket, longest_reply, at(23h)) succeeds }
 }
+
+test "a move waits while it would leave the reserve short, and is made once work has finished" {
+  var store = Store.create(settings)
+  for n in 0..2 { serve(edit store, "ahead{n}", at(1000h + n * 2h)) }
+  serve(edit store, "old", at(0s))
+  tickets = fill(edit store, "a", at(1h))
+  expect ask(edit store, "old", at(25h)) == "reply to old"
+  for ticket in tickets { store.finish(ticket, longest_reply, at(25h)) }
+  expect ask(edit store, "old", at(25h)) == "new"
+  for n in 0..2 {
+    expect ask(edit store, "ahead{n}", at(25h)) == "reply to ahead{n}"
+  }
+}
