@@ -325,7 +325,8 @@ pub fn Store.unresolved(self) -> List<Ticket> {
   tickets
 }
 
-// Seals the current generation if its slice is over, and drops the generations that have expired.
+// Seals the current generation if its slice is over, and drops the generations that have expired,
+// moving any that are stamped later than `now` out of their way.
 // `begin` and `finish` do this themselves, so it's only needed to move the work to a quiet moment.
 pub fn Store.expire(edit self, now: Moment) fails Problem uses device.Device {
   claim identical(@unfinished, old @unfinished)
@@ -631,6 +632,7 @@ fn Store.move_oldest(edit self, move: Move, owed: [Owed], now: Moment) fails Pro
   @sealed.push(moved)
   @current = Current.new()
 
+  // The generations that are left, and then the new ones, still follow one another in the log.
   spec before = old self
   spec kept = before.sealed.size - count
   prove every at in 0..kept { identical(@sealed[at], before.sealed[at + count]) }

@@ -4,7 +4,7 @@
 //
 // The last two are written when it's sealed. A summary has the place of the summary before it, the
 // time of the latest reply, the index's first hashes and the filter. A mixed generation's ends with
-// the time of its earliest reply.
+// the time of its earliest reply. One that has been moved has copies in place of its records.
 
 import ./fields
 import ./filter as filters { Filter, Probe }
