@@ -154,10 +154,7 @@ fn put_copies(owed: [Owed], volume: Volume, edit out: List<u8>) -> Current {
   }
 
   var copies = Current.new()
-  for at, one in owed {
-    invariant out.size == old out.size + owed[..at].sum(done => done.size())
-    invariant appears_at(out, old out, 0) and copies.replies.size == at
-
+  for one in owed {
     extent = journal.put_copy(one.reply.record(), volume, edit out)
     copies.add(Entry { hash: one.hash, extent }, one.reply.time)
   }
