@@ -9,7 +9,6 @@
 // A reply that has been moved is a copy, which is hashed with another secret. Only an index leads
 // to it. A replay mustn't see it, or a move that a crash interrupted would look like damage.
 
-import arrays
 import crc
 import siphash
 import ../device { Device }
@@ -158,7 +157,11 @@ pub fn put_copy(record: Record, volume: Volume, edit out: List<u8>) -> Extent {
   Extent { position, size: record.size() }
 }
 
-fn secret_of_copies(secret: Secret) -> Secret { arrays.map(secret, byte => ~byte) }
+fn secret_of_copies(secret: Secret) -> Secret {
+  var inverted = secret
+  for edit byte in inverted { byte = ~byte }
+  inverted
+}
 
 // Decodes a record or a copy.
 fn decode_indexed(bytes: [u8], secret: Secret, position: Size) -> Record fails Problem {
