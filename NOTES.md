@@ -4,18 +4,20 @@
 None.
 
 ## Rules that must always hold
-1. My request is carried out at most once: while its key is remembered, it's never new again.
+1. While its key is remembered, my request is never new again. It's offered again only after a
+   release, and at most once for each release, whatever the clock does and wherever a crash comes.
 2. If my request finished, a retry gets the same reply, byte for byte, for the whole retention
    period, whatever the times of other replies, and whatever crashed in between.
 3. If I reuse a key with a different body while it's remembered, I'm refused, and never get the other
    request's reply.
-4. If a crash interrupted my request, I'm told that it's unresolved, however much later I ask.
+4. If a crash interrupted my request, I'm told that it's unresolved, however much later I ask. It
+   shows its last recorded note, byte for byte.
 5. Expiring a generation takes one write, however many keys it has, and loses nothing that's still
    within its retention period. If it's the last, any unfinished requests are copied forward first.
    Only a clock that has gone back by more than a retention period can make expiry cost more.
 6. A new key usually needs no reads, and a filter never hides a key that's there.
-7. If my request was accepted, a full disk doesn't stop its reply from being recorded, so long as
-   the reply fits `reply_room`.
+7. However full the disk is, and whatever notes were taken, my accepted request can be released, or
+   record a reply that fits `reply_room`.
 8. One reply that's stamped ahead doesn't stop the others from expiring, on a disk with room to spare.
 9. Damage that a record follows is reported, and never makes a request new.
 10. No client can guess a store's secret, and no store takes another's ticket.
@@ -23,10 +25,10 @@ None.
 
 ## Other rules
 - Bodies are compared by their SHA-256, and aren't stored. Bodies that differ in any byte conflict.
-- A different body is a conflict whether the key is in progress, unresolved or finished.
+- A different body is a conflict whether the key is in progress, unresolved, released or finished.
 - Once a key's reply has expired, the key is new again, with any body.
 - The retention period starts when the reply is recorded, and not when the request began.
-- Unresolved work never expires. It stays until the caller records a reply.
+- Unresolved work never expires. It stays until the caller records a reply or a release.
 - Unresolved work may take room from new requests. Each generation has a copy of it, so with the default
   settings it takes about 25 times its size. Limiting a key's size is the caller's job.
 - Damage at the log's end is taken for a crash, so that no call needs a second synced write.
@@ -42,6 +44,20 @@ None.
   to make room.
 - A `begin` that fails on a write may have been recorded, and is then unresolved after reopening.
   Opening settles for good whether a failed call was recorded, and may write to the disk to do so.
+- A note, a release or an "again" that fails on a write happened wholly or not at all.
+- A note is any 0 to 256 bytes, and an empty one differs from none. It replaces the one before, and
+  lasts until its request is finished or released.
+- A note is refused, and the old one stays, for the first of these that applies: the ticket is stale,
+  the request is unresolved, the note is too long, the disk is full.
+- A replaced note's room is used again no later than that of a reply recorded when it was replaced.
+  A note's time starts a slice as a reply's does, but holds up no expiry.
+- Giving up affects the requests that began strictly before the moment, and doesn't touch the disk.
+- A release makes all of its request's earlier tickets stale for good, and gives back its reply's room.
+- "Again" starts an attempt like any other, with no note, which begins at that call's time and goes to
+  the end of the list. If a full disk refuses it, the request stays released.
+- A release that nobody takes up is remembered, moved and expired just as a reply with its time is.
+  One that has been taken up counts for nothing: it isn't moved, and holds up no expiry.
+- A note or a release ordinarily takes one write, and no reads.
 - The caller's clock is trusted, and no time is refused. One that goes back expires nothing early, and
   doesn't bring back what has expired.
 - Once the clock reaches a reply's time, it keeps those after it in the log until its own period has
