@@ -304,6 +304,12 @@ pub fn Store.abandon(edit self, ticket: Ticket) fails Problem {
   @unfinished.abandon(ticket.key)
 }
 
+// Makes every request unresolved that's in progress and began before the moment, and returns how
+// many there were. Their workers can still finish.
+pub fn Store.give_up(edit self, began_before: Moment) -> Size uses nothing {
+  @unfinished.give_up(began_before)
+}
+
 // Returns a ticket for each unresolved request, in the order that they began. Once you've found out
 // what became of one, pass it to `finish`.
 pub fn Store.unresolved(self) -> List<Ticket> {

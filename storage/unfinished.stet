@@ -42,6 +42,16 @@ pub fn Unfinished.remove(edit self, key: [u8]) {
 
 pub fn Unfinished.abandon(edit self, key: [u8]) { @by_key[key].is_running = false }
 
+// Abandons each running request that began before the moment, and returns how many there were.
+pub fn Unfinished.give_up(edit self, moment: Moment) -> Size {
+  keys = @by_key.filter_map((key, intention) => {
+    if intention.is_running and intention.began < moment { some(copy key) } else { none }
+  })
+
+  for key in keys { @abandon(key) }
+  keys.size
+}
+
 // The bytes that `carry` writes for this many requests.
 pub fn carried_size(count: Size, key_bytes: Size) -> Int {
   carried_overhead * count + key_bytes + fields.checksum_size
