@@ -98,11 +98,12 @@ pub fn Store.open() -> Store fails Problem uses device.Device {
   var volume = volumes.open()
   var unfinished = Unfinished.read_carried(volume), current = Current.new()
   tail = journal.replay(volume, volume.root.carried.end(), (record, extent) => {
-    if record.reply is none {
-      unfinished.add(record.key, Intention.of(record, extent, is_running: false))
-    } else {
-      unfinished.remove(record.key)
-      current.add(Entry { hash: key_hash(volume, record.key), extent }, record.time)
+    match record.kind {
+      :intention => unfinished.add(record.key, Intention.of(record, extent, is_running: false))
+      :reply(_) => {
+        unfinished.remove(record.key)
+        current.add(Entry { hash: key_hash(volume, record.key), extent }, record.time)
+      }
     }
   })
 
@@ -133,7 +134,7 @@ pub fn Store.begin(edit self, key: [u8], body: [u8], now: Moment) -> Answer fail
 
   // The intention that's recorded is this request's.
   claim before journal.append(_, record) {
-    record.key == key and record.fingerprint == sha256.sha256(body) and record.reply is none
+    record.key == key and record.fingerprint == sha256.sha256(body) and record.kind is :intention
   }
 
   claim if succeeds and result is :new(ticket) {
@@ -159,7 +160,7 @@ pub fn Store.begin(edit self, key: [u8], body: [u8], now: Moment) -> Answer fail
       every record: Record {
         if record.key == key and (old self).owes(log, record, now) {
           if record.fingerprint == sha256.sha256(body) {
-            result is :finished(reply) and record.reply == reply[..]
+            result is :finished(reply) and record.kind == :reply(reply)
           } else {
             result is :conflict
           }
@@ -183,7 +184,7 @@ pub fn Store.begin(edit self, key: [u8], body: [u8], now: Moment) -> Answer fail
         (old self).remembers(log, record)
           and record.key == key
           and record.fingerprint == sha256.sha256(body)
-          and record.reply == reply[..]
+          and record.kind == :reply(reply)
       }
     }
   }
@@ -216,7 +217,7 @@ pub fn Store.begin(edit self, key: [u8], body: [u8], now: Moment) -> Answer fail
     return if earlier.fingerprint == fingerprint { :finished(earlier.reply) } else { :conflict }
   }
 
-  record = Record { key, fingerprint, time: now, reply: none }
+  record = Record { key, fingerprint, time: now, kind: :intention }
   @check_room(record, @load().after_begin(key.size))
   extent = journal.append(edit @volume, record)
   @unfinished.add(key, Intention.of(record, extent, is_running: true))
@@ -250,7 +251,7 @@ pub fn Store.finish(edit self, ticket: Ticket, reply: [u8], now: Moment) fails P
     record.key == ticket.key
       and record.fingerprint == (old @unfinished).by_key.get(ticket.key)?.fingerprint
       and record.time == now
-      and record.reply == reply
+      and record.kind == :reply(reply)
   }
 
   claim if succeeds { journal.append returned _ }
@@ -277,7 +278,7 @@ pub fn Store.finish(edit self, ticket: Ticket, reply: [u8], now: Moment) fails P
 
   @expire_before_request(now)
   fingerprint = @intention_for(ticket).fingerprint
-  record = Record { key: ticket.key, fingerprint, time: now, reply }
+  record = Record { key: ticket.key, fingerprint, time: now, kind: :reply(reply) }
   @check_room(record, @load().after_finish(ticket.key.size))
   extent = journal.append(edit @volume, record)
   @unfinished.remove(ticket.key)

@@ -16,7 +16,7 @@ test "keys with the same hash keep their own replies" {
   var store = Store.create()
   now = Moment.epoch()
   for key in ["a", "b"] {
-    record = Record { key, fingerprint: [u8(0); 32], time: now, reply: key.bytes }
+    record = Record { key, fingerprint: [u8(0); 32], time: now, kind: :reply(key) }
     store.current.add(Entry { hash: 7, extent: journal.append(edit store.volume, record) }, now)
   }
 

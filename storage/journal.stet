@@ -28,9 +28,13 @@ pub const overhead = header_size + 1 + 8 + 32 + 8
 // The SHA-256 of a request's body.
 pub type Fingerprint = [u8; 32]
 
-// A record with no reply is an intention. One with a reply says all that's needed to answer a
-// retry, since its intention may be in a generation that expires sooner.
-pub data Record { key: [u8], fingerprint: Fingerprint, time: Moment, reply: [u8]? }
+pub type Kind =
+  | intention
+  // Its record says all that's needed to answer a retry, since its intention may be in a generation
+  // that expires sooner.
+  | reply([u8])
+
+pub data Record { key: [u8], fingerprint: Fingerprint, time: Moment, kind: Kind }
 
 // A reply that was read back, and the body that it answered.
 pub data Remembered { fingerprint: Fingerprint, reply: List<u8> }
@@ -39,10 +43,22 @@ pub data Remembered { fingerprint: Fingerprint, reply: List<u8> }
 pub data StoredReply { key: List<u8>, fingerprint: Fingerprint, time: Moment, bytes: List<u8> }
 
 pub fn StoredReply.record(self) -> Record {
-  Record { key: @key, fingerprint: @fingerprint, time: @time, reply: @bytes[..] }
+  Record { key: @key, fingerprint: @fingerprint, time: @time, kind: :reply(@bytes) }
 }
 
-pub fn Record.size(self) -> Int { overhead + @key.size + (@reply?.size else 0) }
+pub fn Record.size(self) -> Int {
+  overhead + @key.size + match @kind {
+    :intention => 0
+    :reply(bytes) => bytes.size
+  }
+}
+
+fn Kind.code(self) -> u8 {
+  match self {
+    :intention => intention_kind
+    :reply(_) => reply_kind
+  }
+}
 
 // True if the bytes after the header are this record's fields.
 pub spec fn spells(bytes: [u8], record: Record) -> Bool {
@@ -54,9 +70,10 @@ pub spec fn spells(bytes: [u8], record: Record) -> Bool {
     and bytes[header_size + 9..header_size + 41] == record.fingerprint[..]
     and Int.wrap(bytes.load_le64(header_size + 41)) == record.key.size
     and bytes[overhead..key_end] == record.key
-    and match record.reply {
-      none => bytes[header_size] == intention_kind
-      some(reply) => bytes[header_size] == reply_kind and bytes[key_end..] == reply
+    and bytes[header_size] == record.kind.code()
+    and match record.kind {
+      :intention => true
+      :reply(rest) => bytes[key_end..] == rest
     }
 }
 
@@ -69,7 +86,7 @@ pub spec fn Remembered.is_at(self, log: [u8], extent: Extent, key: [u8]) -> Bool
     record.is_at(log, extent)
       and record.key == key
       and record.fingerprint == @fingerprint
-      and record.reply == @reply[..]
+      and record.kind == :reply(@reply)
   }
 }
 
@@ -123,7 +140,7 @@ pub fn find_reply(volume: Volume, extents: [Extent], key: [u8]) -> Remembered? f
       if reads_from(log) { record.is_at(log, extent) }
     }
 
-    reply = record.reply else fail :damaged
+    :reply(reply) = record.kind else fail :damaged
     if record.key == key {
       return Remembered { fingerprint: record.fingerprint, reply: copy reply }
     }
@@ -140,7 +157,7 @@ pub fn read_reply(volume: Volume, extent: Extent) -> StoredReply fails Problem {
 
   bytes = volume.read(extent)
   record = decode_indexed(bytes, volume.root.secret, extent.position)
-  reply = record.reply else fail :damaged
+  :reply(reply) = record.kind else fail :damaged
   StoredReply { key: record.key, fingerprint: record.fingerprint, time: record.time, bytes: reply }
 }
 
@@ -250,11 +267,14 @@ fn encode(record: Record, secret: Secret, position: Size) -> List<u8> {
   var out = List<u8>()
   out.reserve_exact(record.size())
   out.grow_by(header_size, 0)
-  out.push(if record.reply is none { intention_kind } else { reply_kind })
+  out.push(record.kind.code())
   fields.put_moment(edit out, record.time)
   out.extend(record.fingerprint)
   fields.put_sized_bytes(edit out, record.key)
-  if record.reply is some(reply) { out.extend(reply) }
+  match record.kind {
+    :intention => {}
+    :reply(bytes) => out.extend(bytes)
+  }
 
   out.store_le32(0, u32.wrap(position))
   out.store_le32(4, payload_hash(out[header_size..], secret))
@@ -265,15 +285,17 @@ fn encode(record: Record, secret: Secret, position: Size) -> List<u8> {
 
 fn decode_payload(payload: [u8]) -> Record fails Problem {
   var reader = fields.Reader { rest: payload }
-  kind = reader.bytes(1)[0]
+  code = reader.bytes(1)[0]
   time = reader.moment()
   fingerprint = reader.array<32>()
   key = reader.sized_bytes()
-  match kind {
-    journal.intention_kind => Record { key, fingerprint, time, reply: none }
-    journal.reply_kind => Record { key, fingerprint, time, reply: reader.rest }
+  kind: Kind = match code {
+    journal.intention_kind => :intention
+    journal.reply_kind => :reply(reader.rest)
     else => fail :damaged
   }
+
+  Record { key, fingerprint, time, kind }
 }
 
 // Returns the whole record's size, if the bytes begin with a header that was made for `position`.

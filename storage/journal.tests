@@ -7,7 +7,7 @@ import ./volume as volumes
 with Device = SimulatedDisk.new(roots.area_size + 4000)
 
 fn intention(key: [u8]) -> Record {
-  Record { key, fingerprint: [u8(1); 32], time: Moment.epoch(), reply: none }
+  Record { key, fingerprint: [u8(1); 32], time: Moment.epoch(), kind: :intention }
 }
 
 fn replayed_keys() -> List<Text> {
@@ -18,7 +18,7 @@ fn replayed_keys() -> List<Text> {
 }
 
 test "a record reads back the same" (key: [u8], reply: [u8], time: Moment, position: Size) {
-  record = Record { ..intention(key), time, reply: if each(true, false) { reply } else { none } }
+  record = Record { ..intention(key), time, kind: each(Kind.intention, :reply(reply)) }
   bytes = encode(record, [u8(7); 16], position)
   expect bytes.size == record.size()
   expect decode(bytes, [u8(7); 16], position) == record
@@ -57,7 +57,7 @@ test "a replay ignores the records of the ring's last lap" {
 }
 
 fn record_with(chosen: [u8], is_reply: Bool) -> Record {
-  if is_reply { Record { ..intention("key"), reply: chosen } } else { intention(chosen) }
+  if is_reply { Record { ..intention("key"), kind: :reply(chosen) } } else { intention(chosen) }
 }
 
 // Searches, as a client could in a store of its own, for two choices whose records share a header.
