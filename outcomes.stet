@@ -20,12 +20,14 @@ import ./storage/reserve { Load }
 import ./storage/root { Root }
 import ./storage/settings
 import ./storage/table { Entry }
-import ./storage/unfinished { Intention, Unfinished, carried_overhead, carried_size }
+import ./storage/unfinished { Intention, Unfinished }
 import ./storage/volume as volumes { Extent, Volume, reads_from, runs_on }
 
 pub type Period = settings.Period
 pub type Problem = problem.Problem
 pub type Settings = settings.Settings
+
+pub const max_note_size = problem.max_note_size
 
 pub type Answer =
   // The intention is safely on the disk. Do the work, and pass the ticket to `finish`.
@@ -39,7 +41,14 @@ pub type Answer =
   | unresolved
 
 // The right to record one request's reply. It stays good if the store is opened again.
-pub type Ticket { pub readonly key: List<u8>, pub readonly began: Moment, hash: u64, serial: Size }
+pub type Ticket {
+  pub readonly key: List<u8>,
+  pub readonly began: Moment,
+  // The request's last note, if the ticket came from `unresolved` and there is one.
+  pub readonly note: List<u8>? = none,
+  hash: u64,
+  serial: Size,
+}
 
 // Only one Store may use a disk at a time.
 pub unique type Store {
@@ -100,6 +109,7 @@ pub fn Store.open() -> Store fails Problem uses device.Device {
   tail = journal.replay(volume, volume.root.carried.end(), (record, extent) => {
     match record.kind {
       :intention => unfinished.add(record.key, Intention.of(record, extent, is_running: false))
+      :note(note) => unfinished.set_note(record.key, note)
       :reply(_) => {
         unfinished.remove(record.key)
         current.add(Entry { hash: key_hash(volume, record.key), extent }, record.time)
@@ -230,6 +240,27 @@ pub fn Store.begin(edit self, key: [u8], body: [u8], now: Moment) -> Answer fail
   :new(Ticket { key: copy key, began: now, hash, serial: extent.position })
 }
 
+// Records how far a request's work has got, in place of its last note. The note is safely on the
+// disk when this returns, and `unresolved` shows it. If this fails, don't do what it announces.
+pub fn Store.note(edit self, ticket: Ticket, note: [u8], now: Moment) fails Problem
+    uses device.Device {
+  @expire_before_request(now)
+  intention = @intention_for(ticket)
+  if not intention.is_running { fail :unresolved }
+  if note.size > max_note_size { fail :note_too_long }
+
+  record = Record {
+    key: ticket.key,
+    fingerprint: intention.fingerprint,
+    time: now,
+    kind: :note(note),
+  }
+
+  @check_room(record, @load().after_note(intention, note))
+  _ = journal.append(edit @volume, record)
+  @unfinished.set_note(ticket.key, note)
+}
+
 // Records a request's reply, which is safely on the disk when this returns. If it fails, the
 // ticket can be used again.
 pub fn Store.finish(edit self, ticket: Ticket, reply: [u8], now: Moment) fails Problem
@@ -277,9 +308,10 @@ pub fn Store.finish(edit self, ticket: Ticket, reply: [u8], now: Moment) fails P
   }
 
   @expire_before_request(now)
-  fingerprint = @intention_for(ticket).fingerprint
+  intention = @intention_for(ticket)
+  fingerprint = intention.fingerprint
   record = Record { key: ticket.key, fingerprint, time: now, kind: :reply(reply) }
-  @check_room(record, @load().after_finish(ticket.key.size))
+  @check_room(record, @load().after_finish(ticket.key.size, intention))
   extent = journal.append(edit @volume, record)
   @unfinished.remove(ticket.key)
   @current.add(Entry { hash: ticket.hash, extent }, now)
@@ -306,7 +338,7 @@ pub fn Store.abandon(edit self, ticket: Ticket) fails Problem {
 }
 
 // Makes every request unresolved that's in progress and began before the moment, and returns how
-// many there were. Their workers can still finish.
+// many there were. Their workers can still finish, but their next notes are refused.
 pub fn Store.give_up(edit self, began_before: Moment) -> Size uses nothing {
   @unfinished.give_up(began_before)
 }
@@ -325,7 +357,13 @@ pub fn Store.unresolved(self) -> List<Ticket> {
   for key, intention in @unfinished.by_key {
     if intention.is_running { continue }
     hash = key_hash(@volume, key)
-    tickets.push(Ticket { key, began: intention.began, hash, serial: intention.serial })
+    tickets.push(Ticket {
+      key,
+      began: intention.began,
+      note: intention.note,
+      hash,
+      serial: intention.serial,
+    })
   }
 
   tickets.sort_by_int(ticket => ticket.serial)
@@ -349,9 +387,7 @@ pub fn Store.expire(edit self, now: Moment) fails Problem uses device.Device {
 
   // Unless it leaves a generation sealed, it writes just a root and the unfinished requests.
   claim if succeeds and @sealed.is_empty() {
-    every Volume.append(_, bytes) returned _ {
-      bytes.size <= carried_size(@unfinished.by_key.size, @unfinished.key_bytes)
-    }
+    every Volume.append(_, bytes) returned _ { bytes.size <= @unfinished.carried_size() }
   }
 
   claim if succeeds and @sealed.is_empty() and @unfinished.by_key.size == 0 {
@@ -408,8 +444,7 @@ fn Store.has_room_to_seal(self, now: Moment) -> Bool {
 
 // The bytes that it would take to end the current generation, and begin the next.
 fn Store.seal_size(self, now: Moment) -> Int {
-  @current.seal_size(@volume.root.settings, now)
-    + carried_size(@unfinished.by_key.size, @unfinished.key_bytes)
+  @current.seal_size(@volume.root.settings, now) + @unfinished.carried_size()
 }
 
 fn Store.has_every_reply_expired(self, now: Moment) -> Bool {
@@ -702,6 +737,7 @@ fn Store.load(self) -> Load {
     replies: @current.replies.size,
     unfinished: @unfinished.by_key.size,
     key_bytes: @unfinished.key_bytes,
+    note_bytes: @unfinished.note_bytes,
   }
 }
 
@@ -714,7 +750,7 @@ fn Store.check_room(self, record: Record, load_after: Load) fails Problem {
   if record.size() + load_after.reserve(@volume.root.settings) > @volume.room() { fail :full }
 }
 
-fn Store.intention_for(self, ticket: Ticket) -> Intention fails Problem {
+fn Store.intention_for(self, ticket: Ticket) -> read Intention fails Problem {
   intention = @unfinished.by_key.get(ticket.key) else fail :stale_ticket
 
   // Each store has its own secret, so another store's ticket has the wrong hash.

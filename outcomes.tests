@@ -28,7 +28,11 @@ test "keys with the same hash keep their own replies" {
 test "a seal takes exactly the room that was worked out for it" (replies: u8, keys: Set<[u8; 2]>) {
   var store = Store.create(Settings { reply_room: 0 })
   now = Moment.epoch()
-  for key in keys { _ = store.begin(key, "", now) }
+  for key in keys {
+    :new(ticket) = store.begin(key, "", now) else panic("each key is new")
+    if key[0] % 2 == 0 { store.note(ticket, "n".repeat(key[1]), now) }
+  }
+
   for n in 0..=Int(replies) {
     if store.begin("key {n}", "", now) is :new(ticket) { store.finish(ticket, "", now) }
   }

@@ -23,7 +23,7 @@ spec fn Store.has_reserve(self) -> Bool {
   load = @load()
   @is_in_order()
     and (load.reserve(root.settings) <= @volume.room() or load.replies + load.unfinished == 0)
-    and carried_overhead * load.unfinished + load.key_bytes <= @volume.tail - root.carried.position
+    and (load.unfinished == 0 or @unfinished.carried_size() <= @volume.tail - root.carried.position)
 }
 
 spec fn Store.has_nothing_ahead_of(self, now: Moment) -> Bool {

@@ -1,7 +1,8 @@
-// The records of intentions and replies, and how they're found again after a crash.
+// The records of what becomes of each request, and how they're found again after a crash.
 //
 //     header    the position's low half (4), the payload's hash (4), its size (8), a tag (8)
-//     payload   the kind (1), the time (8), the fingerprint (32), the key's size (8), key, reply
+//     payload   the kind (1), the time (8), the fingerprint (32), the key's size (8), the key,
+//               and what the kind holds
 //
 // The tag is a keyed hash of the position and the rest of the header. So neither a record from the
 // ring's last lap, nor one that a client spelled out inside its key, can pass for a real one.
@@ -21,8 +22,9 @@ const header_size = 24
 const tag_offset = 16
 const intention_kind: u8 = 1
 const reply_kind: u8 = 2
+const note_kind: u8 = 3
 
-// The bytes that a record takes beside its key and its reply.
+// The bytes that a record takes beside its key and what its kind holds.
 pub const overhead = header_size + 1 + 8 + 32 + 8
 
 // The SHA-256 of a request's body.
@@ -33,6 +35,7 @@ pub type Kind =
   // Its record says all that's needed to answer a retry, since its intention may be in a generation
   // that expires sooner.
   | reply([u8])
+  | note([u8])
 
 pub data Record { key: [u8], fingerprint: Fingerprint, time: Moment, kind: Kind }
 
@@ -49,7 +52,7 @@ pub fn StoredReply.record(self) -> Record {
 pub fn Record.size(self) -> Int {
   overhead + @key.size + match @kind {
     :intention => 0
-    :reply(bytes) => bytes.size
+    :reply(bytes) | :note(bytes) => bytes.size
   }
 }
 
@@ -57,6 +60,7 @@ fn Kind.code(self) -> u8 {
   match self {
     :intention => intention_kind
     :reply(_) => reply_kind
+    :note(_) => note_kind
   }
 }
 
@@ -73,7 +77,7 @@ pub spec fn spells(bytes: [u8], record: Record) -> Bool {
     and bytes[header_size] == record.kind.code()
     and match record.kind {
       :intention => true
-      :reply(rest) => bytes[key_end..] == rest
+      :reply(rest) | :note(rest) => bytes[key_end..] == rest
     }
 }
 
@@ -273,7 +277,7 @@ fn encode(record: Record, secret: Secret, position: Size) -> List<u8> {
   fields.put_sized_bytes(edit out, record.key)
   match record.kind {
     :intention => {}
-    :reply(bytes) => out.extend(bytes)
+    :reply(bytes) | :note(bytes) => out.extend(bytes)
   }
 
   out.store_le32(0, u32.wrap(position))
@@ -292,6 +296,7 @@ fn decode_payload(payload: [u8]) -> Record fails Problem {
   kind: Kind = match code {
     journal.intention_kind => :intention
     journal.reply_kind => :reply(reader.rest)
+    journal.note_kind => :note(reader.rest)
     else => fail :damaged
   }
 

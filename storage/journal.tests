@@ -18,7 +18,12 @@ fn replayed_keys() -> List<Text> {
 }
 
 test "a record reads back the same" (key: [u8], reply: [u8], time: Moment, position: Size) {
-  record = Record { ..intention(key), time, kind: each(Kind.intention, :reply(reply)) }
+  record = Record {
+    ..intention(key),
+    time,
+    kind: each(Kind.intention, :reply(reply), :note(reply)),
+  }
+
   bytes = encode(record, [u8(7); 16], position)
   expect bytes.size == record.size()
   expect decode(bytes, [u8(7); 16], position) == record

@@ -1,5 +1,7 @@
 // Why a store couldn't answer. The call's request is never new after one of these.
 
+pub const max_note_size = 256
+
 pub type Problem =
   // The disk is blank, or a crash interrupted the store's creation.
   | no_store
@@ -17,6 +19,9 @@ pub type Problem =
   | full
   // The ticket's request has already finished, or belongs to another store.
   | stale_ticket
+  // The request has been abandoned, given up on or interrupted, so its worker should stop.
+  | unresolved
+  | note_too_long
 
 pub Problem is Shown {
   fn text(self) -> Text {
@@ -30,6 +35,8 @@ pub Problem is Shown {
       :damaged => "the store's data is damaged"
       :full => "the disk is full"
       :stale_ticket => "the ticket's request isn't waiting for a reply in this store"
+      :unresolved => "the request is unresolved, so its worker should stop"
+      :note_too_long => "the note is longer than {max_note_size} bytes"
     }
   }
 }

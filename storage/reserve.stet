@@ -4,17 +4,27 @@
 import ./generation
 import ./journal
 import ./settings { Settings }
-import ./unfinished { carried_size }
+import ./unfinished { Intention, carried_note_size, carried_size }
 
-// The current generation's replies, the unfinished requests, and the size of those requests' keys.
-pub data Load { replies: Size, unfinished: Size, key_bytes: Size }
+// The current generation's replies, the unfinished requests, and the size of those requests' keys
+// and notes.
+pub data Load { replies: Size, unfinished: Size, key_bytes: Size, note_bytes: Size }
 
 pub fn Load.after_begin(self, key_size: Size) -> Load {
   Load { ..self, unfinished: @unfinished + 1, key_bytes: @key_bytes + key_size }
 }
 
-pub fn Load.after_finish(self, key_size: Size) -> Load {
-  Load { replies: @replies + 1, unfinished: @unfinished - 1, key_bytes: @key_bytes - key_size }
+pub fn Load.after_note(self, intention: Intention, note: [u8]) -> Load {
+  Load { ..self, note_bytes: @note_bytes - intention.note_bytes() + carried_note_size(note) }
+}
+
+pub fn Load.after_finish(self, key_size: Size, intention: Intention) -> Load {
+  Load {
+    replies: @replies + 1,
+    unfinished: @unfinished - 1,
+    key_bytes: @key_bytes - key_size,
+    note_bytes: @note_bytes - intention.note_bytes(),
+  }
 }
 
 pub fn Load.after_seal(self) -> Load { Load { ..self, replies: 0 } }
@@ -24,16 +34,26 @@ pub fn Load.reserve(self, settings: Settings) -> i128 {
   replies = i128(@unfinished) * (journal.overhead + settings.reply_room) + @key_bytes
   replies
     + generation.seal_size(settings, @replies + @unfinished)
-    + carried_size(@unfinished, @key_bytes)
+    + carried_size(@unfinished, @key_bytes, @note_bytes)
 }
 
 // A reply within its room is paid for by the reserve, so it can't be refused for lack of room.
-pub proof fn reply_is_paid_for(load: Load, settings: Settings, key_size: Size, reply_size: Size) {
+pub proof fn reply_is_paid_for(
+  load: Load,
+  settings: Settings,
+  key_size: Size,
+  intention: Intention,
+  reply_size: Size,
+) {
   require load.unfinished >= 1, key_size <= load.key_bytes, reply_size <= settings.reply_room
+  require intention.note_bytes() <= load.note_bytes
 
   // These are counts of things in memory, and 2^48 of them would take petabytes.
   require load.replies + load.unfinished <= 1 << 48
 
-  claim journal.overhead + key_size + reply_size + load.after_finish(key_size).reserve(settings)
+  claim journal.overhead
+      + key_size
+      + reply_size
+      + load.after_finish(key_size, intention).reserve(settings)
     <= load.reserve(settings)
 }

@@ -1,12 +1,16 @@
 // The requests that have begun and have no reply yet. They're all kept in memory, and each
 // generation begins with a copy of them, so dropping an older generation never forgets one.
+//
+//     the fingerprint (32), when it began (8), the serial (8), the key's size (8), the key
+//
+// If the request has a note, its serial is inverted, and the note's size (8) and the note follow.
 
 import ./fields
 import ./journal { Fingerprint, Record }
 import ./problem { Problem }
 import ./volume { Extent, Volume }
 
-// The bytes that a request's copy takes beside its key.
+// The bytes that a request's copy takes beside its key and its note.
 pub const carried_overhead = 32 + 8 + 8 + 8
 
 pub data Intention {
@@ -16,6 +20,14 @@ pub data Intention {
   serial: Size,
   // False if it's unresolved: whoever began it has crashed or given up.
   is_running: Bool,
+  note: List<u8>? = none,
+}
+
+// The bytes that a note adds to its request's copy.
+pub fn carried_note_size(note: [u8]) -> Size { 8 + note.size }
+
+pub fn Intention.note_bytes(self) -> Size {
+  if @note is some(note) { carried_note_size(note) } else { 0 }
 }
 
 pub fn Intention.of(record: Record, extent: Extent, is_running: Bool) -> Intention {
@@ -27,17 +39,32 @@ pub fn Intention.of(record: Record, extent: Extent, is_running: Bool) -> Intenti
   }
 }
 
-pub type Unfinished { pub readonly by_key: Map<List<u8>, Intention>, pub readonly key_bytes: Size }
+pub type Unfinished {
+  pub readonly by_key: Map<List<u8>, Intention>,
+  pub readonly key_bytes: Size = 0,
+  pub readonly note_bytes: Size = 0,
+}
   claim @key_bytes == @by_key.entry_list().sum(entry => entry.key.size)
+  claim @note_bytes == @by_key.entry_list().sum(entry => entry.value.note_bytes())
 
-pub fn Unfinished.new() -> Unfinished { Unfinished { by_key: Map(), key_bytes: 0 } }
+pub fn Unfinished.new() -> Unfinished { Unfinished { by_key: Map() } }
 
-pub fn Unfinished.add(edit self, key: [u8], intention: Intention) {
-  if @by_key.put(key, intention) is none { @key_bytes += key.size }
+pub fn Unfinished.add(edit self, key: [u8], take intention: Intention) {
+  @note_bytes += intention.note_bytes()
+  match @by_key.put(key, intention) {
+    some(replaced) => @note_bytes -= replaced.note_bytes()
+    none => @key_bytes += key.size
+  }
 }
 
 pub fn Unfinished.remove(edit self, key: [u8]) {
-  if @by_key.swap_remove(key) is not none { @key_bytes -= key.size }
+  removed = @by_key.swap_remove(key) else return
+  @key_bytes -= key.size
+  @note_bytes -= removed.note_bytes()
+}
+
+pub fn Unfinished.set_note(edit self, key: [u8], note: [u8]) {
+  @add(key, Intention { ..@by_key[key], note: copy note })
 }
 
 pub fn Unfinished.abandon(edit self, key: [u8]) { @by_key[key].is_running = false }
@@ -53,14 +80,16 @@ pub fn Unfinished.give_up(edit self, moment: Moment) -> Size {
 }
 
 // The bytes that `carry` writes for this many requests.
-pub fn carried_size(count: Size, key_bytes: Size) -> Int {
-  carried_overhead * count + key_bytes + fields.checksum_size
+pub fn carried_size(count: Size, key_bytes: Size, note_bytes: Size) -> Int {
+  carried_overhead * count + key_bytes + note_bytes + fields.checksum_size
 }
+
+pub fn Unfinished.carried_size(self) -> Int { carried_size(@by_key.size, @key_bytes, @note_bytes) }
 
 // Adds the copy for a new generation to `out`, whose first byte will be written at `start`.
 pub fn Unfinished.carry(self, start: Size, edit out: List<u8>) -> Extent {
   claim result.position == start + old out.size and out.size == old out.size + result.size
-  claim result.size == carried_size(@by_key.size, @key_bytes)
+  claim result.size == @carried_size()
   claim appears_at(out, old out, 0)
 
   from = out.size
@@ -68,12 +97,15 @@ pub fn Unfinished.carry(self, start: Size, edit out: List<u8>) -> Extent {
     invariant out.size
         + carried_overhead * _rest.size()
         + _rest.entry_list().sum(entry => entry.key.size)
-      == from + carried_overhead * @by_key.size + @key_bytes
+        + _rest.entry_list().sum(entry => entry.value.note_bytes())
+      == from + carried_overhead * @by_key.size + @key_bytes + @note_bytes
 
     out.extend(intention.fingerprint)
     fields.put_moment(edit out, intention.began)
-    fields.put_number(edit out, intention.serial)
+    serial: Int = intention.serial
+    fields.put_number(edit out, if intention.note is none { serial } else { ~serial })
     fields.put_sized_bytes(edit out, key)
+    if intention.note is some(note) { fields.put_sized_bytes(edit out, note) }
   }
 
   fields.put_checksum(edit out, start + from, from)
@@ -92,13 +124,12 @@ pub fn Unfinished.read_carried(volume: Volume) -> Unfinished fails Problem {
 
     fingerprint = reader.array<32>()
     began = reader.moment()
-    serial = reader.size()
-    unfinished.add(reader.sized_bytes(), Intention {
-      fingerprint,
-      began,
-      serial,
-      is_running: false,
-    })
+    stored = reader.number()
+    has_note = stored < 0
+    serial = Size.of(if has_note { ~stored } else { stored }) else fail :damaged
+    key = reader.sized_bytes()
+    note = if has_note { some(copy reader.sized_bytes()) } else { none }
+    unfinished.add(key, Intention { fingerprint, began, serial, is_running: false, note })
   }
 
   unfinished

@@ -1,7 +1,7 @@
 import ../device { Device }
 import ../outcomes { Store }
 import ../simulated_disk { SimulatedDisk }
-import ./helpers { ask, at, serve }
+import ./helpers { ask, at, listed, serve }
 
 // A disk that was written by the first version of the format. Don't make it again with this one.
 const early_store: [u8] = embed "early_store.bin"
@@ -18,5 +18,17 @@ test "an early store keeps its answers, and takes new requests" {
     for key in ["sealed", "recent", "added"] {
       expect ask(edit store, key, now) == "reply to {key}"
     }
+  }
+}
+
+// The start of a disk of 1 MiB, from the last version that had no notes. Don't make it again.
+const noteless_store: [u8] = embed "noteless_store.bin"
+
+test "a store from before there were notes opens, and its requests have none" {
+  with Device = SimulatedDisk.new(1 << 20) {
+    Device.write(0, noteless_store)
+    var store = Store.open()
+    expect ask(edit store, "a", at(2h)) == "paid"
+    expect listed(store) == ["b"]
   }
 }

@@ -27,3 +27,11 @@ pub fn describe(answer: Answer) -> Text {
     :unresolved => "unresolved"
   }
 }
+
+// The unresolved requests, each as its key and any note.
+pub fn listed(store: Store) -> List<Text> {
+  store.unresolved().map(ticket => {
+    key = ticket.key.utf8_lossy()
+    if ticket.note is some(note) { "{key}: {note.utf8_lossy()}" } else { key }
+  })
+}
