@@ -1,5 +1,5 @@
 import random
-import ./device { Device }
+import ./device { Device, DeviceError }
 import ./simulated_disk { SimulatedDisk }
 
 with Device = SimulatedDisk.new(100_000)
@@ -71,6 +71,36 @@ fn Store.begin_or_finish(edit self, key: Str, now: Moment) {
   }
 }
 
+type FailingReads { reads_left: Int }
+
+FailingReads is Device {
+  forward size, write, sync
+
+  fn read(edit self, offset: Size, edit into: [u8]) fails DeviceError {
+    if @reads_left == 0 { fail DeviceError { reason: "a bad read" } }
+    @reads_left -= 1
+    Device.read(offset, edit into)
+  }
+}
+
+// A call whose move can't read goes on without it, and so is about to hold states that no other run
+// reaches: one when it has moved the horizon, and one at its end.
+fn states_without_move(disk: SimulatedDisk, key: Str, now: Moment, reads: Int) -> List<Snapshot> {
+  [false, true].map(goes_to_end => with Device = copy disk {
+    var store = Store.open()
+    with Device = FailingReads { reads_left: reads } {
+      if goes_to_end {
+        store.begin_or_finish(key, now) catch :disk_failed(_) {}
+      } else {
+        store.expire_before_request(now)
+        store.volume.keep_horizon_ahead()
+      }
+    }
+
+    store.snapshot()
+  })
+}
+
 // Cuts the power at each of a call's disk calls in turn, and returns the disks that this leaves.
 fn crash_everywhere(disk: SimulatedDisk, key: Str, now: Moment, seed: Int) -> List<SimulatedDisk> {
   var disks = List<SimulatedDisk>(), held = List<Snapshot>(), recovered = List<Snapshot>()
@@ -78,10 +108,15 @@ fn crash_everywhere(disk: SimulatedDisk, key: Str, now: Moment, seed: Int) -> Li
   while has_failed {
     var crashed = copy disk
     var store = with Device = edit crashed { Store.open() }
+    reads_before = crashed.counts.reads
     crashed.fail_after(disks.size)
     has_failed = false
     with Device = edit crashed { store.begin_or_finish(key, now) } catch :disk_failed(_) {
       has_failed = true
+    }
+
+    if has_failed and ahead.holds_up_expiry(store.sealed, store.volume.root.settings, now) {
+      held.extend(states_without_move(disk, key, now, crashed.counts.reads - reads_before))
     }
 
     crashed.lose_power(seed)
@@ -98,9 +133,7 @@ fn crash_everywhere(disk: SimulatedDisk, key: Str, now: Moment, seed: Int) -> Li
   disks
 }
 
-// The claims go from one call to the next. This is what carries them across a crash.
-test "opening rebuilds a state that the store held, or was about to, with its reserve" (seed: Int) {
-  set_time_limit(120s)
+fn crash_in_each_call(seed: Int) {
   var rng = random.new(seed), disk = SimulatedDisk.new(3500), now = Moment.epoch()
   with Device = edit disk {
     _ = Store.create(Settings { retention: 5s, slice: 2s, reply_room: 100 })
@@ -114,4 +147,14 @@ test "opening rebuilds a state that the store held, or was about to, with its re
     disks = crash_everywhere(disk, "{rng.below(8)}", now, rng.below(1000))
     disk = if rng.below(2) == 0 { disks[disks.size - 1] } else { disks[rng.below(disks.size)] }
   }
+}
+
+// The claims go from one call to the next. This is what carries them across a crash.
+test "opening rebuilds a state that the store held, or was about to, with its reserve" (seed: Int) {
+  set_time_limit(120s)
+  crash_in_each_call(seed)
+}
+
+test "a crash can keep what a call wrote after its move couldn't read" {
+  crash_in_each_call(234_881_027)
 }
