@@ -109,7 +109,10 @@ pub fn Store.open() -> Store fails Problem uses device.Device {
   tail = journal.replay(volume, volume.root.carried.end(), (record, extent) => {
     match record.kind {
       :intention => unfinished.add(record.key, Intention.of(record, extent, is_running: false))
-      :note(note) => unfinished.set_note(record.key, note)
+      :note(note) => {
+        unfinished.set_note(record.key, note)
+        current.mark(record.time)
+      }
       :reply(_) => {
         unfinished.remove(record.key)
         current.add(Entry { hash: key_hash(volume, record.key), extent }, record.time)
@@ -259,6 +262,7 @@ pub fn Store.note(edit self, ticket: Ticket, note: [u8], now: Moment) fails Prob
   @check_room(record, @load().after_note(intention, note))
   _ = journal.append(edit @volume, record)
   @unfinished.set_note(ticket.key, note)
+  @current.mark(now)
 }
 
 // Records a request's reply, which is safely on the disk when this returns. If it fails, the
@@ -372,7 +376,8 @@ pub fn Store.unresolved(self) -> List<Ticket> {
 
 // Seals the current generation if its slice is over, and drops the generations that have expired,
 // moving any that are stamped later than `now` out of their way.
-// `begin` and `finish` do this themselves, so it's only needed to move the work to a quiet moment.
+// Each call that's given the time does this itself, so it's only needed to move the work to a quiet
+// moment.
 pub fn Store.expire(edit self, now: Moment) fails Problem uses device.Device {
   claim identical(@unfinished, old @unfinished)
   claim if succeeds { not @volume.is_in_doubt }

@@ -27,7 +27,7 @@ spec fn Store.has_reserve(self) -> Bool {
 }
 
 spec fn Store.has_nothing_ahead_of(self, now: Moment) -> Bool {
-  (@current.span?.latest else now) <= now and every sealed in @sealed { sealed.latest <= now }
+  @current.latest <= now and every sealed in @sealed { sealed.latest <= now }
 }
 
 // True if a search of some generation finds the entry.

@@ -3,7 +3,7 @@
 // with the same times.
 
 import ./filter { Probe }
-import ./generation { Current, Sealed }
+import ./generation { Current, Sealed, long_ago }
 import ./journal { Record, StoredReply }
 import ./problem { Problem }
 import ./settings { Settings, has_expired }
@@ -61,12 +61,14 @@ pub fn Move.of_damaged(oldest: Sealed, now: Moment) -> Move {
   Move { summary: oldest.summary, size: none, time: now }
 }
 
-// True if an expired reply may be kept only by others that are stamped later than now.
+// True if expired records may be kept only by replies that are stamped later than now.
 pub fn holds_up_expiry(sealed: [Sealed], settings: Settings, now: Moment) -> Bool {
   claim if result { sealed.first() is some(oldest) and oldest.latest > now }
 
-  for at, one in sealed {
-    if one.latest <= now { return at > 0 and has_expired(settings, one.latest, now) }
+  if sealed.is_empty() or sealed[0].latest <= now { return false }
+  for one in sealed {
+    // One that owes nothing holds up no other, and waits out its period before it causes a move.
+    if long_ago < one.latest <= now { return has_expired(settings, one.latest, now) }
     if has_expired(settings, one.earliest, now) { return true }
   }
 

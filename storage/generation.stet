@@ -3,8 +3,8 @@
 //     the requests that were unfinished when it began | its records | index pages | a summary
 //
 // The last two are written when it's sealed. A summary has the place of the summary before it, the
-// time of the latest reply, the index's first hashes and the filter. A mixed generation's ends with
-// the time of its earliest reply. One that has been moved has copies in place of its records.
+// time of the latest reply, the index's first hashes, the filter, and then `earliest` if that's
+// another time. A generation that has been moved has copies in place of its records.
 
 import ./fields
 import ./filter as filters { Filter, Probe }
@@ -17,18 +17,25 @@ import ./volume { Extent, Volume }
 
 pub const moment_size = 8
 
-// The times of a generation's replies. The first isn't always the earliest, since a clock can go
-// back. `setback` is the furthest that it went back from one reply to a later one.
+// Stands for the latest reply of a generation that has none. No reply expires sooner.
+pub const long_ago = Moment.epoch() - Duration.from_seconds(1 << 40)
+
+// The times of a generation's replies and notes. The first isn't always the earliest, since a clock
+// can go back. `setback` is the furthest that it went back from one of them to a later one.
 pub data Span { first: Moment, earliest: Moment, latest: Moment, setback: Duration = 0s }
 
 // The generation that's taking replies.
-pub type Current { pub readonly replies: Table, pub readonly span: Span? }
-  claim (@span is none) == (@replies.size == 0)
+pub type Current {
+  pub readonly replies: Table,
+  pub readonly span: Span? = none,
+  pub readonly latest: Moment = long_ago,
+}
+  claim if @span is none { @replies.size == 0 }
 
 pub type Sealed {
   pub readonly summary: Extent,
   pub readonly latest: Moment,
-  // The same as `latest`, unless the generation is mixed.
+  // Once this time has expired, there's room to get back from the generation.
   pub readonly earliest: Moment,
   pub readonly filter: Filter,
   pub readonly index: Index,
@@ -69,9 +76,7 @@ pub spec fn Sealed.is_bounded(self, log: [u8], start: Int) -> Bool {
 pub spec fn Current.is_bounded(self, log: [u8], start: Int, end: Int) -> Bool {
   every entry: Entry {
     if @replies.has(entry) {
-      entry.extent.is_within(start, end)
-        and @span is some(span)
-        and is_no_later(log, entry.extent, span.latest)
+      entry.extent.is_within(start, end) and is_no_later(log, entry.extent, @latest)
     }
   }
 }
@@ -82,10 +87,16 @@ spec fn is_no_later(log: [u8], extent: Extent, time: Moment) -> Bool {
   }
 }
 
-pub fn Current.new() -> Current { Current { replies: Table.new(), span: none } }
+pub fn Current.new() -> Current { Current { replies: Table.new() } }
 
 pub fn Current.add(edit self, entry: Entry, time: Moment) {
+  @mark(time)
   @replies.add(entry)
+  @latest = max(@latest, time)
+}
+
+// Counts a record toward the slice, so that the generation ends and its room is used again.
+pub fn Current.mark(edit self, time: Moment) {
   span = @span else Span { first: time, earliest: time, latest: time }
   @span = Span {
     first: span.first,
@@ -103,13 +114,18 @@ fn Current.is_mixed(self, settings: Settings, now: Moment) -> Bool {
     and max(span.setback, span.latest - now) > settings.retention
 }
 
+fn Current.earliest(self, settings: Settings, now: Moment) -> Moment {
+  span = @span else panic("only a generation with a slice is sealed")
+  if @is_mixed(settings, now) or @latest == long_ago { span.earliest } else { span.latest }
+}
+
 // A clock that has gone back by a slice ends it too, or the generation might never be sealed.
 pub fn Current.is_slice_over(self, settings: Settings, now: Moment) -> Bool {
   @span is some(span) and (now - span.first).abs() >= settings.slice
 }
 
 pub fn Current.has_expired(self, settings: Settings, now: Moment) -> Bool {
-  @span is some(span) and has_expired(settings, span.latest, now)
+  @span is not none and has_expired(settings, @latest, now)
 }
 
 // Puts the index pages and the summary in `out`, which has to be appended at the volume's tail.
@@ -125,14 +141,13 @@ pub fn Current.seal(
   claim result.index.pages.is_within(volume.tail + old out.size, result.summary.position)
 
   // Sealing loses no reply, invents none, and keeps the latest time.
-  claim result.latest == @span?.latest
+  claim result.latest == @latest
   claim every log: List<u8> {
     if appears_at(log, out, volume.tail) {
       every entry: Entry { result.has(log, entry) == @replies.has(entry) }
     }
   }
 
-  span = @span else panic("only a generation with a reply is sealed")
   entries = @replies.sorted_entries()
   var filter = Filter.new(filter_bits(volume.root.settings, entries.size))
   for at, entry in entries {
@@ -146,25 +161,25 @@ pub fn Current.seal(
   summary_at = out.size
   position = volume.tail + summary_at
   previous.put(edit out)
-  fields.put_moment(edit out, span.latest)
+  fields.put_moment(edit out, @latest)
   index.put(edit out)
   filter.put(edit out)
-  is_mixed = @is_mixed(volume.root.settings, now)
-  if is_mixed { fields.put_moment(edit out, span.earliest) }
+  earliest = @earliest(volume.root.settings, now)
+  if earliest != @latest { fields.put_moment(edit out, earliest) }
   fields.put_checksum(edit out, position, from: summary_at)
 
   summary = Extent { position, size: out.size - summary_at }
-  earliest = if is_mixed { span.earliest } else { span.latest }
-  Sealed { summary, latest: span.latest, earliest, filter, index }
+  Sealed { summary, latest: @latest, earliest, filter, index }
 }
 
 // The bytes that it takes to seal this generation, if there's anything to seal.
 pub fn Current.seal_size(self, settings: Settings, now: Moment) -> Int {
   if @span is none { return 0 }
-  seal_size(settings, @replies.size) + if @is_mixed(settings, now) { moment_size } else { 0 }
+  seal_size(settings, @replies.size)
+    + if @earliest(settings, now) != @latest { moment_size } else { 0 }
 }
 
-// The bytes that `seal` writes for this many replies, if they aren't mixed.
+// The bytes that `seal` writes for this many replies, if `earliest` is left out.
 pub fn seal_size(settings: Settings, reply_count: Size) -> Int {
   indexes.stored_size(reply_count)
     + filters.stored_size(filter_bits(settings, reply_count))

@@ -68,3 +68,68 @@ test "a finished request's note isn't passed on to a later request with its key"
   _ = start(edit store, "a", at(48h))
   expect listed(Store.open()) == ["a"]
 }
+
+fn long_note(n: Int) -> Text { "{n}".pad_end(256) }
+
+test "a note can be replaced every minute for ten days, whatever else the store holds" {
+  set_time_limit(120s)
+  var store = Store.create()
+  ticket = start(edit store, "a", now)
+  match each(0..4) {
+    1 => serve(edit store, "ordinary", now)
+    2 => serve(edit store, "ahead", at(365 * 24h))
+    3 => store.note(ticket, "ahead", at(365 * 24h))
+    else => {}
+  }
+
+  for n in 0..14_400 { store.note(ticket, long_note(n), at(n * 1m)) }
+  Device.lose_power(1)
+  expect listed(Store.open()) == ["a: {long_note(14_399)}"]
+}
+
+test "replaced notes don't keep their room until a much later reply expires" {
+  with Device = SimulatedDisk.new(30_000) {
+    var store = Store.create(Settings { reply_room: 20 })
+    serve(edit store, "before", at(-2h))
+    ticket = start(edit store, "a", now)
+    for n in 0..60 { store.note(ticket, long_note(n), now) }
+    if each(false, true) { store = Store.open() }
+    serve(edit store, "after", at(20h))
+    expect store.finish(ticket, "r".repeat(20_000), at(24h + 1us)) succeeds
+  }
+}
+
+test "a note's time holds up no reply's expiry" {
+  var store = Store.create()
+  if each(false, true) { serve(edit store, "ahead", at(365 * 24h)) }
+  ticket = start(edit store, "a", now)
+  serve(edit store, "before", at(-1h))
+  store.note(ticket, "ch_1", at(20h))
+  serve(edit store, "x", now)
+  if each(false, true) { store = Store.open() }
+  expect ask(edit store, "x", at(24h + 1us)) == "new"
+  expect listed(Store.open())[0] == "a: ch_1"
+}
+
+test "notes behind a reply that's ahead move it about once a period" {
+  var store = Store.create()
+  serve(edit store, "ahead", at(365 * 24h))
+  ticket = start(edit store, "a", now)
+  reads = Device.counts.reads
+  for n in 0..960 { store.note(ticket, "{n}", at(n * 15m)) }
+  expect 0 < Device.counts.reads - reads <= 10 * 2
+}
+
+test "a disk that notes have filled takes them again after a period" {
+  with Device = SimulatedDisk.new(20_000) {
+    var store = Store.create()
+    if each(false, true) { serve(edit store, "x", now) }
+    ticket = start(edit store, "a", now)
+    for n in 0..100 {
+      store.note(ticket, long_note(n), now) catch :full { break }
+    }
+
+    expect store.note(ticket, long_note(0), now) fails :full
+    for n in 0..30 { store.note(ticket, long_note(n), at(24h + 1us)) }
+  }
+}
