@@ -33,6 +33,21 @@ pub fn Table.add(edit self, entry: Entry) {
   put(edit @slots, entry)
 }
 
+pub fn Table.remove(edit self, entry: Entry) {
+  claim @size <= old @size
+  claim every other: Entry {
+    if other == entry {
+      (old self).has(other) or not @has(other)
+    } else {
+      @has(other) == (old self).has(other)
+    }
+  }
+
+  slot = find(@slots, entry) else return
+  vacate(edit @slots, slot)
+  @size -= 1
+}
+
 // Returns the place of each record whose key has this hash.
 pub fn Table.extents_with(self, hash: u64) -> List<Extent> {
   claim every extent: Extent { result.has(extent) == @has(Entry { hash, extent }) }
@@ -106,6 +121,34 @@ fn put(edit slots: [Entry], entry: Entry) {
   panic("a table always has a vacant slot")
 }
 
+fn find(slots: [Entry], entry: Entry) -> Size? {
+  var at = home(slots.size, entry.hash)
+  for _ in 0..slots.size {
+    if slots[at].is_vacant() { break }
+    if slots[at] == entry { return at }
+    at = next(slots, at)
+  }
+
+  none
+}
+
+// A search mustn't stop at the gap, so each later entry whose search would pass it is moved into
+// it.
+fn vacate(edit slots: [Entry], slot: Size) {
+  var gap = slot, at = next(slots, slot)
+  while not slots[at].is_vacant() {
+    hash = slots[at].hash
+    if probes_before(slots.size, hash, gap) < probes_before(slots.size, hash, at) {
+      slots.swap(gap, at)
+      gap = at
+    }
+
+    at = next(slots, at)
+  }
+
+  slots[gap] = vacant
+}
+
 // The hash's high bits choose the slot, so the slots are nearly in order of hash.
 fn home(slot_count: Size, hash: u64) -> Int {
   claim 0 <= result and (result < slot_count or slot_count == 0)
@@ -120,7 +163,7 @@ fn next(slots: [Entry], at: Int) -> Int {
 spec fn taken_count(slots: [Entry]) -> Int { slots.count(entry => not entry.is_vacant()) }
 
 // How many slots a search for this hash tries before it comes to `slot`.
-spec fn probes_before(slot_count: Size, hash: u64, slot: Int) -> Int {
+fn probes_before(slot_count: Size, hash: u64, slot: Int) -> Int {
   first = home(slot_count, hash)
   if slot >= first { slot - first } else { slot + slot_count - first }
 }

@@ -23,3 +23,19 @@ test "entries are still found after the table has grown" {
     expect table.extents_with(u64(position) << 54) == [Extent { position, size: 1 }]
   }
 }
+
+test "removing an entry leaves every other one to be found" (seeds: [u8; 47], removed: [u8]) {
+  var table = Table.new(), entries = List<Entry>()
+  for position, seed in seeds {
+    entry = Entry { hash: (u64(seed % 16) -% 8) <<% 59, extent: Extent { position, size: 1 } }
+    table.add(entry)
+    entries.push(entry)
+  }
+
+  for choice in removed.first_items(entries.size) {
+    gone = entries.remove(Int(choice) % entries.size)
+    for _ in 0..2 { table.remove(gone) }
+    expect table.size == entries.size and not table.extents_with(gone.hash).has(gone.extent)
+    for entry in entries { expect table.extents_with(entry.hash).has(entry.extent) }
+  }
+}
