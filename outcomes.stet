@@ -208,14 +208,14 @@ pub fn Store.begin(edit self, key: [u8], body: [u8], now: Moment) -> Answer fail
   }
 
   claim every log: List<u8> {
-    if runs_on(log) and (old self).is_sound(log) { @keeps_replies_of(old self, log, now) }
+    if runs_on(log) and (old self).is_sound(log) { @keeps_outcomes_of(old self, log, now) }
   }
 
   @expire_before_request(now)
   spec expired = self
   prove every log: List<u8> {
     if runs_on(log) and (old self).is_sound(log) {
-      @is_sound(log) and @keeps_replies_of(old self, log, now)
+      @is_sound(log) and @keeps_outcomes_of(old self, log, now)
     }
   }
 
@@ -308,7 +308,7 @@ pub fn Store.finish(edit self, ticket: Ticket, reply: [u8], now: Moment) fails P
   }
 
   claim every log: List<u8> {
-    if runs_on(log) and (old self).is_sound(log) { @keeps_replies_of(old self, log, now) }
+    if runs_on(log) and (old self).is_sound(log) { @keeps_outcomes_of(old self, log, now) }
   }
 
   @expire_before_request(now)
@@ -403,14 +403,14 @@ pub fn Store.expire(edit self, now: Moment) fails Problem uses device.Device {
   claim every log: List<u8> {
     if runs_on(log) and (old self).is_laid_out(log) {
       @is_laid_out(log)
-        and @keeps_replies_of(old self, log, now)
+        and @keeps_outcomes_of(old self, log, now)
         and @adds_nothing_to(old self, log)
     }
   }
 
   if @volume.is_in_doubt { fail :needs_reopening }
   if @current.is_slice_over(@volume.root.settings, now) {
-    if @has_every_reply_expired(now) { return @drop_all(now) }
+    if @has_every_outcome_expired(now) { return @drop_all(now) }
     if @has_room_to_seal(now) { @seal(now) }
   }
 
@@ -432,7 +432,7 @@ fn Store.expire_before_request(edit self, now: Moment) fails Problem {
 
   claim every log: List<u8> {
     if runs_on(log) and (old self).is_sound(log) {
-      @is_sound(log) and @keeps_replies_of(old self, log, now) and @adds_nothing_to(old self, log)
+      @is_sound(log) and @keeps_outcomes_of(old self, log, now) and @adds_nothing_to(old self, log)
     }
   }
 
@@ -452,7 +452,7 @@ fn Store.seal_size(self, now: Moment) -> Int {
   @current.seal_size(@volume.root.settings, now) + @unfinished.carried_size()
 }
 
-fn Store.has_every_reply_expired(self, now: Moment) -> Bool {
+fn Store.has_every_outcome_expired(self, now: Moment) -> Bool {
   settings = @volume.root.settings
   @current.has_expired(settings, now)
     and generation.count_expired(@sealed, settings, now) == @sealed.size
@@ -471,7 +471,7 @@ fn Store.drop_expired(edit self, now: Moment) fails Problem {
   claim every log: List<u8> {
     if (old self).is_laid_out(log) {
       @is_laid_out(log)
-        and @keeps_replies_of(old self, log, now)
+        and @keeps_outcomes_of(old self, log, now)
         and @adds_nothing_to(old self, log)
     }
   }
@@ -485,7 +485,7 @@ fn Store.drop_expired(edit self, now: Moment) fails Problem {
 // Drops the current generation too, without sealing it. The log starts again with a copy of the
 // unfinished requests, if there are any.
 fn Store.drop_all(edit self, now: Moment) fails Problem {
-  proved require @has_every_reply_expired(now) and not @volume.is_in_doubt
+  proved require @has_every_outcome_expired(now) and not @volume.is_in_doubt
   claim identical(@unfinished, old @unfinished)
   claim @volume.has_settings_of(old @volume)
   claim if succeeds { not @volume.is_in_doubt }
@@ -497,7 +497,7 @@ fn Store.drop_all(edit self, now: Moment) fails Problem {
   claim every log: List<u8> {
     if (old self).is_laid_out(log) {
       @is_laid_out(log)
-        and @keeps_replies_of(old self, log, now)
+        and @keeps_outcomes_of(old self, log, now)
         and @adds_nothing_to(old self, log)
     }
   }
@@ -531,7 +531,7 @@ fn Store.seal(edit self, now: Moment) fails Problem {
   claim every log: List<u8> {
     if runs_on(log) and (old self).is_laid_out(log) {
       @is_laid_out(log)
-        and @keeps_replies_of(old self, log, now)
+        and @keeps_outcomes_of(old self, log, now)
         and @adds_nothing_to(old self, log)
     }
   }
@@ -572,7 +572,7 @@ fn Store.let_expired_pass(edit self, now: Moment) fails Problem {
   claim every log: List<u8> {
     if runs_on(log) and (old self).is_laid_out(log) {
       @is_laid_out(log)
-        and @keeps_replies_of(old self, log, now)
+        and @keeps_outcomes_of(old self, log, now)
         and @adds_nothing_to(old self, log)
     }
   }
@@ -587,7 +587,7 @@ fn Store.let_expired_pass(edit self, now: Moment) fails Problem {
     invariant every log: List<u8> {
       if runs_on(log) and (old self).is_laid_out(log) {
         @is_laid_out(log)
-          and @keeps_replies_of(old self, log, now)
+          and @keeps_outcomes_of(old self, log, now)
           and @adds_nothing_to(old self, log)
       }
     }
@@ -653,7 +653,7 @@ fn Store.move_oldest(edit self, move: Move, owed: [Owed], now: Moment) fails Pro
     if runs_on(log)
         and (old self).is_laid_out(log)
         and ahead.are_owed_by(owed, (old @sealed)[0], log, cutoff) {
-      @keeps_replies_of(old self, log, now) and @adds_nothing_to(old self, log)
+      @keeps_outcomes_of(old self, log, now) and @adds_nothing_to(old self, log)
     }
   }
 
@@ -717,7 +717,7 @@ fn Store.move_oldest(edit self, move: Move, owed: [Owed], now: Moment) fails Pro
       every entry: Entry {
         @has(log, entry)
           == (last.has(log, entry)
-            or before.current.replies.has(entry)
+            or before.current.outcomes.has(entry)
             or any at in count..before.sealed.size { before.sealed[at].has(log, entry) })
       }
     }
@@ -739,7 +739,7 @@ fn Store.move_oldest(edit self, move: Move, owed: [Owed], now: Moment) fails Pro
 
 fn Store.load(self) -> Load {
   Load {
-    replies: @current.replies.size,
+    outcomes: @current.outcomes.size,
     unfinished: @unfinished.by_key.size,
     key_bytes: @unfinished.key_bytes,
     note_bytes: @unfinished.note_bytes,
@@ -748,7 +748,7 @@ fn Store.load(self) -> Load {
 
 fn Store.is_short_of_reserve(self) -> Bool {
   load = @load()
-  load.replies + load.unfinished > 0 and load.reserve(@volume.root.settings) > @volume.room()
+  load.outcomes + load.unfinished > 0 and load.reserve(@volume.root.settings) > @volume.room()
 }
 
 fn Store.check_room(self, record: Record, load_after: Load) fails Problem {
@@ -784,14 +784,14 @@ fn Store.recall(self, key: [u8], hash: u64) -> Remembered? fails Problem {
   probe = Probe.new(hash)
   for sealed in @sealed { sealed.filter.prefetch(probe) }
 
-  recent = journal.find_reply(@volume, @current.replies.extents_with(hash), key)
+  recent = journal.find_outcome(@volume, @current.outcomes.extents_with(hash), key)
   if recent is not none { return recent }
   for at, sealed in reverse @sealed {
     invariant every log: List<u8> {
       if reads_from(log) {
         every extent: Extent {
           entry = Entry { hash, extent }
-          if @current.replies.has(entry)
+          if @current.outcomes.has(entry)
               or any done in at..@sealed.size { @sealed[done].has(log, entry) } {
             journal.lacks_key(log, extent, key)
           }
@@ -800,7 +800,7 @@ fn Store.recall(self, key: [u8], hash: u64) -> Remembered? fails Problem {
     }
 
     if not sealed.filter.may_have(probe) { continue }
-    older = sealed.index.find_reply(@volume, hash, key)
+    older = sealed.index.find_outcome(@volume, hash, key)
     if older is not none { return older }
   }
 

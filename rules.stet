@@ -22,7 +22,7 @@ spec fn Store.has_reserve(self) -> Bool {
   root = @volume.root
   load = @load()
   @is_in_order()
-    and (load.reserve(root.settings) <= @volume.room() or load.replies + load.unfinished == 0)
+    and (load.reserve(root.settings) <= @volume.room() or load.outcomes + load.unfinished == 0)
     and (load.unfinished == 0 or @unfinished.carried_size() <= @volume.tail - root.carried.position)
 }
 
@@ -32,7 +32,7 @@ spec fn Store.has_nothing_ahead_of(self, now: Moment) -> Bool {
 
 // True if a search of some generation finds the entry.
 spec fn Store.has(self, log: [u8], entry: Entry) -> Bool {
-  @current.replies.has(entry) or any sealed in @sealed { sealed.has(log, entry) }
+  @current.outcomes.has(entry) or any sealed in @sealed { sealed.has(log, entry) }
 }
 
 // Each generation keeps to its own part of the log, and knows the time of its latest reply.
@@ -73,7 +73,7 @@ spec fn Store.owes(self, log: [u8], record: Record, now: Moment) -> Bool {
     and now.micros() <= record.time.micros() + @volume.root.settings.retention.micros()
 }
 
-spec fn Store.keeps_replies_of(self, before: Store, log: [u8], now: Moment) -> Bool {
+spec fn Store.keeps_outcomes_of(self, before: Store, log: [u8], now: Moment) -> Bool {
   every record: Record {
     if before.owes(log, record, now) { @owes(log, record, now) }
   }

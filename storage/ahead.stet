@@ -4,17 +4,17 @@
 
 import ./filter { Probe }
 import ./generation { Current, Sealed, long_ago }
-import ./journal { Record, StoredReply }
+import ./journal { Record, Stored }
 import ./problem { Problem }
 import ./settings { Settings, has_expired }
 import ./table { Entry }
 import ./volume { Extent, Volume, reads_from }
 
 // A reply that has to be moved, and its key's hash.
-pub data Owed { hash: u64, reply: StoredReply }
+pub data Owed { hash: u64, stored: Stored }
 
 pub spec fn lists(owed: [Owed], hash: u64, record: Record) -> Bool {
-  any one in owed { one.hash == hash and one.reply.record() == record }
+  any one in owed { one.hash == hash and one.stored.record() == record }
 }
 
 // True if these are the generation's replies, less those from before the cutoff.
@@ -44,7 +44,7 @@ pub fn Move.new(oldest: Sealed, owed: [Owed], settings: Settings, now: Moment) -
 
   copies = owed.sum(one => one.size())
   size = copies + generation.seal_size(settings, owed.size) + generation.moment_size
-  times = owed.map(one => one.reply.time)
+  times = owed.map(one => one.stored.time)
   time = times.filter(stamp => stamp <= now).max() else times.min()
   Move { summary: oldest.summary, size, time: time else panic("the latest reply is ahead") }
 }
@@ -53,7 +53,7 @@ pub spec fn most_written(owed: [Owed], settings: Settings) -> Int {
   owed.sum(one => one.size()) + generation.seal_size(settings, owed.size) + generation.moment_size
 }
 
-fn Owed.size(self) -> Int { journal.overhead + @reply.key.size + @reply.bytes.size }
+fn Owed.size(self) -> Int { journal.overhead + @stored.key.size + @stored.bytes.size }
 
 // A damaged generation stays where it is, since dropping it could make a request new. It's read
 // again after a period.
@@ -92,7 +92,7 @@ pub fn read_owed(sealed: Sealed, volume: Volume, now: Moment) -> List<Owed> fail
     invariant every log: List<u8> {
       if reads_from(log) {
         every one in owed {
-          sealed.holds(log, one.hash, one.reply.record()) and one.reply.time.micros() >= cutoff
+          sealed.holds(log, one.hash, one.stored.record()) and one.stored.time.micros() >= cutoff
         }
       }
     }
@@ -110,9 +110,9 @@ pub fn read_owed(sealed: Sealed, volume: Volume, now: Moment) -> List<Owed> fail
     }
 
     if not sealed.filter.may_have(Probe.new(entry.hash)) { fail :damaged }
-    reply = journal.read_reply(volume, entry.extent)
-    if not has_expired(volume.root.settings, reply.time, now) {
-      owed.push(Owed { hash: entry.hash, reply })
+    stored = journal.read_outcome(volume, entry.extent)
+    if not has_expired(volume.root.settings, stored.time, now) {
+      owed.push(Owed { hash: entry.hash, stored })
     }
   }
 
@@ -145,7 +145,7 @@ pub fn put_moved(
 
 fn put_copies(owed: [Owed], volume: Volume, edit out: List<u8>) -> Current {
   claim out.size == old out.size + owed.sum(one => one.size()) and appears_at(out, old out, 0)
-  claim result.replies.size == owed.size
+  claim result.outcomes.size == owed.size
   claim every log: List<u8> {
     if appears_at(log, out, volume.tail) {
       result.is_bounded(log, volume.tail + old out.size, volume.tail + out.size)
@@ -157,8 +157,8 @@ fn put_copies(owed: [Owed], volume: Volume, edit out: List<u8>) -> Current {
 
   var copies = Current.new()
   for one in owed {
-    extent = journal.put_copy(one.reply.record(), volume, edit out)
-    copies.add(Entry { hash: one.hash, extent }, one.reply.time)
+    extent = journal.put_copy(one.stored.record(), volume, edit out)
+    copies.add(Entry { hash: one.hash, extent }, one.stored.time)
   }
 
   copies

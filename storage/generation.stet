@@ -26,11 +26,11 @@ pub data Span { first: Moment, earliest: Moment, latest: Moment, setback: Durati
 
 // The generation that's taking replies.
 pub type Current {
-  pub readonly replies: Table,
+  pub readonly outcomes: Table,
   pub readonly span: Span? = none,
   pub readonly latest: Moment = long_ago,
 }
-  claim if @span is none { @replies.size == 0 }
+  claim if @span is none { @outcomes.size == 0 }
 
 pub type Sealed {
   pub readonly summary: Extent,
@@ -59,7 +59,7 @@ pub spec fn Sealed.holds(self, log: [u8], hash: u64, record: Record) -> Bool {
 
 pub spec fn Current.holds(self, log: [u8], hash: u64, record: Record) -> Bool {
   any extent: Extent {
-    @replies.has(Entry { hash, extent }) and record.is_at(log, extent)
+    @outcomes.has(Entry { hash, extent }) and record.is_at(log, extent)
   }
 }
 
@@ -75,7 +75,7 @@ pub spec fn Sealed.is_bounded(self, log: [u8], start: Int) -> Bool {
 
 pub spec fn Current.is_bounded(self, log: [u8], start: Int, end: Int) -> Bool {
   every entry: Entry {
-    if @replies.has(entry) {
+    if @outcomes.has(entry) {
       entry.extent.is_within(start, end) and is_no_later(log, entry.extent, @latest)
     }
   }
@@ -87,11 +87,11 @@ spec fn is_no_later(log: [u8], extent: Extent, time: Moment) -> Bool {
   }
 }
 
-pub fn Current.new() -> Current { Current { replies: Table.new() } }
+pub fn Current.new() -> Current { Current { outcomes: Table.new() } }
 
 pub fn Current.add(edit self, entry: Entry, time: Moment) {
   @mark(time)
-  @replies.add(entry)
+  @outcomes.add(entry)
   @latest = max(@latest, time)
 }
 
@@ -144,11 +144,11 @@ pub fn Current.seal(
   claim result.latest == @latest
   claim every log: List<u8> {
     if appears_at(log, out, volume.tail) {
-      every entry: Entry { result.has(log, entry) == @replies.has(entry) }
+      every entry: Entry { result.has(log, entry) == @outcomes.has(entry) }
     }
   }
 
-  entries = @replies.sorted_entries()
+  entries = @outcomes.sorted_entries()
   var filter = Filter.new(filter_bits(volume.root.settings, entries.size))
   for at, entry in entries {
     invariant every done in entries[..at] { filter.may_have(Probe.new(done.hash)) }
@@ -175,14 +175,14 @@ pub fn Current.seal(
 // The bytes that it takes to seal this generation, if there's anything to seal.
 pub fn Current.seal_size(self, settings: Settings, now: Moment) -> Int {
   if @span is none { return 0 }
-  seal_size(settings, @replies.size)
+  seal_size(settings, @outcomes.size)
     + if @earliest(settings, now) != @latest { moment_size } else { 0 }
 }
 
 // The bytes that `seal` writes for this many replies, if `earliest` is left out.
-pub fn seal_size(settings: Settings, reply_count: Size) -> Int {
-  indexes.stored_size(reply_count)
-    + filters.stored_size(filter_bits(settings, reply_count))
+pub fn seal_size(settings: Settings, count: Size) -> Int {
+  indexes.stored_size(count)
+    + filters.stored_size(filter_bits(settings, count))
     + 16
     + moment_size
     + fields.checksum_size

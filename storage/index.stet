@@ -147,7 +147,7 @@ pub fn Index.read(edit reader: fields.Reader) -> Index fails Problem {
 }
 
 // Looks for the key's reply among the records with this hash.
-pub fn Index.find_reply(self, volume: Volume, hash: u64, key: [u8]) -> Remembered? fails Problem {
+pub fn Index.find_outcome(self, volume: Volume, hash: u64, key: [u8]) -> Remembered? fails Problem {
   claim every log: List<u8> {
     if succeeds and reads_from(log) {
       match result {
@@ -173,7 +173,7 @@ pub fn Index.find_reply(self, volume: Volume, hash: u64, key: [u8]) -> Remembere
       }
     }
 
-    found = journal.find_reply(volume, @extents_with(volume, page, hash), key)
+    found = journal.find_outcome(volume, @extents_with(volume, page, hash), key)
     prove @spans(page, hash)
     if found is not none { return found }
   }

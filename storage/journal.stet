@@ -43,9 +43,9 @@ pub data Record { key: [u8], fingerprint: Fingerprint, time: Moment, kind: Kind 
 pub data Remembered { fingerprint: Fingerprint, reply: List<u8> }
 
 // A reply's record that was read back to be copied.
-pub data StoredReply { key: List<u8>, fingerprint: Fingerprint, time: Moment, bytes: List<u8> }
+pub data Stored { key: List<u8>, fingerprint: Fingerprint, time: Moment, bytes: List<u8> }
 
-pub fn StoredReply.record(self) -> Record {
+pub fn Stored.record(self) -> Record {
   Record { key: @key, fingerprint: @fingerprint, time: @time, kind: :reply(@bytes) }
 }
 
@@ -127,7 +127,7 @@ pub fn append(edit volume: Volume, record: Record) -> Extent fails Problem {
 }
 
 // Reads each of these records, until it comes to the key's.
-pub fn find_reply(volume: Volume, extents: [Extent], key: [u8]) -> Remembered? fails Problem {
+pub fn find_outcome(volume: Volume, extents: [Extent], key: [u8]) -> Remembered? fails Problem {
   claim every log: List<u8> {
     if succeeds and reads_from(log) {
       match result {
@@ -153,7 +153,7 @@ pub fn find_reply(volume: Volume, extents: [Extent], key: [u8]) -> Remembered? f
   none
 }
 
-pub fn read_reply(volume: Volume, extent: Extent) -> StoredReply fails Problem {
+pub fn read_outcome(volume: Volume, extent: Extent) -> Stored fails Problem {
   claim never fails :full
   claim every log: List<u8> {
     if succeeds and reads_from(log) { result.record().is_at(log, extent) }
@@ -162,7 +162,7 @@ pub fn read_reply(volume: Volume, extent: Extent) -> StoredReply fails Problem {
   bytes = volume.read(extent)
   record = decode_indexed(bytes, volume.root.secret, extent.position)
   :reply(reply) = record.kind else fail :damaged
-  StoredReply { key: record.key, fingerprint: record.fingerprint, time: record.time, bytes: reply }
+  Stored { key: record.key, fingerprint: record.fingerprint, time: record.time, bytes: reply }
 }
 
 // Puts a copy of the record in `out`, which has to be appended at the volume's tail.

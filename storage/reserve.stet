@@ -8,7 +8,7 @@ import ./unfinished { Intention, carried_note_size, carried_size }
 
 // The current generation's replies, the unfinished requests, and the size of those requests' keys
 // and notes.
-pub data Load { replies: Size, unfinished: Size, key_bytes: Size, note_bytes: Size }
+pub data Load { outcomes: Size, unfinished: Size, key_bytes: Size, note_bytes: Size }
 
 pub fn Load.after_begin(self, key_size: Size) -> Load {
   Load { ..self, unfinished: @unfinished + 1, key_bytes: @key_bytes + key_size }
@@ -20,20 +20,20 @@ pub fn Load.after_note(self, intention: Intention, note: [u8]) -> Load {
 
 pub fn Load.after_finish(self, key_size: Size, intention: Intention) -> Load {
   Load {
-    replies: @replies + 1,
+    outcomes: @outcomes + 1,
     unfinished: @unfinished - 1,
     key_bytes: @key_bytes - key_size,
     note_bytes: @note_bytes - intention.note_bytes(),
   }
 }
 
-pub fn Load.after_seal(self) -> Load { Load { ..self, replies: 0 } }
+pub fn Load.after_seal(self) -> Load { Load { ..self, outcomes: 0 } }
 
 // Enough for a reply to each unfinished request, and for a seal before or after any of them.
 pub fn Load.reserve(self, settings: Settings) -> i128 {
   replies = i128(@unfinished) * (journal.overhead + settings.reply_room) + @key_bytes
   replies
-    + generation.seal_size(settings, @replies + @unfinished)
+    + generation.seal_size(settings, @outcomes + @unfinished)
     + carried_size(@unfinished, @key_bytes, @note_bytes)
 }
 
@@ -49,7 +49,7 @@ pub proof fn reply_is_paid_for(
   require intention.note_bytes() <= load.note_bytes
 
   // These are counts of things in memory, and 2^48 of them would take petabytes.
-  require load.replies + load.unfinished <= 1 << 48
+  require load.outcomes + load.unfinished <= 1 << 48
 
   claim journal.overhead
       + key_size
