@@ -1,8 +1,8 @@
 // Remembers each request's key and reply across crashes, so that a retry is never carried out
 // twice.
 //
-// Call `begin` before doing a request's work, and do the work only if the answer is `:new`. Then
-// call `finish` with the reply, before sending it.
+// Call `begin` before doing a request's work, and do the work only if the answer is `:new` or
+// `:again`. Then call `finish` with the reply, before sending it.
 
 pub module
 
@@ -16,6 +16,7 @@ import ./storage/filter { Probe }
 import ./storage/generation { Current, Sealed }
 import ./storage/journal { Record, Remembered }
 import ./storage/problem
+import ./storage/releases { Stamp }
 import ./storage/reserve { Load }
 import ./storage/root { Root }
 import ./storage/settings
@@ -32,6 +33,8 @@ pub const max_note_size = problem.max_note_size
 pub type Answer =
   // The intention is safely on the disk. Do the work, and pass the ticket to `finish`.
   | new(Ticket)
+  // The request was released, and this is a fresh attempt. Carry on as for `:new`.
+  | again(Ticket)
   | in_progress
   // The reply that was recorded.
   | finished(List<u8>)
@@ -40,7 +43,8 @@ pub type Answer =
   // The work was interrupted, and may or may not have been done.
   | unresolved
 
-// The right to record one request's reply. It stays good if the store is opened again.
+// The right to record one attempt's notes, and its reply or its release. It stays good if the store
+// is opened again.
 pub type Ticket {
   pub readonly key: List<u8>,
   pub readonly began: Moment,
@@ -113,15 +117,19 @@ pub fn Store.open() -> Store fails Problem uses device.Device {
         unfinished.set_note(record.key, note)
         current.mark(record.time)
       }
-      :reply(_) => {
+      :again(stamp) => {
+        unfinished.add(record.key, Intention.of(record, extent, is_running: false))
+        current.take_up(stamp, key_hash(volume, record.key), record.key.size, record.time)
+      }
+      :reply(_) | :release(_) => {
         unfinished.remove(record.key)
-        current.add(Entry { hash: key_hash(volume, record.key), extent }, record.time)
+        current.add(Entry { hash: key_hash(volume, record.key), extent }, record)
       }
     }
   })
 
   volume.resume_at(tail)
-  sealed = generation.read_sealed(volume)
+  sealed = generation.read_sealed(volume, current)
   var store = Store { volume, unfinished, current, sealed }
 
   // Records that reach into this root's reserve were written under a newer one.
@@ -132,7 +140,8 @@ pub fn Store.open() -> Store fails Problem uses device.Device {
   store
 }
 
-// Says what's known of a request, and records the intention to carry it out if it's new.
+// Says what's known of a request, and records the intention to carry it out if it's new or
+// released.
 pub fn Store.begin(edit self, key: [u8], body: [u8], now: Moment) -> Answer fails Problem
     uses device.Device {
   // Work is only offered once all that was written has been synced, and it's then in progress.
@@ -212,7 +221,6 @@ pub fn Store.begin(edit self, key: [u8], body: [u8], now: Moment) -> Answer fail
   }
 
   @expire_before_request(now)
-  spec expired = self
   prove every log: List<u8> {
     if runs_on(log) and (old self).is_sound(log) {
       @is_sound(log) and @keeps_outcomes_of(old self, log, now)
@@ -226,21 +234,35 @@ pub fn Store.begin(edit self, key: [u8], body: [u8], now: Moment) -> Answer fail
   }
 
   hash = key_hash(@volume, key)
-  if @recall(key, hash) is some(earlier) {
-    return if earlier.fingerprint == fingerprint { :finished(earlier.reply) } else { :conflict }
+  earlier = @recall(key, hash) else {
+    record = Record { key, fingerprint, time: now, kind: :intention }
+    return :new(@record_intention(record, hash, @load().after_begin(key.size)))
   }
 
-  record = Record { key, fingerprint, time: now, kind: :intention }
-  @check_room(record, @load().after_begin(key.size))
+  if earlier.fingerprint != fingerprint { return :conflict }
+  match take earlier.outcome {
+    :reply(reply) => :finished(reply)
+    :release(serial) => {
+      stamp = Stamp { time: earlier.time, serial }
+      record = Record { key, fingerprint, time: now, kind: :again(stamp) }
+      ticket = @record_intention(record, hash, @load().after_again(key.size))
+      @take_up(stamp, hash, key.size, now)
+      :again(ticket)
+    }
+  }
+}
+
+fn Store.record_intention(edit self, record: Record, hash: u64, load_after: Load) -> Ticket
+    fails Problem {
+  @check_room(record, load_after)
   extent = journal.append(edit @volume, record)
-  @unfinished.add(key, Intention.of(record, extent, is_running: true))
+  @unfinished.add(record.key, Intention.of(record, extent, is_running: true))
+  Ticket { key: copy record.key, began: record.time, hash, serial: extent.position }
+}
 
-  // Recording an intention changes none of the replies.
-  prove every log: List<u8> {
-    every other: Record { @remembers(log, other) == expired.remembers(log, other) }
-  }
-
-  :new(Ticket { key: copy key, began: now, hash, serial: extent.position })
+fn Store.take_up(edit self, stamp: Stamp, hash: u64, key_size: Size, now: Moment) {
+  @current.take_up(stamp, hash, key_size, now)
+  for edit sealed in @sealed { sealed.take_up(stamp) }
 }
 
 // Records how far a request's work has got, in place of its last note. The note is safely on the
@@ -315,10 +337,24 @@ pub fn Store.finish(edit self, ticket: Ticket, reply: [u8], now: Moment) fails P
   intention = @intention_for(ticket)
   fingerprint = intention.fingerprint
   record = Record { key: ticket.key, fingerprint, time: now, kind: :reply(reply) }
-  @check_room(record, @load().after_finish(ticket.key.size, intention))
+  @record_outcome(record, ticket.hash, @load().after_finish(ticket.key.size, intention))
+}
+
+// Records that none of a request's work was done, so that its next retry is answered with `:again`.
+// The store can't tell whether that's true. The release is safely on the disk when this returns.
+pub fn Store.release(edit self, ticket: Ticket, now: Moment) fails Problem uses device.Device {
+  @expire_before_request(now)
+  intention = @intention_for(ticket)
+  fingerprint = intention.fingerprint
+  record = Record { key: ticket.key, fingerprint, time: now, kind: :release(@volume.tail) }
+  @record_outcome(record, ticket.hash, @load().after_release(ticket.key.size, intention))
+}
+
+fn Store.record_outcome(edit self, record: Record, hash: u64, load_after: Load) fails Problem {
+  @check_room(record, load_after)
   extent = journal.append(edit @volume, record)
-  @unfinished.remove(ticket.key)
-  @current.add(Entry { hash: ticket.hash, extent }, now)
+  @unfinished.remove(record.key)
+  @current.add(Entry { hash, extent }, record)
 }
 
 // Makes a request unresolved, for when its worker has stopped without knowing the outcome.
@@ -342,13 +378,13 @@ pub fn Store.abandon(edit self, ticket: Ticket) fails Problem {
 }
 
 // Makes every request unresolved that's in progress and began before the moment, and returns how
-// many there were. Their workers can still finish, but their next notes are refused.
+// many there were. Their workers can still finish or release, but their next notes are refused.
 pub fn Store.give_up(edit self, began_before: Moment) -> Size uses nothing {
   @unfinished.give_up(began_before)
 }
 
 // Returns a ticket for each unresolved request, in the order that they began. Once you've found out
-// what became of one, pass it to `finish`.
+// what became of one, pass it to `finish` or `release`.
 pub fn Store.unresolved(self) -> List<Ticket> {
   claim every key, intention in @unfinished.by_key {
     intention.is_running
@@ -466,8 +502,8 @@ fn Store.drop_expired(edit self, now: Moment) fails Problem {
   spec before = old @sealed
   spec cutoff = now.micros() - (old @volume).root.settings.retention.micros()
   claim @sealed.size <= before.size and identical(@sealed[..], before[before.size - @sealed.size..])
-  claim every gone in before[..before.size - @sealed.size] { gone.latest.micros() < cutoff }
-  claim if succeeds and @sealed.first() is some(kept) { kept.latest.micros() >= cutoff }
+  claim every gone in before[..before.size - @sealed.size] { gone.latest().micros() < cutoff }
+  claim if succeeds and @sealed.first() is some(kept) { kept.latest().micros() >= cutoff }
   claim every log: List<u8> {
     if (old self).is_laid_out(log) {
       @is_laid_out(log)
@@ -723,7 +759,7 @@ fn Store.move_oldest(edit self, move: Move, owed: [Owed], now: Moment) fails Pro
     }
   }
 
-  prove every at in 1..count { before.sealed[at].latest.micros() < cutoff }
+  prove every at in 1..count { before.sealed[at].latest().micros() < cutoff }
   prove every log: List<u8> {
     if runs_on(log)
         and before.is_laid_out(log)
@@ -740,6 +776,8 @@ fn Store.move_oldest(edit self, move: Move, owed: [Owed], now: Moment) fails Pro
 fn Store.load(self) -> Load {
   Load {
     outcomes: @current.outcomes.size,
+    releases: @current.releases.size(),
+    taken_up: @current.taken_up.size,
     unfinished: @unfinished.by_key.size,
     key_bytes: @unfinished.key_bytes,
     note_bytes: @unfinished.note_bytes,
@@ -770,11 +808,9 @@ fn Store.recall(self, key: [u8], hash: u64) -> Remembered? fails Problem {
   claim every log: List<u8> {
     if succeeds and reads_from(log) {
       match result {
-        some(found) => any extent: Extent {
-          @has(log, Entry { hash, extent }) and found.is_at(log, extent, key)
-        }
-        none => every extent: Extent {
-          if @has(log, Entry { hash, extent }) { journal.lacks_key(log, extent, key) }
+        some(found) => any record: Record { @holds(log, hash, record) and found.is_of(record, key) }
+        none => every record: Record {
+          if @holds(log, hash, record) { record.key != key }
         }
       }
     }
@@ -784,23 +820,23 @@ fn Store.recall(self, key: [u8], hash: u64) -> Remembered? fails Problem {
   probe = Probe.new(hash)
   for sealed in @sealed { sealed.filter.prefetch(probe) }
 
-  recent = journal.find_outcome(@volume, @current.outcomes.extents_with(hash), key)
+  recent =
+    journal.find_outcome(@volume, @current.outcomes.extents_with(hash), key, @current.releases)
   if recent is not none { return recent }
   for at, sealed in reverse @sealed {
     invariant every log: List<u8> {
       if reads_from(log) {
-        every extent: Extent {
-          entry = Entry { hash, extent }
-          if @current.outcomes.has(entry)
-              or any done in at..@sealed.size { @sealed[done].has(log, entry) } {
-            journal.lacks_key(log, extent, key)
+        every record: Record {
+          if @current.holds(log, hash, record)
+              or any done in at..@sealed.size { @sealed[done].holds(log, hash, record) } {
+            record.key != key
           }
         }
       }
     }
 
     if not sealed.filter.may_have(probe) { continue }
-    older = sealed.index.find_outcome(@volume, hash, key)
+    older = sealed.index.find_outcome(@volume, hash, key, sealed.releases)
     if older is not none { return older }
   }
 

@@ -17,11 +17,14 @@ test "keys with the same hash keep their own replies" {
   now = Moment.epoch()
   for key in ["a", "b"] {
     record = Record { key, fingerprint: [u8(0); 32], time: now, kind: :reply(key) }
-    store.current.add(Entry { hash: 7, extent: journal.append(edit store.volume, record) }, now)
+    store.current.add(Entry { hash: 7, extent: journal.append(edit store.volume, record) }, record)
   }
 
   if each(false, true) { store.seal(now) }
-  expect store.recall("a", 7)?.reply == ['a'] and store.recall("b", 7)?.reply == ['b']
+  for key in ["a", "b"] {
+    expect store.recall(key, 7)?.outcome == :reply(copy key.bytes)
+  }
+
   expect store.recall("c", 7) is none
 }
 

@@ -27,7 +27,7 @@ spec fn Store.has_reserve(self) -> Bool {
 }
 
 spec fn Store.has_nothing_ahead_of(self, now: Moment) -> Bool {
-  @current.latest <= now and every sealed in @sealed { sealed.latest <= now }
+  @current.latest() <= now and every sealed in @sealed { sealed.latest() <= now }
 }
 
 // True if a search of some generation finds the entry.
@@ -46,14 +46,17 @@ spec fn Store.is_laid_out(self, log: [u8]) -> Bool {
     }
 }
 
-// True if a search for the record's key is led to it.
+// True if a search for the record's key is led to it, and it isn't a release that has been taken
+// up.
 spec fn Store.remembers(self, log: [u8], record: Record) -> Bool {
-  any extent: Extent {
-    @has(log, Entry { hash: key_hash(@volume, record.key), extent }) and record.is_at(log, extent)
-  }
+  @holds(log, key_hash(@volume, record.key), record)
 }
 
-// A key is unfinished, or has one reply, or is unknown.
+spec fn Store.holds(self, log: [u8], hash: u64, record: Record) -> Bool {
+  @current.holds(log, hash, record) or any sealed in @sealed { sealed.holds(log, hash, record) }
+}
+
+// A key is unfinished, or has one outcome, or is unknown.
 spec fn Store.has_one_outcome_each(self, log: [u8]) -> Bool {
   every record: Record {
     if @remembers(log, record) {
@@ -67,7 +70,7 @@ spec fn Store.has_one_outcome_each(self, log: [u8]) -> Bool {
 // What the claims about replies start from. That opening gives such a store is only tested.
 spec fn Store.is_sound(self, log: [u8]) -> Bool { @is_laid_out(log) and @has_one_outcome_each(log) }
 
-// True if the store remembers the reply, and its retention period isn't over.
+// True if the store remembers the outcome, and its retention period isn't over.
 spec fn Store.owes(self, log: [u8], record: Record, now: Moment) -> Bool {
   @remembers(log, record)
     and now.micros() <= record.time.micros() + @volume.root.settings.retention.micros()

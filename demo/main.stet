@@ -8,7 +8,7 @@ type Sandbox { store: Store, charges: Int = 0 }
 
 fn Sandbox.charge(edit self, key: Str, body: Str, now: Moment) {
   response = match @store.begin(key, body, now) {
-    :new(ticket) => {
+    :new(ticket) | :again(ticket) => {
       @charges += 1
       reply = "201 charge {@charges}: {body}"
       @store.finish(ticket, reply, now)

@@ -1,5 +1,5 @@
 // The log is freed from its head, so a generation that's stamped later than now would keep all that
-// follow it. When one of those has expired, its replies are moved to the tail, as a new generation
+// follow it. When one of those has expired, its outcomes are moved to the tail, as a new generation
 // with the same times.
 
 import ./filter { Probe }
@@ -10,14 +10,14 @@ import ./settings { Settings, has_expired }
 import ./table { Entry }
 import ./volume { Extent, Volume, reads_from }
 
-// A reply that has to be moved, and its key's hash.
+// An outcome that has to be moved, and its key's hash.
 pub data Owed { hash: u64, stored: Stored }
 
 pub spec fn lists(owed: [Owed], hash: u64, record: Record) -> Bool {
   any one in owed { one.hash == hash and one.stored.record() == record }
 }
 
-// True if these are the generation's replies, less those from before the cutoff.
+// True if these are the generation's outcomes, less those from before the cutoff.
 pub spec fn are_owed_by(owed: [Owed], sealed: Sealed, log: [u8], cutoff: Int) -> Bool {
   every hash: u64 {
     every record: Record {
@@ -34,7 +34,7 @@ pub data Move {
   // The most that the copies, their index and their summary can take, or none if they can't be
   // made.
   size: Size?,
-  // The latest reply whose time has come, which holds up others as any reply does, or else the
+  // The latest outcome whose time has come, which holds up others as any outcome does, or else the
   // earliest. Only a move whose time is ahead is made. Once it expires, there's less to move.
   time: Moment,
 }
@@ -43,17 +43,23 @@ pub fn Move.new(oldest: Sealed, owed: [Owed], settings: Settings, now: Moment) -
   claim result.size is some(room) and room >= most_written(owed, settings)
 
   copies = owed.sum(one => one.size())
-  size = copies + generation.seal_size(settings, owed.size) + generation.moment_size
+  size = copies + most_to_seal(owed, settings)
   times = owed.map(one => one.stored.time)
   time = times.filter(stamp => stamp <= now).max() else times.min()
-  Move { summary: oldest.summary, size, time: time else panic("the latest reply is ahead") }
+  Move { summary: oldest.summary, size, time: time else panic("the latest outcome is ahead") }
 }
 
 pub spec fn most_written(owed: [Owed], settings: Settings) -> Int {
-  owed.sum(one => one.size()) + generation.seal_size(settings, owed.size) + generation.moment_size
+  owed.sum(one => one.size()) + most_to_seal(owed, settings)
 }
 
-fn Owed.size(self) -> Int { journal.overhead + @stored.key.size + @stored.bytes.size }
+fn most_to_seal(owed: [Owed], settings: Settings) -> Int {
+  releases = owed.count(one => one.stored.outcome is :release(_))
+  generation.seal_size(settings, owed.size)
+    + max(generation.moment_size, generation.lists_size(releases, 0))
+}
+
+fn Owed.size(self) -> Int { @stored.record().size() }
 
 // A damaged generation stays where it is, since dropping it could make a request new. It's read
 // again after a period.
@@ -61,21 +67,21 @@ pub fn Move.of_damaged(oldest: Sealed, now: Moment) -> Move {
   Move { summary: oldest.summary, size: none, time: now }
 }
 
-// True if expired records may be kept only by replies that are stamped later than now.
+// True if expired records may be kept only by outcomes that are stamped later than now.
 pub fn holds_up_expiry(sealed: [Sealed], settings: Settings, now: Moment) -> Bool {
-  claim if result { sealed.first() is some(oldest) and oldest.latest > now }
+  claim if result { sealed.first() is some(oldest) and oldest.latest() > now }
 
-  if sealed.is_empty() or sealed[0].latest <= now { return false }
+  if sealed.is_empty() or sealed[0].latest() <= now { return false }
   for one in sealed {
     // One that owes nothing holds up no other, and waits out its period before it causes a move.
-    if long_ago < one.latest <= now { return has_expired(settings, one.latest, now) }
+    if long_ago < one.latest() <= now { return has_expired(settings, one.latest(), now) }
     if has_expired(settings, one.earliest, now) { return true }
   }
 
   false
 }
 
-// Reads each of a generation's replies that hasn't expired.
+// Reads each of a generation's outcomes that hasn't expired or been taken up.
 pub fn read_owed(sealed: Sealed, volume: Volume, now: Moment) -> List<Owed> fails Problem {
   claim never fails :full
   claim every log: List<u8> {
@@ -101,7 +107,9 @@ pub fn read_owed(sealed: Sealed, volume: Volume, now: Moment) -> List<Owed> fail
       if reads_from(log) {
         every done in entries[..at] {
           every record: Record {
-            if record.is_at(log, done.extent) and record.time.micros() >= cutoff {
+            if record.is_at(log, done.extent)
+                and record.counts(sealed.releases)
+                and record.time.micros() >= cutoff {
               lists(owed, done.hash, record)
             }
           }
@@ -111,7 +119,8 @@ pub fn read_owed(sealed: Sealed, volume: Volume, now: Moment) -> List<Owed> fail
 
     if not sealed.filter.may_have(Probe.new(entry.hash)) { fail :damaged }
     stored = journal.read_outcome(volume, entry.extent)
-    if not has_expired(volume.root.settings, stored.time, now) {
+    if stored.record().counts(sealed.releases)
+        and not has_expired(volume.root.settings, stored.time, now) {
       owed.push(Owed { hash: entry.hash, stored })
     }
   }
@@ -119,7 +128,7 @@ pub fn read_owed(sealed: Sealed, volume: Volume, now: Moment) -> List<Owed> fail
   owed
 }
 
-// Puts the replies in `out` as a sealed generation. It has to be appended at the volume's tail.
+// Puts the outcomes in `out` as a sealed generation. It has to be appended at the volume's tail.
 pub fn put_moved(
   owed: [Owed],
   volume: Volume,
@@ -130,7 +139,7 @@ pub fn put_moved(
   claim out.size <= old out.size + most_written(owed, volume.root.settings)
   claim result.end() == volume.tail + out.size and appears_at(out, old out, 0)
 
-  // Moving loses no reply, invents none, and changes neither its bytes nor its time.
+  // Moving loses no outcome, invents none, and changes neither its bytes nor its time.
   claim every log: List<u8> {
     if appears_at(log, out, volume.tail) {
       result.is_bounded(log, volume.tail + old out.size) and every hash: u64 {
@@ -158,7 +167,7 @@ fn put_copies(owed: [Owed], volume: Volume, edit out: List<u8>) -> Current {
   var copies = Current.new()
   for one in owed {
     extent = journal.put_copy(one.stored.record(), volume, edit out)
-    copies.add(Entry { hash: one.hash, extent }, one.stored.time)
+    copies.add(Entry { hash: one.hash, extent }, one.stored.record())
   }
 
   copies

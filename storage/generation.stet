@@ -1,16 +1,19 @@
-// A generation holds the replies that were recorded in one slice of time. On the disk it's
+// A generation holds the outcomes, which are replies and releases, that were recorded in one slice
+// of time. On the disk it's
 //
 //     the requests that were unfinished when it began | its records | index pages | a summary
 //
 // The last two are written when it's sealed. A summary has the place of the summary before it, the
-// time of the latest reply, the index's first hashes, the filter, and then `earliest` if that's
-// another time. A generation that has been moved has copies in place of its records.
+// time of the latest reply, the index's first hashes, the filter, `earliest` and the lists of
+// releases. It leaves out the lists if they're empty, and then `earliest` too if that's the latest
+// reply's time. A generation that has been moved has copies in place of its records.
 
 import ./fields
 import ./filter as filters { Filter, Probe }
 import ./index as indexes { Index }
 import ./journal { Record }
 import ./problem { Problem }
+import ./releases as release_lists { Releases, Stamp }
 import ./settings { Settings, has_expired }
 import ./table { Entry, Table }
 import ./volume { Extent, Volume }
@@ -20,26 +23,35 @@ pub const moment_size = 8
 // Stands for the latest reply of a generation that has none. No reply expires sooner.
 pub const long_ago = Moment.epoch() - Duration.from_seconds(1 << 40)
 
-// The times of a generation's replies and notes. The first isn't always the earliest, since a clock
-// can go back. `setback` is the furthest that it went back from one of them to a later one.
+// The times of a generation's records, apart from new requests'. The first isn't always the
+// earliest, since a clock can go back. `setback` is the furthest that it went back from one of them
+// to a later one.
 pub data Span { first: Moment, earliest: Moment, latest: Moment, setback: Duration = 0s }
 
-// The generation that's taking replies.
+// The generation that's taking records.
 pub type Current {
   pub readonly outcomes: Table,
   pub readonly span: Span? = none,
-  pub readonly latest: Moment = long_ago,
+  pub readonly latest_reply: Moment = long_ago,
+  pub readonly releases: Releases,
+  // The serials of the sealed generations' releases that were taken up during this one.
+  pub readonly taken_up: List<Size> = [],
 }
-  claim if @span is none { @outcomes.size == 0 }
+  claim if @span is none { @outcomes.size == 0 and not @has_lists() }
 
 pub type Sealed {
   pub readonly summary: Extent,
-  pub readonly latest: Moment,
+  pub readonly latest_reply: Moment,
+  pub readonly releases: Releases,
   // Once this time has expired, there's room to get back from the generation.
   pub readonly earliest: Moment,
   pub readonly filter: Filter,
   pub readonly index: Index,
 }
+
+// The time of the latest outcome that counts.
+pub fn Current.latest(self) -> Moment { @releases.latest(@latest_reply) }
+pub fn Sealed.latest(self) -> Moment { @releases.latest(@latest_reply) }
 
 pub spec fn Sealed.end(self) -> Int { @summary.position + @summary.size }
 
@@ -50,25 +62,26 @@ pub spec fn Sealed.has(self, log: [u8], entry: Entry) -> Bool {
   @filter.may_have(Probe.new(entry.hash)) and @index.has(log, entry)
 }
 
-// True if a search for the hash is led to the record.
+// True if a search for the hash is led to the record, and it counts.
 pub spec fn Sealed.holds(self, log: [u8], hash: u64, record: Record) -> Bool {
-  any extent: Extent {
+  record.counts(@releases) and any extent: Extent {
     @has(log, Entry { hash, extent }) and record.is_at(log, extent)
   }
 }
 
 pub spec fn Current.holds(self, log: [u8], hash: u64, record: Record) -> Bool {
-  any extent: Extent {
+  record.counts(@releases) and any extent: Extent {
     @outcomes.has(Entry { hash, extent }) and record.is_at(log, extent)
   }
 }
 
 // What dropping relies on: the generation's records, index and summary all lie between `start` and
-// its end, and none of its replies is later than `latest`.
+// its end, and none of its replies is later than `latest_reply`.
 pub spec fn Sealed.is_bounded(self, log: [u8], start: Int) -> Bool {
   @index.pages.is_within(start, @summary.position) and every entry: Entry {
     if @has(log, entry) {
-      entry.extent.is_within(start, @summary.position) and is_no_later(log, entry.extent, @latest)
+      entry.extent.is_within(start, @summary.position)
+        and is_no_later(log, entry.extent, @latest_reply)
     }
   }
 }
@@ -76,24 +89,43 @@ pub spec fn Sealed.is_bounded(self, log: [u8], start: Int) -> Bool {
 pub spec fn Current.is_bounded(self, log: [u8], start: Int, end: Int) -> Bool {
   every entry: Entry {
     if @outcomes.has(entry) {
-      entry.extent.is_within(start, end) and is_no_later(log, entry.extent, @latest)
+      entry.extent.is_within(start, end) and is_no_later(log, entry.extent, @latest_reply)
     }
   }
 }
 
 spec fn is_no_later(log: [u8], extent: Extent, time: Moment) -> Bool {
   every record: Record {
-    if record.is_at(log, extent) { record.time <= time }
+    if record.is_at(log, extent) { record.kind is :release(_) or record.time <= time }
   }
 }
 
-pub fn Current.new() -> Current { Current { outcomes: Table.new() } }
+pub fn Current.new() -> Current { Current { outcomes: Table.new(), releases: Releases.new() } }
 
-pub fn Current.add(edit self, entry: Entry, time: Moment) {
-  @mark(time)
+pub fn Current.add(edit self, entry: Entry, record: Record) {
+  @mark(record.time)
   @outcomes.add(entry)
-  @latest = max(@latest, time)
+  if record.kind is :release(serial) {
+    @releases.add(Stamp { time: record.time, serial })
+  } else {
+    @latest_reply = max(@latest_reply, record.time)
+  }
 }
+
+// If the release is this generation's, its entry goes too, or a key that's released over and over
+// would slow every search.
+pub fn Current.take_up(edit self, stamp: Stamp, hash: u64, key_size: Size, now: Moment) {
+  @mark(now)
+  if @releases.has(stamp) {
+    @releases.remove(stamp)
+    extent = Extent { position: stamp.serial, size: journal.release_overhead + key_size }
+    @outcomes.remove(Entry { hash, extent })
+  } else {
+    @taken_up.push(stamp.serial)
+  }
+}
+
+pub fn Sealed.take_up(edit self, stamp: Stamp) { @releases.remove(stamp) }
 
 // Counts a record toward the slice, so that the generation ends and its room is used again.
 pub fn Current.mark(edit self, time: Moment) {
@@ -116,7 +148,7 @@ fn Current.is_mixed(self, settings: Settings, now: Moment) -> Bool {
 
 fn Current.earliest(self, settings: Settings, now: Moment) -> Moment {
   span = @span else panic("only a generation with a slice is sealed")
-  if @is_mixed(settings, now) or @latest == long_ago { span.earliest } else { span.latest }
+  if @is_mixed(settings, now) or @latest() == long_ago { span.earliest } else { span.latest }
 }
 
 // A clock that has gone back by a slice ends it too, or the generation might never be sealed.
@@ -125,7 +157,7 @@ pub fn Current.is_slice_over(self, settings: Settings, now: Moment) -> Bool {
 }
 
 pub fn Current.has_expired(self, settings: Settings, now: Moment) -> Bool {
-  @span is not none and has_expired(settings, @latest, now)
+  @span is not none and has_expired(settings, @latest(), now)
 }
 
 // Puts the index pages and the summary in `out`, which has to be appended at the volume's tail.
@@ -140,8 +172,8 @@ pub fn Current.seal(
   claim result.end() == volume.tail + out.size and appears_at(out, old out, 0)
   claim result.index.pages.is_within(volume.tail + old out.size, result.summary.position)
 
-  // Sealing loses no reply, invents none, and keeps the latest time.
-  claim result.latest == @latest
+  // Sealing loses no outcome, invents none, and keeps the latest time.
+  claim result.latest_reply == @latest_reply and identical(result.releases, @releases)
   claim every log: List<u8> {
     if appears_at(log, out, volume.tail) {
       every entry: Entry { result.has(log, entry) == @outcomes.has(entry) }
@@ -161,25 +193,43 @@ pub fn Current.seal(
   summary_at = out.size
   position = volume.tail + summary_at
   previous.put(edit out)
-  fields.put_moment(edit out, @latest)
+  fields.put_moment(edit out, @latest_reply)
   index.put(edit out)
   filter.put(edit out)
   earliest = @earliest(volume.root.settings, now)
-  if earliest != @latest { fields.put_moment(edit out, earliest) }
+  if earliest != @latest_reply or @has_lists() { fields.put_moment(edit out, earliest) }
+  if @has_lists() { @releases.put(@taken_up, edit out) }
   fields.put_checksum(edit out, position, from: summary_at)
 
   summary = Extent { position, size: out.size - summary_at }
-  Sealed { summary, latest: @latest, earliest, filter, index }
+  Sealed { summary, latest_reply: @latest_reply, releases: @releases, earliest, filter, index }
 }
 
 // The bytes that it takes to seal this generation, if there's anything to seal.
 pub fn Current.seal_size(self, settings: Settings, now: Moment) -> Int {
   if @span is none { return 0 }
   seal_size(settings, @outcomes.size)
-    + if @earliest(settings, now) != @latest { moment_size } else { 0 }
+    + if @has_lists() {
+      lists_size(@releases.size(), @taken_up.size)
+    } else if @earliest(settings, now) != @latest_reply {
+      moment_size
+    } else {
+      0
+    }
 }
 
-// The bytes that `seal` writes for this many replies, if `earliest` is left out.
+fn Current.has_lists(self) -> Bool { @releases.size() + @taken_up.size > 0 }
+
+// The bytes that a summary's lists add to it, along with the `earliest` before them.
+pub fn lists_size(releases: Size, taken_up: Size) -> Int {
+  if releases + taken_up == 0 {
+    0
+  } else {
+    moment_size + release_lists.stored_size(releases, taken_up)
+  }
+}
+
+// The bytes that `seal` writes for this many outcomes, if the summary ends with its filter.
 pub fn seal_size(settings: Settings, count: Size) -> Int {
   indexes.stored_size(count)
     + filters.stored_size(filter_bits(settings, count))
@@ -188,16 +238,17 @@ pub fn seal_size(settings: Settings, count: Size) -> Int {
     + fields.checksum_size
 }
 
-// Counts the oldest generations whose every reply has expired. The log is freed from its head, so
+// Counts the oldest generations whose every outcome has expired. The log is freed from its head, so
 // one that hasn't expired keeps all that follow it.
 pub fn count_expired(sealed: [Sealed], settings: Settings, now: Moment) -> Size {
-  sealed.find_where(generation => not has_expired(settings, generation.latest, now))
+  sealed.find_where(generation => not has_expired(settings, generation.latest(), now))
     else sealed.size
 }
 
 // Reads the summary of each generation that hasn't been dropped, and returns the oldest first.
-pub fn read_sealed(volume: Volume) -> List<Sealed> fails Problem {
+pub fn read_sealed(volume: Volume, current: Current) -> List<Sealed> fails Problem {
   var sealed = List<Sealed>(), summary = volume.root.newest_summary
+  var taken_up = Set.of(current.taken_up)
   while summary.end() > volume.root.head {
     decreases summary.end()
 
@@ -205,11 +256,12 @@ pub fn read_sealed(volume: Volume) -> List<Sealed> fails Problem {
     var reader = fields.Reader { rest: bytes }
     previous = Extent.read(edit reader)
     if previous.end() > summary.position { fail :damaged }
-    latest = reader.moment()
+    latest_reply = reader.moment()
     index = Index.read(edit reader)
     filter = Filter.read(edit reader)
-    earliest = if reader.rest.is_empty() { latest } else { reader.moment() }
-    sealed.push(Sealed { summary, latest, earliest, index, filter })
+    earliest = if reader.rest.is_empty() { latest_reply } else { reader.moment() }
+    releases = Releases.read(edit reader, edit taken_up)
+    sealed.push(Sealed { summary, latest_reply, releases, earliest, index, filter })
     summary = previous
   }
 

@@ -4,6 +4,7 @@
 import ./fields
 import ./journal { Remembered, lacks_key }
 import ./problem { Problem }
+import ./releases { Releases }
 import ./table { Entry, is_sorted }
 import ./volume { Extent, Volume, between, reads_from }
 
@@ -146,16 +147,22 @@ pub fn Index.read(edit reader: fields.Reader) -> Index fails Problem {
   Index { pages, first_hashes }
 }
 
-// Looks for the key's reply among the records with this hash.
-pub fn Index.find_outcome(self, volume: Volume, hash: u64, key: [u8]) -> Remembered? fails Problem {
+// Looks for the key's outcome among the records with this hash.
+pub fn Index.find_outcome(
+  self,
+  volume: Volume,
+  hash: u64,
+  key: [u8],
+  releases: Releases,
+) -> Remembered? fails Problem {
   claim every log: List<u8> {
     if succeeds and reads_from(log) {
       match result {
         some(found) => any extent: Extent {
-          @has(log, Entry { hash, extent }) and found.is_at(log, extent, key)
+          @has(log, Entry { hash, extent }) and found.is_at(log, extent, key, releases)
         }
         none => every extent: Extent {
-          if @has(log, Entry { hash, extent }) { lacks_key(log, extent, key) }
+          if @has(log, Entry { hash, extent }) { lacks_key(log, extent, key, releases) }
         }
       }
     }
@@ -167,13 +174,13 @@ pub fn Index.find_outcome(self, volume: Volume, hash: u64, key: [u8]) -> Remembe
       if reads_from(log) {
         every done in page..end {
           every extent: Extent {
-            if @has_on(log, done, Entry { hash, extent }) { lacks_key(log, extent, key) }
+            if @has_on(log, done, Entry { hash, extent }) { lacks_key(log, extent, key, releases) }
           }
         }
       }
     }
 
-    found = journal.find_outcome(volume, @extents_with(volume, page, hash), key)
+    found = journal.find_outcome(volume, @extents_with(volume, page, hash), key, releases)
     prove @spans(page, hash)
     if found is not none { return found }
   }

@@ -7,14 +7,15 @@
 // The tag is a keyed hash of the position and the rest of the header. So neither a record from the
 // ring's last lap, nor one that a client spelled out inside its key, can pass for a real one.
 //
-// A reply that has been moved is a copy, which is hashed with another secret. Only an index leads
-// to it. A replay mustn't see it, or a move that a crash interrupted would look like damage.
+// An outcome that has been moved is a copy, which is hashed with another secret. Only an index
+// leads to it. A replay mustn't see it, or a move that a crash interrupted would look like damage.
 
 import crc
 import siphash
 import ../device { Device }
 import ./fields
 import ./problem { Problem }
+import ./releases { Releases, Stamp, stamp_size }
 import ./root { Secret }
 import ./volume { Extent, Volume, between, reads_from, runs_on, window_size }
 
@@ -23,9 +24,12 @@ const tag_offset = 16
 const intention_kind: u8 = 1
 const reply_kind: u8 = 2
 const note_kind: u8 = 3
+const release_kind: u8 = 4
+const again_kind: u8 = 5
 
 // The bytes that a record takes beside its key and what its kind holds.
 pub const overhead = header_size + 1 + 8 + 32 + 8
+pub const release_overhead = overhead + 8
 
 // The SHA-256 of a request's body.
 pub type Fingerprint = [u8; 32]
@@ -36,23 +40,52 @@ pub type Kind =
   // that expires sooner.
   | reply([u8])
   | note([u8])
+  // It holds the serial of its stamp.
+  | release(Size)
+  // An intention that takes up a release. It's one record, so that no crash can part the two.
+  | again(Stamp)
 
 pub data Record { key: [u8], fingerprint: Fingerprint, time: Moment, kind: Kind }
 
-// A reply that was read back, and the body that it answered.
-pub data Remembered { fingerprint: Fingerprint, reply: List<u8> }
+// A release that has been taken up counts for nothing. These are its own generation's releases.
+pub fn Record.counts(self, releases: Releases) -> Bool {
+  if @kind is :release(serial) { releases.has(Stamp { time: @time, serial }) } else { true }
+}
 
-// A reply's record that was read back to be copied.
-pub data Stored { key: List<u8>, fingerprint: Fingerprint, time: Moment, bytes: List<u8> }
+// The kinds of record that end an attempt, and that an index leads to.
+pub type Outcome = reply(List<u8>) | release(Size)
+
+pub fn Outcome.kind(self) -> Kind {
+  match self {
+    :reply(bytes) => :reply(bytes)
+    :release(serial) => :release(serial)
+  }
+}
+
+fn Kind.outcome(self) -> Outcome fails Problem {
+  match self {
+    :reply(bytes) => :reply(copy bytes)
+    :release(serial) => :release(serial)
+    :intention | :note(_) | :again(_) => fail :damaged
+  }
+}
+
+// An outcome that was read back, and the body that it was for.
+pub data Remembered { fingerprint: Fingerprint, time: Moment, outcome: Outcome }
+
+// An outcome's record that was read back to be copied.
+pub data Stored { key: List<u8>, fingerprint: Fingerprint, time: Moment, outcome: Outcome }
 
 pub fn Stored.record(self) -> Record {
-  Record { key: @key, fingerprint: @fingerprint, time: @time, kind: :reply(@bytes) }
+  Record { key: @key, fingerprint: @fingerprint, time: @time, kind: @outcome.kind() }
 }
 
 pub fn Record.size(self) -> Int {
-  overhead + @key.size + match @kind {
-    :intention => 0
-    :reply(bytes) | :note(bytes) => bytes.size
+  @key.size + match @kind {
+    :intention => overhead
+    :reply(bytes) | :note(bytes) => overhead + bytes.size
+    :release(_) => release_overhead
+    :again(_) => overhead + stamp_size
   }
 }
 
@@ -61,6 +94,8 @@ fn Kind.code(self) -> u8 {
     :intention => intention_kind
     :reply(_) => reply_kind
     :note(_) => note_kind
+    :release(_) => release_kind
+    :again(_) => again_kind
   }
 }
 
@@ -78,25 +113,42 @@ pub spec fn spells(bytes: [u8], record: Record) -> Bool {
     and match record.kind {
       :intention => true
       :reply(rest) | :note(rest) => bytes[key_end..] == rest
+      :release(serial) => has_number(bytes, key_end, serial)
+      :again(stamp) => has_number(bytes, key_end, stamp.time.micros())
+        and has_number(bytes, key_end + 8, stamp.serial)
     }
+}
+
+spec fn has_number(bytes: [u8], at: Int, number: Int) -> Bool {
+  0 <= at <= bytes.size - 8 and Int.wrap(bytes.load_le64(at)) == number
 }
 
 pub spec fn Record.is_at(self, log: [u8], extent: Extent) -> Bool {
   spells(between(log, extent.position, extent.position + extent.size), self)
 }
 
-pub spec fn Remembered.is_at(self, log: [u8], extent: Extent, key: [u8]) -> Bool {
+pub spec fn Remembered.is_at(
+  self,
+  log: [u8],
+  extent: Extent,
+  key: [u8],
+  releases: Releases,
+) -> Bool {
   any record: Record {
-    record.is_at(log, extent)
-      and record.key == key
-      and record.fingerprint == @fingerprint
-      and record.kind == :reply(@reply)
+    record.is_at(log, extent) and record.counts(releases) and @is_of(record, key)
   }
 }
 
-pub spec fn lacks_key(log: [u8], extent: Extent, key: [u8]) -> Bool {
+pub spec fn Remembered.is_of(self, record: Record, key: [u8]) -> Bool {
+  record.key == key
+    and record.fingerprint == @fingerprint
+    and record.time == @time
+    and record.kind == @outcome.kind()
+}
+
+pub spec fn lacks_key(log: [u8], extent: Extent, key: [u8], releases: Releases) -> Bool {
   every record: Record {
-    if record.is_at(log, extent) { record.key != key }
+    if record.is_at(log, extent) and record.counts(releases) { record.key != key }
   }
 }
 
@@ -126,13 +178,14 @@ pub fn append(edit volume: Volume, record: Record) -> Extent fails Problem {
   volume.append(bytes)
 }
 
-// Reads each of these records, until it comes to the key's.
-pub fn find_outcome(volume: Volume, extents: [Extent], key: [u8]) -> Remembered? fails Problem {
+// Reads each of these records, until it comes to one for the key that counts.
+pub fn find_outcome(volume: Volume, extents: [Extent], key: [u8], releases: Releases) -> Remembered?
+    fails Problem {
   claim every log: List<u8> {
     if succeeds and reads_from(log) {
       match result {
-        some(found) => any extent in extents { found.is_at(log, extent, key) }
-        none => every extent in extents { lacks_key(log, extent, key) }
+        some(found) => any extent in extents { found.is_at(log, extent, key, releases) }
+        none => every extent in extents { lacks_key(log, extent, key, releases) }
       }
     }
   }
@@ -144,9 +197,9 @@ pub fn find_outcome(volume: Volume, extents: [Extent], key: [u8]) -> Remembered?
       if reads_from(log) { record.is_at(log, extent) }
     }
 
-    :reply(reply) = record.kind else fail :damaged
-    if record.key == key {
-      return Remembered { fingerprint: record.fingerprint, reply: copy reply }
+    outcome = record.kind.outcome()
+    if record.key == key and record.counts(releases) {
+      return Remembered { fingerprint: record.fingerprint, time: record.time, outcome }
     }
   }
 
@@ -161,8 +214,8 @@ pub fn read_outcome(volume: Volume, extent: Extent) -> Stored fails Problem {
 
   bytes = volume.read(extent)
   record = decode_indexed(bytes, volume.root.secret, extent.position)
-  :reply(reply) = record.kind else fail :damaged
-  Stored { key: record.key, fingerprint: record.fingerprint, time: record.time, bytes: reply }
+  outcome = record.kind.outcome()
+  Stored { key: record.key, fingerprint: record.fingerprint, time: record.time, outcome }
 }
 
 // Puts a copy of the record in `out`, which has to be appended at the volume's tail.
@@ -278,6 +331,8 @@ fn encode(record: Record, secret: Secret, position: Size) -> List<u8> {
   match record.kind {
     :intention => {}
     :reply(bytes) | :note(bytes) => out.extend(bytes)
+    :release(serial) => fields.put_number(edit out, serial)
+    :again(stamp) => stamp.put(edit out)
   }
 
   out.store_le32(0, u32.wrap(position))
@@ -297,6 +352,8 @@ fn decode_payload(payload: [u8]) -> Record fails Problem {
     journal.intention_kind => :intention
     journal.reply_kind => :reply(reader.rest)
     journal.note_kind => :note(reader.rest)
+    journal.release_kind => :release(reader.size())
+    journal.again_kind => :again(Stamp.read(edit reader))
     else => fail :damaged
   }
 

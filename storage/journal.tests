@@ -21,7 +21,13 @@ test "a record reads back the same" (key: [u8], reply: [u8], time: Moment, posit
   record = Record {
     ..intention(key),
     time,
-    kind: each(Kind.intention, :reply(reply), :note(reply)),
+    kind: each(
+      Kind.intention,
+      :reply(reply),
+      :note(reply),
+      :release(position),
+      :again(Stamp { time, serial: position }),
+    ),
   }
 
   bytes = encode(record, [u8(7); 16], position)

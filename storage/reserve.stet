@@ -6,12 +6,23 @@ import ./journal
 import ./settings { Settings }
 import ./unfinished { Intention, carried_note_size, carried_size }
 
-// The current generation's replies, the unfinished requests, and the size of those requests' keys
-// and notes.
-pub data Load { outcomes: Size, unfinished: Size, key_bytes: Size, note_bytes: Size }
+pub data Load {
+  // The current generation's outcomes, and the sizes of its two lists.
+  outcomes: Size,
+  releases: Size,
+  taken_up: Size,
+  // The unfinished requests, and the size of their keys and notes.
+  unfinished: Size,
+  key_bytes: Size,
+  note_bytes: Size,
+}
 
 pub fn Load.after_begin(self, key_size: Size) -> Load {
   Load { ..self, unfinished: @unfinished + 1, key_bytes: @key_bytes + key_size }
+}
+
+pub fn Load.after_again(self, key_size: Size) -> Load {
+  Load { ..@after_begin(key_size), taken_up: @taken_up + 1 }
 }
 
 pub fn Load.after_note(self, intention: Intention, note: [u8]) -> Load {
@@ -20,6 +31,7 @@ pub fn Load.after_note(self, intention: Intention, note: [u8]) -> Load {
 
 pub fn Load.after_finish(self, key_size: Size, intention: Intention) -> Load {
   Load {
+    ..self,
     outcomes: @outcomes + 1,
     unfinished: @unfinished - 1,
     key_bytes: @key_bytes - key_size,
@@ -27,13 +39,19 @@ pub fn Load.after_finish(self, key_size: Size, intention: Intention) -> Load {
   }
 }
 
-pub fn Load.after_seal(self) -> Load { Load { ..self, outcomes: 0 } }
+pub fn Load.after_release(self, key_size: Size, intention: Intention) -> Load {
+  Load { ..@after_finish(key_size, intention), releases: @releases + 1 }
+}
 
-// Enough for a reply to each unfinished request, and for a seal before or after any of them.
+pub fn Load.after_seal(self) -> Load { Load { ..self, outcomes: 0, releases: 0, taken_up: 0 } }
+
+// Enough for a reply to each unfinished request, and for a seal before or after any of them. A
+// release can take more than a reply's room, but less than that and its request's copy.
 pub fn Load.reserve(self, settings: Settings) -> i128 {
   replies = i128(@unfinished) * (journal.overhead + settings.reply_room) + @key_bytes
   replies
     + generation.seal_size(settings, @outcomes + @unfinished)
+    + generation.lists_size(@releases, @taken_up)
     + carried_size(@unfinished, @key_bytes, @note_bytes)
 }
 

@@ -30,5 +30,7 @@ test "a store from before there were notes opens, and its requests have none" {
     var store = Store.open()
     expect ask(edit store, "a", at(2h)) == "paid"
     expect listed(store) == ["b"]
+    store.release(store.unresolved()[0], at(2h))
+    expect ask(edit store, "b", at(2h)) == "again"
   }
 }

@@ -26,6 +26,9 @@ test "giving up makes earlier work unresolved without the disk, and its worker c
 
   store.finish(b, "paid", at(20s))
   expect ask(edit store, "b", at(20s)) == "paid"
+  expect store.release(b, at(20s)) fails :stale_ticket
+  store.release(a, at(20s))
+  expect ask(edit store, "a", at(20s)) == "again"
 }
 
 test "giving up goes by when work began, and not by its order" {

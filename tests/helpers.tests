@@ -8,6 +8,12 @@ pub fn start(edit store: Store, key: Str, now: Moment) -> Ticket {
   ticket
 }
 
+// Begins a request that has to be offered again.
+pub fn restart(edit store: Store, key: Str, now: Moment) -> Ticket {
+  :again(ticket) = store.begin(key, "body", now) else panic("{key} isn't offered again")
+  ticket
+}
+
 // Carries out a new request, whose reply names its key.
 pub fn serve(edit store: Store, key: Str, now: Moment) {
   store.finish(start(edit store, key, now), "reply to {key}", now)
@@ -21,6 +27,7 @@ pub fn ask(edit store: Store, key: Str, now: Moment, body: Str = "body") -> Text
 pub fn describe(answer: Answer) -> Text {
   match answer {
     :new(_) => "new"
+    :again(_) => "again"
     :in_progress => "in progress"
     :finished(reply) => reply.utf8_lossy()
     :conflict => "conflict"
