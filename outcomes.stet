@@ -263,6 +263,9 @@ fn Store.record_intention(edit self, record: Record, hash: u64, load_after: Load
 fn Store.take_up(edit self, stamp: Stamp, hash: u64, key_size: Size, now: Moment) {
   @current.take_up(stamp, hash, key_size, now)
   for edit sealed in @sealed { sealed.take_up(stamp) }
+
+  // A move may have been waiting for this release to expire.
+  if stamp.time <= now and @planned?.time == stamp.time { @planned = none }
 }
 
 // Records how far a request's work has got, in place of its last note. The note is safely on the

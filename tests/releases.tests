@@ -1,5 +1,5 @@
 import ../device { Device }
-import ../outcomes { Store }
+import ../outcomes { Settings, Store }
 import ../simulated_disk { SimulatedDisk }
 import ./helpers { ask, at, listed, restart, serve, start }
 
@@ -77,4 +77,69 @@ test "a release takes one write, one sync and no reads" {
   store.release(ticket, at(0s))
   expect Device.counts.reads == before.reads
   expect Device.counts.writes == before.writes + 1 and Device.counts.syncs == before.syncs + 1
+}
+
+fn release(edit store: Store, key: Str, time: Duration) {
+  store.release(start(edit store, key, at(time)), at(time))
+}
+
+test "a release that's ahead is moved, and is taken up once wherever it is" {
+  var store = Store.create()
+  release(edit store, "a", year)
+  reopens = each(false, true)
+  taken_up_on = each(0..4)
+  for n in 0..8 {
+    if n == taken_up_on { _ = restart(edit store, "a", at(n * 13h)) }
+    serve(edit store, "{n}", at(n * 13h))
+    if reopens { store = Store.open() }
+  }
+
+  store = Store.open()
+  expect ask(edit store, "0", at(104h)) == "new"
+  expect ask(edit store, "a", at(104h)) == "unresolved"
+}
+
+test "a move leaves behind a release that was taken up, and keeps its neighbors" {
+  var store = Store.create()
+  for key in ["a", "b"] { release(edit store, key, year) }
+  serve(edit store, "c", at(year))
+  store.finish(restart(edit store, "a", at(0s)), "paid", at(0s))
+  store.expire(at(each(0s, 2h, 25h)))
+  if each(false, true) { store = Store.open() }
+  expect ["a", "b", "c"].map(key => ask(edit store, key, at(25h))) == ["new", "again", "reply to c"]
+}
+
+test "a release whose time has come holds up later replies only until it's taken up" {
+  var store = Store.create()
+  serve(edit store, "before", at(-1h))
+  release(edit store, "a", 20h)
+  serve(edit store, "x", at(0s))
+  expect ask(edit store, "x", at(25h)) == "reply to x"
+  _ = restart(edit store, "a", at(25h))
+  if each(false, true) { store = Store.open() }
+  expect ask(edit store, "x", at(25h)) == "new"
+}
+
+// The large key leaves no room for a seal, so all of these share a generation.
+test "a move that waits for a release's period to end is made once that's taken up" {
+  with Device = SimulatedDisk.new(35_000) {
+    var store = Store.create(Settings { reply_room: 20 })
+    large = start(edit store, "k".repeat(9000), at(0s))
+    tickets = ["ahead", "a", "x"].map(key => start(edit store, key, at(0s)))
+    store.finish(tickets[0], "paid", at(year))
+    store.release(tickets[1], at(20h))
+    store.finish(tickets[2], "paid", at(0s))
+    store.finish(large, "paid", at(0s))
+    expect ask(edit store, "x", at(25h)) == "paid"
+    _ = restart(edit store, "a", at(25h))
+    expect ["x", "ahead"].map(key => ask(edit store, key, at(25h))) == ["new", "paid"]
+  }
+}
+
+test "a key that's released over and over is still found with one read" {
+  var store = Store.create()
+  release(edit store, "a", 0s)
+  reads = Device.counts.reads
+  for _ in 0..1000 { store.release(restart(edit store, "a", at(0s)), at(0s)) }
+  expect Device.counts.reads - reads == 1000
 }
