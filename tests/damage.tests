@@ -4,7 +4,7 @@ import ../outcomes { Settings, Store }
 import ../simulated_disk { SimulatedDisk }
 import ../storage/journal
 import ../storage/root as roots
-import ./helpers { ask, at, serve, start }
+import ./helpers { ask, at, restart, serve, start }
 
 // Gives "damaged" for a request that the store refuses to answer.
 fn answers_after_opening() -> List<Text> {
@@ -38,6 +38,23 @@ test "no damaged byte gives an earlier request a wrong answer" {
   }
 
   damage_each_byte(disk, ["unresolved", "reply to sealed", "unresolved", "reply to recent"])
+}
+
+test "no damaged byte loses a release, or offers a request twice for one" {
+  var disk = SimulatedDisk.new(6000)
+  with Device = edit disk {
+    var store = Store.create(Settings { reply_room: 20 })
+    for key in ["carried", "sealed", "interrupted"] {
+      store.release(start(edit store, key, at(-2h)), at(-2h))
+    }
+
+    store.note(restart(edit store, "carried", at(0s)), "ch_1", at(0s))
+    store.note(restart(edit store, "interrupted", at(1h)), "ch_2", at(1h))
+    store.release(start(edit store, "recent", at(1h)), at(1h))
+    _ = start(edit store, "last", at(1h))
+  }
+
+  damage_each_byte(disk, ["unresolved", "again", "unresolved", "again"])
 }
 
 // Sends the log round its ring, and lets all of those requests expire.

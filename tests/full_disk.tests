@@ -1,7 +1,7 @@
 import ../device { Device }
 import ../outcomes { Settings, Store, Ticket }
 import ../simulated_disk { SimulatedDisk }
-import ./helpers { ask, at, serve, start }
+import ./helpers { ask, at, listed, serve, start }
 
 with Device = SimulatedDisk.new(20_000)
 
@@ -88,4 +88,51 @@ test "a move waits while it would leave the reserve short, and is made once work
   for n in 0..2 {
     expect ask(edit store, "ahead{n}", at(25h)) == "reply to ahead{n}"
   }
+}
+
+test "accepted work can be released or finished on a full disk, whatever notes it took" {
+  var store = Store.create(Settings { reply_room: 0 })
+  (pause, note_size, released) = (each(0s, 1h, 7h), each(256, 0), each(2, 1))
+  tickets = fill(edit store, "k", at(0s))
+  for ticket in tickets {
+    store.note(ticket, "n".repeat(note_size), at(0s)) catch :full {}
+  }
+
+  for n, ticket in tickets {
+    now = at(n * pause)
+    if n % released == 0 { store.release(ticket, now) } else { store.finish(ticket, "", now) }
+  }
+
+  if each(false, true) { store = Store.open() }
+  expect store.unresolved().is_empty()
+  if pause > 0s { return }
+  for n in 0..tickets.size by 2 {
+    expect (ask(edit store, "k{n}", at(0s)) catch :full { "again" }) == "again"
+  }
+}
+
+test "work can be released on a disk that's full of notes" (key_size: u8, note_size: u8) {
+  var store = Store.create(Settings { reply_room: 0 }), tickets = List<Ticket>()
+  loop {
+    key = "{tickets.size}".pad_end(key_size)
+    ticket = start(edit store, key, at(0s)) catch :full { break }
+    tickets.push(ticket)
+    store.note(ticket, "n".repeat(note_size), at(0s)) catch :full {}
+  }
+
+  for n, ticket in tickets { expect store.release(ticket, at(n * 20m)) succeeds }
+}
+
+test "a request that a full disk can't offer again stays released" {
+  var store = Store.create(Settings { reply_room: 1000 })
+  store.release(start(edit store, "a", at(0s)), at(0s))
+  tickets = fill(edit store, "b", at(0s))
+  expect store.begin("a", "body", at(0s)) fails :full
+  expect ask(edit store, "a", at(0s), "other") == "conflict"
+  if each(false, true) { store = Store.open() }
+  expect not listed(store).has("a")
+
+  // These give back the room for their replies.
+  for ticket in tickets[..2] { store.release(ticket, at(0s)) }
+  expect ask(edit store, "a", at(0s)) == "again"
 }

@@ -143,3 +143,63 @@ test "a key that's released over and over is still found with one read" {
   for _ in 0..1000 { store.release(restart(edit store, "a", at(0s)), at(0s)) }
   expect Device.counts.reads - reads == 1000
 }
+
+test "releases that nobody takes up don't fill the disk" {
+  set_time_limit(120s)
+  with Device = SimulatedDisk.new(each(3_600_000, 1_500_000)) {
+    var store = Store.create()
+    released = each(50, 1)
+    for n in 0..24_000 {
+      now = at(n * 36s)
+      ticket = start(edit store, "k{n}", now)
+      if n % released == 0 {
+        store.release(ticket, now)
+      } else {
+        store.finish(ticket, [u8('r'); 300], now)
+      }
+    }
+
+    Device.lose_power(1)
+    expect Store.open().unresolved().is_empty()
+  }
+}
+
+test "a note, a release or a fresh attempt that fails happened wholly or not at all" {
+  var store = Store.create()
+  serve(edit store, "x", at(0s))
+  ticket = start(edit store, "a", at(0s))
+  store.note(ticket, "one", at(0s))
+
+  now = at(25h + 1us)
+  calls = each(0..=24)
+  Device.fail_after(calls)
+  var possible: List<Text> = ["a: one", "a: two"]
+  {
+    store.note(ticket, "two", at(2h))
+    possible = ["a: two", "again"]
+    store.release(ticket, at(4h))
+    possible = ["again", "a"]
+    _ = restart(edit store, "a", now)
+    possible = ["a"]
+  } catch :disk_failed(_) {
+    expect calls < 24
+  }
+
+  Device.lose_power(each(0..16))
+  store = Store.open()
+  if listed(store).first() is some(shown) {
+    expect possible.has(shown) and ask(edit store, "a", now) == "unresolved"
+  } else {
+    expect possible.has("again") and ask(edit store, "a", now) == "again"
+  }
+}
+
+test "after a failed write, no note or release is taken until the store is opened again" {
+  var store = Store.create()
+  ticket = start(edit store, "a", at(0s))
+  Device.fail_after(0)
+  expect store.note(ticket, "ch_1", at(0s)) fails :disk_failed(_)
+  Device.restart()
+  expect store.note(ticket, "ch_1", at(0s)) fails :needs_reopening
+  expect store.release(ticket, at(0s)) fails :needs_reopening
+}
