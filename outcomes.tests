@@ -37,7 +37,8 @@ test "a seal takes exactly the room that was worked out for it" (replies: u8, ke
   }
 
   for n in 0..=Int(replies) {
-    if store.begin("key {n}", "", now) is :new(ticket) { store.finish(ticket, "", now) }
+    :new(ticket) = store.begin("key {n}", "", now) else continue
+    if n % 5 == 4 { store.release(ticket, now) } else { store.finish(ticket, "", now) }
   }
 
   expected = store.volume.tail + store.seal_size(now)
@@ -66,11 +67,26 @@ fn Store.snapshot(self) -> Snapshot {
   }
 }
 
-fn Store.begin_or_finish(edit self, key: Str, now: Moment) {
-  if @unresolved().first_where(ticket => ticket.key == key.bytes) is some(ticket) {
-    @finish(ticket, "r".repeat(@volume.root.settings.reply_room), now)
-  } else {
+// What a call does to a request that's unfinished. Any other is begun.
+type Sequel = finish | release | note
+
+type Call { key: Text, now: Moment, sequel: Sequel }
+
+fn Store.make(edit self, call: Call) {
+  Call { key, now, sequel } = call
+  ticket = @unresolved().first_where(listed => listed.key == key.bytes) else {
     _ = @begin(key, "body", now) catch :full { return }
+    return
+  }
+
+  match sequel {
+    :finish => @finish(ticket, "r".repeat(@volume.root.settings.reply_room), now)
+    :release => @release(ticket, now)
+    :note => {
+      // Opening made it unresolved.
+      @unfinished.add(key, Intention { ..@unfinished.by_key[key.bytes], is_running: true })
+      @note(ticket, "at {now}", now) catch :full { return }
+    }
   }
 }
 
@@ -88,14 +104,14 @@ FailingReads is Device {
 
 // A call whose move can't read goes on without it, and so is about to hold states that no other run
 // reaches: one when it has moved the horizon, and one at its end.
-fn states_without_move(disk: SimulatedDisk, key: Str, now: Moment, reads: Int) -> List<Snapshot> {
+fn states_without_move(disk: SimulatedDisk, call: Call, reads: Int) -> List<Snapshot> {
   [false, true].map(goes_to_end => with Device = copy disk {
     var store = Store.open()
     with Device = FailingReads { reads_left: reads } {
       if goes_to_end {
-        store.begin_or_finish(key, now) catch :disk_failed(_) {}
+        store.make(call) catch :disk_failed(_) {}
       } else {
-        store.expire_before_request(now)
+        store.expire_before_request(call.now)
         store.volume.keep_horizon_ahead()
       }
     }
@@ -105,7 +121,7 @@ fn states_without_move(disk: SimulatedDisk, key: Str, now: Moment, reads: Int) -
 }
 
 // Cuts the power at each of a call's disk calls in turn, and returns the disks that this leaves.
-fn crash_everywhere(disk: SimulatedDisk, key: Str, now: Moment, seed: Int) -> List<SimulatedDisk> {
+fn crash_everywhere(disk: SimulatedDisk, call: Call, seed: Int) -> List<SimulatedDisk> {
   var disks = List<SimulatedDisk>(), held = List<Snapshot>(), recovered = List<Snapshot>()
   var has_failed = true
   while has_failed {
@@ -114,12 +130,10 @@ fn crash_everywhere(disk: SimulatedDisk, key: Str, now: Moment, seed: Int) -> Li
     reads_before = crashed.counts.reads
     crashed.fail_after(disks.size)
     has_failed = false
-    with Device = edit crashed { store.begin_or_finish(key, now) } catch :disk_failed(_) {
-      has_failed = true
-    }
+    with Device = edit crashed { store.make(call) } catch :disk_failed(_) { has_failed = true }
 
-    if has_failed and ahead.holds_up_expiry(store.sealed, store.volume.root.settings, now) {
-      held.extend(states_without_move(disk, key, now, crashed.counts.reads - reads_before))
+    if has_failed and ahead.holds_up_expiry(store.sealed, store.volume.root.settings, call.now) {
+      held.extend(states_without_move(disk, call, crashed.counts.reads - reads_before))
     }
 
     crashed.lose_power(seed)
@@ -136,7 +150,7 @@ fn crash_everywhere(disk: SimulatedDisk, key: Str, now: Moment, seed: Int) -> Li
   disks
 }
 
-fn crash_in_each_call(seed: Int) {
+fn crash_in_each_call(seed: Int, settles: Bool) {
   var rng = random.new(seed), disk = SimulatedDisk.new(3500), now = Moment.epoch()
   with Device = edit disk {
     _ = Store.create(Settings { retention: 5s, slice: 2s, reply_room: 100 })
@@ -147,7 +161,8 @@ fn crash_in_each_call(seed: Int) {
 
     // The replies so far are then stamped ahead.
     if step == 40 { now -= rng.below(100) * 1s }
-    disks = crash_everywhere(disk, "{rng.below(8)}", now, rng.below(1000))
+    sequel = if settles { Sequel.all[rng.below(3)] } else { :finish }
+    disks = crash_everywhere(disk, Call { key: "{rng.below(8)}", now, sequel }, rng.below(1000))
     disk = if rng.below(2) == 0 { disks[disks.size - 1] } else { disks[rng.below(disks.size)] }
   }
 }
@@ -155,9 +170,9 @@ fn crash_in_each_call(seed: Int) {
 // The claims go from one call to the next. This is what carries them across a crash.
 test "opening rebuilds a state that the store held, or was about to, with its reserve" (seed: Int) {
   set_time_limit(120s)
-  crash_in_each_call(seed)
+  crash_in_each_call(seed, settles: each(false, true))
 }
 
 test "a crash can keep what a call wrote after its move couldn't read" {
-  crash_in_each_call(234_881_027)
+  crash_in_each_call(234_881_027, settles: false)
 }

@@ -20,20 +20,32 @@ type Step =
   | send(BusyKey, Body)
   | finish(BusyKey, u8)
   | abandon(BusyKey)
+  | note(BusyKey, u8)
+  | release(BusyKey)
+  // Gives up on work that began more than that many seconds ago.
+  | give_up(u8)
   | wait(u8)
   | set_clock_back(u8)
   // The clock is ahead by that many times ten seconds, for just one request.
   | serve_ahead(BusyKey, u8)
+  | release_ahead(BusyKey, u8)
+  | note_ahead(BusyKey, u8)
   | expire
   | fail_after(Calls)
   | fail_opening_after(Calls)
   | crash
   | lose_power(u8)
 
-// A reply waits its turn to be forgotten, behind the first `place` of the world's stamps.
-type Reply { bytes: List<u8>, time: Moment, place: Size }
+// It's a release if it has no reply. It waits its turn to be forgotten, behind the first `place` of
+// the world's stamps. `stamp` is its own.
+type Outcome { reply: List<u8>?, time: Moment, place: Size, stamp: Size }
 
-type State = absent | running(Body) | interrupted(Body) | replied(Body, Reply)
+type Attempt { body: Body, began: Moment, number: Int, note: List<u8>? = none }
+
+type State = absent | running(Attempt) | interrupted(Attempt) | ended(Body, Outcome)
+
+// Only a reply, or a release that hasn't been taken up, holds others up.
+type Stamp { time: Moment, holds_up: Bool }
 
 // A call that failed may or may not have happened, so the model keeps each state that a key could
 // be in. An answer has to fit one of them, and rules out the rest.
@@ -44,11 +56,14 @@ type World {
   now: Moment = Moment.epoch(),
   latest_call: Moment? = none,
   has_gone_back_a_period: Bool = false,
-  // The time of each reply that may have been recorded.
-  stamps: List<Moment> = [],
+  // The time of each outcome, note and fresh attempt that may have been recorded.
+  stamps: List<Stamp> = [],
   states: List<List<State>>,
   tickets: Map<Int, Ticket> = Map(),
   replies_made: Int = 0,
+  attempts_made: Int = 0,
+  releases_taken_up: Int = 0,
+  spent_tickets: Map<Int, Ticket> = Map(),
   // How many calls of the disk will succeed in each of the next attempts to open the store.
   opening_faults: List<Size> = [],
 }
@@ -65,47 +80,57 @@ fn key_bytes(key: Key) -> Text {
 
 fn key_of(ticket: Ticket) -> Int { ticket.key.to_int() else (ticket.key.size / 30) }
 
-// On a disk with room, a reply is gone a slice after its period, unless it's waiting for another.
-// It never waits for one that's stamped later than now.
-fn World.has_to_forget(self, reply: Reply) -> Bool {
-  @is_roomy
-    and @now > reply.time + 120s
-    and not @stamps[..reply.place].any(stamp => stamp <= @now <= stamp + 120s)
+// On a disk with room, an outcome is gone a slice after its period, unless it's waiting for
+// another. It never waits for one that's stamped later than now. Any other stamp can only start its
+// slice.
+fn World.has_to_forget(self, outcome: Outcome) -> Bool {
+  @is_roomy and @now > outcome.time + 120s and not @stamps[..outcome.place].any(stamp => {
+    stamp.time <= @now <= stamp.time + 120s and (stamp.holds_up or stamp.time < outcome.time + 20s)
+  })
 }
 
 fn World.fits(self, state: State, body: Body, answer: Answer) -> Bool {
   match state {
     :absent => answer is :new(_)
-    :running(first) => if first == body { answer is :in_progress } else { answer is :conflict }
-    :interrupted(first) => if first == body { answer is :unresolved } else { answer is :conflict }
-    :replied(first, reply) => {
-      if @has_to_forget(reply) { return false }
-      if first == body {
-        answer is :finished(given) and given == reply.bytes
-      } else {
-        answer is :conflict
+    :running(first) => if first.body == body { answer is :in_progress } else { answer is :conflict }
+    :interrupted(first) => if first.body == body {
+      answer is :unresolved
+    } else {
+      answer is :conflict
+    }
+    :ended(first, outcome) => {
+      if @has_to_forget(outcome) { return false }
+      if first != body { return answer is :conflict }
+      match outcome.reply {
+        some(reply) => answer is :finished(given) and given == reply
+        none => answer is :again(_)
       }
     }
   }
 }
 
-fn World.could_be_new(self, key: Key) -> Bool { @states[key].has(:absent) }
+fn World.could_be_offered(self, key: Key, body: Body) -> Bool {
+  @states[key].any(state => {
+    state is :absent
+      or (state is :ended(first, outcome) and first == body and outcome.reply is none)
+  })
+}
 
-// A reply may be forgotten once a call has shown the store a time past its period.
+// An outcome may be forgotten once a call has shown the store a time past its period.
 fn World.allow_expiry(edit self) {
   now = @now
   latest = max(@latest_call else now, now)
   @latest_call = latest
   if latest - now > 100s { @has_gone_back_a_period = true }
   for edit states in @states {
-    if states.any(state => state is :replied(_, reply) and now > reply.time + 100s) {
+    if states.any(state => state is :ended(_, outcome) and now > outcome.time + 100s) {
       states.push_unique(:absent)
     }
 
     // One that's ahead may go to the back, to let others pass.
     for edit state in states {
-      if @has_gone_back_a_period and edit state is :replied(_, reply) and reply.time > now {
-        reply.place = @stamps.size
+      if @has_gone_back_a_period and edit state is :ended(_, outcome) and outcome.time > now {
+        outcome.place = @stamps.size
       }
     }
   }
@@ -113,12 +138,18 @@ fn World.allow_expiry(edit self) {
 
 fn World.send(edit self, key: Key, body: Body) {
   @allow_expiry()
+  @attempts_made += 1
+  attempt = Attempt { body, began: @now, number: @attempts_made }
   answer = with Device = edit @disk { @store.begin(key_bytes(key), body.name, @now) } catch e {
     if e is :full {
-      expect not @is_roomy and @could_be_new(key)
+      expect not @is_roomy and @could_be_offered(key, body)
     } else {
       expect e is :disk_failed(_)
-      if @could_be_new(key) { @states[key].push(:interrupted(body)) }
+      if @states[key].any(state => state is :ended(_, outcome) and outcome.reply is none) {
+        @stamps.push(Stamp { time: @now, holds_up: false })
+      }
+
+      if @could_be_offered(key, body) { @states[key].push(:interrupted(attempt)) }
       @recover(key % 2 == 0, @replies_made)
     }
 
@@ -127,38 +158,119 @@ fn World.send(edit self, key: Key, body: Body) {
 
   @states[key] = @states[key].filter(state => @fits(state, body, answer))
   expect not @states[key].is_empty()
-  if answer is :new(ticket) {
-    @states[key] = [:running(body)]
+  if answer is :again(_) {
+    @releases_taken_up += 1
+    @stamps.push(Stamp { time: @now, holds_up: false })
+    for state in @states[key] {
+      if state is :ended(_, release) { @stamps[release.stamp].holds_up = false }
+    }
+  }
+
+  if answer is :new(ticket) | :again(ticket) {
+    @states[key] = [:running(attempt)]
     @tickets[key] = ticket
+    if @spent_tickets.get(key) is some(spent) { expect @store.abandon(spent) fails :stale_ticket }
   }
 }
 
 fn World.finish(edit self, key: Key, size: u8) {
-  ticket = copy @tickets.get(key) else return
+  if not @tickets.has(key) { return }
   @replies_made += 1
-  @allow_expiry()
-  @stamps.push(@now)
-  reply = Reply {
-    bytes: random.new(@replies_made).bytes(settings.reply_room * size / 255),
-    time: @now,
-    place: @stamps.size,
-  }
+  @end(key, random.new(@replies_made).bytes(settings.reply_room * size / 255), size)
+}
 
-  replied = @states[key].filter_map(state => match state {
-    :running(body) | :interrupted(body) => some(State.replied(body, reply))
+// Finishes a request, or releases it if there's no reply.
+fn World.end(edit self, key: Key, reply: List<u8>?, seed: Int) {
+  ticket = copy @tickets.get(key) else return
+  @allow_expiry()
+  outcome = Outcome { reply, time: @now, place: @stamps.size + 1, stamp: @stamps.size }
+  @stamps.push(Stamp { time: @now, holds_up: true })
+  ended = @states[key].filter_map(state => match state {
+    :running(attempt) | :interrupted(attempt) => some(State.ended(attempt.body, outcome))
     else => none
   })
 
-  with Device = edit @disk { @store.finish(ticket, reply.bytes, @now) } catch e {
+  with Device = edit @disk {
+    match reply {
+      some(bytes) => @store.finish(ticket, bytes, @now)
+      none => @store.release(ticket, @now)
+    }
+  } catch e {
     expect e is :disk_failed(_)
-    @states[key].extend(replied)
-    @recover(size % 2 == 0, size)
+    @states[key].extend(ended)
+    @recover(seed % 2 == 0, seed)
     return
   }
 
-  expect not replied.is_empty()
-  @states[key] = replied
+  expect not ended.is_empty()
+  @states[key] = ended
   @tickets.swap_remove(key)
+  @spent_tickets[key] = ticket
+}
+
+// A request that has a ticket is in just one state.
+fn World.note(edit self, key: Key, seed: u8) {
+  ticket = copy @tickets.get(key) else return
+  note = random.new(@stamps.size).bytes([0, 256, 257, Int(seed)][min(seed % 8, 3)])
+  @allow_expiry()
+  @stamps.push(Stamp { time: @now, holds_up: false })
+  noted = if @states[key] is [:running(attempt)] and note.size <= 256 {
+    some(State.running(Attempt { ..attempt, note }))
+  } else {
+    none
+  }
+
+  with Device = edit @disk { @store.note(ticket, note, @now) } catch e {
+    match e {
+      :unresolved => expect @states[key] is [:interrupted(_)]
+      :note_too_long => expect @states[key] is [:running(_)] and note.size > 256
+      :full => expect noted is not none and not @is_roomy
+      else => {
+        expect e is :disk_failed(_)
+        if noted is some(state) { @states[key].push_unique(state) }
+        @recover(seed % 2 == 0, seed)
+      }
+    }
+
+    return
+  }
+
+  @states[key] = [noted else panic("the note should have been refused")]
+}
+
+fn World.give_up(edit self, moment: Moment) {
+  var count = 0
+  for key in 0..@states.size {
+    if @states[key] is [:running(attempt)] and attempt.began < moment {
+      @interrupt(key)
+      count += 1
+    }
+  }
+
+  expect @store.give_up(moment) == count
+  @check_list()
+}
+
+// The list has the interrupted attempts in the order that they began, each with its time and note.
+fn World.check_list(edit self) {
+  listed = Map.of(@store.unresolved(), ticket => (key_of(ticket), ticket))
+  for key, edit states in @states {
+    states.retain(state => match listed.get(key) {
+      some(ticket) => state is :interrupted(attempt)
+        and attempt.began == ticket.began
+        and attempt.note == ticket.note
+      none => state is not :interrupted(_)
+    })
+
+    expect not states.is_empty()
+  }
+
+  numbers = listed.keys().map(key => {
+    [:interrupted(attempt)] = @states[key] else panic("a listed request is in just one state")
+    attempt.number
+  })
+
+  expect numbers.is_sorted()
 }
 
 fn World.expire(edit self) {
@@ -170,7 +282,7 @@ fn World.expire(edit self) {
 
 fn World.interrupt(edit self, key: Key) {
   for edit state in @states[key] {
-    if state is :running(body) { state = :interrupted(body) }
+    if state is :running(attempt) { state = :interrupted(attempt) }
   }
 }
 
@@ -192,11 +304,8 @@ fn World.reopen(edit self, loses_power: Bool, seed: Int) {
 fn World.recover(edit self, loses_power: Bool, seed: Int) {
   @reopen(loses_power, seed)
   @tickets = Map.of(@store.unresolved(), ticket => (key_of(ticket), ticket))
-  for key in 0..@states.size {
-    @interrupt(key)
-    @states[key].retain(state => (state is :interrupted(_)) == @tickets.has(key))
-    expect not @states[key].is_empty()
-  }
+  for key in 0..@states.size { @interrupt(key) }
+  @check_list()
 }
 
 fn World.take_step(edit self, step: Step) {
@@ -207,12 +316,25 @@ fn World.take_step(edit self, step: Step) {
       @store.abandon(ticket)
       @interrupt(key)
     }
+    :note(key, seed) => @note(key, seed)
+    :release(key) => @end(key, none, @attempts_made)
+    :give_up(seconds) => @give_up(@now - Int(seconds) * 1s)
     :wait(seconds) => @now += Int(seconds) * 1s
     :set_clock_back(seconds) => @now -= Int(seconds) * 1s
     :serve_ahead(key, tens) => {
       @now += Int(tens) * 10s
       @send(key, :tea)
       @finish(key, tens)
+      @now -= Int(tens) * 10s
+    }
+    :release_ahead(key, tens) => {
+      @now += Int(tens) * 10s
+      @end(key, none, tens)
+      @now -= Int(tens) * 10s
+    }
+    :note_ahead(key, tens) => {
+      @now += Int(tens) * 10s
+      @note(key, tens)
       @now -= Int(tens) * 10s
     }
     :expire => @expire()
@@ -223,17 +345,19 @@ fn World.take_step(edit self, step: Step) {
   }
 }
 
+type Progress { replies: Int, releases_taken_up: Int }
+
 // The small disk is often full. The larger one never is, but a long run still laps it.
-fn run(steps: [Step], is_roomy: Bool) -> Int {
-  var world = World.new(if is_roomy { 30_000 } else { 6000 }, is_roomy, keys: 8)
+fn run(steps: [Step], is_roomy: Bool, small_size: Size = 6000) -> Progress {
+  var world = World.new(if is_roomy { 30_000 } else { small_size }, is_roomy, keys: 8)
   for step in steps { world.take_step(step) }
   world.recover(true, 0)
   for key in 0..8 { world.send(key, :tea) }
-  replies_made = world.replies_made
+  progress = Progress { replies: world.replies_made, releases_taken_up: world.releases_taken_up }
 
   // Whatever has happened, each accepted request still has room for the longest reply.
   for key in 0..8 { world.finish(key, 255) }
-  replies_made
+  progress
 }
 
 test "a store agrees with the model" (steps: List<Step>, is_roomy: Bool) {
@@ -260,7 +384,7 @@ test "a store agrees with the model over a long run" (seed: Int, is_roomy: Bool)
   steps = List.filled_by(3000, _ => random_step(edit rng))
 
   // A store that stayed full would fit the model too.
-  expect run(steps, is_roomy) >= 50
+  expect run(steps, is_roomy).replies >= 50
 }
 
 test "a store agrees with the model while its clock jumps both ways" (seed: Int, is_roomy: Bool) {
@@ -278,7 +402,7 @@ test "a store agrees with the model while its clock jumps both ways" (seed: Int,
     steps.push(:wait(60))
   }
 
-  expect run(steps, is_roomy) >= 30
+  expect run(steps, is_roomy).replies >= 30
 }
 
 test "a store agrees with the model when some replies are stamped far ahead" (
@@ -292,7 +416,36 @@ test "a store agrees with the model when some replies are stamped far ahead" (
     for _ in 0..150 { steps.push(random_step(edit rng)) }
   }
 
-  expect run(steps, is_roomy) >= 30
+  expect run(steps, is_roomy).replies >= 30
+}
+
+fn settling_step(edit rng: random.Rng, clock_jumps: Bool) -> Step {
+  key = rng.below(8)
+  match rng.below(if clock_jumps { 50 } else { 46 }) {
+    0..=9 => :send(key, :tea)
+    10..=15 => :note(key, u8(rng.below(256)))
+    16..=20 => :release(key)
+    21 => :give_up(u8(rng.below(3) * 10))
+    22..=45 => random_step(edit rng)
+    46 => :release_ahead(key, u8(rng.below(1 << rng.below(8))))
+    47 => :note_ahead(key, u8(rng.below(1 << rng.below(8))))
+    48 => :serve_ahead(key, u8(rng.below(1 << rng.below(6))))
+    else => :set_clock_back(u8(rng.below(30)))
+  }
+}
+
+test "a store agrees with the model while work is noted, given up on and released" (
+  seed: Int,
+  is_roomy: Bool,
+  clock_jumps: Bool,
+) {
+  set_time_limit(120s)
+  var rng = random.new(seed)
+  steps = List.filled_by(2000, _ => settling_step(edit rng, clock_jumps))
+
+  // The usual small disk has hardly any room to take up a release, and this one may have none.
+  progress = run(steps, is_roomy, small_size: 9000)
+  expect progress.replies >= 5 and (progress.releases_taken_up >= 5 or not is_roomy)
 }
 
 // Sends each of the crowd's requests and finishes nearly all, and returns how many it finished.
