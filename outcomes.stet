@@ -14,7 +14,7 @@ import ./device
 import ./storage/ahead { Move, Owed }
 import ./storage/filter { Probe }
 import ./storage/generation { Current, Sealed }
-import ./storage/journal { Record, Remembered }
+import ./storage/journal { Fingerprint, Record, Remembered }
 import ./storage/problem
 import ./storage/releases { Stamp }
 import ./storage/reserve { Load }
@@ -76,10 +76,18 @@ pub unique type Store {
   }
   // No call moves the horizon back, and so leaves a record past it.
   claim every pub method { @volume.root.horizon >= (old @volume).root.horizon }
+  // No position is used twice, so a stale ticket stays stale.
+  claim every pub method { @volume.tail >= (old @volume).tail }
   // No call gives a key a second outcome, or frees a part of the log that's needed.
   claim every pub method {
     every log: List<u8> {
       if runs_on(log) and (old self).is_sound(log) { @is_sound(log) }
+    }
+  }
+  // Only `release` lets a request be offered again.
+  claim every pub method except [release] {
+    every log: List<u8> {
+      if runs_on(log) and (old self).is_sound(log) { @adds_no_release_to(old self, log) }
     }
   }
 
@@ -119,7 +127,12 @@ pub fn Store.open() -> Store fails Problem uses device.Device {
       }
       :again(stamp) => {
         unfinished.add(record.key, Intention.of(record, extent, is_running: false))
-        current.take_up(stamp, key_hash(volume, record.key), record.key.size, record.time)
+        hash = key_hash(volume, record.key)
+        current.take_up(
+          stamp,
+          Entry { hash, extent: journal.first_extent(stamp, record.key) },
+          record.time,
+        )
       }
       :reply(_) | :release(_) => {
         unfinished.remove(record.key)
@@ -145,7 +158,7 @@ pub fn Store.open() -> Store fails Problem uses device.Device {
 pub fn Store.begin(edit self, key: [u8], body: [u8], now: Moment) -> Answer fails Problem
     uses device.Device {
   // Work is only offered once all that was written has been synced, and it's then in progress.
-  claim if succeeds and result is :new(_) {
+  claim if succeeds and result is :new(_) | :again(_) {
     journal.append returned _ and @unfinished.by_key.get(key)?.is_running == true
   }
 
@@ -156,11 +169,21 @@ pub fn Store.begin(edit self, key: [u8], body: [u8], now: Moment) -> Answer fail
 
   // The intention that's recorded is this request's.
   claim before journal.append(_, record) {
-    record.key == key and record.fingerprint == sha256.sha256(body) and record.kind is :intention
+    record.key == key
+      and record.fingerprint == sha256.sha256(body)
+      and record.kind is :intention | :again(_)
   }
 
-  claim if succeeds and result is :new(ticket) {
-    ticket.key == key and @unfinished.by_key.get(key)?.fingerprint == sha256.sha256(body)
+  // Each attempt begins now, with no note, and with a serial that no earlier record had.
+  claim if succeeds and result is :new(ticket) | :again(ticket) {
+    ticket.key == key
+      and ticket.serial >= (old @volume).tail
+      and @unfinished.by_key.get(key) == Intention {
+        fingerprint: sha256.sha256(body),
+        began: now,
+        serial: ticket.serial,
+        is_running: true,
+      }
   }
 
   claim if (old @volume).is_in_doubt { fails :needs_reopening }
@@ -176,13 +199,15 @@ pub fn Store.begin(edit self, key: [u8], body: [u8], now: Moment) -> Answer fail
     }
   }
 
-  // For its whole period, a finished key gets its reply, or a conflict if the body differs.
+  // For its whole period, a finished key gets its reply and a released one is offered again, or
+  // either is a conflict if the body differs.
   claim every log: List<u8> {
     if succeeds and runs_on(log) and (old self).is_sound(log) {
       every record: Record {
         if record.key == key and (old self).owes(log, record, now) {
           if record.fingerprint == sha256.sha256(body) {
-            result is :finished(reply) and record.kind == :reply(reply)
+            (result is :finished(reply) and record.kind == :reply(reply))
+              or (result is :again(_) and record.kind is :release(_))
           } else {
             result is :conflict
           }
@@ -211,13 +236,36 @@ pub fn Store.begin(edit self, key: [u8], body: [u8], now: Moment) -> Answer fail
     }
   }
 
+  // A request is offered again only for a release, which is then used up.
+  claim every log: List<u8> {
+    if succeeds and result is :again(_) and runs_on(log) and (old self).is_sound(log) {
+      any record: Record {
+        (old self).remembers(log, record)
+          and record.key == key
+          and record.fingerprint == sha256.sha256(body)
+          and record.kind is :release(_)
+          and not @remembers(log, record)
+      }
+    }
+  }
+
   // It forgets nothing that's still owed, even if it fails.
   claim every other, intention in (old @unfinished).by_key {
     @unfinished.by_key.get(other) == intention
   }
 
   claim every log: List<u8> {
-    if runs_on(log) and (old self).is_sound(log) { @keeps_outcomes_of(old self, log, now) }
+    if runs_on(log) and (old self).is_sound(log) {
+      every record: Record {
+        if (old self).owes(log, record, now) {
+          @owes(log, record, now)
+            or (succeeds
+              and result is :again(_)
+              and record.key == key
+              and record.kind is :release(_))
+        }
+      }
+    }
   }
 
   @expire_before_request(now)
@@ -234,34 +282,125 @@ pub fn Store.begin(edit self, key: [u8], body: [u8], now: Moment) -> Answer fail
   }
 
   hash = key_hash(@volume, key)
-  earlier = @recall(key, hash) else {
-    record = Record { key, fingerprint, time: now, kind: :intention }
-    return :new(@record_intention(record, hash, @load().after_begin(key.size)))
-  }
-
+  earlier = @recall(key, hash) else return :new(@begin_new(key, hash, fingerprint, now))
   if earlier.fingerprint != fingerprint { return :conflict }
   match take earlier.outcome {
     :reply(reply) => :finished(reply)
     :release(serial) => {
       stamp = Stamp { time: earlier.time, serial }
-      record = Record { key, fingerprint, time: now, kind: :again(stamp) }
-      ticket = @record_intention(record, hash, @load().after_again(key.size))
-      @take_up(stamp, hash, key.size, now)
-      :again(ticket)
+      :again(@begin_again(key, Entry { hash, extent: earlier.extent }, fingerprint, stamp, now))
     }
   }
 }
 
+fn Store.begin_new(edit self, key: [u8], hash: u64, fingerprint: Fingerprint, now: Moment) -> Ticket
+    fails Problem {
+  proved require not @unfinished.by_key.has(key)
+  claim if succeeds {
+    @has_begun(old self, result, fingerprint, now) and result.key == key
+  }
+
+  claim if fails { identical(@unfinished, old @unfinished) }
+  claim @volume.has_settings_of(old @volume) and @volume.tail >= (old @volume).tail
+  claim @volume.root.horizon >= (old @volume).root.horizon
+  claim if (old self).has_reserve() { @has_reserve() or @volume.is_in_doubt }
+  claim every log: List<u8> {
+    every other: Record { @remembers(log, other) == (old self).remembers(log, other) }
+  }
+
+  claim every log: List<u8> {
+    if (old self).is_sound(log)
+        and every other: Record { not (old self).remembers(log, other) or other.key != key } {
+      @is_sound(log)
+    }
+  }
+
+  record = Record { key, fingerprint, time: now, kind: :intention }
+  @record_intention(record, hash, @load().after_begin(key.size))
+}
+
+// Takes up the key's release, which has this entry and this stamp.
+fn Store.begin_again(
+  edit self,
+  key: [u8],
+  entry: Entry,
+  fingerprint: Fingerprint,
+  stamp: Stamp,
+  now: Moment,
+) -> Ticket fails Problem {
+  proved require not @unfinished.by_key.has(key)
+  claim if succeeds {
+    @has_begun(old self, result, fingerprint, now) and result.key == key
+  }
+
+  claim if fails { identical(@unfinished, old @unfinished) }
+  claim @volume.has_settings_of(old @volume) and @volume.tail >= (old @volume).tail
+  claim @volume.root.horizon >= (old @volume).root.horizon
+  claim if (old self).has_reserve() { @has_reserve() or @volume.is_in_doubt }
+
+  // The store forgets that release, and nothing else.
+  claim every log: List<u8> {
+    every release: Record {
+      if (old self).is_sound(log)
+          and (old self).remembers(log, release)
+          and release.is_at(log, entry.extent)
+          and release.key == key
+          and release.time == stamp.time
+          and release.kind == :release(stamp.serial) {
+        @is_sound(log) and every other: Record {
+          @remembers(log, other)
+            == ((old self).remembers(log, other) and (fails or other != release))
+        }
+      }
+    }
+  }
+
+  record = Record { key, fingerprint, time: now, kind: :again(stamp) }
+  ticket = @record_intention(record, entry.hash, @load().after_again(key.size))
+  @take_up(stamp, entry, now)
+  ticket
+}
+
 fn Store.record_intention(edit self, record: Record, hash: u64, load_after: Load) -> Ticket
     fails Problem {
-  @check_room(record, load_after)
-  extent = journal.append(edit @volume, record)
+  claim every log: List<u8> {
+    every other: Record { @remembers(log, other) == (old self).remembers(log, other) }
+  }
+
+  claim every log: List<u8> {
+    if (old self).is_sound(log) { @is_laid_out(log) and @has_distinct_releases(log) }
+  }
+
+  extent = @append(record, load_after)
   @unfinished.add(record.key, Intention.of(record, extent, is_running: true))
   Ticket { key: copy record.key, began: record.time, hash, serial: extent.position }
 }
 
-fn Store.take_up(edit self, stamp: Stamp, hash: u64, key_size: Size, now: Moment) {
-  @current.take_up(stamp, hash, key_size, now)
+fn Store.take_up(edit self, stamp: Stamp, entry: Entry, now: Moment) {
+  claim identical(@volume, old @volume) and identical(@unfinished, old @unfinished)
+  claim if (old self).is_in_order() { @is_in_order() }
+  claim @load().reserve(@volume.root.settings)
+    <= Load { ..(old self).load(), taken_up: (old @current).taken_up.size + 1 }.reserve(
+      @volume.root.settings
+    )
+
+  claim every log: List<u8> {
+    if (old self).is_laid_out(log) { @is_laid_out(log) }
+  }
+
+  // The store forgets the release with this stamp, and the record that this entry leads to.
+  claim every log: List<u8> {
+    every record: Record {
+      is_taken = record.time == stamp.time and record.kind == :release(stamp.serial)
+      if @remembers(log, record) {
+        (old self).remembers(log, record) and not is_taken
+      } else {
+        not (old self).remembers(log, record) or is_taken or record.is_at(log, entry.extent)
+      }
+    }
+  }
+
+  @current.take_up(stamp, entry, now)
   for edit sealed in @sealed { sealed.take_up(stamp) }
 
   // A move may have been waiting for this release to expire.
@@ -272,6 +411,42 @@ fn Store.take_up(edit self, stamp: Stamp, hash: u64, key_size: Size, now: Moment
 // disk when this returns, and `unresolved` shows it. If this fails, don't do what it announces.
 pub fn Store.note(edit self, ticket: Ticket, note: [u8], now: Moment) fails Problem
     uses device.Device {
+  claim if (old @volume).is_in_doubt { fails :needs_reopening }
+
+  // It's refused for the first problem that applies.
+  spec was = (old @unfinished).by_key.get(ticket.key)
+  spec is_good = was?.serial == ticket.serial and ticket.hash == key_hash(old @volume, ticket.key)
+  claim if succeeds { is_good and was?.is_running == true and note.size <= 256 }
+  claim if Store.expire_before_request returned _ {
+    if not is_good {
+      fails :stale_ticket
+    } else if was?.is_running == false {
+      fails :unresolved
+    } else {
+      (fails :note_too_long) == (note.size > 256)
+    }
+  }
+
+  claim before journal.append(_, record) { record.key == ticket.key and record.kind == :note(note) }
+  claim if succeeds { journal.append returned _ }
+  claim if succeeds { has_synced_each_write() }
+  claim never uses device.Device.write except [Volume.append, Volume.commit]
+
+  // It changes just this request's note, and not even that if it fails.
+  claim if fails { identical(@unfinished, old @unfinished) }
+  claim every other, intention in (old @unfinished).by_key {
+    @unfinished.by_key.get(other)
+      == if succeeds and other == ticket.key {
+        Intention { ..intention, note: copy note }
+      } else {
+        intention
+      }
+  }
+
+  claim every log: List<u8> {
+    if runs_on(log) and (old self).is_sound(log) { @keeps_outcomes_of(old self, log, now) }
+  }
+
   @expire_before_request(now)
   intention = @intention_for(ticket)
   if not intention.is_running { fail :unresolved }
@@ -284,9 +459,23 @@ pub fn Store.note(edit self, ticket: Ticket, note: [u8], now: Moment) fails Prob
     kind: :note(note),
   }
 
-  @check_room(record, @load().after_note(intention, note))
-  _ = journal.append(edit @volume, record)
-  @unfinished.set_note(ticket.key, note)
+  _ = @append(record, @load().after_note(intention, note))
+  @keep_note(ticket.key, note, now)
+}
+
+fn Store.keep_note(edit self, key: [u8], note: [u8], now: Moment) {
+  proved require @unfinished.by_key.has(key)
+  claim identical(@volume, old @volume) and identical(@sealed, old @sealed)
+  claim @load() == (old self).load().after_note((old @unfinished).by_key[key], note)
+  claim every log: List<u8> {
+    every record: Record { @remembers(log, record) == (old self).remembers(log, record) }
+  }
+
+  claim every log: List<u8> {
+    if (old self).is_sound(log) { @is_sound(log) }
+  }
+
+  @unfinished.set_note(key, note)
   @current.mark(now)
 }
 
@@ -346,6 +535,53 @@ pub fn Store.finish(edit self, ticket: Ticket, reply: [u8], now: Moment) fails P
 // Records that none of a request's work was done, so that its next retry is answered with `:again`.
 // The store can't tell whether that's true. The release is safely on the disk when this returns.
 pub fn Store.release(edit self, ticket: Ticket, now: Moment) fails Problem uses device.Device {
+  // A full disk never refuses it.
+  claim if (old self).has_reserve() { never fails :full }
+  claim if (old @volume).is_in_doubt { fails :needs_reopening }
+
+  // A ticket can't release a later attempt, and no ticket is good once its request is released.
+  claim if succeeds {
+    (old @unfinished).by_key.get(ticket.key)?.serial == ticket.serial
+      and not @unfinished.by_key.has(ticket.key)
+  }
+
+  claim before journal.append(_, record) {
+    record.key == ticket.key
+      and record.fingerprint == (old @unfinished).by_key.get(ticket.key)?.fingerprint
+      and record.time == now
+      and record.kind is :release(_)
+  }
+
+  claim if succeeds { journal.append returned _ }
+  claim if succeeds { has_synced_each_write() }
+  claim never uses device.Device.write except [Volume.append, Volume.commit]
+
+  // The store then remembers that record, and no other that it didn't before.
+  claim every log: List<u8> {
+    if succeeds and runs_on(log) {
+      every journal.append(_, record) returned _ { @remembers(log, record) }
+    }
+  }
+
+  claim every log: List<u8> {
+    if runs_on(log) and (old self).is_sound(log) {
+      every record: Record {
+        if @remembers(log, record) {
+          (old self).remembers(log, record) or (succeeds and record.key == ticket.key)
+        }
+      }
+    }
+  }
+
+  // It forgets nothing that's still owed, even if it fails.
+  claim every other, intention in (old @unfinished).by_key {
+    @unfinished.by_key.get(other) == intention or (succeeds and other == ticket.key)
+  }
+
+  claim every log: List<u8> {
+    if runs_on(log) and (old self).is_sound(log) { @keeps_outcomes_of(old self, log, now) }
+  }
+
   @expire_before_request(now)
   intention = @intention_for(ticket)
   fingerprint = intention.fingerprint
@@ -354,10 +590,29 @@ pub fn Store.release(edit self, ticket: Ticket, now: Moment) fails Problem uses 
 }
 
 fn Store.record_outcome(edit self, record: Record, hash: u64, load_after: Load) fails Problem {
-  @check_room(record, load_after)
-  extent = journal.append(edit @volume, record)
+  proved require hash == key_hash(@volume, record.key)
+  proved require record.kind is :reply(_) or record.kind == :release(@volume.tail)
+  claim every log: List<u8> {
+    if runs_on(log) and (old self).is_sound(log) {
+      @is_laid_out(log) and every other: Record {
+        @remembers(log, other)
+          == ((old self).remembers(log, other) or (succeeds and other == record))
+      }
+    }
+  }
+
+  extent = @append(record, load_after)
   @unfinished.remove(record.key)
   @current.add(Entry { hash, extent }, record)
+  prove every log: List<u8> {
+    if runs_on(log) and (old self).is_sound(log) {
+      record.is_at(log, extent) and every other: Record {
+        other_hash = key_hash(@volume, other.key)
+        @current.holds(log, other_hash, other)
+          == ((old @current).holds(log, other_hash, other) or other == record)
+      }
+    }
+  }
 }
 
 // Makes a request unresolved, for when its worker has stopped without knowing the outcome.
@@ -374,6 +629,7 @@ pub fn Store.abandon(edit self, ticket: Ticket) fails Problem {
     and identical(@sealed, old @sealed)
   claim every key: List<u8> {
     @unfinished.by_key.get(key)?.fingerprint == (old @unfinished).by_key.get(key)?.fingerprint
+      and @unfinished.by_key.get(key)?.note == (old @unfinished).by_key.get(key)?.note
   }
 
   _ = @intention_for(ticket)
@@ -383,6 +639,18 @@ pub fn Store.abandon(edit self, ticket: Ticket) fails Problem {
 // Makes every request unresolved that's in progress and began before the moment, and returns how
 // many there were. Their workers can still finish or release, but their next notes are refused.
 pub fn Store.give_up(edit self, began_before: Moment) -> Size uses nothing {
+  claim result == (old @unfinished).by_key.entry_list()
+    .count(entry => entry.value.is_running and entry.value.began < began_before)
+  claim every key: List<u8> {
+    @unfinished.by_key.get(key)
+      == (old @unfinished).by_key.get(key).map(was => was.given_up(began_before))
+  }
+
+  // It forgets nothing.
+  claim identical(@volume, old @volume)
+    and identical(@current, old @current)
+    and identical(@sealed, old @sealed)
+
   @unfinished.give_up(began_before)
 }
 
@@ -395,6 +663,9 @@ pub fn Store.unresolved(self) -> List<Ticket> {
   }
 
   claim every ticket in result { @unfinished.by_key.get(ticket.key)?.is_running == false }
+  claim every ticket in result {
+    @unfinished.by_key.get(ticket.key) is some(intention) and ticket.note == intention.note
+  }
 
   var tickets = List<Ticket>()
   for key, intention in @unfinished.by_key {
@@ -461,7 +732,7 @@ pub fn Store.expire(edit self, now: Moment) fails Problem uses device.Device {
 // If a move can't read another request's reply, this one goes ahead, and the next call tries again.
 fn Store.expire_before_request(edit self, now: Moment) fails Problem {
   claim identical(@unfinished, old @unfinished) and @volume.has_settings_of(old @volume)
-  claim @volume.root.horizon >= (old @volume).root.horizon
+  claim @volume.root.horizon >= (old @volume).root.horizon and @volume.tail >= (old @volume).tail
   claim if succeeds { not @volume.is_in_doubt and has_synced_each_write() }
   claim if (old self).has_reserve() { never fails :full }
   claim if (old self).has_reserve() { @has_reserve() or @volume.is_in_doubt }
@@ -526,7 +797,7 @@ fn Store.drop_expired(edit self, now: Moment) fails Problem {
 fn Store.drop_all(edit self, now: Moment) fails Problem {
   proved require @has_every_outcome_expired(now) and not @volume.is_in_doubt
   claim identical(@unfinished, old @unfinished)
-  claim @volume.has_settings_of(old @volume)
+  claim @volume.has_settings_of(old @volume) and @volume.tail >= (old @volume).tail
   claim if succeeds { not @volume.is_in_doubt }
   claim if (old self).has_reserve() { never fails :full }
 
@@ -560,7 +831,7 @@ fn Store.drop_all(edit self, now: Moment) fails Problem {
 fn Store.seal(edit self, now: Moment) fails Problem {
   proved require @has_room_to_seal(now) and not @volume.is_in_doubt
   claim identical(@unfinished, old @unfinished)
-  claim @volume.has_settings_of(old @volume)
+  claim @volume.has_settings_of(old @volume) and @volume.tail >= (old @volume).tail
   claim if succeeds { not @volume.is_in_doubt }
   claim if (old self).has_reserve() { never fails :full }
 
@@ -591,7 +862,7 @@ fn Store.seal(edit self, now: Moment) fails Problem {
 fn Store.let_expired_pass(edit self, now: Moment) fails Problem {
   proved require not @volume.is_in_doubt
   claim identical(@unfinished, old @unfinished)
-  claim @volume.has_settings_of(old @volume)
+  claim @volume.has_settings_of(old @volume) and @volume.tail >= (old @volume).tail
   claim @volume.root.horizon == (old @volume).root.horizon
   claim if succeeds { not @volume.is_in_doubt }
   claim if not @volume.is_in_doubt { has_synced_each_write() }
@@ -666,14 +937,14 @@ fn Store.count_freed_by_move(self, now: Moment) -> Size {
   1 + generation.count_expired(@sealed[1..], @volume.root.settings, now)
 }
 
-// Ends the current generation, and puts the oldest one's replies after it. As with a seal, nothing
+// Ends the current generation, and puts the oldest one's outcomes after it. As with a seal, nothing
 // has happened until the one root is written.
 fn Store.move_oldest(edit self, move: Move, owed: [Owed], now: Moment) fails Problem {
   proved require not @sealed.is_empty() and not @volume.is_in_doubt
   proved require @can_move(move, now)
   proved require move.size is some(size) and size >= ahead.most_written(owed, @volume.root.settings)
   claim identical(@unfinished, old @unfinished) and not @sealed.is_empty()
-  claim @volume.has_settings_of(old @volume)
+  claim @volume.has_settings_of(old @volume) and @volume.tail >= (old @volume).tail
   claim @volume.root.horizon == (old @volume).root.horizon
   claim if succeeds { not @volume.is_in_doubt }
   claim if not @volume.is_in_doubt { has_synced_each_write() }
@@ -751,18 +1022,43 @@ fn Store.move_oldest(edit self, move: Move, owed: [Owed], now: Moment) fails Pro
     }
   }
 
+  prove identical(@sealed[@sealed.size - 1], last)
   prove every log: List<u8> {
-    if runs_on(log) and before.is_laid_out(log) {
-      every entry: Entry {
-        @has(log, entry)
-          == (last.has(log, entry)
-            or before.current.outcomes.has(entry)
-            or any at in count..before.sealed.size { before.sealed[at].has(log, entry) })
+    if runs_on(log) and before.current.span is not none {
+      every hash: u64 {
+        every record: Record {
+          @sealed[kept].holds(log, hash, record) == before.current.holds(log, hash, record)
+        }
+      }
+    }
+  }
+
+  prove every log: List<u8> {
+    if runs_on(log) {
+      every hash: u64 {
+        every record: Record {
+          @holds(log, hash, record)
+            == (last.holds(log, hash, record)
+              or before.current.holds(log, hash, record)
+              or any at in count..before.sealed.size { before.sealed[at].holds(log, hash, record) })
+        }
       }
     }
   }
 
   prove every at in 1..count { before.sealed[at].latest().micros() < cutoff }
+  prove every log: List<u8> {
+    if before.is_laid_out(log) {
+      every at in 1..count {
+        every record: Record {
+          if before.sealed[at].holds(log, key_hash(@volume, record.key), record) {
+            record.time.micros() < cutoff
+          }
+        }
+      }
+    }
+  }
+
   prove every log: List<u8> {
     if runs_on(log)
         and before.is_laid_out(log)
@@ -792,8 +1088,33 @@ fn Store.is_short_of_reserve(self) -> Bool {
   load.outcomes + load.unfinished > 0 and load.reserve(@volume.root.settings) > @volume.room()
 }
 
-fn Store.check_room(self, record: Record, load_after: Load) fails Problem {
+// Appends a record, if that leaves the reserve for the load that the store will then have.
+fn Store.append(edit self, record: Record, load_after: Load) -> Extent fails Problem {
+  spec before = old @volume
+  spec reserve = load_after.reserve(before.root.settings)
+  claim identical(@unfinished, old @unfinished)
+    and identical(@current, old @current)
+    and identical(@sealed, old @sealed)
+  claim @volume.has_settings_of(before) and @volume.root.horizon >= before.root.horizon
+  claim @volume.root.head == before.root.head and @volume.root.carried == before.root.carried
+  claim if record.size() + reserve > before.room() {
+    fails :full and identical(@volume, before)
+  } else if fails {
+    fails :disk_failed(_) and @volume.is_in_doubt and @volume.tail >= before.tail
+  } else {
+    result.position == before.tail and result.size == record.size() and @volume.tail == result.end()
+  }
+
+  claim every log: List<u8> {
+    every other: Record { @remembers(log, other) == (old self).remembers(log, other) }
+  }
+
+  claim every log: List<u8> {
+    if (old self).is_sound(log) { @is_sound(log) }
+  }
+
   if record.size() + load_after.reserve(@volume.root.settings) > @volume.room() { fail :full }
+  journal.append(edit @volume, record)
 }
 
 fn Store.intention_for(self, ticket: Ticket) -> read Intention fails Problem {
@@ -811,7 +1132,9 @@ fn Store.recall(self, key: [u8], hash: u64) -> Remembered? fails Problem {
   claim every log: List<u8> {
     if succeeds and reads_from(log) {
       match result {
-        some(found) => any record: Record { @holds(log, hash, record) and found.is_of(record, key) }
+        some(found) => any record: Record {
+          @holds(log, hash, record) and found.is_of(log, record, key)
+        }
         none => every record: Record {
           if @holds(log, hash, record) { record.key != key }
         }

@@ -41,6 +41,7 @@ spec fn Store.is_laid_out(self, log: [u8]) -> Bool {
   @is_in_order()
     and root.carried.is_within(root.head, @volume.tail)
     and @current.is_bounded(log, root.carried.position, @volume.tail)
+    and @current.has_serials_before(log, @volume.tail)
     and every at, sealed in @sealed {
       sealed.is_bounded(log, if at == 0 { root.head } else { @sealed[at - 1].end() })
     }
@@ -67,8 +68,21 @@ spec fn Store.has_one_outcome_each(self, log: [u8]) -> Bool {
   }
 }
 
-// What the claims about replies start from. That opening gives such a store is only tested.
-spec fn Store.is_sound(self, log: [u8]) -> Bool { @is_laid_out(log) and @has_one_outcome_each(log) }
+// Taking up one key's release can't cancel another's.
+spec fn Store.has_distinct_releases(self, log: [u8]) -> Bool {
+  every record: Record {
+    if @remembers(log, record) and record.kind is :release(serial) {
+      serial < @volume.tail and every other: Record {
+        if @remembers(log, other) and other.kind == record.kind { other.key == record.key }
+      }
+    }
+  }
+}
+
+// What the claims about outcomes start from. That opening gives such a store is only tested.
+spec fn Store.is_sound(self, log: [u8]) -> Bool {
+  @is_laid_out(log) and @has_one_outcome_each(log) and @has_distinct_releases(log)
+}
 
 // True if the store remembers the outcome, and its retention period isn't over.
 spec fn Store.owes(self, log: [u8], record: Record, now: Moment) -> Bool {
@@ -88,7 +102,29 @@ spec fn Store.adds_nothing_to(self, before: Store, log: [u8]) -> Bool {
   }
 }
 
-// No reply, index or summary that the store has is in the part of the log that's free.
+spec fn Store.adds_no_release_to(self, before: Store, log: [u8]) -> Bool {
+  every record: Record {
+    if @remembers(log, record) and record.kind is :release(_) { before.remembers(log, record) }
+  }
+}
+
+// True if the ticket's attempt has just begun, and no other unfinished request has changed.
+spec fn Store.has_begun(
+  self,
+  before: Store,
+  ticket: Ticket,
+  fingerprint: Fingerprint,
+  now: Moment,
+) -> Bool {
+  attempt = Intention { fingerprint, began: now, serial: ticket.serial, is_running: true }
+  ticket.serial == before.volume.tail
+    and @unfinished.by_key.get(ticket.key) == attempt
+    and every other, intention in before.unfinished.by_key {
+      @unfinished.by_key.get(other) == intention
+    }
+}
+
+// No outcome, index or summary that the store has is in the part of the log that's free.
 pub proof fn needs_nothing_that_is_free(store: Store, log: [u8]) {
   require store.is_laid_out(log)
 

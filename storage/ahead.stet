@@ -155,6 +155,8 @@ pub fn put_moved(
 fn put_copies(owed: [Owed], volume: Volume, edit out: List<u8>) -> Current {
   claim out.size == old out.size + owed.sum(one => one.size()) and appears_at(out, old out, 0)
   claim result.outcomes.size == owed.size
+  claim result.releases.size() <= owed.count(one => one.stored.outcome is :release(_))
+  claim result.taken_up.is_empty()
   claim every log: List<u8> {
     if appears_at(log, out, volume.tail) {
       result.is_bounded(log, volume.tail + old out.size, volume.tail + out.size)
@@ -165,7 +167,27 @@ fn put_copies(owed: [Owed], volume: Volume, edit out: List<u8>) -> Current {
   }
 
   var copies = Current.new()
-  for one in owed {
+  for at, one in owed {
+    invariant copies.releases.size() <= owed[..at].count(done => done.stored.outcome is :release(_))
+    invariant every done in owed[..at] { done.stored.record().counts(copies.releases) }
+    invariant every log: List<u8> {
+      if appears_at(log, out, volume.tail) {
+        every entry: Entry {
+          if copies.outcomes.has(entry) {
+            any done in owed[..at] {
+              done.hash == entry.hash and done.stored.record().is_at(log, entry.extent)
+            }
+          }
+        }
+      }
+    }
+
+    invariant every log: List<u8> {
+      if appears_at(log, out, volume.tail) {
+        every done in owed[..at] { copies.holds(log, done.hash, done.stored.record()) }
+      }
+    }
+
     extent = journal.put_copy(one.stored.record(), volume, edit out)
     copies.add(Entry { hash: one.hash, extent }, one.stored.record())
   }

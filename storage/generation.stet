@@ -94,6 +94,19 @@ pub spec fn Current.is_bounded(self, log: [u8], start: Int, end: Int) -> Bool {
   }
 }
 
+// True if no release that it has, even one that doesn't count, has a serial from `end` on.
+pub spec fn Current.has_serials_before(self, log: [u8], end: Int) -> Bool {
+  every entry: Entry {
+    every record: Record {
+      if @outcomes.has(entry)
+          and record.is_at(log, entry.extent)
+          and record.kind is :release(serial) {
+        serial < end
+      }
+    }
+  }
+}
+
 spec fn is_no_later(log: [u8], extent: Extent, time: Moment) -> Bool {
   every record: Record {
     if record.is_at(log, extent) { record.kind is :release(_) or record.time <= time }
@@ -103,6 +116,21 @@ spec fn is_no_later(log: [u8], extent: Extent, time: Moment) -> Bool {
 pub fn Current.new() -> Current { Current { outcomes: Table.new(), releases: Releases.new() } }
 
 pub fn Current.add(edit self, entry: Entry, record: Record) {
+  claim @outcomes.size == (old @outcomes).size + 1 and @taken_up == old @taken_up
+  claim every other: Entry {
+    @outcomes.has(other) == (other == entry or (old @outcomes).has(other))
+  }
+
+  claim @releases.size() <= (old @releases).size() + if record.kind is :release(_) { 1 } else { 0 }
+  claim every stamp: Stamp {
+    @releases.has(stamp)
+      == ((old @releases).has(stamp)
+        or (record.time == stamp.time and record.kind == :release(stamp.serial)))
+  }
+
+  claim @latest_reply >= old @latest_reply
+    and (record.kind is :release(_) or @latest_reply >= record.time)
+
   @mark(record.time)
   @outcomes.add(entry)
   if record.kind is :release(serial) {
@@ -114,12 +142,11 @@ pub fn Current.add(edit self, entry: Entry, record: Record) {
 
 // If the release is this generation's, its entry goes too, or a key that's released over and over
 // would slow every search.
-pub fn Current.take_up(edit self, stamp: Stamp, hash: u64, key_size: Size, now: Moment) {
+pub fn Current.take_up(edit self, stamp: Stamp, entry: Entry, now: Moment) {
   @mark(now)
   if @releases.has(stamp) {
     @releases.remove(stamp)
-    extent = Extent { position: stamp.serial, size: journal.release_overhead + key_size }
-    @outcomes.remove(Entry { hash, extent })
+    @outcomes.remove(entry)
   } else {
     @taken_up.push(stamp.serial)
   }

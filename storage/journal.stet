@@ -29,7 +29,7 @@ const again_kind: u8 = 5
 
 // The bytes that a record takes beside its key and what its kind holds.
 pub const overhead = header_size + 1 + 8 + 32 + 8
-pub const release_overhead = overhead + 8
+const release_overhead = overhead + 8
 
 // The SHA-256 of a request's body.
 pub type Fingerprint = [u8; 32]
@@ -52,6 +52,11 @@ pub fn Record.counts(self, releases: Releases) -> Bool {
   if @kind is :release(serial) { releases.has(Stamp { time: @time, serial }) } else { true }
 }
 
+// Returns where a release's record is, unless it has been moved.
+pub fn first_extent(stamp: Stamp, key: [u8]) -> Extent {
+  Extent { position: stamp.serial, size: release_overhead + key.size }
+}
+
 // The kinds of record that end an attempt, and that an index leads to.
 pub type Outcome = reply(List<u8>) | release(Size)
 
@@ -70,8 +75,8 @@ fn Kind.outcome(self) -> Outcome fails Problem {
   }
 }
 
-// An outcome that was read back, and the body that it was for.
-pub data Remembered { fingerprint: Fingerprint, time: Moment, outcome: Outcome }
+// An outcome that was read back, where it is, and the body that it was for.
+pub data Remembered { extent: Extent, fingerprint: Fingerprint, time: Moment, outcome: Outcome }
 
 // An outcome's record that was read back to be copied.
 pub data Stored { key: List<u8>, fingerprint: Fingerprint, time: Moment, outcome: Outcome }
@@ -134,13 +139,12 @@ pub spec fn Remembered.is_at(
   key: [u8],
   releases: Releases,
 ) -> Bool {
-  any record: Record {
-    record.is_at(log, extent) and record.counts(releases) and @is_of(record, key)
-  }
+  extent == @extent and any record: Record { @is_of(log, record, key) and record.counts(releases) }
 }
 
-pub spec fn Remembered.is_of(self, record: Record, key: [u8]) -> Bool {
-  record.key == key
+pub spec fn Remembered.is_of(self, log: [u8], record: Record, key: [u8]) -> Bool {
+  record.is_at(log, @extent)
+    and record.key == key
     and record.fingerprint == @fingerprint
     and record.time == @time
     and record.kind == @outcome.kind()
@@ -165,6 +169,10 @@ pub proof fn reads_back(record: Record, secret: Secret, position: Size) {
 
 pub fn append(edit volume: Volume, record: Record) -> Extent fails Problem {
   claim if succeeds { Device.write returned _ }
+  claim if fails and record.size() <= (old volume).room() {
+    fails :disk_failed(_) and volume.is_in_doubt
+  }
+
   claim before Volume.append(_, bytes) { spells(bytes, record) }
   claim every log: List<u8> {
     if succeeds and runs_on(log) { record.is_at(log, result) }
@@ -199,7 +207,7 @@ pub fn find_outcome(volume: Volume, extents: [Extent], key: [u8], releases: Rele
 
     outcome = record.kind.outcome()
     if record.key == key and record.counts(releases) {
-      return Remembered { fingerprint: record.fingerprint, time: record.time, outcome }
+      return Remembered { extent, fingerprint: record.fingerprint, time: record.time, outcome }
     }
   }
 

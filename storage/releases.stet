@@ -25,19 +25,41 @@ pub fn Stamp.read(edit reader: fields.Reader) -> Stamp fails Problem {
 pub type Releases { by_time: SortedMap<(Moment, Size), ()> }
   claim @by_time.is_valid()
 
-pub fn Releases.new() -> Releases { Releases { by_time: SortedMap.new() } }
+pub fn Releases.new() -> Releases {
+  claim result.size() == 0 and every stamp: Stamp { not result.has(stamp) }
+
+  Releases { by_time: SortedMap.new() }
+}
 
 pub fn Releases.size(self) -> Size { @by_time.size }
 
 pub fn Releases.has(self, stamp: Stamp) -> Bool { @by_time.has((stamp.time, stamp.serial)) }
 
-pub fn Releases.add(edit self, stamp: Stamp) { _ = @by_time.put((stamp.time, stamp.serial), ()) }
+pub fn Releases.add(edit self, stamp: Stamp) {
+  claim @size() <= (old self).size() + 1
+  claim every other: Stamp { @has(other) == (other == stamp or (old self).has(other)) }
 
-pub fn Releases.remove(edit self, stamp: Stamp) { _ = @by_time.remove((stamp.time, stamp.serial)) }
+  _ = @by_time.put((stamp.time, stamp.serial), ())
+}
+
+pub fn Releases.remove(edit self, stamp: Stamp) {
+  claim @size() <= (old self).size()
+  claim every other: Stamp { @has(other) == (other != stamp and (old self).has(other)) }
+
+  _ = @by_time.remove((stamp.time, stamp.serial))
+}
 
 // Returns the latest of their times and this one.
 pub fn Releases.latest(self, time: Moment) -> Moment {
-  if @by_time.last() is some(last) { max(last.key.0, time) } else { time }
+  claim time <= result and every stamp: Stamp {
+    if @has(stamp) { stamp.time <= result }
+  }
+
+  claim result == time or any stamp: Stamp { @has(stamp) and stamp.time == result }
+
+  (last, serial) = @by_time.last()?.key else return time
+  prove @has(Stamp { time: last, serial })
+  max(last, time)
 }
 
 // The bytes that `put` writes.
@@ -46,6 +68,9 @@ pub fn stored_size(releases: Size, taken_up: Size) -> Int {
 }
 
 pub fn Releases.put(self, taken_up: [Size], edit out: List<u8>) {
+  claim out.size == old out.size + stored_size(@size(), taken_up.size)
+  claim appears_at(out, old out, 0)
+
   fields.put_number(edit out, @size())
   for (time, serial) in @by_time.keys() { Stamp { time, serial }.put(edit out) }
   for serial in taken_up { fields.put_number(edit out, serial) }

@@ -2,7 +2,7 @@
 // accepted, and then seal its generation. Dropping it unsealed takes less room than that.
 
 import ./generation
-import ./journal
+import ./journal { Record }
 import ./settings { Settings }
 import ./unfinished { Intention, carried_note_size, carried_size }
 
@@ -48,6 +48,8 @@ pub fn Load.after_seal(self) -> Load { Load { ..self, outcomes: 0, releases: 0, 
 // Enough for a reply to each unfinished request, and for a seal before or after any of them. A
 // release can take more than a reply's room, but less than that and its request's copy.
 pub fn Load.reserve(self, settings: Settings) -> i128 {
+  claim result >= 0
+
   replies = i128(@unfinished) * (journal.overhead + settings.reply_room) + @key_bytes
   replies
     + generation.seal_size(settings, @outcomes + @unfinished)
@@ -73,5 +75,20 @@ pub proof fn reply_is_paid_for(
       + key_size
       + reply_size
       + load.after_finish(key_size, intention).reserve(settings)
+    <= load.reserve(settings)
+}
+
+// So is a release, however little room replies have.
+pub proof fn release_is_paid_for(
+  load: Load,
+  settings: Settings,
+  record: Record,
+  intention: Intention,
+) {
+  require record.kind is :release(_), load.unfinished >= 1, record.key.size <= load.key_bytes
+  require intention.note_bytes() <= load.note_bytes
+  require load.outcomes + load.unfinished <= 1 << 48, load.releases <= 1 << 48
+
+  claim record.size() + load.after_release(record.key.size, intention).reserve(settings)
     <= load.reserve(settings)
 }

@@ -122,6 +122,8 @@ fn put(edit slots: [Entry], entry: Entry) {
 }
 
 fn find(slots: [Entry], entry: Entry) -> Size? {
+  claim if result is some(slot) { slots.get(slot) == entry and not entry.is_vacant() }
+
   var at = home(slots.size, entry.hash)
   for _ in 0..slots.size {
     if slots[at].is_vacant() { break }
@@ -135,8 +137,31 @@ fn find(slots: [Entry], entry: Entry) -> Size? {
 // A search mustn't stop at the gap, so each later entry whose search would pass it is moved into
 // it.
 fn vacate(edit slots: [Entry], slot: Size) {
+  proved require slot < slots.size and not slots[slot].is_vacant() and has_no_gaps(slots)
+  claim taken_count(slots) == taken_count(old slots) - 1 and has_no_gaps(slots)
+  claim every other: Entry {
+    other.is_vacant() or other == (old slots)[slot] or slots.has(other) == (old slots).has(other)
+  }
+
   var gap = slot, at = next(slots, slot)
   while not slots[at].is_vacant() {
+    invariant 0 <= gap < slots.size and 0 <= at < slots.size and slots[gap] == (old slots)[slot]
+    invariant taken_count(slots) == taken_count(old slots)
+    invariant every other: Entry { slots.has(other) == (old slots).has(other) }
+    invariant every kept, entry in slots {
+      every free, other in slots {
+        if kept != gap and other.is_vacant() and not entry.is_vacant() {
+          probes_before(slots.size, entry.hash, kept) < probes_before(slots.size, entry.hash, free)
+        }
+      }
+    }
+
+    invariant every passed, entry in slots {
+      if 0 < steps(slots.size, gap, passed) < steps(slots.size, gap, at) {
+        probes_before(slots.size, entry.hash, passed) < probes_before(slots.size, entry.hash, gap)
+      }
+    }
+
     hash = slots[at].hash
     if probes_before(slots.size, hash, gap) < probes_before(slots.size, hash, at) {
       slots.swap(gap, at)
@@ -164,8 +189,11 @@ spec fn taken_count(slots: [Entry]) -> Int { slots.count(entry => not entry.is_v
 
 // How many slots a search for this hash tries before it comes to `slot`.
 fn probes_before(slot_count: Size, hash: u64, slot: Int) -> Int {
-  first = home(slot_count, hash)
-  if slot >= first { slot - first } else { slot + slot_count - first }
+  steps(slot_count, home(slot_count, hash), slot)
+}
+
+fn steps(slot_count: Size, from: Int, to: Int) -> Int {
+  if to >= from { to - from } else { to + slot_count - from }
 }
 
 // A search stops at a vacant slot, so it mustn't come to one before an entry with its hash.

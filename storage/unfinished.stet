@@ -23,6 +23,10 @@ pub data Intention {
   note: List<u8>? = none,
 }
 
+pub spec fn Intention.given_up(self, moment: Moment) -> Intention {
+  Intention { ..self, is_running: @is_running and @began >= moment }
+}
+
 // The bytes that a note adds to its request's copy.
 pub fn carried_note_size(note: [u8]) -> Size { 8 + note.size }
 
@@ -71,12 +75,24 @@ pub fn Unfinished.abandon(edit self, key: [u8]) { @by_key[key].is_running = fals
 
 // Abandons each running request that began before the moment, and returns how many there were.
 pub fn Unfinished.give_up(edit self, moment: Moment) -> Size {
-  keys = @by_key.filter_map((key, intention) => {
-    if intention.is_running and intention.began < moment { some(copy key) } else { none }
-  })
+  claim result == (old @by_key).entry_list()
+    .count(entry => entry.value.is_running and entry.value.began < moment)
+  claim @by_key.size == (old @by_key).size
+    and @key_bytes == old @key_bytes
+    and @note_bytes == old @note_bytes
+  claim every key: List<u8> {
+    @by_key.get(key) == (old @by_key).get(key).map(was => was.given_up(moment))
+  }
 
-  for key in keys { @abandon(key) }
-  keys.size
+  var count = 0
+  for _, edit intention in @by_key {
+    if intention.is_running and intention.began < moment {
+      intention.is_running = false
+      count += 1
+    }
+  }
+
+  count
 }
 
 // The bytes that `carry` writes for this many requests.
