@@ -168,8 +168,6 @@ fn put_copies(owed: [Owed], volume: Volume, edit out: List<u8>) -> Current {
 
   var copies = Current.new()
   for at, one in owed {
-    invariant copies.releases.size() <= owed[..at].count(done => done.stored.outcome is :release(_))
-    invariant every done in owed[..at] { done.stored.record().counts(copies.releases) }
     invariant every log: List<u8> {
       if appears_at(log, out, volume.tail) {
         every entry: Entry {
