@@ -361,7 +361,7 @@ fn Store.begin_again(
   ticket
 }
 
-fn Store.record_intention(edit self, record: Record, hash: u64, load_after: Load) -> Ticket
+inline fn Store.record_intention(edit self, record: Record, hash: u64, load_after: Load) -> Ticket
     fails Problem {
   claim every log: List<u8> {
     every other: Record { @remembers(log, other) == (old self).remembers(log, other) }
@@ -589,7 +589,8 @@ pub fn Store.release(edit self, ticket: Ticket, now: Moment) fails Problem uses 
   @record_outcome(record, ticket.hash, @load().after_release(ticket.key.size, intention))
 }
 
-fn Store.record_outcome(edit self, record: Record, hash: u64, load_after: Load) fails Problem {
+inline fn Store.record_outcome(edit self, record: Record, hash: u64, load_after: Load)
+    fails Problem {
   proved require hash == key_hash(@volume, record.key)
   proved require record.kind is :reply(_) or record.kind == :release(@volume.tail)
   claim every log: List<u8> {
@@ -1089,7 +1090,7 @@ fn Store.is_short_of_reserve(self) -> Bool {
 }
 
 // Appends a record, if that leaves the reserve for the load that the store will then have.
-fn Store.append(edit self, record: Record, load_after: Load) -> Extent fails Problem {
+inline fn Store.append(edit self, record: Record, load_after: Load) -> Extent fails Problem {
   spec before = old @volume
   spec reserve = load_after.reserve(before.root.settings)
   claim identical(@unfinished, old @unfinished)

@@ -167,7 +167,7 @@ pub proof fn reads_back(record: Record, secret: Secret, position: Size) {
   claim decode(encode(record, secret, position), secret, position) == record
 }
 
-pub fn append(edit volume: Volume, record: Record) -> Extent fails Problem {
+pub inline fn append(edit volume: Volume, record: Record) -> Extent fails Problem {
   claim if succeeds { Device.write returned _ }
   claim if fails and record.size() <= (old volume).room() {
     fails :disk_failed(_) and volume.is_in_doubt
@@ -325,7 +325,7 @@ spec fn has_no_header(volume: Volume, ring: [u8], from: Int, to: Int) -> Bool {
   }
 }
 
-fn encode(record: Record, secret: Secret, position: Size) -> List<u8> {
+inline fn encode(record: Record, secret: Secret, position: Size) -> List<u8> {
   claim spells(result, record) and result.size == record.size()
   claim is_whole(result, secret, position)
 
