@@ -29,8 +29,8 @@ None.
 - Once a key's reply has expired, the key is new again, with any body.
 - The retention period starts when the reply is recorded, and not when the request began.
 - Unresolved work never expires. It stays until the caller records a reply or a release.
-- Unresolved work may take room from new requests. Each generation has a copy of it, so with the default
-  settings it takes about 25 times its size. Limiting a key's size is the caller's job.
+- Unresolved work may take room from new requests. Each generation has a copy of it and its note, so with
+  the default settings it takes about 25 times its size. Limiting a key's size is the caller's job.
 - Damage at the log's end is taken for a crash, so that no call needs a second synced write.
 - A reply is still given at the exact end of its period, and may be given for up to one slice more.
   On a nearly full disk a seal can be put off, and then it may be given for longer. A retry doesn't
@@ -40,8 +40,8 @@ None.
   and `begin` gives the reply.
 - A disk is blank if it has no root and is all zeros past its first 1,024 bytes, which an interrupted
   creation may have written. Any other disk with no root is `:damaged`, and `create` refuses it.
-- A full disk refuses new keys with `:full`, and still answers known ones. Nothing is dropped early
-  to make room.
+- A full disk refuses new keys with `:full`, and still answers known ones that needn't be offered again.
+  Nothing is dropped early to make room.
 - A `begin` that fails on a write may have been recorded, and is then unresolved after reopening.
   Opening settles for good whether a failed call was recorded, and may write to the disk to do so.
 - A note, a release or an "again" that fails on a write happened wholly or not at all.
@@ -50,7 +50,9 @@ None.
 - A note is refused, and the old one stays, for the first of these that applies: the ticket is stale,
   the request is unresolved, the note is too long, the disk is full.
 - A replaced note's room is used again no later than that of a reply recorded when it was replaced.
-  A note's time starts a slice as a reply's does, but holds up no expiry.
+- The time of a note or an "again" starts a slice as a reply's does, but holds up no expiry.
+- After a failed write, a note or a release fails with `:needs_reopening` before any other problem.
+  Giving up still works.
 - Giving up affects the requests that began strictly before the moment, and doesn't touch the disk.
 - A release makes all of its request's earlier tickets stale for good, and gives back its reply's room.
 - "Again" starts an attempt like any other, with no note, which begins at that call's time and goes to
@@ -64,7 +66,7 @@ None.
   passed. A reply that has been moved is after all that were recorded before the move.
 - A move ends the current slice early.
 - If a reply that has to be moved is damaged, expiry waits, and tries again after a period or a
-  reopening. If the disk fails to read it, `expire` fails, and each call tries again. Either way, `begin`
-  and `finish` carry on for other keys.
+  reopening. If the disk fails to read it, `expire` fails, and each call tries again. Either way, the
+  other calls carry on for other keys.
 - If an earlier version sealed a reply that's ahead in one generation with others, those are kept
   until a later generation expires.
