@@ -1,7 +1,12 @@
 # Notes
 
 ## Open questions
-None.
+The reply room should change whenever you like and at once, but on a nearly full disk that clashes with
+rule 7. The rule is kept in both cases:
+- Should a raise succeed when the disk can't give the new room to the unfinished requests? For now it
+  fails with `:full`, and changes nothing.
+- Should lowering take room back from requests that were already accepted? For now they keep it until
+  they're finished or released, since their work may be done and their replies that long.
 
 ## Rules that must always hold
 1. While its key is remembered, my request is never new again. It's offered again only after a
@@ -17,11 +22,15 @@ None.
    Only a clock that has gone back by more than a retention period can make expiry cost more.
 6. A new key usually needs no reads, and a filter never hides a key that's there.
 7. However full the disk is, and whatever notes were taken, my accepted request can be released, or
-   record a reply that fits `reply_room`.
+   record a reply that fits `reply_room`, either as it is now or as it was when I was accepted.
 8. One reply that's stamped ahead doesn't stop the others from expiring, on a disk with room to spare.
 9. Damage that a record follows is reported, and never makes a request new.
 10. No client can guess a store's secret, and no store takes another's ticket.
 11. Every write is synced before its call returns.
+12. Once a change of the reply room returns, the store has that room until it's changed again, through
+    any expiry or crash.
+13. A change of the reply room never makes the store forget a reply, a release, a note or an unfinished
+    request.
 
 ## Other rules
 - Bodies are compared by their SHA-256, and aren't stored. Bodies that differ in any byte conflict.
@@ -44,15 +53,17 @@ None.
   Nothing is dropped early to make room.
 - A `begin` that fails on a write may have been recorded, and is then unresolved after reopening.
   Opening settles for good whether a failed call was recorded, and may write to the disk to do so.
-- A note, a release or an "again" that fails on a write happened wholly or not at all.
+- A note, a release, an "again" or a change of the reply room that fails on a write happened wholly or
+  not at all.
 - A note is any 0 to 256 bytes, and an empty one differs from none. It replaces the one before, and
   lasts until its request is finished or released.
 - A note is refused, and the old one stays, for the first of these that applies: the ticket is stale,
   the request is unresolved, the note is too long, the disk is full.
 - A replaced note's room is used again no later than that of a reply recorded when it was replaced.
 - The time of a note or an "again" starts a slice as a reply's does, but holds up no expiry.
-- After a failed write, a note or a release fails with `:needs_reopening` before any other problem.
-  Giving up still works.
+- After a failed write, a note, a release or a change of the reply room fails with `:needs_reopening`
+  before any other problem, even if the size is the one that the store has. Giving up still works, and
+  `settings` gives those from before the failure.
 - Giving up affects the requests that began strictly before the moment, and doesn't touch the disk.
 - A release makes all of its request's earlier tickets stale for good, and gives back its reply's room.
 - "Again" starts an attempt like any other, with no note, which begins at that call's time and goes to
@@ -60,6 +71,8 @@ None.
 - A release that nobody takes up is remembered, moved and expired just as a reply with its time is.
   One that has been taken up counts for nothing: it isn't moved, and holds up no expiry.
 - A note or a release ordinarily takes one write, and no reads.
+- An "again" is accepted with the reply room of its own time. A room that was raised and lowered again
+  while a request was unfinished leaves it no more than it was accepted with.
 - The caller's clock is trusted, and no time is refused. One that goes back expires nothing early, and
   doesn't bring back what has expired.
 - Once the clock reaches a reply's time, it keeps those after it in the log until its own period has
