@@ -68,8 +68,8 @@ pub unique type Store {
   claim every pub method {
     if (old self).has_reserve() { @has_reserve() or @volume.is_in_doubt }
   }
-  // No call changes the retention period, or anything else that was chosen at creation.
-  claim every pub method { @volume.has_settings_of(old @volume) }
+  // No other call changes the reply room, or anything else that was chosen at creation.
+  claim every pub method except [set_reply_room] { @volume.has_settings_of(old @volume) }
   // A store that has to be opened again stays so, and writes nothing more.
   claim every pub method {
     if (old @volume).is_in_doubt { @volume.is_in_doubt and device.Device.write never called }
@@ -685,6 +685,20 @@ pub fn Store.unresolved(self) -> List<Ticket> {
   tickets
 }
 
+pub fn Store.settings(self) -> Settings uses nothing { @volume.root.settings }
+
+// Changes the bytes that are set aside for each reply, which is safely on the disk when this
+// returns. It fails with `:full`, and changes nothing, if the disk can't give that much to each
+// unfinished request.
+pub fn Store.set_reply_room(edit self, size: Size) fails Problem uses device.Device {
+  if @volume.is_in_doubt { fail :needs_reopening }
+  if size == @settings().reply_room { return }
+
+  settings = Settings { ..@settings(), reply_room: size }
+  if @load().is_short(settings, @volume.room()) { fail :full }
+  @volume.commit(Root { ..@volume.root, settings })
+}
+
 // Seals the current generation if its slice is over, and drops the generations that have expired,
 // moving any that are stamped later than `now` out of their way.
 // Each call that's given the time does this itself, so it's only needed to move the work to a quiet
@@ -1084,10 +1098,7 @@ fn Store.load(self) -> Load {
   }
 }
 
-fn Store.is_short_of_reserve(self) -> Bool {
-  load = @load()
-  load.outcomes + load.unfinished > 0 and load.reserve(@volume.root.settings) > @volume.room()
-}
+fn Store.is_short_of_reserve(self) -> Bool { @load().is_short(@settings(), @volume.room()) }
 
 // Appends a record, if that leaves the reserve for the load that the store will then have.
 inline fn Store.append(edit self, record: Record, load_after: Load) -> Extent fails Problem {

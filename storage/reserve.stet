@@ -57,6 +57,11 @@ pub fn Load.reserve(self, settings: Settings) -> i128 {
     + carried_size(@unfinished, @key_bytes, @note_bytes)
 }
 
+// True if the free room doesn't cover the reserve. With nothing to finish or seal, none is needed.
+pub fn Load.is_short(self, settings: Settings, free: Int) -> Bool {
+  @outcomes + @unfinished > 0 and @reserve(settings) > free
+}
+
 // A reply within its room is paid for by the reserve, so it can't be refused for lack of room.
 pub proof fn reply_is_paid_for(
   load: Load,

@@ -1,5 +1,5 @@
 // What a caller chooses when it creates a store. The settings are kept on the disk, so opening a
-// store can't shorten a period that its clients were promised.
+// store can't shorten a period that its clients were promised. Only the reply room can be changed.
 
 import ./fields
 import ./problem { Problem }

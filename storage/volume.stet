@@ -38,7 +38,7 @@ pub type Volume {
   pub readonly is_in_doubt: Bool = false,
 }
 
-// True if the two have the same values for all that's chosen when a store is created.
+// True if the two have the same settings, secret and capacity.
 pub spec fn Volume.has_settings_of(self, other: Volume) -> Bool {
   @root.settings == other.root.settings
     and @root.secret == other.root.secret

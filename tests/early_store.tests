@@ -34,3 +34,20 @@ test "a store from before there were notes opens, and its requests have none" {
     expect ask(edit store, "b", at(2h)) == "again"
   }
 }
+
+// The start of a disk of 1 MiB, from the last version whose room was fixed. Don't make it again.
+const fixed_room_store: [u8] = embed "fixed_room_store.bin"
+
+test "a store from before the room could change opens, and its room can be changed" {
+  with Device = SimulatedDisk.new(1 << 20) {
+    Device.write(0, fixed_room_store)
+    var store = Store.open()
+    expect store.settings().reply_room == 700
+    store.set_reply_room(2000)
+    Device.lose_power(1)
+    store = Store.open()
+    expect store.settings().reply_room == 2000
+    expect ask(edit store, "a", at(0s)) == "paid"
+    expect listed(store) == ["b"]
+  }
+}
