@@ -73,6 +73,8 @@ rule 7. The rule is kept in both cases:
 - A note or a release ordinarily takes one write, and no reads.
 - An "again" is accepted with the reply room of its own time. A room that was raised and lowered again
   while a request was unfinished leaves it no more than it was accepted with.
+- A root lists the rooms of unfinished requests from up to 24 changes. Past that, some keep more than
+  they were accepted with, and a change that can't spare that fails with `:full`, even a lowering.
 - The caller's clock is trusted, and no time is refused. One that goes back expires nothing early, and
   doesn't bring back what has expired.
 - Once the clock reaches a reply's time, it keeps those after it in the log until its own period has

@@ -12,6 +12,7 @@ import sha256
 import siphash
 import ./device
 import ./storage/ahead { Move, Owed }
+import ./storage/eras
 import ./storage/filter { Probe }
 import ./storage/generation { Current, Sealed }
 import ./storage/journal { Fingerprint, Record, Remembered }
@@ -119,14 +120,16 @@ pub fn Store.open() -> Store fails Problem uses device.Device {
   var volume = volumes.open()
   var unfinished = Unfinished.read_carried(volume), current = Current.new()
   tail = journal.replay(volume, volume.root.carried.end(), (record, extent) => {
+    room = volume.root.room_of(extent.position)
     match record.kind {
-      :intention => unfinished.add(record.key, Intention.of(record, extent, is_running: false))
+      :intention =>
+        unfinished.add(record.key, Intention.of(record, extent, room, is_running: false))
       :note(note) => {
         unfinished.set_note(record.key, note)
         current.mark(record.time)
       }
       :again(stamp) => {
-        unfinished.add(record.key, Intention.of(record, extent, is_running: false))
+        unfinished.add(record.key, Intention.of(record, extent, room, is_running: false))
         hash = key_hash(volume, record.key)
         current.take_up(
           stamp,
@@ -174,7 +177,8 @@ pub fn Store.begin(edit self, key: [u8], body: [u8], now: Moment) -> Answer fail
       and record.kind is :intention | :again(_)
   }
 
-  // Each attempt begins now, with no note, and with a serial that no earlier record had.
+  // Each attempt begins now, with the present reply room, no note, and a serial that no earlier
+  // record had.
   claim if succeeds and result is :new(ticket) | :again(ticket) {
     ticket.key == key
       and ticket.serial >= (old @volume).tail
@@ -182,6 +186,7 @@ pub fn Store.begin(edit self, key: [u8], body: [u8], now: Moment) -> Answer fail
         fingerprint: sha256.sha256(body),
         began: now,
         serial: ticket.serial,
+        room: (old @volume).root.settings.reply_room,
         is_running: true,
       }
   }
@@ -372,7 +377,8 @@ inline fn Store.record_intention(edit self, record: Record, hash: u64, load_afte
   }
 
   extent = @append(record, load_after)
-  @unfinished.add(record.key, Intention.of(record, extent, is_running: true))
+  room = @volume.root.settings.reply_room
+  @unfinished.add(record.key, Intention.of(record, extent, room, is_running: true))
   Ticket { key: copy record.key, began: record.time, hash, serial: extent.position }
 }
 
@@ -488,6 +494,13 @@ pub fn Store.finish(edit self, ticket: Ticket, reply: [u8], now: Moment) fails P
     never fails :full
   }
 
+  // Nor one that fits the room that its request was accepted with.
+  claim if (old self).has_reserve()
+      and (old @unfinished).by_key.get(ticket.key) is some(accepted)
+      and reply.size <= accepted.room {
+    never fails :full
+  }
+
   claim if (old @volume).is_in_doubt { fails :needs_reopening }
 
   // A ticket can't finish a later request with the same key.
@@ -529,7 +542,8 @@ pub fn Store.finish(edit self, ticket: Ticket, reply: [u8], now: Moment) fails P
   intention = @intention_for(ticket)
   fingerprint = intention.fingerprint
   record = Record { key: ticket.key, fingerprint, time: now, kind: :reply(reply) }
-  @record_outcome(record, ticket.hash, @load().after_finish(ticket.key.size, intention))
+  load_after = @load().after_finish(ticket.key.size, intention, @settings())
+  @record_outcome(record, ticket.hash, load_after)
 }
 
 // Records that none of a request's work was done, so that its next retry is answered with `:again`.
@@ -586,7 +600,8 @@ pub fn Store.release(edit self, ticket: Ticket, now: Moment) fails Problem uses 
   intention = @intention_for(ticket)
   fingerprint = intention.fingerprint
   record = Record { key: ticket.key, fingerprint, time: now, kind: :release(@volume.tail) }
-  @record_outcome(record, ticket.hash, @load().after_release(ticket.key.size, intention))
+  load_after = @load().after_release(ticket.key.size, intention, @settings())
+  @record_outcome(record, ticket.hash, load_after)
 }
 
 inline fn Store.record_outcome(edit self, record: Record, hash: u64, load_after: Load)
@@ -689,14 +704,22 @@ pub fn Store.settings(self) -> Settings uses nothing { @volume.root.settings }
 
 // Changes the bytes that are set aside for each reply, which is safely on the disk when this
 // returns. It fails with `:full`, and changes nothing, if the disk can't give that much to each
-// unfinished request.
+// unfinished request. One that was accepted with more keeps that until it's finished or released.
 pub fn Store.set_reply_room(edit self, size: Size) fails Problem uses device.Device {
   if @volume.is_in_doubt { fail :needs_reopening }
   if size == @settings().reply_room { return }
 
-  settings = Settings { ..@settings(), reply_room: size }
-  if @load().is_short(settings, @volume.room()) { fail :full }
-  @volume.commit(Root { ..@volume.root, settings })
+  root = Root {
+    ..@volume.root,
+    settings: Settings { ..@settings(), reply_room: size },
+    eras: eras.add(@volume.root.eras, @volume.tail, @unfinished),
+  }
+
+  unfinished = @unfinished.under(root)
+  load_after = Load { ..@load(), extra_room: unfinished.extra_room }
+  if load_after.is_short(root.settings, @volume.room()) { fail :full }
+  @volume.commit(root)
+  @unfinished = unfinished
 }
 
 // Seals the current generation if its slice is over, and drops the generations that have expired,
@@ -1095,6 +1118,7 @@ fn Store.load(self) -> Load {
     unfinished: @unfinished.by_key.size,
     key_bytes: @unfinished.key_bytes,
     note_bytes: @unfinished.note_bytes,
+    extra_room: @unfinished.extra_room,
   }
 }
 

@@ -22,6 +22,7 @@ spec fn Store.has_reserve(self) -> Bool {
   root = @volume.root
   load = @load()
   @is_in_order()
+    and @unfinished.reply_room == root.settings.reply_room
     and (load.reserve(root.settings) <= @volume.room() or load.outcomes + load.unfinished == 0)
     and (load.unfinished == 0 or @unfinished.carried_size() <= @volume.tail - root.carried.position)
 }
@@ -116,7 +117,14 @@ spec fn Store.has_begun(
   fingerprint: Fingerprint,
   now: Moment,
 ) -> Bool {
-  attempt = Intention { fingerprint, began: now, serial: ticket.serial, is_running: true }
+  attempt = Intention {
+    fingerprint,
+    began: now,
+    serial: ticket.serial,
+    room: before.volume.root.settings.reply_room,
+    is_running: true,
+  }
+
   ticket.serial == before.volume.tail
     and @unfinished.by_key.get(ticket.key) == attempt
     and every other, intention in before.unfinished.by_key {
@@ -145,6 +153,7 @@ pub proof fn starts_sound(store: Store, log: [u8]) {
 
   require root.head == 0, root.carried == Extent { position: 0, size: 0 }, store.volume.tail == 0
   require store.sealed.is_empty(), store.current.span is none, store.unfinished.by_key.size == 0
+  require store.unfinished.reply_room == root.settings.reply_room
 
   claim store.is_sound(log) and store.has_reserve()
 }

@@ -15,6 +15,8 @@ pub data Load {
   unfinished: Size,
   key_bytes: Size,
   note_bytes: Size,
+  // What they keep on top of the reply room, if it has been lowered since they were accepted.
+  extra_room: Size,
 }
 
 pub fn Load.after_begin(self, key_size: Size) -> Load {
@@ -29,18 +31,19 @@ pub fn Load.after_note(self, intention: Intention, note: [u8]) -> Load {
   Load { ..self, note_bytes: @note_bytes - intention.note_bytes() + carried_note_size(note) }
 }
 
-pub fn Load.after_finish(self, key_size: Size, intention: Intention) -> Load {
+pub fn Load.after_finish(self, key_size: Size, intention: Intention, settings: Settings) -> Load {
   Load {
     ..self,
     outcomes: @outcomes + 1,
     unfinished: @unfinished - 1,
     key_bytes: @key_bytes - key_size,
     note_bytes: @note_bytes - intention.note_bytes(),
+    extra_room: @extra_room - intention.extra_room(settings.reply_room),
   }
 }
 
-pub fn Load.after_release(self, key_size: Size, intention: Intention) -> Load {
-  Load { ..@after_finish(key_size, intention), releases: @releases + 1 }
+pub fn Load.after_release(self, key_size: Size, intention: Intention, settings: Settings) -> Load {
+  Load { ..@after_finish(key_size, intention, settings), releases: @releases + 1 }
 }
 
 pub fn Load.after_seal(self) -> Load { Load { ..self, outcomes: 0, releases: 0, taken_up: 0 } }
@@ -52,6 +55,7 @@ pub fn Load.reserve(self, settings: Settings) -> i128 {
 
   replies = i128(@unfinished) * (journal.overhead + settings.reply_room) + @key_bytes
   replies
+    + @extra_room
     + generation.seal_size(settings, @outcomes + @unfinished)
     + generation.lists_size(@releases, @taken_up)
     + carried_size(@unfinished, @key_bytes, @note_bytes)
@@ -70,8 +74,10 @@ pub proof fn reply_is_paid_for(
   intention: Intention,
   reply_size: Size,
 ) {
-  require load.unfinished >= 1, key_size <= load.key_bytes, reply_size <= settings.reply_room
+  require load.unfinished >= 1, key_size <= load.key_bytes
+  require reply_size <= max(settings.reply_room, intention.room)
   require intention.note_bytes() <= load.note_bytes
+  require intention.extra_room(settings.reply_room) <= load.extra_room
 
   // These are counts of things in memory, and 2^48 of them would take petabytes.
   require load.outcomes + load.unfinished <= 1 << 48
@@ -79,7 +85,7 @@ pub proof fn reply_is_paid_for(
   claim journal.overhead
       + key_size
       + reply_size
-      + load.after_finish(key_size, intention).reserve(settings)
+      + load.after_finish(key_size, intention, settings).reserve(settings)
     <= load.reserve(settings)
 }
 
@@ -92,8 +98,9 @@ pub proof fn release_is_paid_for(
 ) {
   require record.kind is :release(_), load.unfinished >= 1, record.key.size <= load.key_bytes
   require intention.note_bytes() <= load.note_bytes
+  require intention.extra_room(settings.reply_room) <= load.extra_room
   require load.outcomes + load.unfinished <= 1 << 48, load.releases <= 1 << 48
 
-  claim record.size() + load.after_release(record.key.size, intention).reserve(settings)
+  claim record.size() + load.after_release(record.key.size, intention, settings).reserve(settings)
     <= load.reserve(settings)
 }

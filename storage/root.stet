@@ -6,6 +6,7 @@
 // would silently forget requests.
 
 import crc
+import ./eras as era_lists { Eras }
 import ./fields
 import ./problem { Problem }
 import ./settings { Settings, put_settings, read_settings }
@@ -36,6 +37,13 @@ pub data Root {
   // Every record starts before this position, so a search for one can stop there. It's 0 in an
   // early store's root, which doesn't say.
   horizon: Size,
+  // It has none until the reply room is changed.
+  eras: Eras = [],
+}
+
+// The reply room that the unfinished request with this serial was accepted with.
+pub fn Root.room_of(self, serial: Size) -> Size {
+  era_lists.room_of(@eras, serial) else @settings.reply_room
 }
 
 pub fn Root.offset(self) -> Size { (@sequence % 2) * slot_size }
@@ -52,6 +60,7 @@ pub fn Root.slot_bytes(self) -> List<u8> {
   @newest_summary.put(edit out)
   @carried.put(edit out)
   fields.put_number(edit out, @horizon)
+  era_lists.put(edit out, @eras)
   out.grow_to(copy_size - 4, 0)
   out.put_le32(crc.crc32c(0, out))
   out + out
@@ -81,5 +90,6 @@ fn decode(bytes: [u8]) -> Root fails Problem {
     newest_summary: Extent.read(edit reader),
     carried: Extent.read(edit reader),
     horizon: reader.size(),
+    eras: era_lists.read(edit reader),
   }
 }

@@ -8,6 +8,7 @@
 import ./fields
 import ./journal { Fingerprint, Record }
 import ./problem { Problem }
+import ./root { Root }
 import ./volume { Extent, Volume }
 
 // The bytes that a request's copy takes beside its key and its note.
@@ -18,6 +19,8 @@ pub data Intention {
   began: Moment,
   // Where its record was first written, which tells it from any other use of the same key.
   serial: Size,
+  // The reply room that it was accepted with, which it keeps if the store's is lowered.
+  room: Size,
   // False if it's unresolved: whoever began it has crashed or given up.
   is_running: Bool,
   note: List<u8>? = none,
@@ -34,11 +37,15 @@ pub fn Intention.note_bytes(self) -> Size {
   if @note is some(note) { carried_note_size(note) } else { 0 }
 }
 
-pub fn Intention.of(record: Record, extent: Extent, is_running: Bool) -> Intention {
+// The bytes that are set aside for its reply on top of the store's reply room.
+pub fn Intention.extra_room(self, reply_room: Size) -> Size { max(@room - reply_room, 0) }
+
+pub fn Intention.of(record: Record, extent: Extent, room: Size, is_running: Bool) -> Intention {
   Intention {
     fingerprint: record.fingerprint,
     began: record.time,
     serial: extent.position,
+    room,
     is_running,
   }
 }
@@ -47,16 +54,34 @@ pub type Unfinished {
   pub readonly by_key: Map<List<u8>, Intention>,
   pub readonly key_bytes: Size = 0,
   pub readonly note_bytes: Size = 0,
+  // The store's reply room, and how much its requests keep on top of that.
+  pub readonly reply_room: Size,
+  pub readonly extra_room: Size = 0,
 }
   claim @key_bytes == @by_key.entry_list().sum(entry => entry.key.size)
   claim @note_bytes == @by_key.entry_list().sum(entry => entry.value.note_bytes())
+  claim @extra_room == @by_key.entry_list().sum(entry => entry.value.extra_room(@reply_room))
 
-pub fn Unfinished.new() -> Unfinished { Unfinished { by_key: Map() } }
+pub fn Unfinished.new(reply_room: Size) -> Unfinished { Unfinished { by_key: Map(), reply_room } }
+
+// Returns the same requests, with the rooms that this root gives them.
+pub fn Unfinished.under(self, root: Root) -> Unfinished {
+  var changed = Unfinished.new(root.settings.reply_room)
+  for key, intention in @by_key {
+    changed.add(key, Intention { ..intention, room: root.room_of(intention.serial) })
+  }
+
+  changed
+}
 
 pub fn Unfinished.add(edit self, key: [u8], take intention: Intention) {
   @note_bytes += intention.note_bytes()
+  @extra_room += intention.extra_room(@reply_room)
   match @by_key.put(key, intention) {
-    some(replaced) => @note_bytes -= replaced.note_bytes()
+    some(replaced) => {
+      @note_bytes -= replaced.note_bytes()
+      @extra_room -= replaced.extra_room(@reply_room)
+    }
     none => @key_bytes += key.size
   }
 }
@@ -65,6 +90,7 @@ pub fn Unfinished.remove(edit self, key: [u8]) {
   removed = @by_key.swap_remove(key) else return
   @key_bytes -= key.size
   @note_bytes -= removed.note_bytes()
+  @extra_room -= removed.extra_room(@reply_room)
 }
 
 pub fn Unfinished.set_note(edit self, key: [u8], note: [u8]) {
@@ -80,6 +106,8 @@ pub fn Unfinished.give_up(edit self, moment: Moment) -> Size {
   claim @by_key.size == (old @by_key).size
     and @key_bytes == old @key_bytes
     and @note_bytes == old @note_bytes
+    and @reply_room == old @reply_room
+    and @extra_room == old @extra_room
   claim every key: List<u8> {
     @by_key.get(key) == (old @by_key).get(key).map(was => was.given_up(moment))
   }
@@ -130,7 +158,7 @@ pub fn Unfinished.carry(self, start: Size, edit out: List<u8>) -> Extent {
 
 // Reads the copy that the current generation began with, if it has one.
 pub fn Unfinished.read_carried(volume: Volume) -> Unfinished fails Problem {
-  var unfinished = Unfinished.new()
+  var unfinished = Unfinished.new(volume.root.settings.reply_room)
   if volume.root.carried.size == 0 { return unfinished }
 
   bytes = volume.read_checked(volume.root.carried)
@@ -145,7 +173,8 @@ pub fn Unfinished.read_carried(volume: Volume) -> Unfinished fails Problem {
     serial = Size.of(if has_note { ~stored } else { stored }) else fail :damaged
     key = reader.sized_bytes()
     note = if has_note { some(copy reader.sized_bytes()) } else { none }
-    unfinished.add(key, Intention { fingerprint, began, serial, is_running: false, note })
+    room = volume.root.room_of(serial)
+    unfinished.add(key, Intention { fingerprint, began, serial, room, is_running: false, note })
   }
 
   unfinished

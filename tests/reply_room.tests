@@ -1,20 +1,20 @@
 import ../device { Device }
 import ../outcomes { Settings, Store, Ticket }
 import ../simulated_disk { SimulatedDisk }
-import ./helpers { ask, at, listed, serve, start }
+import ./helpers { ask, at, listed, restart, serve, start }
 
 with Device = SimulatedDisk.new(20_000)
 
 // Begins requests until the disk is full.
-fn fill(edit store: Store, prefix: Str = "k") -> List<Ticket> {
+fn fill(edit store: Store, prefix: Str = "k", now: Moment = at(0s)) -> List<Ticket> {
   var tickets = List<Ticket>()
   loop {
-    tickets.push(start(edit store, "{prefix}{tickets.size}", at(0s)) catch :full { return tickets })
+    tickets.push(start(edit store, "{prefix}{tickets.size}", now) catch :full { return tickets })
   }
 }
 
 fn finish_each(edit store: Store, tickets: [Ticket], size: Size, now: Moment = at(0s)) {
-  for ticket in tickets { store.finish(ticket, "r".repeat(size), now) }
+  for ticket in tickets { expect store.finish(ticket, "r".repeat(size), now) succeeds }
 }
 
 test "a changed room outlasts crashes and expiry, and the other settings stay" {
@@ -164,4 +164,75 @@ test "a raise is refused just when the unfinished requests couldn't all have it"
   if each(false, true) { store = Store.open() }
   finish_each(edit store, tickets, size)
   store.set_reply_room(8000)
+}
+
+test "accepted requests keep their room when it's lowered, through crashes and expiry" {
+  var store = Store.create()
+  store.release(start(edit store, "again", at(0s)), at(0s))
+  first = [start(edit store, "new", at(0s)), restart(edit store, "again", at(0s))]
+  store.set_reply_room(2000)
+  second = start(edit store, "second", at(0s))
+  store.set_reply_room(100)
+
+  now = at(each(0s, 2h, 30h))
+  store.expire(now)
+  if each(false, true) {
+    Device.lose_power(1)
+    store = Store.open()
+  }
+
+  last = fill(edit store, now: now)
+  expect last.size >= 15
+  finish_each(edit store, first, 4096, now)
+  finish_each(edit store, [second], 2000, now)
+  finish_each(edit store, last, 100, now)
+}
+
+test "a request gives back the room that it kept, and is offered again with the present one" {
+  var store = Store.create(Settings { reply_room: 16_000 })
+  ticket = start(edit store, "a", at(0s))
+  store.set_reply_room(4096)
+  expect fill(edit store).is_empty()
+  store.release(ticket, at(0s))
+  _ = restart(edit store, "a", at(0s))
+  if each(false, true) { store = Store.open() }
+  expect fill(edit store).size == 3
+}
+
+test "lowering the room undoes a raise, even for a request that's still unfinished" {
+  var store = Store.create()
+  _ = start(edit store, "a", at(0s))
+  store.set_reply_room(16_000)
+  expect fill(edit store).is_empty()
+  store.set_reply_room(4096)
+  if each(false, true) { store = Store.open() }
+  expect fill(edit store).size == 3
+}
+
+test "a full disk's room can be lowered again and again" {
+  var store = Store.create()
+  tickets = fill(edit store)
+  for size in reverse 0..100 { store.set_reply_room(size) }
+  _ = fill(edit store, "later")
+  store = Store.open()
+  finish_each(edit store, tickets, 4096)
+}
+
+test "requests from more changes than a root can list all keep their rooms" {
+  with Device = SimulatedDisk.new(250_000) {
+    var store = Store.create()
+    stride = each(1, 37, 99)
+    sizes = List.filled_by(100, n => n * stride % 100 * 20)
+    var tickets = List<Ticket>()
+    for n, size in sizes {
+      store.set_reply_room(size)
+      tickets.push(start(edit store, "early{n}", at(0s)))
+    }
+
+    store.set_reply_room(0)
+    if each(false, true) { store = Store.open() }
+    last = fill(edit store)
+    for n, size in sizes { finish_each(edit store, [tickets[n]], size) }
+    finish_each(edit store, last, 0)
+  }
 }
