@@ -40,7 +40,10 @@ rule 7. The rule is kept in both cases:
 - Unresolved work never expires. It stays until the caller records a reply or a release.
 - Unresolved work may take room from new requests. Each generation has a copy of it and its note, so with
   the default settings it takes about 25 times its size. Limiting a key's size is the caller's job.
-- Damage at the log's end is taken for a crash, so that no call needs a second synced write.
+- Damage at the log's end is taken for a crash, so that no call needs a second synced write. If a
+  change of the reply room follows it, it's reported.
+- The first record after a change of the reply room takes one more write, which puts the change in the
+  other root too. Until then, damage to both copies of its root is taken for a crash, and undoes it.
 - A reply is still given at the exact end of its period, and may be given for up to one slice more.
   On a nearly full disk a seal can be put off, and then it may be given for longer. A retry doesn't
   extend the period.

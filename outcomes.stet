@@ -144,6 +144,9 @@ pub fn Store.open() -> Store fails Problem uses device.Device {
     }
   })
 
+  // The records before a change of the reply room were synced, so no crash tore one of those.
+  if volume.root.changed_at() is some(end) and tail < end { fail :damaged }
+
   volume.resume_at(tail)
   sealed = generation.read_sealed(volume, current)
   var store = Store { volume, unfinished, current, sealed }

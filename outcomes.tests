@@ -112,7 +112,7 @@ fn states_without_move(disk: SimulatedDisk, call: Call, reads: Int) -> List<Snap
         store.make(call) catch :disk_failed(_) {}
       } else {
         store.expire_before_request(call.now)
-        store.volume.keep_horizon_ahead()
+        store.volume.prepare_for_record()
       }
     }
 

@@ -181,7 +181,7 @@ pub inline fn append(edit volume: Volume, record: Record) -> Extent fails Proble
   // A search that stops at the horizon can't miss the record.
   claim before Volume.append(ready, _) { ready.tail < ready.root.horizon }
 
-  volume.keep_horizon_ahead()
+  volume.prepare_for_record()
   bytes = encode(record, volume.root.secret, volume.tail)
   volume.append(bytes)
 }

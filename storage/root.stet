@@ -46,6 +46,9 @@ pub fn Root.room_of(self, serial: Size) -> Size {
   era_lists.room_of(@eras, serial) else @settings.reply_room
 }
 
+// Where the log ended when the reply room was last changed.
+pub fn Root.changed_at(self) -> Size? { @eras.last()?.end }
+
 pub fn Root.offset(self) -> Size { (@sequence % 2) * slot_size }
 
 pub fn Root.slot_bytes(self) -> List<u8> {

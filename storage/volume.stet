@@ -213,10 +213,14 @@ pub fn Volume.commit(edit self, changed: Root) fails Problem {
   @root = root
 }
 
-// Makes sure that a record may start at the tail.
-pub fn Volume.keep_horizon_ahead(edit self) fails Problem {
-  if @tail < @root.horizon { return }
-  @commit(Root { ..@root, horizon: horizon_from(@tail, @root.capacity) })
+// Makes sure that a record may start at the tail. The horizon has to be past it, and both slots
+// have to know of the last change of the reply room, or losing one would silently undo that.
+pub fn Volume.prepare_for_record(edit self) fails Problem {
+  if @tail >= @root.horizon {
+    @commit(Root { ..@root, horizon: horizon_from(@tail, @root.capacity) })
+  } else if @root.changed_at() == @tail {
+    @commit(@root)
+  }
 }
 
 // No record starts at this position or past it. It can be past the limit, since a newer root that

@@ -199,3 +199,14 @@ test "damage is reported when the one header that follows it lies across two rea
     expect Store.open() fails :damaged
   }
 }
+
+// Taking it for a crash would bring back a request that the change set no room aside for.
+test "damage to the last record is reported if a change of the room follows it" {
+  with Device = SimulatedDisk.new(20_000) {
+    var store = Store.create()
+    serve(edit store, "a", at(0s))
+    store.set_reply_room(65_536)
+    Device.damage(Device.bytes.find_bytes("reply to a") else panic("it was recorded"))
+    expect Store.open() fails :damaged
+  }
+}

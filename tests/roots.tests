@@ -137,3 +137,23 @@ test "a power failure doesn't undo the repair of any copy of a root" {
     expect Device.bytes == mended
   }
 }
+
+test "losing a root doesn't undo a change of the room that a record follows" {
+  with Device = SimulatedDisk.new(20_000) {
+    var store = Store.create()
+    if each(false, true) { serve(edit store, "a", at(0s)) }
+    store.set_reply_room(8000)
+    if each(false, true) { store = Store.open() }
+    _ = start(edit store, "b", at(0s))
+
+    // Only that first record took a second write.
+    before = Device.counts.writes
+    _ = start(edit store, "c", at(0s))
+    expect Device.counts.writes == before + 1
+
+    Device.write(each(0, slot_size), List.filled(slot_size, u8(0)))
+    store = Store.open()
+    expect store.settings().reply_room == 8000
+    expect ask(edit store, "b", at(0s)) == "unresolved"
+  }
+}
