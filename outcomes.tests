@@ -70,17 +70,26 @@ fn Store.snapshot(self) -> Snapshot {
 // What a call does to a request that's unfinished. Any other is begun.
 type Sequel = finish | release | note
 
-type Call { key: Text, now: Moment, sequel: Sequel }
+// If it has a `new_room`, it only sets that.
+type Call { key: Text, now: Moment, sequel: Sequel, new_room: Size? }
 
 fn Store.make(edit self, call: Call) {
-  Call { key, now, sequel } = call
+  Call { key, now, sequel, new_room } = call
+  if new_room is some(size) {
+    @set_reply_room(size) catch :full {}
+    return
+  }
+
   ticket = @unresolved().first_where(listed => listed.key == key.bytes) else {
     _ = @begin(key, "body", now) catch :full { return }
     return
   }
 
   match sequel {
-    :finish => @finish(ticket, "r".repeat(@volume.root.settings.reply_room), now)
+    :finish => {
+      room = max(@settings().reply_room, @unfinished.by_key[key.bytes].room)
+      @finish(ticket, "r".repeat(room), now)
+    }
     :release => @release(ticket, now)
     :note => {
       // Opening made it unresolved.
@@ -150,7 +159,7 @@ fn crash_everywhere(disk: SimulatedDisk, call: Call, seed: Int) -> List<Simulate
   disks
 }
 
-fn crash_in_each_call(seed: Int, settles: Bool) {
+fn crash_in_each_call(seed: Int, settles: Bool, changes_room: Bool = false) {
   var rng = random.new(seed), disk = SimulatedDisk.new(3500), now = Moment.epoch()
   with Device = edit disk {
     _ = Store.create(Settings { retention: 5s, slice: 2s, reply_room: 100 })
@@ -162,7 +171,9 @@ fn crash_in_each_call(seed: Int, settles: Bool) {
     // The replies so far are then stamped ahead.
     if step == 40 { now -= rng.below(100) * 1s }
     sequel = if settles { Sequel.all[rng.below(3)] } else { :finish }
-    disks = crash_everywhere(disk, Call { key: "{rng.below(8)}", now, sequel }, rng.below(1000))
+    new_room = if changes_room and rng.below(3) == 0 { some(rng.below(400)) } else { none }
+    call = Call { key: "{rng.below(8)}", now, sequel, new_room }
+    disks = crash_everywhere(disk, call, rng.below(1000))
     disk = if rng.below(2) == 0 { disks[disks.size - 1] } else { disks[rng.below(disks.size)] }
   }
 }
@@ -171,6 +182,11 @@ fn crash_in_each_call(seed: Int, settles: Bool) {
 test "opening rebuilds a state that the store held, or was about to, with its reserve" (seed: Int) {
   set_time_limit(120s)
   crash_in_each_call(seed, settles: each(false, true))
+}
+
+test "opening rebuilds each request's room too, as the store's changes" (seed: Int) {
+  set_time_limit(120s)
+  crash_in_each_call(seed, settles: true, changes_room: true)
 }
 
 test "a crash can keep what a call wrote after its move couldn't read" {

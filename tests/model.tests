@@ -30,6 +30,7 @@ type Step =
   | serve_ahead(BusyKey, u8)
   | release_ahead(BusyKey, u8)
   | note_ahead(BusyKey, u8)
+  | set_reply_room(u8)
   | expire
   | fail_after(Calls)
   | fail_opening_after(Calls)
@@ -40,7 +41,7 @@ type Step =
 // the world's stamps. `stamp` is its own.
 type Outcome { reply: List<u8>?, time: Moment, place: Size, stamp: Size }
 
-type Attempt { body: Body, began: Moment, number: Int, note: List<u8>? = none }
+type Attempt { body: Body, began: Moment, number: Int, room: Size, note: List<u8>? = none }
 
 type State = absent | running(Attempt) | interrupted(Attempt) | ended(Body, Outcome)
 
@@ -54,6 +55,7 @@ type World {
   store: Store,
   is_roomy: Bool,
   now: Moment = Moment.epoch(),
+  reply_room: Size = settings.reply_room,
   latest_call: Moment? = none,
   has_gone_back_a_period: Bool = false,
   // The time of each outcome, note and fresh attempt that may have been recorded.
@@ -139,7 +141,7 @@ fn World.allow_expiry(edit self) {
 fn World.send(edit self, key: Key, body: Body) {
   @allow_expiry()
   @attempts_made += 1
-  attempt = Attempt { body, began: @now, number: @attempts_made }
+  attempt = Attempt { body, began: @now, number: @attempts_made, room: @reply_room }
   answer = with Device = edit @disk { @store.begin(key_bytes(key), body.name, @now) } catch e {
     if e is :full {
       expect not @is_roomy and @could_be_offered(key, body)
@@ -176,7 +178,38 @@ fn World.send(edit self, key: Key, body: Body) {
 fn World.finish(edit self, key: Key, size: u8) {
   if not @tickets.has(key) { return }
   @replies_made += 1
-  @end(key, random.new(@replies_made).bytes(settings.reply_room * size / 255), size)
+  @end(key, random.new(@replies_made).bytes(@room_for(key) * size / 255), size)
+}
+
+// A request has the room that it was accepted with, or the present one if that's more.
+fn World.room_for(self, key: Key) -> Size {
+  [:running(attempt) | :interrupted(attempt)] = @states[key] else panic("it has a ticket")
+  max(attempt.room, @reply_room)
+}
+
+fn World.set_reply_room(edit self, seed: u8) {
+  size = (if @is_roomy { settings.reply_room } else { 1500 }) * Int(seed) / 255
+  with Device = edit @disk { @store.set_reply_room(size) } catch e {
+    if e is :full {
+      expect not @is_roomy and size > @reply_room and not @tickets.is_empty()
+      @check_settings()
+    } else {
+      expect e is :disk_failed(_)
+      @reopen(seed % 2 == 0, seed)
+      if @store.settings().reply_room == size { @reply_room = size }
+      @recover(true, seed)
+    }
+
+    return
+  }
+
+  @reply_room = size
+  @check_settings()
+  @check_list()
+}
+
+fn World.check_settings(self) {
+  expect @store.settings() == Settings { ..settings, reply_room: @reply_room }
 }
 
 // Finishes a request, or releases it if there's no reply.
@@ -305,6 +338,7 @@ fn World.recover(edit self, loses_power: Bool, seed: Int) {
   @reopen(loses_power, seed)
   @tickets = Map.of(@store.unresolved(), ticket => (key_of(ticket), ticket))
   for key in 0..@states.size { @interrupt(key) }
+  @check_settings()
   @check_list()
 }
 
@@ -337,6 +371,7 @@ fn World.take_step(edit self, step: Step) {
       @note(key, tens)
       @now -= Int(tens) * 10s
     }
+    :set_reply_room(seed) => @set_reply_room(seed)
     :expire => @expire()
     :fail_after(calls) => @disk.fail_after(calls)
     :fail_opening_after(calls) => @opening_faults.push(calls)
@@ -446,6 +481,23 @@ test "a store agrees with the model while work is noted, given up on and release
   // The usual small disk has hardly any room to take up a release, and this one may have none.
   progress = run(steps, is_roomy, small_size: 9000)
   expect progress.replies >= 5 and (progress.releases_taken_up >= 5 or not is_roomy)
+}
+
+test "a store agrees with the model while its reply room changes" (
+  seed: Int,
+  is_roomy: Bool,
+  clock_jumps: Bool,
+) {
+  set_time_limit(120s)
+  var rng = random.new(seed), steps = List<Step>()
+  for _ in 0..100 {
+    for _ in 0..10 { steps.push(settling_step(edit rng, clock_jumps)) }
+    if rng.below(5) == 0 { steps.push(:fail_after(rng.below(3))) }
+    steps.push(:set_reply_room(u8(rng.below(256))))
+    steps.push(:finish(rng.below(8), 255))
+  }
+
+  expect run(steps, is_roomy, small_size: 9000).replies >= 5
 }
 
 // Sends each of the crowd's requests and finishes nearly all, and returns how many it finished.

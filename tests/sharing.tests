@@ -4,7 +4,7 @@ import ../outcomes { Answer, Store, Ticket }
 import ../simulated_disk { SimulatedDisk }
 import ./helpers { at, describe }
 
-shared port Requests = SharedStore { begin, finish, release }
+shared port Requests = SharedStore { begin, finish, release, set_reply_room }
 
 type SharedStore { disk: SimulatedDisk, store: Store }
 
@@ -23,6 +23,12 @@ fn SharedStore.finish(edit self, ticket: Ticket, reply: Str) {
 fn SharedStore.release(edit self, ticket: Ticket) {
   with Device = edit @disk {
     @store.release(ticket, at(0s)) catch _ { panic("no faults") }
+  }
+}
+
+fn SharedStore.set_reply_room(edit self, size: Size) {
+  with Device = edit @disk {
+    @store.set_reply_room(size) catch _ { panic("no faults") }
   }
 }
 
@@ -46,6 +52,22 @@ test "callers that send a request at the same time all get one caller's reply" {
     store = with Device = edit disk { Store.create() }
     replies = with Requests = SharedStore { disk, store } {
       tasks.map([1, 2, 3], caller => retry_until_finished(caller))
+    }
+
+    expect replies[0].starts_with("done by") and replies.all(reply => reply == replies[0])
+  })
+}
+
+test "callers that change the room while another's work is in progress still get its reply" {
+  simulate(only: [], () => {
+    var disk = SimulatedDisk.new(10_000)
+    store = with Device = edit disk { Store.create() }
+    replies = with Requests = SharedStore { disk, store } {
+      tasks.map([0, 1, 2], caller => {
+        _ = tasks.sleep(caller * 1ms)
+        Requests.set_reply_room([7000, 0, 300][caller])
+        retry_until_finished(caller)
+      })
     }
 
     expect replies[0].starts_with("done by") and replies.all(reply => reply == replies[0])
