@@ -147,6 +147,7 @@ pub fn Store.open() -> Store fails Problem uses device.Device {
   // The records before a change of the reply room were synced, so no crash tore one of those.
   if volume.root.changed_at() is some(end) and tail < end { fail :damaged }
 
+  prove every _, intention in unfinished.by_key { not intention.is_running }
   volume.resume_at(tail)
   sealed = generation.read_sealed(volume, current)
   var store = Store { volume, unfinished, current, sealed }
@@ -649,6 +650,7 @@ pub fn Store.abandon(edit self, ticket: Ticket) fails Problem {
   claim every key: List<u8> {
     @unfinished.by_key.get(key)?.fingerprint == (old @unfinished).by_key.get(key)?.fingerprint
       and @unfinished.by_key.get(key)?.note == (old @unfinished).by_key.get(key)?.note
+      and @unfinished.by_key.get(key)?.room == (old @unfinished).by_key.get(key)?.room
   }
 
   _ = @intention_for(ticket)
@@ -703,12 +705,45 @@ pub fn Store.unresolved(self) -> List<Ticket> {
   tickets
 }
 
+// Returns the settings as they now stand.
 pub fn Store.settings(self) -> Settings uses nothing { @volume.root.settings }
 
 // Changes the bytes that are set aside for each reply, which is safely on the disk when this
 // returns. It fails with `:full`, and changes nothing, if the disk can't give that much to each
 // unfinished request. One that was accepted with more keeps that until it's finished or released.
 pub fn Store.set_reply_room(edit self, size: Size) fails Problem uses device.Device {
+  spec before = old self
+  spec was = before.volume.root
+
+  claim if before.volume.is_in_doubt { fails :needs_reopening }
+
+  // It changes only the reply room, and not even that if it fails.
+  claim @settings()
+    == if succeeds { Settings { ..was.settings, reply_room: size } } else { was.settings }
+  claim @volume.root.secret == was.secret and @volume.root.capacity == was.capacity
+
+  // A new size takes one write, of a root that has it. The same size takes none, nor does a
+  // refusal.
+  claim device.Device.read never called and device.Device.write.calls.size <= 1
+  claim never uses device.Device.write except [Volume.commit]
+  claim before Volume.commit(_, root) { root.settings.reply_room == size }
+  claim if succeeds and size != was.settings.reply_room { device.Device.write returned _ }
+  claim if succeeds { has_synced_each_write() }
+  claim if size == was.settings.reply_room or fails :full {
+    device.Device.write never called and device.Device.sync never called
+  }
+
+  // Only unfinished requests can make it fail for lack of room.
+  claim if before.has_reserve() and before.unfinished.by_key.size == 0 { never fails :full }
+
+  // It forgets nothing, and takes no room from a request that was accepted.
+  claim identical(@current, before.current) and identical(@sealed, before.sealed)
+  claim every log: List<u8> {
+    every record: Record { @remembers(log, record) == before.remembers(log, record) }
+  }
+
+  claim @unfinished.keeps_requests_of(before.unfinished)
+
   if @volume.is_in_doubt { fail :needs_reopening }
   if size == @settings().reply_room { return }
 
@@ -720,6 +755,7 @@ pub fn Store.set_reply_room(edit self, size: Size) fails Problem uses device.Dev
 
   unfinished = @unfinished.under(root)
   load_after = Load { ..@load(), extra_room: unfinished.extra_room }
+  prove if @unfinished.by_key.size == 0 { load_after == @load() }
   if load_after.is_short(root.settings, @volume.room()) { fail :full }
   @volume.commit(root)
   @unfinished = unfinished

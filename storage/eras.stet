@@ -19,9 +19,18 @@ pub fn room_of(eras: [Era], serial: Size) -> Size? { eras[try find(eras, serial)
 
 fn find(eras: [Era], serial: Size) -> Size? { eras.find_where(era => serial < era.end) }
 
+// True if each request would get at least the room that it has.
+pub spec fn covers(eras: [Era], unfinished: Unfinished) -> Bool {
+  every _, intention in unfinished.by_key {
+    room_of(eras, intention.serial) is some(room) and room >= intention.room
+  }
+}
+
 // Adds an era that ends at the log's tail. If that's one too many, two of them become one, whose
 // requests all get the larger room.
 pub fn add(eras: [Era], tail: Size, unfinished: Unfinished) -> Eras {
+  claim covers(result, unfinished)
+
   var ends = eras.map(era => era.end)
   ends.push(tail)
   if ends.size > max_eras { _ = ends.remove(cheapest_to_join(ends, unfinished)) }
@@ -29,6 +38,8 @@ pub fn add(eras: [Era], tail: Size, unfinished: Unfinished) -> Eras {
 }
 
 fn ending_at(ends: [Size], unfinished: Unfinished) -> List<Era> {
+  claim result.size == ends.size and covers(result, unfinished)
+
   var eras = ends.map(end => Era { end, room: 0 })
   for _, intention in unfinished.by_key {
     edit era = eras[find(eras, intention.serial) else panic("it began before the tail")]

@@ -64,14 +64,32 @@ pub type Unfinished {
 
 pub fn Unfinished.new(reply_room: Size) -> Unfinished { Unfinished { by_key: Map(), reply_room } }
 
+// True if the two have the same requests, and each is unchanged except that it may have more room.
+pub spec fn Unfinished.keeps_requests_of(self, before: Unfinished) -> Bool {
+  every key: List<u8> {
+    match before.by_key.get(key) {
+      some(was) => @by_key.get(key) is some(now)
+        and now.room >= was.room
+        and now == Intention { ..was, room: now.room }
+      none => not @by_key.has(key)
+    }
+  }
+}
+
 // Returns the same requests, with the rooms that this root gives them.
 pub fn Unfinished.under(self, root: Root) -> Unfinished {
-  var changed = Unfinished.new(root.settings.reply_room)
-  for key, intention in @by_key {
-    changed.add(key, Intention { ..intention, room: root.room_of(intention.serial) })
+  claim result.reply_room == root.settings.reply_room and result.by_key.size == @by_key.size
+  claim result.key_bytes == @key_bytes and result.note_bytes == @note_bytes
+  claim every key: List<u8> {
+    result.by_key.get(key)
+      == @by_key.get(key).map(was => Intention { ..was, room: root.room_of(was.serial) })
   }
 
-  changed
+  var by_key = copy @by_key
+  for _, edit intention in by_key { intention.room = root.room_of(intention.serial) }
+  reply_room = root.settings.reply_room
+  extra_room = by_key.entry_list().sum(entry => entry.value.extra_room(reply_room))
+  Unfinished { by_key, key_bytes: @key_bytes, note_bytes: @note_bytes, reply_room, extra_room }
 }
 
 pub fn Unfinished.add(edit self, key: [u8], take intention: Intention) {
@@ -158,6 +176,10 @@ pub fn Unfinished.carry(self, start: Size, edit out: List<u8>) -> Extent {
 
 // Reads the copy that the current generation began with, if it has one.
 pub fn Unfinished.read_carried(volume: Volume) -> Unfinished fails Problem {
+  claim if succeeds {
+    every _, intention in result.by_key { not intention.is_running }
+  }
+
   var unfinished = Unfinished.new(volume.root.settings.reply_room)
   if volume.root.carried.size == 0 { return unfinished }
 
