@@ -180,6 +180,7 @@ fn put_copies(owed: [Owed], volume: Volume, edit out: List<u8>) -> Current {
       }
     }
 
+    // That says that no copy is invented, and this that none is lost.
     invariant every log: List<u8> {
       if appears_at(log, out, volume.tail) {
         every done in owed[..at] { copies.holds(log, done.hash, done.stored.record()) }
