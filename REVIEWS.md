@@ -65,3 +65,61 @@ The reply room:
   With 241 requests unfinished, a raise to 8000 fails with `:full`, and lowering to 300 lets in 3 more.
   Lowering failed too on a full disk, after 24 changes that each left a request unfinished.
 - **Damage to both copies of a change's root,** before any record follows, silently brings back the old room.
+
+## 2027-01-07, of 6f80fd1
+I found two more bugs. Both are wrong answers without warning, and both need a root with both of its
+copies damaged. The code is the same as above, so that review's bugs and gaps still stand.
+
+I read all the code, and tried what that review didn't, from callers that aren't committed:
+- 3,000 random runs of 600 steps on a disk that tears writes byte by byte, with 620,000 openings of damaged
+  copies, and 15,603 lost roots that the store then carried on from. Two runs showed bug 2. I also
+  damaged a root and the log together, which showed bug 1.
+- 7,500 disks written by five earlier versions, with full disks and failed calls. Each opened, kept its
+  answers, and could finish or release its work, with or without a change of the room.
+- A real file as the `Device`, shared by four tasks and killed 200 times. No key was offered twice.
+- A million requests noted, given up on, released, moved and taken up, and 9 GB of log around a ring of
+  64 MiB. The times grew in step with the sizes.
+- A disk that was cut short or grown, which is refused, and a store's own bytes as a reply.
+
+The defaults and words are those of the review above. Bodies are "b", and to damage is `damage(offset)`.
+
+### Bugs
+1. **Damage to a root and to the log together can make finished requests new.**
+   - Input: serve "k0" to "k4379", one a minute from 0s, with replies of 300 bytes. Zero three sectors in
+     a row, from offset 1,024 up to 2,560, and open the store. It opened, and the 50 keys from "k4330" on
+     were new.
+   - Input: on 8 MiB, serve "k0" to "k9999" at 0s. Damage the bytes at 0, at 512 and at 1,119,979, which is
+     in the record of "k7000"'s reply, and open the store. It opened, "k7000" was unresolved, and the 2,999
+     keys after it were new. Once one of them had begun, the next opening failed with `:damaged`.
+     By itself, the root's damage is mended and the record's is reported.
+
+   The right answer to both is `:damaged`, since whole records follow the damage. Rule 9 says that such
+   damage "is reported, and never makes a request new".
+2. **After a lost root and a clock that was put right, a finished request can get an older reply, or be
+   offered again.** Input: at 365d, begin "a" and finish it with "old". Serve "x" at 365d + 2h, and call
+   `expire` at 366d + 1h. At 0s, begin "a", which is new, and serve "y". Damage the bytes at 0 and 512, and
+   open the store, which succeeds. Finish "a" with "paid" at 2h. At 24h it gets "paid".
+
+   At 25h the right answer is still "paid", as it is with no damage, since rule 2 owes that until 26h.
+   Reporting `:damaged` would be right too. It got "old". If the first "a" was released and not finished,
+   it got `:again`, so paid work would be done twice. If the first "a" had another body, it got a conflict.
+
+### For the owner to decide
+I saw each of these happen, and the review above doesn't list them.
+- **A ticket can record its reply for a request with another body.** Begin "a" with "$20", damage that
+  last record, and open the store. Begin "a" with "$999", which is new. The first ticket finishes it, and
+  retries of "$999" get the reply to "$20". The same happens on a copy of the disk from before the first
+  `begin`, as when a backup is restored, although rule 10 says that no store takes another's ticket.
+- **A store writes to whichever disk is provided.** Serve a key on one store while another's disk is the
+  `Device`. Nothing refuses it, and a key that the other had served is new after reopening.
+- **One damaged byte in a sealed generation's summary stops the whole store for good.** Serve "a" at 0s and
+  "b" at 2h, and damage the byte at 2,228. `open` fails with `:damaged` and `create` refuses the disk.
+  `open` takes no time, so it's no different once that generation's replies have expired.
+- **`create` overwrites another program's data, if it's all in the first 1,024 bytes.** README.md's
+  `Store.open() catch :no_store { Store.create() }` wiped 910 bytes of text from a disk.
+- **Hung work that began while the clock was ahead is on no list.** Begin "a" at 365d. At 30d, giving up on
+  all that began before then returns 0, and "a" is in progress. README.md's settling loop doesn't see it
+  until the store is reopened.
+- **Many generations cost time, and README.md mentions only reads.** With a whole period of them, a new
+  request and its reply took 0.6 µs with the defaults, 150 µs with a retention of a year, 500 µs with 30
+  days of `1m` slices, and 1.1 ms with `1s` slices. Each needed about 0.1 reads or fewer.
