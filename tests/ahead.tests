@@ -6,16 +6,12 @@ import ../outcomes { Settings, Store }
 import ../simulated_disk { Counts, SimulatedDisk }
 import ../storage/journal
 import ../storage/root { area_size }
-import ./helpers { ask, at, start }
+import ./helpers { ask, at, pay, start }
 
 with Device = SimulatedDisk.new(1 << 20)
 
 const day = 24h
 const year = 365 * day
-
-fn pay(edit store: Store, key: Str, time: Duration, reply: Str = "paid") {
-  store.finish(start(edit store, key, at(time)), reply, at(time))
-}
 
 fn long_reply(n: Int) -> Text { "{n}".pad_end(300) }
 

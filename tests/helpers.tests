@@ -19,6 +19,10 @@ pub fn serve(edit store: Store, key: Str, now: Moment) {
   store.finish(start(edit store, key, now), "reply to {key}", now)
 }
 
+pub fn pay(edit store: Store, key: Str, time: Duration, reply: Str = "paid") {
+  store.finish(start(edit store, key, at(time)), reply, at(time))
+}
+
 // Sends a request, and returns the answer in words, or the reply if there is one.
 pub fn ask(edit store: Store, key: Str, now: Moment, body: Str = "body") -> Text {
   describe(store.begin(key, body, now))

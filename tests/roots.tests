@@ -5,7 +5,7 @@ import ../device { Device }
 import ../outcomes { Settings, Store }
 import ../simulated_disk { SimulatedDisk }
 import ../storage/root { copy_size, slot_size }
-import ./helpers { ask, at, serve, start }
+import ./helpers { ask, at, pay, serve, start }
 
 test "losing the root of a large seal doesn't make the requests after it new" {
   with Device = SimulatedDisk.new(5 << 20) {
@@ -155,5 +155,42 @@ test "losing a root doesn't undo a change of the room that a record follows" {
     store = Store.open()
     expect store.settings().reply_room == 8000
     expect ask(edit store, "b", at(0s)) == "unresolved"
+  }
+}
+
+test "zeroing a root and the start of the ring is reported" {
+  with Device = SimulatedDisk.new(1 << 20) {
+    var store = Store.create()
+    for n in 0..4380 { pay(edit store, "k{n}", n * 1m, "r".repeat(300)) }
+    Device.write(1024, List.filled(1536, u8(0)))
+    expect Store.open() fails :damaged
+  }
+}
+
+// The last root, in the first slot, is the one that moved the horizon past the first MiB.
+fn disk_of_ten_thousand_replies() -> SimulatedDisk {
+  var disk = SimulatedDisk.new(8 << 20)
+  with Device = edit disk {
+    var store = Store.create()
+    for n in 0..10_000 { pay(edit store, "k{n}", 0s) }
+  }
+
+  disk
+}
+
+test "damage past a lost root's horizon is reported, before or after the root is mended" {
+  with Device = disk_of_ten_thousand_replies() {
+    for offset in [0, copy_size] { Device.damage(offset) }
+    if each(false, true) { _ = Store.open() }
+    Device.damage(1_119_979)
+    for _ in 0..2 { expect Store.open() fails :damaged }
+  }
+}
+
+test "a store that has only lost the root that moved its horizon keeps every reply" {
+  with Device = disk_of_ten_thousand_replies() {
+    for offset in [0, copy_size] { Device.damage(offset) }
+    var store = Store.open()
+    for n in 0..10_000 { expect ask(edit store, "k{n}", at(0s)) == "paid" }
   }
 }
