@@ -194,3 +194,54 @@ test "a store that has only lost the root that moved its horizon keeps every rep
     for n in 0..10_000 { expect ask(edit store, "k{n}", at(0s)) == "paid" }
   }
 }
+
+// Goes on from a ruined root in one of the ways that write no record, and so could hide the loss.
+fn carry_on_without_a_record(edit disk: SimulatedDisk, edit rng: random.Rng) {
+  if rng.below(2) == 0 { disk.fail_after(rng.below(20)) }
+  with Device = edit disk {
+    var store = Store.open()
+    if rng.below(2) == 0 { store.set_reply_room(10) }
+  } catch e {
+    expect e is :disk_failed(_) | :damaged
+  }
+
+  disk.lose_power(rng.below(1000))
+}
+
+test "whatever befell the roots, damage that a record follows changes no finished request" (
+  seed: Int,
+) {
+  set_time_limit(120s)
+  var rng = random.new(seed), disk = SimulatedDisk.new(8000), times = List<Duration>()
+  settings = Settings { retention: 2s, slice: 1s, reply_room: 20 }
+  var store = with Device = edit disk { Store.create(settings) }
+  for n in 0..120 {
+    now = (times.last() else 0s) + if n % 5 == 0 { (1 + rng.below(3)) * 1s } else { 0s }
+    times.push(now)
+    with Device = edit disk { serve(edit store, "<{n}>", at(now)) }
+
+    var damaged = copy disk
+    with Device = edit damaged {
+      var reopened = Store.open()
+      _ = start(edit reopened, "last", at(now))
+    }
+
+    for _ in 0..=rng.below(2) {
+      with Device = edit damaged { Device.write(rng.below(2) * slot_size, [u8(0); slot_size]) }
+      if rng.below(2) == 0 { break }
+      carry_on_without_a_record(edit damaged, edit rng)
+    }
+
+    // This is in a recent request's record or just before it, unless the ring's end splits its key.
+    key_at = damaged.bytes.find_bytes("<{max(n - rng.below(3), 0)}>") else continue
+    damaged.damage(key_at - rng.below(100))
+    with Device = edit damaged {
+      var opened = Store.open() catch :damaged { continue }
+      for earlier, time in times {
+        if now - time > settings.retention { continue }
+        answer = ask(edit opened, "<{earlier}>", at(now)) catch :damaged { continue }
+        expect answer == "reply to <{earlier}>"
+      }
+    }
+  }
+}
