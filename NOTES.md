@@ -24,7 +24,8 @@ rule 7. The rule is kept in both cases:
 7. However full the disk is, and whatever notes were taken, my accepted request can be released, or
    record a reply that fits `reply_room`, either as it is now or as it was when I was accepted.
 8. One reply that's stamped ahead doesn't stop the others from expiring, on a disk with room to spare.
-9. Damage that a record follows is reported, and never makes a request new.
+9. Damage that a record follows is reported. Whatever else is damaged, it never makes a request new,
+   or gives it another reply.
 10. No client can guess a store's secret, and no store takes another's ticket.
 11. Every write is synced before its call returns.
 12. Once a change of the reply room returns, the store has that room until it's changed again, through
@@ -42,6 +43,8 @@ rule 7. The rule is kept in both cases:
   the default settings it takes about 25 times its size. Limiting a key's size is the caller's job.
 - Damage at the log's end is taken for a crash, so that no call needs a second synced write. If a
   change of the reply room follows it, it's reported.
+- If both copies of a root are damaged or torn, the next opening searches all the free room, and writes
+  a root in its place.
 - The first record after a change of the reply room takes one more write, which puts the change in the
   other root too. Until then, damage to both copies of its root is taken for a crash, and undoes it.
 - A reply is still given at the exact end of its period, and may be given for up to one slice more.

@@ -153,11 +153,18 @@ pub fn Store.open() -> Store fails Problem uses device.Device {
   var store = Store { volume, unfinished, current, sealed }
 
   // Records that reach into this root's reserve were written under a newer one.
-  if store.is_short_of_reserve() and store.volume.may_have_lost_root() { fail :damaged }
+  if store.is_short_of_reserve() and store.volume.may_have_lost_root { fail :damaged }
 
   store.volume.mend_roots()
+  if store.volume.may_have_lost_root { store.replace_lost_root() }
   journal.erase_torn_record(edit store.volume)
   store
+}
+
+// Writes a root that agrees with the records, which may have been written under one that's lost.
+// That one may have moved the horizon.
+fn Store.replace_lost_root(edit self) fails Problem {
+  @volume.commit(Root { ..@volume.root, horizon: max(@volume.root.horizon, @volume.tail) })
 }
 
 // Says what's known of a request, and records the intention to carry it out if it's new or

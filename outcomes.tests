@@ -67,6 +67,12 @@ fn Store.snapshot(self) -> Snapshot {
   }
 }
 
+// Opening can't tell a root that was torn from one that was lost, and writes another in its place.
+fn Snapshot.with_root_replaced(self) -> Snapshot {
+  root = Root { ..@root, sequence: @root.sequence + 1, horizon: max(@root.horizon, @tail) }
+  Snapshot { ..self, root }
+}
+
 // What a call does to a request that's unfinished. Any other is begun.
 type Sequel = finish | release | note
 
@@ -131,7 +137,8 @@ fn states_without_move(disk: SimulatedDisk, call: Call, reads: Int) -> List<Snap
 
 // Cuts the power at each of a call's disk calls in turn, and returns the disks that this leaves.
 fn crash_everywhere(disk: SimulatedDisk, call: Call, seed: Int) -> List<SimulatedDisk> {
-  var disks = List<SimulatedDisk>(), held = List<Snapshot>(), recovered = List<Snapshot>()
+  var disks = List<SimulatedDisk>(), held = List<Snapshot>()
+  var recovered = List<(Snapshot, Bool)>()
   var has_failed = true
   while has_failed {
     var crashed = copy disk
@@ -151,11 +158,14 @@ fn crash_everywhere(disk: SimulatedDisk, call: Call, seed: Int) -> List<Simulate
     expect opened.load().reserve(opened.volume.root.settings) <= opened.volume.room()
     expect store.volume.is_in_doubt or opened.snapshot() == store.snapshot()
     held.push(store.snapshot())
-    recovered.push(opened.snapshot())
+    recovered.push((opened.snapshot(), opened.volume.may_have_lost_root))
     disks.push(crashed)
   }
 
-  expect recovered.all(snapshot => held.has(snapshot))
+  for (snapshot, was_torn) in recovered {
+    expect held.any(one => snapshot == if was_torn { one.with_root_replaced() } else { one })
+  }
+
   disks
 }
 

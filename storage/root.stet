@@ -71,8 +71,18 @@ pub fn Root.slot_bytes(self) -> List<u8> {
 
 // Returns the latest root in these slots, or none if no root there is whole.
 pub fn latest(slots: [u8]) -> Root? fails Problem {
-  roots = slots.chunks(copy_size).filter(is_whole).map(decode)
+  roots = whole_roots(slots)
   roots.max_by(root => root.sequence)
+}
+
+// True if the other slot still has an older root, which any newer one would have replaced. A copy
+// of this one doesn't count, since mending puts that over a root that was lost.
+pub fn Root.is_surely_last(self, slots: [u8]) -> Bool fails Problem {
+  whole_roots(slots[slot_size - @offset()..][..slot_size]).any(other => other.sequence < @sequence)
+}
+
+fn whole_roots(slots: [u8]) -> List<Root> fails Problem {
+  slots.chunks(copy_size).filter(is_whole).map(decode)
 }
 
 pub fn is_whole(bytes: [u8]) -> Bool {

@@ -36,6 +36,8 @@ pub type Volume {
   pub readonly tail: Size,
   // True from the start of a write until it's synced, and so for good if either fails.
   pub readonly is_in_doubt: Bool = false,
+  // True if the root that was opened may not be the last that was written.
+  pub readonly may_have_lost_root: Bool,
 }
 
 // True if the two have the same settings, secret and capacity.
@@ -76,7 +78,7 @@ pub spec fn Volume.is_free(self, offset: Int, size: Int) -> Bool {
 
 pub fn create(settings: Settings, secret: Secret) fails Problem {
   is_blank = {
-    _ = read_root()
+    _ = read_volume()
     false
   } catch e {
     match e {
@@ -99,9 +101,9 @@ pub fn open() -> Volume fails Problem {
   // A program that crashed may have left a write that can be read but could still be lost. Nothing
   // may be answered from it until it's safe.
   sync()
-  root = read_root()
-  if Device.size() != roots.area_size + root.capacity { fail :disk_resized }
-  Volume { root, tail: root.head }
+  volume = read_volume()
+  if Device.size() != roots.area_size + volume.root.capacity { fail :disk_resized }
+  volume
 }
 
 pub fn Volume.resume_at(edit self, tail: Size) {
@@ -224,14 +226,10 @@ pub fn Volume.prepare_for_record(edit self) fails Problem {
 }
 
 // No record starts at this position or past it. It can be past the limit, since a newer root that
-// has been lost may have freed more room.
+// has been lost may have freed more room. Or that root may have moved the horizon, but not both.
 pub fn Volume.search_end(self) -> Int {
-  if @root.horizon == 0 { @limit() + @root.capacity } else { @root.horizon }
-}
-
-// True if the other slot has no whole root, and so may have held a newer one.
-pub fn Volume.may_have_lost_root(self) -> Bool fails Problem {
-  roots.latest(read_slots()[roots.slot_size - @root.offset()..][..roots.slot_size]) is none
+  if @root.horizon == 0 { return @limit() + @root.capacity }
+  if @may_have_lost_root { max(@root.horizon, @limit()) } else { @root.horizon }
 }
 
 // Gives the root both of its copies again. It also puts it over any broken copy in the other slot,
@@ -261,9 +259,12 @@ fn place(capacity: Capacity, extent: Extent) -> (Size, Size) {
   (roots.area_size + start, min(extent.size, capacity - start))
 }
 
-fn read_root() -> Root fails Problem {
+fn read_volume() -> Volume fails Problem {
   if Device.size() <= roots.area_size { fail :disk_too_small }
-  if roots.latest(read_slots()) is some(root) { return root }
+  slots = read_slots()
+  if roots.latest(slots) is some(root) {
+    return Volume { root, tail: root.head, may_have_lost_root: not root.is_surely_last(slots) }
+  }
 
   // Creation fills the first slot before it writes anything else, so that's all that an interrupted
   // one can leave. Anything further on is another program's, or a store that has lost its roots.

@@ -245,3 +245,15 @@ test "whatever befell the roots, damage that a record follows changes no finishe
     }
   }
 }
+
+test "only the first opening after a lost root searches all the free room" {
+  with Device = SimulatedDisk.new(8 << 20) {
+    var store = Store.create()
+    serve(edit store, "a", at(0s))
+    Device.write(each(0, slot_size), [u8(0); slot_size])
+    _ = Store.open()
+    before = Device.counts.reads
+    _ = Store.open()
+    expect Device.counts.reads - before == 5
+  }
+}
