@@ -1,5 +1,6 @@
 // Calls whose times are out of order, by no more than a retention period.
 
+import random
 import ../device { Device }
 import ../outcomes { Settings, Store, Ticket }
 import ../simulated_disk { SimulatedDisk }
@@ -43,4 +44,59 @@ test "replies still expire while two callers' clocks differ" {
     expect ask(edit store, "k21800", at(242h)) == reply
     expect ask(edit store, "k0", at(242h)) == "new"
   }
+}
+
+const settings = Settings { retention: 100s, slice: 10s, reply_room: 20 }
+const call_count = 600
+
+// Each caller's clock is behind by its own amount, or each call's time is.
+fn random_lags(edit rng: random.Rng, most: Int) -> List<Duration> {
+  clocks = [0, most] + List.filled_by([0, 1, call_count][rng.below(3)], _ => rng.below(most + 1))
+  List.filled_by(call_count, _ => clocks[rng.below(clocks.size)] * 1s)
+}
+
+// Makes a call each second, with a time that's behind by its lag, and returns how many writes they
+// took. The disk only has room for the replies to be kept for the greatest lag longer.
+fn writes_for(lags: [Duration], seed: Int, has_idle_leader: Bool, reopens: Bool) -> Int {
+  most = lags.max() else panic("there are calls")
+  with Device = SimulatedDisk.new(10_000 + 260 * (settings.retention + most).seconds()) {
+    var rng = random.new(seed), store = Store.create(settings)
+    for n in 0..10 { _ = start(edit store, "unresolved {n}", at(-most)) }
+    for n, lag in lags {
+      if reopens { store = Store.open() }
+      (key, now) = ("{n}", at(n * 1s - lag))
+      match rng.below(4) {
+        0 => expect ask(edit store, "unresolved 0", now, "other") == "conflict"
+        1 => store.release(start(edit store, key, now), now)
+        _ if has_idle_leader and n % 2 == 0 => store.expire(at(n * 1s))
+        else => {
+          ticket = start(edit store, key, now)
+          store.note(ticket, "", now)
+          store.finish(ticket, "paid", now)
+        }
+      }
+    }
+
+    Device.counts.writes
+  }
+}
+
+test "times that are out of order by up to a period take about the writes and room of others" (
+  seed: Int,
+  has_idle_leader: Bool,
+  reopens: Bool,
+) {
+  set_time_limit(120s)
+  var rng = random.new(seed)
+  most = [10, 100, rng.below(101)][rng.below(3)]
+
+  // An idle leader is the only one with the present time, and it never records anything.
+  lags = if has_idle_leader {
+    List.filled(call_count, most * 1s)
+  } else {
+    random_lags(edit rng, most)
+  }
+
+  in_order = writes_for(List.filled(call_count, 0s), seed, has_idle_leader, reopens)
+  expect writes_for(lags, seed, has_idle_leader, reopens) <= in_order + in_order / 10
 }
