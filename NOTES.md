@@ -32,6 +32,8 @@ rule 7. The rule is kept in both cases:
     any expiry or crash.
 13. A change of the reply room never makes the store forget a reply, a release, a note or an unfinished
     request.
+14. Times that are out of order by up to a retention period don't fill my disk or multiply its writes.
+    They may keep a reply or a release longer by that much, and use room for it, but never less long.
 
 ## Other rules
 - Bodies are compared by their SHA-256, and aren't stored. Bodies that differ in any byte conflict.
@@ -48,8 +50,11 @@ rule 7. The rule is kept in both cases:
 - The first record after a change of the reply room takes one more write, which puts the change in the
   other root too. Until then, damage to both copies of its root is taken for a crash, and undoes it.
 - A reply is still given at the exact end of its period, and may be given for up to one slice more.
-  On a nearly full disk a seal can be put off, and then it may be given for longer. A retry doesn't
-  extend the period.
+  On a nearly full disk a seal can be put off, and then it may be given for longer, as it may when
+  times are out of order. A retry doesn't extend the period.
+- A slice starts with its first reply, release, note or "again", but not before the last slice ended,
+  unless that was more than a period later. A clock that goes back ends it only by going back by more
+  than a period, to at least a slice before that first record.
 - A reply is never replaced: a second `finish` fails with `:stale_ticket`.
 - A `finish` that fails on a write may have been recorded. After reopening, its ticket is then stale,
   and `begin` gives the reply.
@@ -66,7 +71,7 @@ rule 7. The rule is kept in both cases:
 - A note is refused, and the old one stays, for the first of these that applies: the ticket is stale,
   the request is unresolved, the note is too long, the disk is full.
 - A replaced note's room is used again no later than that of a reply recorded when it was replaced.
-- The time of a note or an "again" starts a slice as a reply's does, but holds up no expiry.
+- The time of a note or an "again" holds up no expiry, except by making its slice end later.
 - After a failed write, a note, a release or a change of the reply room fails with `:needs_reopening`
   before any other problem, even if the size is the one that the store has. Giving up still works, and
   `settings` gives those from before the failure.

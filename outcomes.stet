@@ -803,7 +803,7 @@ pub fn Store.expire(edit self, now: Moment) fails Problem uses device.Device {
   }
 
   if @volume.is_in_doubt { fail :needs_reopening }
-  if @current.is_slice_over(@volume.root.settings, now) {
+  if @current.is_slice_over(@volume.root, now) {
     if @has_every_outcome_expired(now) { return @drop_all(now) }
     if @has_room_to_seal(now) { @seal(now) }
   }
@@ -905,7 +905,7 @@ fn Store.drop_all(edit self, now: Moment) fails Problem {
     @volume.append(out)
   }
 
-  @volume.commit(Root { ..@volume.root, head: carried.position, carried })
+  @volume.commit(Root { ..@volume.root, head: carried.position, carried, slice_ended: now })
   @volume.resume_at(carried.end())
   @sealed.clear()
   @current = Current.new()
@@ -937,7 +937,7 @@ fn Store.seal(edit self, now: Moment) fails Problem {
   // So the append can fail only on the disk.
   prove out.size == @seal_size(now) and out.size <= @volume.room()
   _ = @volume.append(out)
-  @volume.commit(Root { ..@volume.root, newest_summary: sealed.summary, carried })
+  @volume.commit(Root { ..@volume.root, newest_summary: sealed.summary, carried, slice_ended: now })
   @sealed.push(sealed)
   @current = Current.new()
 }
@@ -1066,7 +1066,14 @@ fn Store.move_oldest(edit self, move: Move, owed: [Owed], now: Moment) fails Pro
 
   count = @count_freed_by_move(now)
   head = @sealed[count - 1].summary.end()
-  @volume.commit(Root { ..@volume.root, head, newest_summary: moved.summary, carried })
+  @volume.commit(Root {
+    ..@volume.root,
+    head,
+    newest_summary: moved.summary,
+    carried,
+    slice_ended: now,
+  })
+
   @sealed.remove_range(0, count)
   @sealed.append(added)
   spec last = moved

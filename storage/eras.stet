@@ -66,16 +66,14 @@ fn cheapest_to_join(ends: [Size], unfinished: Unfinished) -> Size {
 }
 
 pub fn put(edit out: List<u8>, eras: Eras) {
-  fields.put_number(edit out, eras.size)
   for era in eras {
     fields.put_number(edit out, era.end)
     fields.put_number(edit out, era.room)
   }
 }
 
-// A root from an earlier version has zeros here, and so has no eras.
-pub fn read(edit reader: fields.Reader) -> Eras fails Problem {
+pub fn read(edit reader: fields.Reader, count: Size) -> Eras fails Problem {
   var eras = List<Era>()
-  for _ in 0..reader.size() { eras.push(Era { end: reader.size(), room: reader.size() }) }
+  for _ in 0..count { eras.push(Era { end: reader.size(), room: reader.size() }) }
   Eras.of(eras) else fail :damaged
 }

@@ -14,6 +14,7 @@ import ./index as indexes { Index }
 import ./journal { Record }
 import ./problem { Problem }
 import ./releases as release_lists { Releases, Stamp }
+import ./root { Root }
 import ./settings { Settings, has_expired }
 import ./table { Entry, Table }
 import ./volume { Extent, Volume }
@@ -178,9 +179,21 @@ fn Current.earliest(self, settings: Settings, now: Moment) -> Moment {
   if @is_mixed(settings, now) or @latest() == long_ago { span.earliest } else { span.latest }
 }
 
-// A clock that has gone back by a slice ends it too, or the generation might never be sealed.
-pub fn Current.is_slice_over(self, settings: Settings, now: Moment) -> Bool {
-  @span is some(span) and (now - span.first).abs() >= settings.slice
+// A clock that has gone back by a slice and by more than a period ends it too, or the generation
+// might never be sealed. Times that are less out of order than that mustn't, or each call could.
+pub fn Current.is_slice_over(self, root: Root, now: Moment) -> Bool {
+  span = @span else return false
+  start = slice_start(span, root)
+  setback = max(span.setback, max(start, span.latest) - now)
+  now - start >= root.settings.slice
+    or (span.first - now >= root.settings.slice and setback > root.settings.retention)
+}
+
+// A slice starts at its first record's time, but not before the last one ended, or the next call
+// that's ahead of that record would end it. An end that's over a period later is a wrong clock's.
+fn slice_start(span: Span, root: Root) -> Moment {
+  ended = root.slice_ended else return span.first
+  if ended - span.first > root.settings.retention { span.first } else { max(span.first, ended) }
 }
 
 pub fn Current.has_expired(self, settings: Settings, now: Moment) -> Bool {

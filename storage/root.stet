@@ -39,6 +39,8 @@ pub data Root {
   horizon: Size,
   // It has none until the reply room is changed.
   eras: Eras = [],
+  // The time of the call that ended the last generation. An earlier version's root doesn't say.
+  slice_ended: Moment? = none,
 }
 
 // The reply room that the unfinished request with this serial was accepted with.
@@ -63,6 +65,17 @@ pub fn Root.slot_bytes(self) -> List<u8> {
   @newest_summary.put(edit out)
   @carried.put(edit out)
   fields.put_number(edit out, @horizon)
+
+  // Earlier versions gave this count eight bytes. A full root needs some of them for the time.
+  out.push(u8(@eras.size))
+  match @slice_ended {
+    some(time) => {
+      out.push(1)
+      fields.put_moment(edit out, time)
+    }
+    none => out.grow_by(7, 0)
+  }
+
   era_lists.put(edit out, @eras)
   out.grow_to(copy_size - 4, 0)
   out.put_le32(crc.crc32c(0, out))
@@ -94,7 +107,7 @@ pub fn is_whole(bytes: [u8]) -> Bool {
 fn decode(bytes: [u8]) -> Root fails Problem {
   var reader = fields.Reader { rest: bytes }
   _ = reader.bytes(magic.size)
-  Root {
+  var root = Root {
     sequence: reader.size(),
     secret: reader.array<16>(),
     settings: read_settings(edit reader),
@@ -103,6 +116,10 @@ fn decode(bytes: [u8]) -> Root fails Problem {
     newest_summary: Extent.read(edit reader),
     carried: Extent.read(edit reader),
     horizon: reader.size(),
-    eras: era_lists.read(edit reader),
   }
+
+  [era_count, has_time] = reader.array<2>()
+  if has_time == 1 { root.slice_ended = reader.moment() } else { _ = reader.bytes(6) }
+  root.eras = era_lists.read(edit reader, era_count)
+  root
 }

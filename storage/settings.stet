@@ -9,7 +9,8 @@ pub type Period = Duration where it > 0s
 pub data Settings {
   // How long a reply is remembered, at the least.
   retention: Period = 24h,
-  // How long a generation takes in replies. One may be remembered for this much longer.
+  // How long a generation takes in replies. One may be remembered for this much longer, and longer
+  // again by as much as calls' times are out of order.
   slice: Period = 1h,
   // The bytes that are set aside for each unfinished request's reply, so that work is refused
   // before it's done and not after. A longer reply is recorded too, if there's room to spare.

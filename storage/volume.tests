@@ -1,4 +1,5 @@
 import ../simulated_disk { SimulatedDisk }
+import ./eras { Era }
 
 const secret = [u8(7); 16]
 
@@ -131,4 +132,11 @@ test "a large disk isn't blank, however far in its one byte is" {
   set_time_limit(120s)
   size = 2_500_000
   expect_refused_with_a_byte_at(List.filled_by(5, n => size - 1 - n * 500_000), size)
+}
+
+test "a root reads back the same, with any number of eras" (slice_ended: Moment?) {
+  var volume = new_volume()
+  eras = List.filled_by(each(0..=24), n => Era { end: (1 << 56) - n, room: (1 << 56) - 2 * n })
+  volume.commit(Root { ..volume.root, eras, slice_ended })
+  expect open().root == volume.root
 }

@@ -51,3 +51,18 @@ test "a store from before the room could change opens, and its room can be chang
     expect listed(store) == ["b"]
   }
 }
+
+// The start of a disk of 1 MiB, from the last version whose root had no time. Don't make it again.
+const timeless_root_store: [u8] = embed "timeless_root_store.bin"
+
+test "a store from before its root had a time opens, and keeps its change of the room" {
+  with Device = SimulatedDisk.new(1 << 20) {
+    Device.write(0, timeless_root_store)
+    for hours in 2..5 {
+      var store = Store.open()
+      expect store.settings().reply_room == 20 and listed(store) == ["b"]
+      expect ask(edit store, "a", at(hours * 1h)) == "paid"
+      serve(edit store, "{hours}", at(hours * 1h))
+    }
+  }
+}

@@ -45,8 +45,9 @@ type Attempt { body: Body, began: Moment, number: Int, room: Size, note: List<u8
 
 type State = absent | running(Attempt) | interrupted(Attempt) | ended(Body, Outcome)
 
-// Only a reply, or a release that hasn't been taken up, holds others up.
-type Stamp { time: Moment, holds_up: Bool }
+// Only a reply, or a release that hasn't been taken up, holds others up. `lag` is how far its time
+// was out of order, among the calls that were no more than a period later.
+type Stamp { time: Moment, lag: Duration, holds_up: Bool }
 
 // A call that failed may or may not have happened, so the model keeps each state that a key could
 // be in. An answer has to fit one of them, and rules out the rest.
@@ -56,7 +57,7 @@ type World {
   is_roomy: Bool,
   now: Moment = Moment.epoch(),
   reply_room: Size = settings.reply_room,
-  latest_call: Moment? = none,
+  call_times: List<Moment> = [],
   has_gone_back_a_period: Bool = false,
   // The time of each outcome, note and fresh attempt that may have been recorded.
   stamps: List<Stamp> = [],
@@ -84,11 +85,17 @@ fn key_of(ticket: Ticket) -> Int { ticket.key.to_int() else (ticket.key.size / 3
 
 // On a disk with room, an outcome is gone a slice after its period, unless it's waiting for
 // another. It never waits for one that's stamped later than now. Any other stamp can only start its
-// slice.
+// slice. Either may last longer by its lag.
 fn World.has_to_forget(self, outcome: Outcome) -> Bool {
   @is_roomy and @now > outcome.time + 120s and not @stamps[..outcome.place].any(stamp => {
-    stamp.time <= @now <= stamp.time + 120s and (stamp.holds_up or stamp.time < outcome.time + 20s)
+    stamp.time <= @now <= stamp.time + stamp.lag + 120s
+      and (stamp.holds_up or stamp.time < outcome.time + 20s)
   })
+}
+
+fn World.add_stamp(edit self, holds_up: Bool) {
+  latest = @call_times.filter(time => time <= @now + 100s).max() else panic("this call is listed")
+  @stamps.push(Stamp { time: @now, lag: latest - @now, holds_up })
 }
 
 fn World.fits(self, state: State, body: Body, answer: Answer) -> Bool {
@@ -121,9 +128,8 @@ fn World.could_be_offered(self, key: Key, body: Body) -> Bool {
 // An outcome may be forgotten once a call has shown the store a time past its period.
 fn World.allow_expiry(edit self) {
   now = @now
-  latest = max(@latest_call else now, now)
-  @latest_call = latest
-  if latest - now > 100s { @has_gone_back_a_period = true }
+  @call_times.push_unique(now)
+  if @call_times.any(time => time - now > 100s) { @has_gone_back_a_period = true }
   for edit states in @states {
     if states.any(state => state is :ended(_, outcome) and now > outcome.time + 100s) {
       states.push_unique(:absent)
@@ -148,7 +154,7 @@ fn World.send(edit self, key: Key, body: Body) {
     } else {
       expect e is :disk_failed(_)
       if @states[key].any(state => state is :ended(_, outcome) and outcome.reply is none) {
-        @stamps.push(Stamp { time: @now, holds_up: false })
+        @add_stamp(holds_up: false)
       }
 
       if @could_be_offered(key, body) { @states[key].push(:interrupted(attempt)) }
@@ -162,7 +168,7 @@ fn World.send(edit self, key: Key, body: Body) {
   expect not @states[key].is_empty()
   if answer is :again(_) {
     @releases_taken_up += 1
-    @stamps.push(Stamp { time: @now, holds_up: false })
+    @add_stamp(holds_up: false)
     for state in @states[key] {
       if state is :ended(_, release) { @stamps[release.stamp].holds_up = false }
     }
@@ -217,7 +223,7 @@ fn World.end(edit self, key: Key, reply: List<u8>?, seed: Int) {
   ticket = copy @tickets.get(key) else return
   @allow_expiry()
   outcome = Outcome { reply, time: @now, place: @stamps.size + 1, stamp: @stamps.size }
-  @stamps.push(Stamp { time: @now, holds_up: true })
+  @add_stamp(holds_up: true)
   ended = @states[key].filter_map(state => match state {
     :running(attempt) | :interrupted(attempt) => some(State.ended(attempt.body, outcome))
     else => none
@@ -246,7 +252,7 @@ fn World.note(edit self, key: Key, seed: u8) {
   ticket = copy @tickets.get(key) else return
   note = random.new(@stamps.size).bytes([0, 256, 257, Int(seed)][min(seed % 8, 3)])
   @allow_expiry()
-  @stamps.push(Stamp { time: @now, holds_up: false })
+  @add_stamp(holds_up: false)
   noted = if @states[key] is [:running(attempt)] and note.size <= 256 {
     some(State.running(Attempt { ..attempt, note }))
   } else {

@@ -17,7 +17,7 @@ test "workers that finish with the time that they began with don't fill the disk
       if takes_notes { store.note(ticket, "ch_1", ticket.began) }
       running.push_back(ticket)
       if running.size == workers and running.pop_front() is some(oldest) {
-        store.finish(oldest, "paid", oldest.began)
+        expect store.finish(oldest, "paid", oldest.began) succeeds
       }
     }
   }
