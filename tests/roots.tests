@@ -257,3 +257,23 @@ test "only the first opening after a lost root searches all the free room" {
     expect Device.counts.reads - before == 5
   }
 }
+
+const year = 365 * 24h
+
+test "losing the root of a drop doesn't bring back a reused key's earlier outcome" {
+  with Device = SimulatedDisk.new(1 << 20) {
+    var store = Store.create()
+    (first_body, is_released) = each(("body", false), ("body", true), ("other", false))
+    :new(first) = store.begin("a", first_body, at(year)) else panic("the store is empty")
+    if is_released { store.release(first, at(year)) } else { store.finish(first, "old", at(year)) }
+    pay(edit store, "x", year + 2h)
+    store.expire(at(year + 25h))
+    second = start(edit store, "a", at(0s))
+    pay(edit store, "y", 0s)
+
+    for offset in [0, copy_size] { Device.damage(offset) }
+    store = Store.open()
+    store.finish(second, "paid", at(2h))
+    for hours in 24..=26 { expect ask(edit store, "a", at(hours * 1h)) == "paid" }
+  }
+}
