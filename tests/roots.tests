@@ -5,7 +5,7 @@ import ../device { Device }
 import ../outcomes { Settings, Store }
 import ../simulated_disk { SimulatedDisk }
 import ../storage/root { copy_size, slot_size }
-import ./helpers { ask, at, pay, serve, start }
+import ./helpers { ask, at, describe, pay, serve, start }
 
 test "losing the root of a large seal doesn't make the requests after it new" {
   with Device = SimulatedDisk.new(5 << 20) {
@@ -275,5 +275,47 @@ test "losing the root of a drop doesn't bring back a reused key's earlier outcom
     store = Store.open()
     store.finish(second, "paid", at(2h))
     for hours in 24..=26 { expect ask(edit store, "a", at(hours * 1h)) == "paid" }
+  }
+}
+
+// What a key's latest attempt is owed, until a call's time is past the end of its period.
+type Promise { body: Text, answer: Text, until: Moment }
+
+// Carries on with either slot ruined, unless opening reports that. The first opening may crash.
+fn lose_a_root(edit disk: SimulatedDisk, edit store: Store, edit rng: random.Rng) {
+  var damaged = copy disk
+  with Device = edit damaged { Device.write(rng.below(2) * slot_size, [u8(0); slot_size]) }
+  if rng.below(2) == 0 { carry_on_without_a_record(edit damaged, edit rng) }
+  store = with Device = edit damaged { Store.open() } catch :damaged { return }
+  disk = damaged
+}
+
+test "a store that goes on from lost roots gives each key its latest outcome" (seed: Int) {
+  set_time_limit(120s)
+  var rng = random.new(seed), disk = SimulatedDisk.new(12_000), now = at(0s)
+  var promises = Map<Text, Promise>()
+  settings = Settings { retention: 3s, slice: 1s, reply_room: 20 }
+  var store = with Device = edit disk { Store.create(settings) }
+  for n in 0..200 {
+    now += rng.below(3) * 1s
+    with Device = edit disk { store.expire(now) }
+    promises.retain((_, promise) => now <= promise.until)
+    if rng.below(6) == 0 { now -= rng.below(30) * 1s }
+
+    (key, body) = ("{rng.below(4)}", "{rng.below(2)}")
+    answer = with Device = edit disk { store.begin(key, body, now) }
+    if promises.get(key) is some(promise) {
+      expect describe(answer) == if body == promise.body { promise.answer } else { "conflict" }
+    }
+
+    if rng.below(2) == 0 { lose_a_root(edit disk, edit store, edit rng) }
+    :new(ticket) | :again(ticket) = answer else continue
+    owed = if rng.below(3) == 0 { "again" } else { "reply {n}" }
+    with Device = edit disk {
+      if owed == "again" { store.release(ticket, now) } else { store.finish(ticket, owed, now) }
+    }
+
+    promises[key] = Promise { body, answer: owed, until: now + settings.retention }
+    if rng.below(2) == 0 { lose_a_root(edit disk, edit store, edit rng) }
   }
 }
