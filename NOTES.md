@@ -12,7 +12,8 @@ rule 7. The rule is kept in both cases:
 1. While its key is remembered, my request is never new again. It's offered again only after a
    release, and at most once for each release, whatever the clock does and wherever a crash comes.
 2. If my request finished, a retry gets the same reply, byte for byte, for the whole retention
-   period, whatever the times of other replies, and whatever crashed in between.
+   period, whatever the times of other replies, and whatever crashed in between. If a root is lost, I get
+   that reply or `:damaged`, and never an earlier outcome of my key.
 3. If I reuse a key with a different body while it's remembered, I'm refused, and never get the other
    request's reply.
 4. If a crash interrupted my request, I'm told that it's unresolved, however much later I ask. It
@@ -46,7 +47,8 @@ rule 7. The rule is kept in both cases:
 - Damage at the log's end is taken for a crash, so that no call needs a second synced write. If a
   change of the reply room follows it, it's reported.
 - If both copies of a root are damaged or torn, the next opening searches all the free room, and writes
-  a root in its place.
+  a root in its place. Replies that a lost root had dropped come back until they expire again, except
+  in a generation one of whose keys has been new since, and those before it.
 - The first record after a change of the reply room takes one more write, which puts the change in the
   other root too. Until then, damage to both copies of its root is taken for a crash, and undoes it.
 - A reply is still given at the exact end of its period, and may be given for up to one slice more.

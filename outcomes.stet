@@ -119,11 +119,14 @@ pub fn Store.open() -> Store fails Problem uses device.Device {
 
   var volume = volumes.open()
   var unfinished = Unfinished.read_carried(volume), current = Current.new()
+  var new_keys = List<List<u8>>()
   tail = journal.replay(volume, volume.root.carried.end(), (record, extent) => {
     room = volume.root.room_of(extent.position)
     match record.kind {
-      :intention =>
+      :intention => {
         unfinished.add(record.key, Intention.of(record, extent, room, is_running: false))
+        if volume.may_have_lost_root { new_keys.push(copy record.key) }
+      }
       :note(note) => {
         unfinished.set_note(record.key, note)
         current.mark(record.time)
@@ -156,15 +159,33 @@ pub fn Store.open() -> Store fails Problem uses device.Device {
   if store.is_short_of_reserve() and store.volume.may_have_lost_root { fail :damaged }
 
   store.volume.mend_roots()
-  if store.volume.may_have_lost_root { store.replace_lost_root() }
+  if store.volume.may_have_lost_root { store.replace_lost_root(new_keys) }
   journal.erase_torn_record(edit store.volume)
   store
 }
 
 // Writes a root that agrees with the records, which may have been written under one that's lost.
-// That one may have moved the horizon.
-fn Store.replace_lost_root(edit self) fails Problem {
-  @volume.commit(Root { ..@volume.root, horizon: max(@volume.root.horizon, @volume.tail) })
+// That one may have moved the horizon, or dropped generations. It did drop any that has a key which
+// was new since, and keeping that would give the key two outcomes.
+fn Store.replace_lost_root(edit self, new_keys: [List<u8>]) fails Problem {
+  var root = Root { ..@volume.root, horizon: max(@volume.root.horizon, @volume.tail) }, dropped = 0
+  for at, sealed in @sealed {
+    if new_keys.any(key => has_readable_outcome(sealed, @volume, key)) {
+      root.head = sealed.summary.end()
+      dropped = at + 1
+    }
+  }
+
+  @volume.commit(root)
+  @sealed.remove_range(0, dropped)
+}
+
+// A damaged outcome can stay. Its generation can't be moved, so a newer one is always found first.
+fn has_readable_outcome(sealed: Sealed, volume: Volume, key: [u8]) -> Bool fails Problem {
+  hash = key_hash(volume, key)
+  if not sealed.filter.may_have(Probe.new(hash)) { return false }
+  found = sealed.index.find_outcome(volume, hash, key, sealed.releases) catch :damaged { none }
+  found is not none
 }
 
 // Says what's known of a request, and records the intention to carry it out if it's new or

@@ -319,3 +319,19 @@ test "a store that goes on from lost roots gives each key its latest outcome" (s
     if rng.below(2) == 0 { lose_a_root(edit disk, edit store, edit rng) }
   }
 }
+
+test "a reused key keeps its reply if its earlier one is damaged, as well as the root of its drop" {
+  with Device = SimulatedDisk.new(1 << 20) {
+    var store = Store.create()
+    pay(edit store, "a", year, "the earlier reply")
+    pay(edit store, "x", year + 2h)
+    store.expire(at(year + 25h))
+    pay(edit store, "a", year + 2h)
+
+    Device.write(each(0, slot_size), [u8(0); slot_size])
+    Device.damage(Device.bytes.find_bytes("the earlier reply") else panic("it's still there"))
+    store = Store.open()
+    pay(edit store, "y", 0s)
+    for time in [25h, 50h, year + 26h] { expect ask(edit store, "a", at(time)) == "paid" }
+  }
+}
