@@ -52,6 +52,7 @@ pub type Ticket {
   // The request's last note, if the ticket came from `unresolved` and there is one.
   pub readonly note: List<u8>? = none,
   hash: u64,
+  fingerprint: Fingerprint,
   serial: Size,
 }
 
@@ -210,9 +211,10 @@ pub fn Store.begin(edit self, key: [u8], body: [u8], now: Moment) -> Answer fail
   }
 
   // Each attempt begins now, with the present reply room, no note, and a serial that no earlier
-  // record had.
+  // record had. Its ticket has its key, body and time.
   claim if succeeds and result is :new(ticket) | :again(ticket) {
     ticket.key == key
+      and ticket.is_for(@unfinished)
       and ticket.serial >= (old @volume).tail
       and @unfinished.by_key.get(key) == Intention {
         fingerprint: sha256.sha256(body),
@@ -411,7 +413,13 @@ inline fn Store.record_intention(edit self, record: Record, hash: u64, load_afte
   extent = @append(record, load_after)
   room = @volume.root.settings.reply_room
   @unfinished.add(record.key, Intention.of(record, extent, room, is_running: true))
-  Ticket { key: copy record.key, began: record.time, hash, serial: extent.position }
+  Ticket {
+    key: copy record.key,
+    began: record.time,
+    hash,
+    fingerprint: record.fingerprint,
+    serial: extent.position,
+  }
 }
 
 fn Store.take_up(edit self, stamp: Stamp, entry: Entry, now: Moment) {
@@ -453,7 +461,7 @@ pub fn Store.note(edit self, ticket: Ticket, note: [u8], now: Moment) fails Prob
 
   // It's refused for the first problem that applies.
   spec was = (old @unfinished).by_key.get(ticket.key)
-  spec is_good = was?.serial == ticket.serial and ticket.hash == key_hash(old @volume, ticket.key)
+  spec is_good = ticket.is_for(old @unfinished) and ticket.hash == key_hash(old @volume, ticket.key)
   claim if succeeds { is_good and was?.is_running == true and note.size <= 256 }
   claim if Store.expire_before_request returned _ {
     if not is_good {
@@ -535,10 +543,8 @@ pub fn Store.finish(edit self, ticket: Ticket, reply: [u8], now: Moment) fails P
 
   claim if (old @volume).is_in_doubt { fails :needs_reopening }
 
-  // A ticket can't finish a later request with the same key.
-  claim if succeeds {
-    (old @unfinished).by_key.get(ticket.key)?.serial == ticket.serial
-  }
+  // A ticket can't finish another attempt with the same key.
+  claim if succeeds { ticket.is_for(old @unfinished) }
 
   // The record has this reply and time, and the key and body that the request began with.
   claim before journal.append(_, record) {
@@ -585,10 +591,9 @@ pub fn Store.release(edit self, ticket: Ticket, now: Moment) fails Problem uses 
   claim if (old self).has_reserve() { never fails :full }
   claim if (old @volume).is_in_doubt { fails :needs_reopening }
 
-  // A ticket can't release a later attempt, and no ticket is good once its request is released.
+  // A ticket can't release another attempt, and no ticket is good once its request is released.
   claim if succeeds {
-    (old @unfinished).by_key.get(ticket.key)?.serial == ticket.serial
-      and not @unfinished.by_key.has(ticket.key)
+    ticket.is_for(old @unfinished) and not @unfinished.by_key.has(ticket.key)
   }
 
   claim before journal.append(_, record) {
@@ -666,6 +671,14 @@ inline fn Store.record_outcome(edit self, record: Record, hash: u64, load_after:
 // Makes a request unresolved, for when its worker has stopped without knowing the outcome.
 pub fn Store.abandon(edit self, ticket: Ticket) fails Problem {
   claim if succeeds { @unfinished.by_key.get(ticket.key)?.is_running == false }
+
+  // It refuses just the tickets that aren't for an attempt of this store's.
+  claim if ticket.is_for(old @unfinished) and ticket.hash == key_hash(old @volume, ticket.key) {
+    succeeds
+  } else {
+    fails :stale_ticket
+  }
+
   claim every other, intention in (old @unfinished).by_key {
     @unfinished.by_key.get(other) == intention
       or (succeeds and other == ticket.key and intention.serial == ticket.serial)
@@ -711,6 +724,7 @@ pub fn Store.unresolved(self) -> List<Ticket> {
       or any ticket in result { ticket.key == key and ticket.serial == intention.serial }
   }
 
+  claim every ticket in result { ticket.is_for(@unfinished) }
   claim every ticket in result { @unfinished.by_key.get(ticket.key)?.is_running == false }
   claim every ticket in result {
     @unfinished.by_key.get(ticket.key) is some(intention) and ticket.note == intention.note
@@ -725,6 +739,7 @@ pub fn Store.unresolved(self) -> List<Ticket> {
       began: intention.began,
       note: intention.note,
       hash,
+      fingerprint: intention.fingerprint,
       serial: intention.serial,
     })
   }

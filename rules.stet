@@ -109,6 +109,14 @@ spec fn Store.adds_no_release_to(self, before: Store, log: [u8]) -> Bool {
   }
 }
 
+// True if the ticket's key has an attempt with the ticket's own body, time and serial.
+spec fn Ticket.is_for(self, unfinished: Unfinished) -> Bool {
+  unfinished.by_key.get(@key) is some(attempt)
+    and attempt.fingerprint == @fingerprint
+    and attempt.began == @began
+    and attempt.serial == @serial
+}
+
 // True if the ticket's attempt has just begun, and no other unfinished request has changed.
 spec fn Store.has_begun(
   self,
@@ -126,6 +134,7 @@ spec fn Store.has_begun(
   }
 
   ticket.serial == before.volume.tail
+    and ticket.is_for(@unfinished)
     and @unfinished.by_key.get(ticket.key) == attempt
     and every other, intention in before.unfinished.by_key {
       @unfinished.by_key.get(other) == intention
