@@ -35,6 +35,7 @@ rule 7. The rule is kept in both cases:
     request.
 14. Times that are out of order by up to a retention period don't fill my disk or multiply its writes.
     They may keep a reply or a release longer by that much, and use room for it, but never less long.
+15. My ticket never changes a request with another key or body, or one that began at another time.
 
 ## Other rules
 - Bodies are compared by their SHA-256, and aren't stored. Bodies that differ in any byte conflict.

@@ -1245,8 +1245,12 @@ inline fn Store.append(edit self, record: Record, load_after: Load) -> Extent fa
 fn Store.intention_for(self, ticket: Ticket) -> read Intention fails Problem {
   intention = @unfinished.by_key.get(ticket.key) else fail :stale_ticket
 
-  // Each store has its own secret, so another store's ticket has the wrong hash.
-  if intention.serial != ticket.serial or ticket.hash != key_hash(@volume, ticket.key) {
+  // Each store has its own secret, so another store's ticket has the wrong hash. A log that has
+  // lost its end uses serials again, so the body and the time have to match too.
+  if intention.serial != ticket.serial
+      or intention.fingerprint != ticket.fingerprint
+      or intention.began != ticket.began
+      or ticket.hash != key_hash(@volume, ticket.key) {
     fail :stale_ticket
   }
 

@@ -17,7 +17,7 @@ pub type Problem =
   | damaged
   // There's no room until older replies expire.
   | full
-  // The ticket's request has already finished or been released, or belongs to another store.
+  // The ticket's attempt has already finished, been released or been lost, or is another store's.
   | stale_ticket
   // The request has been abandoned, given up on or interrupted, so its worker should stop.
   | unresolved
