@@ -93,7 +93,7 @@ rule 7. The rule is kept in both cases:
   doesn't bring back what has expired.
 - Once the clock reaches a reply's time, it keeps those after it in the log until its own period has
   passed. A reply that has been moved is after all that were recorded before the move.
-- A move ends the current slice early.
+- A move ends the current slice early. A call's moves take time in step with the replies that they move.
 - If a reply that has to be moved is damaged, expiry waits, and tries again after a period or a
   reopening. If the disk fails to read it, `expire` fails, and each call tries again. Either way, the
   other calls carry on for other keys.

@@ -15,6 +15,7 @@ import ./storage/ahead { Move, Owed }
 import ./storage/eras
 import ./storage/filter { Probe }
 import ./storage/generation { Current, Sealed }
+import ./storage/generations { Generations }
 import ./storage/journal { Fingerprint, Record, Remembered }
 import ./storage/problem
 import ./storage/releases { Stamp }
@@ -61,8 +62,7 @@ pub unique type Store {
   volume: Volume,
   unfinished: Unfinished,
   current: Current,
-  // The oldest is first.
-  sealed: List<Sealed>,
+  generations: Generations,
   // The move that was last worked out, which may still be waiting.
   planned: Move? = none,
 }
@@ -153,8 +153,8 @@ pub fn Store.open() -> Store fails Problem uses device.Device {
 
   prove every _, intention in unfinished.by_key { not intention.is_running }
   volume.resume_at(tail)
-  sealed = generation.read_sealed(volume, current)
-  var store = Store { volume, unfinished, current, sealed }
+  generations = Generations(generation.read_sealed(volume, current))
+  var store = Store { volume, unfinished, current, generations }
 
   // Records that reach into this root's reserve were written under a newer one.
   if store.is_short_of_reserve() and store.volume.may_have_lost_root { fail :damaged }
@@ -170,7 +170,7 @@ pub fn Store.open() -> Store fails Problem uses device.Device {
 // was new since, and keeping that would give the key two outcomes.
 fn Store.replace_lost_root(edit self, new_keys: [List<u8>]) fails Problem {
   var root = Root { ..@volume.root, horizon: max(@volume.root.horizon, @volume.tail) }, dropped = 0
-  for at, sealed in @sealed {
+  for at, sealed in @sealed() {
     if new_keys.any(key => has_readable_outcome(sealed, @volume, key)) {
       root.head = sealed.summary.end()
       dropped = at + 1
@@ -178,7 +178,7 @@ fn Store.replace_lost_root(edit self, new_keys: [List<u8>]) fails Problem {
   }
 
   @volume.commit(root)
-  @sealed.remove_range(0, dropped)
+  @generations.remove_oldest(dropped)
 }
 
 // A damaged outcome can stay. Its generation can't be moved, so a newer one is always found first.
@@ -447,7 +447,7 @@ fn Store.take_up(edit self, stamp: Stamp, entry: Entry, now: Moment) {
   }
 
   @current.take_up(stamp, entry, now)
-  for edit sealed in @sealed { sealed.take_up(stamp) }
+  @generations.take_up(stamp)
 
   // A move may have been waiting for this release to expire.
   if stamp.time <= now and @planned?.time == stamp.time { @planned = none }
@@ -511,7 +511,7 @@ pub fn Store.note(edit self, ticket: Ticket, note: [u8], now: Moment) fails Prob
 
 fn Store.keep_note(edit self, key: [u8], note: [u8], now: Moment) {
   proved require @unfinished.by_key.has(key)
-  claim identical(@volume, old @volume) and identical(@sealed, old @sealed)
+  claim identical(@volume, old @volume) and identical(@generations, old @generations)
   claim @load() == (old self).load().after_note((old @unfinished).by_key[key], note)
   claim every log: List<u8> {
     every record: Record { @remembers(log, record) == (old self).remembers(log, record) }
@@ -687,7 +687,7 @@ pub fn Store.abandon(edit self, ticket: Ticket) fails Problem {
   // It forgets nothing.
   claim identical(@volume, old @volume)
     and identical(@current, old @current)
-    and identical(@sealed, old @sealed)
+    and identical(@generations, old @generations)
   claim every key: List<u8> {
     @unfinished.by_key.get(key)?.fingerprint == (old @unfinished).by_key.get(key)?.fingerprint
       and @unfinished.by_key.get(key)?.note == (old @unfinished).by_key.get(key)?.note
@@ -711,7 +711,7 @@ pub fn Store.give_up(edit self, began_before: Moment) -> Size uses nothing {
   // It forgets nothing.
   claim identical(@volume, old @volume)
     and identical(@current, old @current)
-    and identical(@sealed, old @sealed)
+    and identical(@generations, old @generations)
 
   @unfinished.give_up(began_before)
 }
@@ -780,7 +780,7 @@ pub fn Store.set_reply_room(edit self, size: Size) fails Problem uses device.Dev
   claim if before.has_reserve() and before.unfinished.by_key.size == 0 { never fails :full }
 
   // It forgets nothing, and takes no room from a request that was accepted.
-  claim identical(@current, before.current) and identical(@sealed, before.sealed)
+  claim identical(@current, before.current) and identical(@generations, before.generations)
   claim every log: List<u8> {
     every record: Record { @remembers(log, record) == before.remembers(log, record) }
   }
@@ -821,11 +821,11 @@ pub fn Store.expire(edit self, now: Moment) fails Problem uses device.Device {
   }
 
   // Unless it leaves a generation sealed, it writes just a root and the unfinished requests.
-  claim if succeeds and @sealed.is_empty() {
+  claim if succeeds and @sealed().is_empty() {
     every Volume.append(_, bytes) returned _ { bytes.size <= @unfinished.carried_size() }
   }
 
-  claim if succeeds and @sealed.is_empty() and @unfinished.by_key.size == 0 {
+  claim if succeeds and @sealed().is_empty() and @unfinished.by_key.size == 0 {
     device.Device.write.calls.size <= 1
   }
 
@@ -845,7 +845,7 @@ pub fn Store.expire(edit self, now: Moment) fails Problem uses device.Device {
   }
 
   @drop_expired(now)
-  prove if Store.seal called { not @sealed.is_empty() }
+  prove if Store.seal called { not @sealed().is_empty() }
   @let_expired_pass(now)
 }
 
@@ -885,7 +885,7 @@ fn Store.seal_size(self, now: Moment) -> Int {
 fn Store.has_every_outcome_expired(self, now: Moment) -> Bool {
   settings = @volume.root.settings
   @current.has_expired(settings, now)
-    and generation.count_expired(@sealed, settings, now) == @sealed.size
+    and generation.count_expired(@sealed(), settings, now) == @sealed().size
 }
 
 fn Store.drop_expired(edit self, now: Moment) fails Problem {
@@ -893,11 +893,12 @@ fn Store.drop_expired(edit self, now: Moment) fails Problem {
   claim if (old self).has_reserve() { @has_reserve() }
 
   // It drops generations whose latest reply is past its period, up to the first whose isn't.
-  spec before = old @sealed
+  spec before = (old self).sealed()
   spec cutoff = now.micros() - (old @volume).root.settings.retention.micros()
-  claim @sealed.size <= before.size and identical(@sealed[..], before[before.size - @sealed.size..])
-  claim every gone in before[..before.size - @sealed.size] { gone.latest().micros() < cutoff }
-  claim if succeeds and @sealed.first() is some(kept) { kept.latest().micros() >= cutoff }
+  claim @sealed().size <= before.size
+    and identical(@sealed(), before[before.size - @sealed().size..])
+  claim every gone in before[..before.size - @sealed().size] { gone.latest().micros() < cutoff }
+  claim if succeeds and @sealed().first() is some(kept) { kept.latest().micros() >= cutoff }
   claim every log: List<u8> {
     if (old self).is_laid_out(log) {
       @is_laid_out(log)
@@ -906,10 +907,10 @@ fn Store.drop_expired(edit self, now: Moment) fails Problem {
     }
   }
 
-  count = generation.count_expired(@sealed, @volume.root.settings, now)
+  count = generation.count_expired(@sealed(), @volume.root.settings, now)
   if count == 0 { return }
-  @volume.commit(Root { ..@volume.root, head: @sealed[count - 1].summary.end() })
-  @sealed.remove_range(0, count)
+  @volume.commit(Root { ..@volume.root, head: @sealed()[count - 1].summary.end() })
+  @generations.remove_oldest(count)
 }
 
 // Drops the current generation too, without sealing it. The log starts again with a copy of the
@@ -943,7 +944,7 @@ fn Store.drop_all(edit self, now: Moment) fails Problem {
 
   @volume.commit(Root { ..@volume.root, head: carried.position, carried, slice_ended: now })
   @volume.resume_at(carried.end())
-  @sealed.clear()
+  @generations = Generations([])
   @current = Current.new()
 }
 
@@ -974,7 +975,7 @@ fn Store.seal(edit self, now: Moment) fails Problem {
   prove out.size == @seal_size(now) and out.size <= @volume.room()
   _ = @volume.append(out)
   @volume.commit(Root { ..@volume.root, newest_summary: sealed.summary, carried, slice_ended: now })
-  @sealed.push(sealed)
+  @generations.push(sealed)
   @current = Current.new()
 }
 
@@ -994,8 +995,8 @@ fn Store.let_expired_pass(edit self, now: Moment) fails Problem {
   }
 
   // A move always leaves a generation.
-  claim @sealed.is_empty() == (old @sealed).is_empty()
-  claim if @sealed.is_empty() {
+  claim @sealed().is_empty() == (old self).sealed().is_empty()
+  claim if @sealed().is_empty() {
     Volume.append never called and device.Device.write never called
   }
 
@@ -1007,9 +1008,11 @@ fn Store.let_expired_pass(edit self, now: Moment) fails Problem {
     }
   }
 
-  for _ in 0..@sealed.size {
+  var held_up_end = 0
+  for _ in 0..@sealed().size {
     invariant if (old self).has_nothing_ahead_of(now) {
       @has_nothing_ahead_of(now)
+        and held_up_end == 0
         and device.Device.read never called
         and Store.move_oldest never called
     }
@@ -1022,15 +1025,19 @@ fn Store.let_expired_pass(edit self, now: Moment) fails Problem {
       }
     }
 
+    // A search passes all that have to be moved, so it isn't repeated until what it found is freed.
     settings = @volume.root.settings
-    if not ahead.holds_up_expiry(@sealed, settings, now) or @is_move_waiting(now) { return }
+    if @volume.root.head >= held_up_end {
+      held_up_end = ahead.find_held_up(@sealed(), settings, now) else return
+    }
 
-    owed = ahead.read_owed(@sealed[0], @volume, now) catch :damaged {
-      @planned = Move.of_damaged(@sealed[0], now)
+    if @is_move_waiting(now) { return }
+    owed = ahead.read_owed(@sealed()[0], @volume, now) catch :damaged {
+      @planned = Move.of_damaged(@sealed()[0], now)
       return
     }
 
-    move = Move(@sealed[0], owed, settings, now)
+    move = Move(@sealed()[0], owed, settings, now)
     @planned = move
     if not @can_move(move, now) { return }
     @move_oldest(move, owed, now)
@@ -1039,7 +1046,7 @@ fn Store.let_expired_pass(edit self, now: Moment) fails Problem {
 
 fn Store.is_move_waiting(self, now: Moment) -> Bool {
   @planned is some(move)
-    and move.summary == @sealed[0].summary
+    and move.summary == @sealed()[0].summary
     and not settings.has_expired(@volume.root.settings, move.time, now)
     and not @can_move(move, now)
 }
@@ -1048,22 +1055,22 @@ fn Store.is_move_waiting(self, now: Moment) -> Bool {
 fn Store.can_move(self, move: Move, now: Moment) -> Bool {
   size = @seal_size(now) + (move.size else return false)
   reserve = @load().after_seal().reserve(@volume.root.settings)
-  freed = @sealed[@count_freed_by_move(now) - 1].summary.end() - @volume.root.head
+  freed = @sealed()[@count_freed_by_move(now) - 1].summary.end() - @volume.root.head
   move.time > now and size <= @volume.room() and size + reserve <= @volume.room() + freed
 }
 
 // The oldest generation goes, along with the expired ones right after it.
 fn Store.count_freed_by_move(self, now: Moment) -> Size {
-  1 + generation.count_expired(@sealed[1..], @volume.root.settings, now)
+  1 + generation.count_expired(@sealed()[1..], @volume.root.settings, now)
 }
 
 // Ends the current generation, and puts the oldest one's outcomes after it. As with a seal, nothing
 // has happened until the one root is written.
 fn Store.move_oldest(edit self, move: Move, owed: [Owed], now: Moment) fails Problem {
-  proved require not @sealed.is_empty() and not @volume.is_in_doubt
+  proved require not @sealed().is_empty() and not @volume.is_in_doubt
   proved require @can_move(move, now)
   proved require move.size is some(size) and size >= ahead.most_written(owed, @volume.root.settings)
-  claim identical(@unfinished, old @unfinished) and not @sealed.is_empty()
+  claim identical(@unfinished, old @unfinished) and not @sealed().is_empty()
   claim @volume.has_settings_of(old @volume) and @volume.tail >= (old @volume).tail
   claim @volume.root.horizon == (old @volume).root.horizon
   claim if succeeds { not @volume.is_in_doubt }
@@ -1082,17 +1089,17 @@ fn Store.move_oldest(edit self, move: Move, owed: [Owed], now: Moment) fails Pro
   claim every log: List<u8> {
     if runs_on(log)
         and (old self).is_laid_out(log)
-        and ahead.are_owed_by(owed, (old @sealed)[0], log, cutoff) {
+        and ahead.are_owed_by(owed, (old self).sealed()[0], log, cutoff) {
       @keeps_outcomes_of(old self, log, now) and @adds_nothing_to(old self, log)
     }
   }
 
-  var out = List<u8>(), added = List<Sealed>(), previous = @volume.root.newest_summary
+  var out = List<u8>(), ended: Sealed? = none
   if @current.span is not none {
-    added.push(@current.seal(@volume, previous, now, edit out))
-    previous = added[0].summary
+    ended = @current.seal(@volume, @volume.root.newest_summary, now, edit out)
   }
 
+  previous = ended?.summary else @volume.root.newest_summary
   prove out.size == @current.seal_size(@volume.root.settings, now)
   moved = ahead.put_moved(owed, @volume, previous, now, edit out)
   carried = @unfinished.carry(@volume.tail, edit out)
@@ -1101,7 +1108,7 @@ fn Store.move_oldest(edit self, move: Move, owed: [Owed], now: Moment) fails Pro
   _ = @volume.append(out)
 
   count = @count_freed_by_move(now)
-  head = @sealed[count - 1].summary.end()
+  head = @sealed()[count - 1].summary.end()
   @volume.commit(Root {
     ..@volume.root,
     head,
@@ -1110,51 +1117,51 @@ fn Store.move_oldest(edit self, move: Move, owed: [Owed], now: Moment) fails Pro
     slice_ended: now,
   })
 
-  @sealed.remove_range(0, count)
-  @sealed.append(added)
+  @generations.remove_oldest(count)
+  if take ended is some(sealed) { @generations.push(sealed) }
   spec last = moved
-  @sealed.push(moved)
+  @generations.push(moved)
   @current = Current.new()
 
   // The generations that are left, and then the new ones, still follow one another in the log.
   spec before = old self
-  spec kept = before.sealed.size - count
-  prove every at in 0..kept { identical(@sealed[at], before.sealed[at + count]) }
+  spec kept = before.sealed().size - count
+  prove every at in 0..kept { identical(@sealed()[at], before.sealed()[at + count]) }
   prove if before.is_in_order() { @is_in_order() }
   prove every log: List<u8> {
     if runs_on(log) and before.is_laid_out(log) {
       every at in 0..kept {
-        @sealed[at].is_bounded(log, if at == 0 { head } else { @sealed[at - 1].end() })
+        @sealed()[at].is_bounded(log, if at == 0 { head } else { @sealed()[at - 1].end() })
       }
     }
   }
 
   prove every log: List<u8> {
     if runs_on(log) and before.is_laid_out(log) {
-      @sealed[kept].is_bounded(log, before.volume.root.carried.position)
+      @sealed()[kept].is_bounded(log, before.volume.root.carried.position)
     }
   }
 
   prove every log: List<u8> {
     if runs_on(log) and before.is_laid_out(log) and before.current.span is not none {
-      @sealed[kept + 1].is_bounded(log, @sealed[kept].end())
+      @sealed()[kept + 1].is_bounded(log, @sealed()[kept].end())
     }
   }
 
   prove every log: List<u8> {
     if runs_on(log) and before.is_laid_out(log) {
-      every at, sealed in @sealed {
-        sealed.is_bounded(log, if at == 0 { head } else { @sealed[at - 1].end() })
+      every at, sealed in @sealed() {
+        sealed.is_bounded(log, if at == 0 { head } else { @sealed()[at - 1].end() })
       }
     }
   }
 
-  prove identical(@sealed[@sealed.size - 1], last)
+  prove identical(@sealed()[@sealed().size - 1], last)
   prove every log: List<u8> {
     if runs_on(log) and before.current.span is not none {
       every hash: u64 {
         every record: Record {
-          @sealed[kept].holds(log, hash, record) == before.current.holds(log, hash, record)
+          @sealed()[kept].holds(log, hash, record) == before.current.holds(log, hash, record)
         }
       }
     }
@@ -1167,18 +1174,20 @@ fn Store.move_oldest(edit self, move: Move, owed: [Owed], now: Moment) fails Pro
           @holds(log, hash, record)
             == (last.holds(log, hash, record)
               or before.current.holds(log, hash, record)
-              or any at in count..before.sealed.size { before.sealed[at].holds(log, hash, record) })
+              or any at in count..before.sealed().size {
+                before.sealed()[at].holds(log, hash, record)
+              })
         }
       }
     }
   }
 
-  prove every at in 1..count { before.sealed[at].latest().micros() < cutoff }
+  prove every at in 1..count { before.sealed()[at].latest().micros() < cutoff }
   prove every log: List<u8> {
     if before.is_laid_out(log) {
       every at in 1..count {
         every record: Record {
-          if before.sealed[at].holds(log, key_hash(@volume, record.key), record) {
+          if before.sealed()[at].holds(log, key_hash(@volume, record.key), record) {
             record.time.micros() < cutoff
           }
         }
@@ -1189,15 +1198,17 @@ fn Store.move_oldest(edit self, move: Move, owed: [Owed], now: Moment) fails Pro
   prove every log: List<u8> {
     if runs_on(log)
         and before.is_laid_out(log)
-        and ahead.are_owed_by(owed, before.sealed[0], log, cutoff) {
+        and ahead.are_owed_by(owed, before.sealed()[0], log, cutoff) {
       every record: Record {
         hash = key_hash(@volume, record.key)
         last.holds(log, hash, record)
-          == (before.sealed[0].holds(log, hash, record) and record.time.micros() >= cutoff)
+          == (before.sealed()[0].holds(log, hash, record) and record.time.micros() >= cutoff)
       }
     }
   }
 }
+
+fn Store.sealed(self) -> [Sealed] { @generations.oldest_first() }
 
 fn Store.load(self) -> Load {
   Load {
@@ -1219,7 +1230,7 @@ inline fn Store.append(edit self, record: Record, load_after: Load) -> Extent fa
   spec reserve = load_after.reserve(before.root.settings)
   claim identical(@unfinished, old @unfinished)
     and identical(@current, old @current)
-    and identical(@sealed, old @sealed)
+    and identical(@generations, old @generations)
   claim @volume.has_settings_of(before) and @volume.root.horizon >= before.root.horizon
   claim @volume.root.head == before.root.head and @volume.root.carried == before.root.carried
   claim if record.size() + reserve > before.room() {
@@ -1273,17 +1284,17 @@ fn Store.recall(self, key: [u8], hash: u64) -> Remembered? fails Problem {
 
   // The filters' cache misses overlap if they're all started first.
   probe = Probe.new(hash)
-  for sealed in @sealed { sealed.filter.prefetch(probe) }
+  for sealed in @sealed() { sealed.filter.prefetch(probe) }
 
   recent =
     journal.find_outcome(@volume, @current.outcomes.extents_with(hash), key, @current.releases)
   if recent is not none { return recent }
-  for at, sealed in reverse @sealed {
+  for at, sealed in reverse @sealed() {
     invariant every log: List<u8> {
       if reads_from(log) {
         every record: Record {
           if @current.holds(log, hash, record)
-              or any done in at..@sealed.size { @sealed[done].holds(log, hash, record) } {
+              or any done in at..@sealed().size { @sealed()[done].holds(log, hash, record) } {
             record.key != key
           }
         }

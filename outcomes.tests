@@ -63,7 +63,7 @@ fn Store.snapshot(self) -> Snapshot {
     tail: @volume.tail,
     unfinished,
     current: @current,
-    sealed: @sealed,
+    sealed: @sealed(),
   }
 }
 
@@ -148,7 +148,7 @@ fn crash_everywhere(disk: SimulatedDisk, call: Call, seed: Int) -> List<Simulate
     has_failed = false
     with Device = edit crashed { store.make(call) } catch :disk_failed(_) { has_failed = true }
 
-    if has_failed and ahead.holds_up_expiry(store.sealed, store.volume.root.settings, call.now) {
+    if has_failed and ahead.find_held_up(store.sealed(), store.settings(), call.now) is not none {
       held.extend(states_without_move(disk, call, crashed.counts.reads - reads_before))
     }
 

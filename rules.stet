@@ -10,9 +10,9 @@ spec fn has_synced_each_write() -> Bool {
 // The sealed generations end one after another, between the log's head and the current generation.
 spec fn Store.is_in_order(self) -> Bool {
   root = @volume.root
-  root.head <= root.carried.position <= @volume.tail and every j in 0..@sealed.size {
-    root.head <= @sealed[j].end() <= root.carried.position
-      and every i in 0..j { @sealed[i].end() <= @sealed[j].end() }
+  root.head <= root.carried.position <= @volume.tail and every j in 0..@sealed().size {
+    root.head <= @sealed()[j].end() <= root.carried.position
+      and every i in 0..j { @sealed()[i].end() <= @sealed()[j].end() }
   }
 }
 
@@ -28,12 +28,12 @@ spec fn Store.has_reserve(self) -> Bool {
 }
 
 spec fn Store.has_nothing_ahead_of(self, now: Moment) -> Bool {
-  @current.latest() <= now and every sealed in @sealed { sealed.latest() <= now }
+  @current.latest() <= now and every sealed in @sealed() { sealed.latest() <= now }
 }
 
 // True if a search of some generation finds the entry.
 spec fn Store.has(self, log: [u8], entry: Entry) -> Bool {
-  @current.outcomes.has(entry) or any sealed in @sealed { sealed.has(log, entry) }
+  @current.outcomes.has(entry) or any sealed in @sealed() { sealed.has(log, entry) }
 }
 
 // Each generation keeps to its own part of the log, and knows the time of its latest reply.
@@ -43,8 +43,8 @@ spec fn Store.is_laid_out(self, log: [u8]) -> Bool {
     and root.carried.is_within(root.head, @volume.tail)
     and @current.is_bounded(log, root.carried.position, @volume.tail)
     and @current.has_serials_before(log, @volume.tail)
-    and every at, sealed in @sealed {
-      sealed.is_bounded(log, if at == 0 { root.head } else { @sealed[at - 1].end() })
+    and every at, sealed in @sealed() {
+      sealed.is_bounded(log, if at == 0 { root.head } else { @sealed()[at - 1].end() })
     }
 }
 
@@ -55,7 +55,7 @@ spec fn Store.remembers(self, log: [u8], record: Record) -> Bool {
 }
 
 spec fn Store.holds(self, log: [u8], hash: u64, record: Record) -> Bool {
-  @current.holds(log, hash, record) or any sealed in @sealed { sealed.holds(log, hash, record) }
+  @current.holds(log, hash, record) or any sealed in @sealed() { sealed.holds(log, hash, record) }
 }
 
 // A key is unfinished, or has one outcome, or is unknown.
@@ -151,7 +151,7 @@ pub proof fn needs_nothing_that_is_free(store: Store, log: [u8]) {
     if store.has(log, entry) { entry.extent.is_within(head, tail) }
   }
 
-  claim every sealed in store.sealed {
+  claim every sealed in store.sealed() {
     sealed.index.pages.is_within(head, tail) and sealed.summary.is_within(head, tail)
   }
 }
@@ -161,7 +161,7 @@ pub proof fn starts_sound(store: Store, log: [u8]) {
   spec root = store.volume.root
 
   require root.head == 0, root.carried == Extent { position: 0, size: 0 }, store.volume.tail == 0
-  require store.sealed.is_empty(), store.current.span is none, store.unfinished.by_key.size == 0
+  require store.sealed().is_empty(), store.current.span is none, store.unfinished.by_key.size == 0
   require store.unfinished.reply_room == root.settings.reply_room
 
   claim store.is_sound(log) and store.has_reserve()

@@ -67,18 +67,22 @@ pub fn Move.of_damaged(oldest: Sealed, now: Moment) -> Move {
   Move { summary: oldest.summary, size: none, time: now }
 }
 
-// True if expired records may be kept only by outcomes that are stamped later than now.
-pub fn holds_up_expiry(sealed: [Sealed], settings: Settings, now: Moment) -> Bool {
-  claim if result { sealed.first() is some(oldest) and oldest.latest() > now }
+// Finds the first generation whose expired records may be kept only by outcomes that are stamped
+// later than now, and returns where it ends.
+pub fn find_held_up(sealed: [Sealed], settings: Settings, now: Moment) -> Size? {
+  claim if result is not none { sealed.first() is some(oldest) and oldest.latest() > now }
 
-  if sealed.is_empty() or sealed[0].latest() <= now { return false }
+  if sealed.is_empty() or sealed[0].latest() <= now { return none }
   for one in sealed {
     // One that owes nothing holds up no other, and waits out its period before it causes a move.
-    if long_ago < one.latest() <= now { return has_expired(settings, one.latest(), now) }
-    if has_expired(settings, one.earliest, now) { return true }
+    if long_ago < one.latest() <= now {
+      return if has_expired(settings, one.latest(), now) { one.summary.end() } else { none }
+    }
+
+    if has_expired(settings, one.earliest, now) { return one.summary.end() }
   }
 
-  false
+  none
 }
 
 // Reads each of a generation's outcomes that hasn't expired or been taken up.

@@ -314,3 +314,23 @@ test "a reply that can't be read for a move stops no other request, and is moved
 
   expect ["a", "odd"].map(key => ask(edit store, key, now)) == ["new", "paid"]
 }
+
+test "hundreds of generations are moved in one call, wherever a crash or a bad read stops it" {
+  var store = Store.create(Settings { slice: 1s })
+  store.release(start(edit store, "released", at(year)), at(year))
+  for n in 0..300 {
+    pay(edit store, "odd{n}", year + n * 1s)
+    if n % 100 == 99 { pay(edit store, "expired{n}", 0s) }
+  }
+
+  pay(edit store, "recent", 2h)
+  Device.fail_after(each(0..12) + each(0, 600, 10_000))
+  store.expire(at(25h)) catch :disk_failed(_) {}
+  Device.lose_power(1)
+  store.expire(at(25h)) catch :needs_reopening { store = Store.open() }
+
+  for n in 99..300 by 100 { expect ask(edit store, "expired{n}", at(25h)) == "new" }
+  for n in 0..300 { expect ask(edit store, "odd{n}", at(25h)) == "paid" }
+  expect ["recent", "released", "released"].map(key => ask(edit store, key, at(25h)))
+    == ["paid", "again", "in progress"]
+}
