@@ -1,12 +1,7 @@
 # Notes
 
 ## Open questions
-The reply room should change whenever you like and at once, but on a nearly full disk that clashes with
-rule 7. The rule is kept in both cases:
-- Should a raise succeed when the disk can't give the new room to the unfinished requests? For now it
-  fails with `:full`, and changes nothing.
-- Should lowering take room back from requests that were already accepted? For now they keep it until
-  they're finished or released, since their work may be done and their replies that long.
+None.
 
 ## Rules that must always hold
 1. While its key is remembered, my request is never new again. It's offered again only after a
@@ -34,8 +29,12 @@ rule 7. The rule is kept in both cases:
 13. A change of the reply room never makes the store forget a reply, a release, a note or an unfinished
     request.
 14. Times that are out of order by up to a retention period don't fill my disk or multiply its writes.
-    They may keep a reply or a release longer by that much, and use room for it, but never less long.
+    They may keep a reply or a release longer by that much, and use room for it, but never cut its period short.
 15. My ticket never changes a request with another key or body, or one that began at another time.
+16. A raise of the reply room that the disk can't give to every unfinished request fails with `:full`, and
+    changes nothing.
+17. Lowering the reply room takes none from my request if it was accepted with more. I keep that until I'm
+    finished or released, since my work may be done and my reply that long.
 
 ## Other rules
 - Bodies are compared by their SHA-256, and aren't stored. Bodies that differ in any byte conflict.
