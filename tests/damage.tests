@@ -4,7 +4,7 @@ import ../outcomes { Settings, Store }
 import ../simulated_disk { SimulatedDisk }
 import ../storage/journal
 import ../storage/root as roots
-import ./helpers { ask, at, restart, serve, start }
+import ./helpers { ask, at, listed, pay, restart, serve, start }
 
 // Gives "damaged" for a request that the store refuses to answer.
 fn answers_after_opening() -> List<Text> {
@@ -208,5 +208,31 @@ test "damage to the last record is reported if a change of the room follows it" 
     store.set_reply_room(65_536)
     Device.damage(Device.bytes.find_bytes("reply to a") else panic("it was recorded"))
     expect Store.open() fails :damaged
+  }
+}
+
+test "damage to the last note undoes it, and damage to the one before is reported" {
+  with Device = SimulatedDisk.new(1 << 20) {
+    var store = Store.create()
+    ticket = start(edit store, "a", at(0s))
+    for note in ["ch_1", "ch_2"] { store.note(ticket, note, at(0s)) }
+    if each(false, true) {
+      Device.damage(2270)
+      expect listed(Store.open()) == ["a: ch_1"]
+    } else {
+      Device.damage(2190)
+      expect Store.open() fails :damaged
+    }
+  }
+}
+
+test "damage to a summary stops the store from opening, and from being created again" {
+  with Device = SimulatedDisk.new(1 << 20) {
+    var store = Store.create()
+    pay(edit store, "a", 0s)
+    pay(edit store, "b", 2h)
+    Device.damage(2228)
+    expect Store.open() fails :damaged
+    expect Store.create() fails :disk_in_use
   }
 }

@@ -1,7 +1,7 @@
 import ../device { Device }
-import ../outcomes { Store }
+import ../outcomes { Settings, Store }
 import ../simulated_disk { SimulatedDisk }
-import ./helpers { ask, at, listed, serve }
+import ./helpers { ask, at, listed, serve, start }
 
 // A disk that was written by the first version of the format. Don't make it again with this one.
 const early_store: [u8] = embed "early_store.bin"
@@ -64,5 +64,38 @@ test "a store from before its root had a time opens, and keeps its change of the
       expect ask(edit store, "a", at(hours * 1h)) == "paid"
       serve(edit store, "{hours}", at(hours * 1h))
     }
+  }
+}
+
+// The start of a disk of 20,000 bytes, from the last version before the code was tidied. It has
+// each kind of record, a moved reply and a change of the room. Don't make it again.
+const varied_store: [u8] = embed "varied_store.bin"
+
+test "a store with each kind of record opens, and keeps its answers" {
+  with Device = SimulatedDisk.new(20_000) {
+    Device.write(0, varied_store)
+    var store = Store.open()
+    expect store.settings().reply_room == 300
+    expect listed(store) == ["n: ch_1", "t"]
+    expect ["odd", "b", "r", "a"].map(key => ask(edit store, key, at(27h), "b"))
+      == ["paid", "paid", "again", "new"]
+  }
+}
+
+test "the calls that made that store still write the same bytes" {
+  with Device = SimulatedDisk.new(20_000) {
+    // A root has its secret after its magic and its sequence.
+    Random.bytes.answer_next(copy varied_store[16..32])
+    var store = Store.create(Settings { reply_room: 100 })
+    for (key, now) in [("odd", at(365 * 24h)), ("a", at(0s))] {
+      store.finish(start(edit store, key, now, "b"), "paid", now)
+    }
+
+    store.note(start(edit store, "n", at(0s), "b"), "ch_1", at(0s))
+    for key in ["r", "t"] { store.release(start(edit store, key, at(20h), "b"), at(20h)) }
+    store.set_reply_room(300)
+    expect ask(edit store, "t", at(25h), "b") == "again"
+    store.finish(start(edit store, "b", at(27h), "b"), "paid", at(27h))
+    expect Device.bytes == varied_store + List.filled(20_000 - varied_store.size, u8(0))
   }
 }

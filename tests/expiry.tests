@@ -1,7 +1,7 @@
 import ../device { Device }
 import ../outcomes { Settings, Store }
 import ../simulated_disk { SimulatedDisk }
-import ./helpers { ask, at, serve, start }
+import ./helpers { ask, at, pay, serve, start }
 
 with Device = SimulatedDisk.new(100_000)
 
@@ -51,7 +51,7 @@ test "an old ticket can't finish a later request with the same key" {
   expect store.finish(ticket, "paid", at(48h)) fails :stale_ticket
 }
 
-test "a clock that goes back expires nothing early" {
+test "a clock that goes back expires no earlier reply early" {
   var store = Store.create()
   serve(edit store, "a", at(100h))
   serve(edit store, "b", at(100h - 30m))
@@ -78,4 +78,22 @@ test "a generation that expires before it was sealed is dropped with one write t
   Device.lose_power(1)
   store = Store.open()
   for n in 0..300 { expect ask(edit store, "{n}", at(0s)) == "new" }
+}
+
+test "a reply whose own time is behind has its period counted from that time" {
+  with Device = SimulatedDisk.new(1 << 20) {
+    var store = Store.create()
+    store.finish(start(edit store, "a", at(100h)), "paid", at(0s))
+    expect ask(edit store, "a", at(100h)) == "new"
+  }
+}
+
+test "a reply whose own time is behind lasts as long as the one before it in the log" {
+  with Device = SimulatedDisk.new(1 << 20) {
+    var store = Store.create()
+    pay(edit store, "x", 98h)
+    store.finish(start(edit store, "a", at(100h)), "paid", at(0s))
+    expect ask(edit store, "a", at(122h)) == "paid"
+    expect ask(edit store, "a", at(122h + 1us)) == "new"
+  }
 }

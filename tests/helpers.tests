@@ -3,8 +3,8 @@ import ../outcomes { Answer, Store, Ticket }
 pub fn at(since_start: Duration) -> Moment { Moment.from_seconds(1_800_000_000) + since_start }
 
 // Begins a request that has to be new.
-pub fn start(edit store: Store, key: Str, now: Moment) -> Ticket {
-  :new(ticket) = store.begin(key, "body", now) else panic("{key} isn't new")
+pub fn start(edit store: Store, key: Str, now: Moment, body: Str = "body") -> Ticket {
+  :new(ticket) = store.begin(key, body, now) else panic("{key} isn't new")
   ticket
 }
 

@@ -100,3 +100,16 @@ test "times that are out of order by up to a period take about the writes and ro
   in_order = writes_for(List.filled(call_count, 0s), seed, has_idle_leader, reopens)
   expect writes_for(lags, seed, has_idle_leader, reopens) <= in_order + in_order / 10
 }
+
+test "one call that's ahead by less than a period keeps the next replies that much longer" {
+  (has_call_ahead, last) = each((true, 44h + 30m), (false, 24h + 1s))
+  with Device = SimulatedDisk.new(1 << 20) {
+    var store = Store.create()
+    pay(edit store, "x", 0s)
+    if has_call_ahead { store.expire(at(20h)) }
+    pay(edit store, "a", 1s)
+    pay(edit store, "b", 20h + 30m)
+    expect ask(edit store, "a", at(last)) == "paid"
+    expect ask(edit store, "a", at(last + 1us)) == "new"
+  }
+}

@@ -335,3 +335,26 @@ test "a reused key keeps its reply if its earlier one is damaged, as well as the
     for time in [25h, 50h, year + 26h] { expect ask(edit store, "a", at(time)) == "paid" }
   }
 }
+
+test "replies that a lost root had dropped come back until they expire again" {
+  (slot, time, answer) = each((0, 3h, "paid"), (0, 25h, "new"), (slot_size, 3h, "new"))
+  with Device = SimulatedDisk.new(1 << 20) {
+    var store = Store.create()
+    pay(edit store, "a", 0s)
+    pay(edit store, "b", 2h)
+    store.expire(at(25h))
+    for offset in [slot, slot + copy_size] { Device.damage(offset) }
+    store = Store.open()
+    expect ["a", "b"].map(key => ask(edit store, key, at(time))) == [answer, "paid"]
+  }
+}
+
+test "a change of the room that no record follows is lost only with both copies of its root" {
+  (copies, room) = each((2, 4096), (1, 8000))
+  with Device = SimulatedDisk.new(1 << 20) {
+    var store = Store.create()
+    store.set_reply_room(8000)
+    for n in 0..copies { Device.damage(n * copy_size) }
+    expect Store.open().settings().reply_room == room
+  }
+}
