@@ -6,7 +6,7 @@
 
 pub module
 
-part rules
+part expiry, moves, recovery, requests, rules
 
 import sha256
 import siphash
@@ -165,30 +165,6 @@ pub fn Store.open() -> Store fails Problem uses device.Device {
   store
 }
 
-// Writes a root that agrees with the records, which may have been written under one that's lost.
-// That one may have moved the horizon, or dropped generations. It did drop any that has a key which
-// was new since, and keeping that would give the key two outcomes.
-fn Store.replace_lost_root(edit self, new_keys: [List<u8>]) fails Problem {
-  var root = Root { ..@volume.root, horizon: max(@volume.root.horizon, @volume.tail) }, dropped = 0
-  for at, sealed in @sealed() {
-    if new_keys.any(key => has_readable_outcome(sealed, @volume, key)) {
-      root.head = sealed.summary.end()
-      dropped = at + 1
-    }
-  }
-
-  @volume.commit(root)
-  @generations.remove_oldest(dropped)
-}
-
-// A damaged outcome can stay. Its generation can't be moved, so a newer one is always found first.
-fn has_readable_outcome(sealed: Sealed, volume: Volume, key: [u8]) -> Bool fails Problem {
-  hash = key_hash(volume, key)
-  if not sealed.filter.may_have(Probe.new(hash)) { return false }
-  found = sealed.index.find_outcome(volume, hash, key, sealed.releases) catch :damaged { none }
-  found is not none
-}
-
 // Says what's known of a request, and records the intention to carry it out if it's new or
 // released.
 pub fn Store.begin(edit self, key: [u8], body: [u8], now: Moment) -> Answer fails Problem
@@ -332,127 +308,6 @@ pub fn Store.begin(edit self, key: [u8], body: [u8], now: Moment) -> Answer fail
   }
 }
 
-fn Store.begin_new(edit self, key: [u8], hash: u64, fingerprint: Fingerprint, now: Moment) -> Ticket
-    fails Problem {
-  proved require not @unfinished.by_key.has(key)
-  claim if succeeds {
-    @has_begun(old self, result, fingerprint, now) and result.key == key
-  }
-
-  claim if fails { identical(@unfinished, old @unfinished) }
-  claim @volume.has_settings_of(old @volume) and @volume.tail >= (old @volume).tail
-  claim @volume.root.horizon >= (old @volume).root.horizon
-  claim if (old self).has_reserve() { @has_reserve() or @volume.is_in_doubt }
-  claim every log: List<u8> {
-    every other: Record { @remembers(log, other) == (old self).remembers(log, other) }
-  }
-
-  claim every log: List<u8> {
-    if (old self).is_sound(log)
-        and every other: Record { not (old self).remembers(log, other) or other.key != key } {
-      @is_sound(log)
-    }
-  }
-
-  record = Record { key, fingerprint, time: now, kind: :intention }
-  @record_intention(record, hash, @load().after_begin(key.size))
-}
-
-// Takes up the key's release, which has this entry and this stamp.
-fn Store.begin_again(
-  edit self,
-  key: [u8],
-  entry: Entry,
-  fingerprint: Fingerprint,
-  stamp: Stamp,
-  now: Moment,
-) -> Ticket fails Problem {
-  proved require not @unfinished.by_key.has(key)
-  claim if succeeds {
-    @has_begun(old self, result, fingerprint, now) and result.key == key
-  }
-
-  claim if fails { identical(@unfinished, old @unfinished) }
-  claim @volume.has_settings_of(old @volume) and @volume.tail >= (old @volume).tail
-  claim @volume.root.horizon >= (old @volume).root.horizon
-  claim if (old self).has_reserve() { @has_reserve() or @volume.is_in_doubt }
-
-  // The store forgets that release, and nothing else.
-  claim every log: List<u8> {
-    every release: Record {
-      if (old self).is_sound(log)
-          and (old self).remembers(log, release)
-          and release.is_at(log, entry.extent)
-          and release.key == key
-          and release.time == stamp.time
-          and release.kind == :release(stamp.serial) {
-        @is_sound(log) and every other: Record {
-          @remembers(log, other)
-            == ((old self).remembers(log, other) and (fails or other != release))
-        }
-      }
-    }
-  }
-
-  record = Record { key, fingerprint, time: now, kind: :again(stamp) }
-  ticket = @record_intention(record, entry.hash, @load().after_again(key.size))
-  @take_up(stamp, entry, now)
-  ticket
-}
-
-inline fn Store.record_intention(edit self, record: Record, hash: u64, load_after: Load) -> Ticket
-    fails Problem {
-  claim every log: List<u8> {
-    every other: Record { @remembers(log, other) == (old self).remembers(log, other) }
-  }
-
-  claim every log: List<u8> {
-    if (old self).is_sound(log) { @is_laid_out(log) and @has_distinct_releases(log) }
-  }
-
-  extent = @append(record, load_after)
-  room = @volume.root.settings.reply_room
-  @unfinished.add(record.key, Intention.of(record, extent, room, is_running: true))
-  Ticket {
-    key: copy record.key,
-    began: record.time,
-    hash,
-    fingerprint: record.fingerprint,
-    serial: extent.position,
-  }
-}
-
-fn Store.take_up(edit self, stamp: Stamp, entry: Entry, now: Moment) {
-  claim identical(@volume, old @volume) and identical(@unfinished, old @unfinished)
-  claim if (old self).is_in_order() { @is_in_order() }
-  claim @load().reserve(@volume.root.settings)
-    <= Load { ..(old self).load(), taken_up: (old @current).taken_up.size + 1 }.reserve(
-      @volume.root.settings
-    )
-
-  claim every log: List<u8> {
-    if (old self).is_laid_out(log) { @is_laid_out(log) }
-  }
-
-  // The store forgets the release with this stamp, and the record that this entry leads to.
-  claim every log: List<u8> {
-    every record: Record {
-      is_taken = record.time == stamp.time and record.kind == :release(stamp.serial)
-      if @remembers(log, record) {
-        (old self).remembers(log, record) and not is_taken
-      } else {
-        not (old self).remembers(log, record) or is_taken or record.is_at(log, entry.extent)
-      }
-    }
-  }
-
-  @current.take_up(stamp, entry, now)
-  @generations.take_up(stamp)
-
-  // A move may have been waiting for this release to expire.
-  if stamp.time <= now and @planned?.time == stamp.time { @planned = none }
-}
-
 // Records how far a request's work has got, in place of its last note. The note is safely on the
 // disk when this returns, and `unresolved` shows it. If this fails, don't do what it announces.
 pub fn Store.note(edit self, ticket: Ticket, note: [u8], now: Moment) fails Problem
@@ -507,22 +362,6 @@ pub fn Store.note(edit self, ticket: Ticket, note: [u8], now: Moment) fails Prob
 
   _ = @append(record, @load().after_note(intention, note))
   @keep_note(ticket.key, note, now)
-}
-
-fn Store.keep_note(edit self, key: [u8], note: [u8], now: Moment) {
-  proved require @unfinished.by_key.has(key)
-  claim identical(@volume, old @volume) and identical(@generations, old @generations)
-  claim @load() == (old self).load().after_note((old @unfinished).by_key[key], note)
-  claim every log: List<u8> {
-    every record: Record { @remembers(log, record) == (old self).remembers(log, record) }
-  }
-
-  claim every log: List<u8> {
-    if (old self).is_sound(log) { @is_sound(log) }
-  }
-
-  @unfinished.set_note(key, note)
-  @current.mark(now)
 }
 
 // Records a request's reply, which is safely on the disk when this returns. If it fails, the
@@ -639,33 +478,6 @@ pub fn Store.release(edit self, ticket: Ticket, now: Moment) fails Problem uses 
   record = Record { key: ticket.key, fingerprint, time: now, kind: :release(@volume.tail) }
   load_after = @load().after_release(ticket.key.size, intention, @settings())
   @record_outcome(record, ticket.hash, load_after)
-}
-
-inline fn Store.record_outcome(edit self, record: Record, hash: u64, load_after: Load)
-    fails Problem {
-  proved require hash == key_hash(@volume, record.key)
-  proved require record.kind is :reply(_) or record.kind == :release(@volume.tail)
-  claim every log: List<u8> {
-    if runs_on(log) and (old self).is_sound(log) {
-      @is_laid_out(log) and every other: Record {
-        @remembers(log, other)
-          == ((old self).remembers(log, other) or (succeeds and other == record))
-      }
-    }
-  }
-
-  extent = @append(record, load_after)
-  @unfinished.remove(record.key)
-  @current.add(Entry { hash, extent }, record)
-  prove every log: List<u8> {
-    if runs_on(log) and (old self).is_sound(log) {
-      record.is_at(log, extent) and every other: Record {
-        other_hash = key_hash(@volume, other.key)
-        @current.holds(log, other_hash, other)
-          == ((old @current).holds(log, other_hash, other) or other == record)
-      }
-    }
-  }
 }
 
 // Makes a request unresolved, for when its worker has stopped without knowing the outcome.
@@ -849,365 +661,6 @@ pub fn Store.expire(edit self, now: Moment) fails Problem uses device.Device {
   @let_expired_pass(now)
 }
 
-// If a move can't read another request's reply, this one goes ahead, and the next call tries again.
-fn Store.expire_before_request(edit self, now: Moment) fails Problem {
-  claim identical(@unfinished, old @unfinished) and @volume.has_settings_of(old @volume)
-  claim @volume.root.horizon >= (old @volume).root.horizon and @volume.tail >= (old @volume).tail
-  claim if succeeds { not @volume.is_in_doubt and has_synced_each_write() }
-  claim if (old self).has_reserve() { never fails :full }
-  claim if (old self).has_reserve() { @has_reserve() or @volume.is_in_doubt }
-  claim if (old @volume).is_in_doubt {
-    fails :needs_reopening and @volume.is_in_doubt and device.Device.write never called
-  }
-
-  claim every log: List<u8> {
-    if runs_on(log) and (old self).is_sound(log) {
-      @is_sound(log) and @keeps_outcomes_of(old self, log, now) and @adds_nothing_to(old self, log)
-    }
-  }
-
-  @expire(now) catch :disk_failed(reason) {
-    if @volume.is_in_doubt { fail :disk_failed(reason) }
-  }
-}
-
-// A seal copies the unfinished requests, and then needs the room to copy them again. On a disk too
-// full for that, it waits for older generations to be dropped, or until it can be dropped itself.
-fn Store.has_room_to_seal(self, now: Moment) -> Bool {
-  @seal_size(now) + @load().after_seal().reserve(@volume.root.settings) <= @volume.room()
-}
-
-// The bytes that it would take to end the current generation, and begin the next.
-fn Store.seal_size(self, now: Moment) -> Int {
-  @current.seal_size(@volume.root.settings, now) + @unfinished.carried_size()
-}
-
-fn Store.has_every_outcome_expired(self, now: Moment) -> Bool {
-  settings = @volume.root.settings
-  @current.has_expired(settings, now)
-    and generation.count_expired(@sealed(), settings, now) == @sealed().size
-}
-
-fn Store.drop_expired(edit self, now: Moment) fails Problem {
-  claim device.Device.write.calls.size <= 1 and device.Device.read never called
-  claim if (old self).has_reserve() { @has_reserve() }
-
-  // It drops generations whose latest reply is past its period, up to the first whose isn't.
-  spec before = (old self).sealed()
-  spec cutoff = now.micros() - (old @volume).root.settings.retention.micros()
-  claim @sealed().size <= before.size
-    and identical(@sealed(), before[before.size - @sealed().size..])
-  claim every gone in before[..before.size - @sealed().size] { gone.latest().micros() < cutoff }
-  claim if succeeds and @sealed().first() is some(kept) { kept.latest().micros() >= cutoff }
-  claim every log: List<u8> {
-    if (old self).is_laid_out(log) {
-      @is_laid_out(log)
-        and @keeps_outcomes_of(old self, log, now)
-        and @adds_nothing_to(old self, log)
-    }
-  }
-
-  count = generation.count_expired(@sealed(), @volume.root.settings, now)
-  if count == 0 { return }
-  @volume.commit(Root { ..@volume.root, head: @sealed()[count - 1].summary.end() })
-  @generations.remove_oldest(count)
-}
-
-// Drops the current generation too, without sealing it. The log starts again with a copy of the
-// unfinished requests, if there are any.
-fn Store.drop_all(edit self, now: Moment) fails Problem {
-  proved require @has_every_outcome_expired(now) and not @volume.is_in_doubt
-  claim identical(@unfinished, old @unfinished)
-  claim @volume.has_settings_of(old @volume) and @volume.tail >= (old @volume).tail
-  claim if succeeds { not @volume.is_in_doubt }
-  claim if (old self).has_reserve() { never fails :full }
-
-  // The copy uses the reserve, and the one root gives it back, so a crash can't find it short.
-  claim Volume.commit.calls.size <= 1
-  claim if (old self).has_reserve() { @has_reserve() or @volume.is_in_doubt }
-  claim every log: List<u8> {
-    if (old self).is_laid_out(log) {
-      @is_laid_out(log)
-        and @keeps_outcomes_of(old self, log, now)
-        and @adds_nothing_to(old self, log)
-    }
-  }
-
-  carried = if @unfinished.by_key.is_empty() {
-    // If this root is lost, the gap stops a replay from taking the two generations for one.
-    Extent { position: @volume.tail + 1, size: 0 }
-  } else {
-    var out = List<u8>()
-    _ = @unfinished.carry(@volume.tail, edit out)
-    @volume.append(out)
-  }
-
-  @volume.commit(Root { ..@volume.root, head: carried.position, carried, slice_ended: now })
-  @volume.resume_at(carried.end())
-  @generations = Generations([])
-  @current = Current.new()
-}
-
-// Until the root is written, the seal is only bytes past the last record, which a replay ignores.
-fn Store.seal(edit self, now: Moment) fails Problem {
-  proved require @has_room_to_seal(now) and not @volume.is_in_doubt
-  claim identical(@unfinished, old @unfinished)
-  claim @volume.has_settings_of(old @volume) and @volume.tail >= (old @volume).tail
-  claim if succeeds { not @volume.is_in_doubt }
-  claim if (old self).has_reserve() { never fails :full }
-
-  // The reserve is whole as soon as the one root is written, so a crash can't find it short.
-  claim Volume.commit.calls.size <= 1
-  claim if (old self).has_reserve() { @has_reserve() or @volume.is_in_doubt }
-  claim every log: List<u8> {
-    if runs_on(log) and (old self).is_laid_out(log) {
-      @is_laid_out(log)
-        and @keeps_outcomes_of(old self, log, now)
-        and @adds_nothing_to(old self, log)
-    }
-  }
-
-  var out = List<u8>()
-  sealed = @current.seal(@volume, @volume.root.newest_summary, now, edit out)
-  carried = @unfinished.carry(@volume.tail, edit out)
-
-  // So the append can fail only on the disk.
-  prove out.size == @seal_size(now) and out.size <= @volume.room()
-  _ = @volume.append(out)
-  @volume.commit(Root { ..@volume.root, newest_summary: sealed.summary, carried, slice_ended: now })
-  @generations.push(sealed)
-  @current = Current.new()
-}
-
-// Moves generations that are ahead of the clock, one at a time, until they hold up no expired one.
-fn Store.let_expired_pass(edit self, now: Moment) fails Problem {
-  proved require not @volume.is_in_doubt
-  claim identical(@unfinished, old @unfinished)
-  claim @volume.has_settings_of(old @volume) and @volume.tail >= (old @volume).tail
-  claim @volume.root.horizon == (old @volume).root.horizon
-  claim if succeeds { not @volume.is_in_doubt }
-  claim if not @volume.is_in_doubt { has_synced_each_write() }
-  claim never fails :full
-  claim if (old self).has_reserve() { @has_reserve() or @volume.is_in_doubt }
-
-  claim if (old self).has_nothing_ahead_of(now) {
-    device.Device.read never called and Store.move_oldest never called
-  }
-
-  // A move always leaves a generation.
-  claim @sealed().is_empty() == (old self).sealed().is_empty()
-  claim if @sealed().is_empty() {
-    Volume.append never called and device.Device.write never called
-  }
-
-  claim every log: List<u8> {
-    if runs_on(log) and (old self).is_laid_out(log) {
-      @is_laid_out(log)
-        and @keeps_outcomes_of(old self, log, now)
-        and @adds_nothing_to(old self, log)
-    }
-  }
-
-  var held_up_end = 0
-  for _ in 0..@sealed().size {
-    invariant if (old self).has_nothing_ahead_of(now) {
-      @has_nothing_ahead_of(now)
-        and held_up_end == 0
-        and device.Device.read never called
-        and Store.move_oldest never called
-    }
-
-    invariant every log: List<u8> {
-      if runs_on(log) and (old self).is_laid_out(log) {
-        @is_laid_out(log)
-          and @keeps_outcomes_of(old self, log, now)
-          and @adds_nothing_to(old self, log)
-      }
-    }
-
-    // A search passes all that have to be moved, so it isn't repeated until what it found is freed.
-    settings = @volume.root.settings
-    if @volume.root.head >= held_up_end {
-      held_up_end = ahead.find_held_up(@sealed(), settings, now) else return
-    }
-
-    if @is_move_waiting(now) { return }
-    owed = ahead.read_owed(@sealed()[0], @volume, now) catch :damaged {
-      @planned = Move.of_damaged(@sealed()[0], now)
-      return
-    }
-
-    move = Move(@sealed()[0], owed, settings, now)
-    @planned = move
-    if not @can_move(move, now) { return }
-    @move_oldest(move, owed, now)
-  }
-}
-
-fn Store.is_move_waiting(self, now: Moment) -> Bool {
-  @planned is some(move)
-    and move.summary == @sealed()[0].summary
-    and not settings.has_expired(@volume.root.settings, move.time, now)
-    and not @can_move(move, now)
-}
-
-// A move may write in the reserve, so long as the room that it frees makes that up.
-fn Store.can_move(self, move: Move, now: Moment) -> Bool {
-  size = @seal_size(now) + (move.size else return false)
-  reserve = @load().after_seal().reserve(@volume.root.settings)
-  freed = @sealed()[@count_freed_by_move(now) - 1].summary.end() - @volume.root.head
-  move.time > now and size <= @volume.room() and size + reserve <= @volume.room() + freed
-}
-
-// The oldest generation goes, along with the expired ones right after it.
-fn Store.count_freed_by_move(self, now: Moment) -> Size {
-  1 + generation.count_expired(@sealed()[1..], @volume.root.settings, now)
-}
-
-// Ends the current generation, and puts the oldest one's outcomes after it. As with a seal, nothing
-// has happened until the one root is written.
-fn Store.move_oldest(edit self, move: Move, owed: [Owed], now: Moment) fails Problem {
-  proved require not @sealed().is_empty() and not @volume.is_in_doubt
-  proved require @can_move(move, now)
-  proved require move.size is some(size) and size >= ahead.most_written(owed, @volume.root.settings)
-  claim identical(@unfinished, old @unfinished) and not @sealed().is_empty()
-  claim @volume.has_settings_of(old @volume) and @volume.tail >= (old @volume).tail
-  claim @volume.root.horizon == (old @volume).root.horizon
-  claim if succeeds { not @volume.is_in_doubt }
-  claim if not @volume.is_in_doubt { has_synced_each_write() }
-  claim never fails :full
-
-  // The reserve is whole as soon as the one root is written, so a crash can't find it short.
-  claim Volume.commit.calls.size <= 1
-  claim if (old self).has_reserve() { @has_reserve() or @volume.is_in_doubt }
-
-  spec cutoff = now.micros() - (old @volume).root.settings.retention.micros()
-  claim every log: List<u8> {
-    if runs_on(log) and (old self).is_laid_out(log) { @is_laid_out(log) }
-  }
-
-  claim every log: List<u8> {
-    if runs_on(log)
-        and (old self).is_laid_out(log)
-        and ahead.are_owed_by(owed, (old self).sealed()[0], log, cutoff) {
-      @keeps_outcomes_of(old self, log, now) and @adds_nothing_to(old self, log)
-    }
-  }
-
-  var out = List<u8>(), ended: Sealed? = none
-  if @current.span is not none {
-    ended = @current.seal(@volume, @volume.root.newest_summary, now, edit out)
-  }
-
-  previous = ended?.summary else @volume.root.newest_summary
-  prove out.size == @current.seal_size(@volume.root.settings, now)
-  moved = ahead.put_moved(owed, @volume, previous, now, edit out)
-  carried = @unfinished.carry(@volume.tail, edit out)
-  prove out.size <= @seal_size(now) + ahead.most_written(owed, @volume.root.settings)
-  prove out.size <= @volume.room()
-  _ = @volume.append(out)
-
-  count = @count_freed_by_move(now)
-  head = @sealed()[count - 1].summary.end()
-  @volume.commit(Root {
-    ..@volume.root,
-    head,
-    newest_summary: moved.summary,
-    carried,
-    slice_ended: now,
-  })
-
-  @generations.remove_oldest(count)
-  if take ended is some(sealed) { @generations.push(sealed) }
-  spec last = moved
-  @generations.push(moved)
-  @current = Current.new()
-
-  // The generations that are left, and then the new ones, still follow one another in the log.
-  spec before = old self
-  spec kept = before.sealed().size - count
-  prove every at in 0..kept { identical(@sealed()[at], before.sealed()[at + count]) }
-  prove if before.is_in_order() { @is_in_order() }
-  prove every log: List<u8> {
-    if runs_on(log) and before.is_laid_out(log) {
-      every at in 0..kept {
-        @sealed()[at].is_bounded(log, if at == 0 { head } else { @sealed()[at - 1].end() })
-      }
-    }
-  }
-
-  prove every log: List<u8> {
-    if runs_on(log) and before.is_laid_out(log) {
-      @sealed()[kept].is_bounded(log, before.volume.root.carried.position)
-    }
-  }
-
-  prove every log: List<u8> {
-    if runs_on(log) and before.is_laid_out(log) and before.current.span is not none {
-      @sealed()[kept + 1].is_bounded(log, @sealed()[kept].end())
-    }
-  }
-
-  prove every log: List<u8> {
-    if runs_on(log) and before.is_laid_out(log) {
-      every at, sealed in @sealed() {
-        sealed.is_bounded(log, if at == 0 { head } else { @sealed()[at - 1].end() })
-      }
-    }
-  }
-
-  prove identical(@sealed()[@sealed().size - 1], last)
-  prove every log: List<u8> {
-    if runs_on(log) and before.current.span is not none {
-      every hash: u64 {
-        every record: Record {
-          @sealed()[kept].holds(log, hash, record) == before.current.holds(log, hash, record)
-        }
-      }
-    }
-  }
-
-  prove every log: List<u8> {
-    if runs_on(log) {
-      every hash: u64 {
-        every record: Record {
-          @holds(log, hash, record)
-            == (last.holds(log, hash, record)
-              or before.current.holds(log, hash, record)
-              or any at in count..before.sealed().size {
-                before.sealed()[at].holds(log, hash, record)
-              })
-        }
-      }
-    }
-  }
-
-  prove every at in 1..count { before.sealed()[at].latest().micros() < cutoff }
-  prove every log: List<u8> {
-    if before.is_laid_out(log) {
-      every at in 1..count {
-        every record: Record {
-          if before.sealed()[at].holds(log, key_hash(@volume, record.key), record) {
-            record.time.micros() < cutoff
-          }
-        }
-      }
-    }
-  }
-
-  prove every log: List<u8> {
-    if runs_on(log)
-        and before.is_laid_out(log)
-        and ahead.are_owed_by(owed, before.sealed()[0], log, cutoff) {
-      every record: Record {
-        hash = key_hash(@volume, record.key)
-        last.holds(log, hash, record)
-          == (before.sealed()[0].holds(log, hash, record) and record.time.micros() >= cutoff)
-      }
-    }
-  }
-}
-
 fn Store.sealed(self) -> [Sealed] { @generations.oldest_first() }
 
 fn Store.load(self) -> Load {
@@ -1223,91 +676,6 @@ fn Store.load(self) -> Load {
 }
 
 fn Store.is_short_of_reserve(self) -> Bool { @load().is_short(@settings(), @volume.room()) }
-
-// Appends a record, if that leaves the reserve for the load that the store will then have.
-inline fn Store.append(edit self, record: Record, load_after: Load) -> Extent fails Problem {
-  spec before = old @volume
-  spec reserve = load_after.reserve(before.root.settings)
-  claim identical(@unfinished, old @unfinished)
-    and identical(@current, old @current)
-    and identical(@generations, old @generations)
-  claim @volume.has_settings_of(before) and @volume.root.horizon >= before.root.horizon
-  claim @volume.root.head == before.root.head and @volume.root.carried == before.root.carried
-  claim if record.size() + reserve > before.room() {
-    fails :full and identical(@volume, before)
-  } else if fails {
-    fails :disk_failed(_) and @volume.is_in_doubt and @volume.tail >= before.tail
-  } else {
-    result.position == before.tail and result.size == record.size() and @volume.tail == result.end()
-  }
-
-  claim every log: List<u8> {
-    every other: Record { @remembers(log, other) == (old self).remembers(log, other) }
-  }
-
-  claim every log: List<u8> {
-    if (old self).is_sound(log) { @is_sound(log) }
-  }
-
-  if record.size() + load_after.reserve(@volume.root.settings) > @volume.room() { fail :full }
-  journal.append(edit @volume, record)
-}
-
-fn Store.intention_for(self, ticket: Ticket) -> read Intention fails Problem {
-  intention = @unfinished.by_key.get(ticket.key) else fail :stale_ticket
-
-  // Each store has its own secret, so another store's ticket has the wrong hash. A log that has
-  // lost its end uses serials again, so the body and the time have to match too.
-  if intention.serial != ticket.serial
-      or intention.fingerprint != ticket.fingerprint
-      or intention.began != ticket.began
-      or ticket.hash != key_hash(@volume, ticket.key) {
-    fail :stale_ticket
-  }
-
-  intention
-}
-
-fn Store.recall(self, key: [u8], hash: u64) -> Remembered? fails Problem {
-  claim every log: List<u8> {
-    if succeeds and reads_from(log) {
-      match result {
-        some(found) => any record: Record {
-          @holds(log, hash, record) and found.is_of(log, record, key)
-        }
-        none => every record: Record {
-          if @holds(log, hash, record) { record.key != key }
-        }
-      }
-    }
-  }
-
-  // The filters' cache misses overlap if they're all started first.
-  probe = Probe.new(hash)
-  for sealed in @sealed() { sealed.filter.prefetch(probe) }
-
-  recent =
-    journal.find_outcome(@volume, @current.outcomes.extents_with(hash), key, @current.releases)
-  if recent is not none { return recent }
-  for at, sealed in reverse @sealed() {
-    invariant every log: List<u8> {
-      if reads_from(log) {
-        every record: Record {
-          if @current.holds(log, hash, record)
-              or any done in at..@sealed().size { @sealed()[done].holds(log, hash, record) } {
-            record.key != key
-          }
-        }
-      }
-    }
-
-    if not sealed.filter.may_have(probe) { continue }
-    older = sealed.index.find_outcome(@volume, hash, key, sealed.releases)
-    if older is not none { return older }
-  }
-
-  none
-}
 
 // A record's tag starts its hash with a position, and no position is this large.
 fn key_hash(volume: Volume, key: [u8]) -> u64 {

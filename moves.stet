@@ -1,0 +1,232 @@
+// How a generation that's stamped ahead is moved out of the way of expired ones.
+
+part of outcomes
+
+// Moves generations that are ahead of the clock, one at a time, until they hold up no expired one.
+fn Store.let_expired_pass(edit self, now: Moment) fails Problem {
+  proved require not @volume.is_in_doubt
+  claim identical(@unfinished, old @unfinished)
+  claim @volume.has_settings_of(old @volume) and @volume.tail >= (old @volume).tail
+  claim @volume.root.horizon == (old @volume).root.horizon
+  claim if succeeds { not @volume.is_in_doubt }
+  claim if not @volume.is_in_doubt { has_synced_each_write() }
+  claim never fails :full
+  claim if (old self).has_reserve() { @has_reserve() or @volume.is_in_doubt }
+
+  claim if (old self).has_nothing_ahead_of(now) {
+    device.Device.read never called and Store.move_oldest never called
+  }
+
+  // A move always leaves a generation.
+  claim @sealed().is_empty() == (old self).sealed().is_empty()
+  claim if @sealed().is_empty() {
+    Volume.append never called and device.Device.write never called
+  }
+
+  claim every log: List<u8> {
+    if runs_on(log) and (old self).is_laid_out(log) {
+      @is_laid_out(log)
+        and @keeps_outcomes_of(old self, log, now)
+        and @adds_nothing_to(old self, log)
+    }
+  }
+
+  var held_up_end = 0
+  for _ in 0..@sealed().size {
+    invariant if (old self).has_nothing_ahead_of(now) {
+      @has_nothing_ahead_of(now)
+        and held_up_end == 0
+        and device.Device.read never called
+        and Store.move_oldest never called
+    }
+
+    invariant every log: List<u8> {
+      if runs_on(log) and (old self).is_laid_out(log) {
+        @is_laid_out(log)
+          and @keeps_outcomes_of(old self, log, now)
+          and @adds_nothing_to(old self, log)
+      }
+    }
+
+    // A search passes all that have to be moved, so it isn't repeated until what it found is freed.
+    settings = @volume.root.settings
+    if @volume.root.head >= held_up_end {
+      held_up_end = ahead.find_held_up(@sealed(), settings, now) else return
+    }
+
+    if @is_move_waiting(now) { return }
+    owed = ahead.read_owed(@sealed()[0], @volume, now) catch :damaged {
+      @planned = Move.of_damaged(@sealed()[0], now)
+      return
+    }
+
+    move = Move(@sealed()[0], owed, settings, now)
+    @planned = move
+    if not @can_move(move, now) { return }
+    @move_oldest(move, owed, now)
+  }
+}
+
+fn Store.is_move_waiting(self, now: Moment) -> Bool {
+  @planned is some(move)
+    and move.summary == @sealed()[0].summary
+    and not settings.has_expired(@volume.root.settings, move.time, now)
+    and not @can_move(move, now)
+}
+
+// A move may write in the reserve, so long as the room that it frees makes that up.
+fn Store.can_move(self, move: Move, now: Moment) -> Bool {
+  size = @seal_size(now) + (move.size else return false)
+  reserve = @load().after_seal().reserve(@volume.root.settings)
+  freed = @sealed()[@count_freed_by_move(now) - 1].summary.end() - @volume.root.head
+  move.time > now and size <= @volume.room() and size + reserve <= @volume.room() + freed
+}
+
+// The oldest generation goes, along with the expired ones right after it.
+fn Store.count_freed_by_move(self, now: Moment) -> Size {
+  1 + generation.count_expired(@sealed()[1..], @volume.root.settings, now)
+}
+
+// Ends the current generation, and puts the oldest one's outcomes after it. As with a seal, nothing
+// has happened until the one root is written.
+fn Store.move_oldest(edit self, move: Move, owed: [Owed], now: Moment) fails Problem {
+  proved require not @sealed().is_empty() and not @volume.is_in_doubt
+  proved require @can_move(move, now)
+  proved require move.size is some(size) and size >= ahead.most_written(owed, @volume.root.settings)
+  claim identical(@unfinished, old @unfinished) and not @sealed().is_empty()
+  claim @volume.has_settings_of(old @volume) and @volume.tail >= (old @volume).tail
+  claim @volume.root.horizon == (old @volume).root.horizon
+  claim if succeeds { not @volume.is_in_doubt }
+  claim if not @volume.is_in_doubt { has_synced_each_write() }
+  claim never fails :full
+
+  // The reserve is whole as soon as the one root is written, so a crash can't find it short.
+  claim Volume.commit.calls.size <= 1
+  claim if (old self).has_reserve() { @has_reserve() or @volume.is_in_doubt }
+
+  spec cutoff = now.micros() - (old @volume).root.settings.retention.micros()
+  claim every log: List<u8> {
+    if runs_on(log) and (old self).is_laid_out(log) { @is_laid_out(log) }
+  }
+
+  claim every log: List<u8> {
+    if runs_on(log)
+        and (old self).is_laid_out(log)
+        and ahead.are_owed_by(owed, (old self).sealed()[0], log, cutoff) {
+      @keeps_outcomes_of(old self, log, now) and @adds_nothing_to(old self, log)
+    }
+  }
+
+  var out = List<u8>(), ended: Sealed? = none
+  if @current.span is not none {
+    ended = @current.seal(@volume, @volume.root.newest_summary, now, edit out)
+  }
+
+  previous = ended?.summary else @volume.root.newest_summary
+  prove out.size == @current.seal_size(@volume.root.settings, now)
+  moved = ahead.put_moved(owed, @volume, previous, now, edit out)
+  carried = @unfinished.carry(@volume.tail, edit out)
+  prove out.size <= @seal_size(now) + ahead.most_written(owed, @volume.root.settings)
+  prove out.size <= @volume.room()
+  _ = @volume.append(out)
+
+  count = @count_freed_by_move(now)
+  head = @sealed()[count - 1].summary.end()
+  @volume.commit(Root {
+    ..@volume.root,
+    head,
+    newest_summary: moved.summary,
+    carried,
+    slice_ended: now,
+  })
+
+  @generations.remove_oldest(count)
+  if take ended is some(sealed) { @generations.push(sealed) }
+  spec last = moved
+  @generations.push(moved)
+  @current = Current.new()
+
+  // The generations that are left, and then the new ones, still follow one another in the log.
+  spec before = old self
+  spec kept = before.sealed().size - count
+  prove every at in 0..kept { identical(@sealed()[at], before.sealed()[at + count]) }
+  prove if before.is_in_order() { @is_in_order() }
+  prove every log: List<u8> {
+    if runs_on(log) and before.is_laid_out(log) {
+      every at in 0..kept {
+        @sealed()[at].is_bounded(log, if at == 0 { head } else { @sealed()[at - 1].end() })
+      }
+    }
+  }
+
+  prove every log: List<u8> {
+    if runs_on(log) and before.is_laid_out(log) {
+      @sealed()[kept].is_bounded(log, before.volume.root.carried.position)
+    }
+  }
+
+  prove every log: List<u8> {
+    if runs_on(log) and before.is_laid_out(log) and before.current.span is not none {
+      @sealed()[kept + 1].is_bounded(log, @sealed()[kept].end())
+    }
+  }
+
+  prove every log: List<u8> {
+    if runs_on(log) and before.is_laid_out(log) {
+      every at, sealed in @sealed() {
+        sealed.is_bounded(log, if at == 0 { head } else { @sealed()[at - 1].end() })
+      }
+    }
+  }
+
+  prove identical(@sealed()[@sealed().size - 1], last)
+  prove every log: List<u8> {
+    if runs_on(log) and before.current.span is not none {
+      every hash: u64 {
+        every record: Record {
+          @sealed()[kept].holds(log, hash, record) == before.current.holds(log, hash, record)
+        }
+      }
+    }
+  }
+
+  prove every log: List<u8> {
+    if runs_on(log) {
+      every hash: u64 {
+        every record: Record {
+          @holds(log, hash, record)
+            == (last.holds(log, hash, record)
+              or before.current.holds(log, hash, record)
+              or any at in count..before.sealed().size {
+                before.sealed()[at].holds(log, hash, record)
+              })
+        }
+      }
+    }
+  }
+
+  prove every at in 1..count { before.sealed()[at].latest().micros() < cutoff }
+  prove every log: List<u8> {
+    if before.is_laid_out(log) {
+      every at in 1..count {
+        every record: Record {
+          if before.sealed()[at].holds(log, key_hash(@volume, record.key), record) {
+            record.time.micros() < cutoff
+          }
+        }
+      }
+    }
+  }
+
+  prove every log: List<u8> {
+    if runs_on(log)
+        and before.is_laid_out(log)
+        and ahead.are_owed_by(owed, before.sealed()[0], log, cutoff) {
+      every record: Record {
+        hash = key_hash(@volume, record.key)
+        last.holds(log, hash, record)
+          == (before.sealed()[0].holds(log, hash, record) and record.time.micros() >= cutoff)
+      }
+    }
+  }
+}
