@@ -4,11 +4,9 @@ part of outcomes
 
 // If a move can't read another request's reply, this one goes ahead, and the next call tries again.
 fn Store.expire_before_request(edit self, now: Moment) fails Problem {
-  claim identical(@unfinished, old @unfinished) and @volume.has_settings_of(old @volume)
-  claim @volume.root.horizon >= (old @volume).root.horizon and @volume.tail >= (old @volume).tail
+  claim @carries_on_from(old self) and identical(@unfinished, old @unfinished)
   claim if succeeds { not @volume.is_in_doubt and has_synced_each_write() }
   claim if (old self).has_reserve() { never fails :full }
-  claim if (old self).has_reserve() { @has_reserve() or @volume.is_in_doubt }
   claim if (old @volume).is_in_doubt {
     fails :needs_reopening and @volume.is_in_doubt and device.Device.write never called
   }
@@ -53,11 +51,7 @@ fn Store.drop_expired(edit self, now: Moment) fails Problem {
   claim every gone in before[..before.size - @sealed().size] { gone.latest().micros() < cutoff }
   claim if succeeds and @sealed().first() is some(kept) { kept.latest().micros() >= cutoff }
   claim every log: List<u8> {
-    if (old self).is_laid_out(log) {
-      @is_laid_out(log)
-        and @keeps_outcomes_of(old self, log, now)
-        and @adds_nothing_to(old self, log)
-    }
+    if (old self).is_laid_out(log) { @loses_only_expired(old self, log, now) }
   }
 
   count = generation.count_expired(@sealed(), @volume.root.settings, now)
@@ -70,20 +64,14 @@ fn Store.drop_expired(edit self, now: Moment) fails Problem {
 // unfinished requests, if there are any.
 fn Store.drop_all(edit self, now: Moment) fails Problem {
   proved require @has_every_outcome_expired(now) and not @volume.is_in_doubt
-  claim identical(@unfinished, old @unfinished)
-  claim @volume.has_settings_of(old @volume) and @volume.tail >= (old @volume).tail
+  claim @carries_on_from(old self) and identical(@unfinished, old @unfinished)
   claim if succeeds { not @volume.is_in_doubt }
   claim if (old self).has_reserve() { never fails :full }
 
   // The copy uses the reserve, and the one root gives it back, so a crash can't find it short.
   claim Volume.commit.calls.size <= 1
-  claim if (old self).has_reserve() { @has_reserve() or @volume.is_in_doubt }
   claim every log: List<u8> {
-    if (old self).is_laid_out(log) {
-      @is_laid_out(log)
-        and @keeps_outcomes_of(old self, log, now)
-        and @adds_nothing_to(old self, log)
-    }
+    if (old self).is_laid_out(log) { @loses_only_expired(old self, log, now) }
   }
 
   carried = if @unfinished.by_key.is_empty() {
@@ -104,20 +92,14 @@ fn Store.drop_all(edit self, now: Moment) fails Problem {
 // Until the root is written, the seal is only bytes past the last record, which a replay ignores.
 fn Store.seal(edit self, now: Moment) fails Problem {
   proved require @has_room_to_seal(now) and not @volume.is_in_doubt
-  claim identical(@unfinished, old @unfinished)
-  claim @volume.has_settings_of(old @volume) and @volume.tail >= (old @volume).tail
+  claim @carries_on_from(old self) and identical(@unfinished, old @unfinished)
   claim if succeeds { not @volume.is_in_doubt }
   claim if (old self).has_reserve() { never fails :full }
 
   // The reserve is whole as soon as the one root is written, so a crash can't find it short.
   claim Volume.commit.calls.size <= 1
-  claim if (old self).has_reserve() { @has_reserve() or @volume.is_in_doubt }
   claim every log: List<u8> {
-    if runs_on(log) and (old self).is_laid_out(log) {
-      @is_laid_out(log)
-        and @keeps_outcomes_of(old self, log, now)
-        and @adds_nothing_to(old self, log)
-    }
+    if runs_on(log) and (old self).is_laid_out(log) { @loses_only_expired(old self, log, now) }
   }
 
   var out = List<u8>()

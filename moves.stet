@@ -5,13 +5,11 @@ part of outcomes
 // Moves generations that are ahead of the clock, one at a time, until they hold up no expired one.
 fn Store.let_expired_pass(edit self, now: Moment) fails Problem {
   proved require not @volume.is_in_doubt
-  claim identical(@unfinished, old @unfinished)
-  claim @volume.has_settings_of(old @volume) and @volume.tail >= (old @volume).tail
+  claim @carries_on_from(old self) and identical(@unfinished, old @unfinished)
   claim @volume.root.horizon == (old @volume).root.horizon
   claim if succeeds { not @volume.is_in_doubt }
   claim if not @volume.is_in_doubt { has_synced_each_write() }
   claim never fails :full
-  claim if (old self).has_reserve() { @has_reserve() or @volume.is_in_doubt }
 
   claim if (old self).has_nothing_ahead_of(now) {
     device.Device.read never called and Store.move_oldest never called
@@ -24,11 +22,7 @@ fn Store.let_expired_pass(edit self, now: Moment) fails Problem {
   }
 
   claim every log: List<u8> {
-    if runs_on(log) and (old self).is_laid_out(log) {
-      @is_laid_out(log)
-        and @keeps_outcomes_of(old self, log, now)
-        and @adds_nothing_to(old self, log)
-    }
+    if runs_on(log) and (old self).is_laid_out(log) { @loses_only_expired(old self, log, now) }
   }
 
   var held_up_end = 0
@@ -41,11 +35,7 @@ fn Store.let_expired_pass(edit self, now: Moment) fails Problem {
     }
 
     invariant every log: List<u8> {
-      if runs_on(log) and (old self).is_laid_out(log) {
-        @is_laid_out(log)
-          and @keeps_outcomes_of(old self, log, now)
-          and @adds_nothing_to(old self, log)
-      }
+      if runs_on(log) and (old self).is_laid_out(log) { @loses_only_expired(old self, log, now) }
     }
 
     // A search passes all that have to be moved, so it isn't repeated until what it found is freed.
@@ -93,8 +83,9 @@ fn Store.move_oldest(edit self, move: Move, owed: [Owed], now: Moment) fails Pro
   proved require not @sealed().is_empty() and not @volume.is_in_doubt
   proved require @can_move(move, now)
   proved require move.size is some(size) and size >= ahead.most_written(owed, @volume.root.settings)
-  claim identical(@unfinished, old @unfinished) and not @sealed().is_empty()
-  claim @volume.has_settings_of(old @volume) and @volume.tail >= (old @volume).tail
+  claim @carries_on_from(old self)
+    and identical(@unfinished, old @unfinished)
+    and not @sealed().is_empty()
   claim @volume.root.horizon == (old @volume).root.horizon
   claim if succeeds { not @volume.is_in_doubt }
   claim if not @volume.is_in_doubt { has_synced_each_write() }
@@ -102,7 +93,6 @@ fn Store.move_oldest(edit self, move: Move, owed: [Owed], now: Moment) fails Pro
 
   // The reserve is whole as soon as the one root is written, so a crash can't find it short.
   claim Volume.commit.calls.size <= 1
-  claim if (old self).has_reserve() { @has_reserve() or @volume.is_in_doubt }
 
   spec cutoff = now.micros() - (old @volume).root.settings.retention.micros()
   claim every log: List<u8> {

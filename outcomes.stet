@@ -643,11 +643,7 @@ pub fn Store.expire(edit self, now: Moment) fails Problem uses device.Device {
 
   // It loses no reply that's within its period, even if it fails.
   claim every log: List<u8> {
-    if runs_on(log) and (old self).is_laid_out(log) {
-      @is_laid_out(log)
-        and @keeps_outcomes_of(old self, log, now)
-        and @adds_nothing_to(old self, log)
-    }
+    if runs_on(log) and (old self).is_laid_out(log) { @loses_only_expired(old self, log, now) }
   }
 
   if @volume.is_in_doubt { fail :needs_reopening }

@@ -10,9 +10,7 @@ fn Store.begin_new(edit self, key: [u8], hash: u64, fingerprint: Fingerprint, no
   }
 
   claim if fails { identical(@unfinished, old @unfinished) }
-  claim @volume.has_settings_of(old @volume) and @volume.tail >= (old @volume).tail
-  claim @volume.root.horizon >= (old @volume).root.horizon
-  claim if (old self).has_reserve() { @has_reserve() or @volume.is_in_doubt }
+  claim @carries_on_from(old self)
   claim every log: List<u8> {
     every other: Record { @remembers(log, other) == (old self).remembers(log, other) }
   }
@@ -43,9 +41,7 @@ fn Store.begin_again(
   }
 
   claim if fails { identical(@unfinished, old @unfinished) }
-  claim @volume.has_settings_of(old @volume) and @volume.tail >= (old @volume).tail
-  claim @volume.root.horizon >= (old @volume).root.horizon
-  claim if (old self).has_reserve() { @has_reserve() or @volume.is_in_doubt }
+  claim @carries_on_from(old self)
 
   // The store forgets that release, and nothing else.
   claim every log: List<u8> {

@@ -27,6 +27,15 @@ spec fn Store.has_reserve(self) -> Bool {
     and (load.unfinished == 0 or @unfinished.carried_size() <= @volume.tail - root.carried.position)
 }
 
+// What each step of a call keeps, even if it fails. The settings stay, neither the tail nor the
+// horizon goes back, and the reserve is whole unless the store has to be opened again.
+spec fn Store.carries_on_from(self, before: Store) -> Bool {
+  @volume.has_settings_of(before.volume)
+    and @volume.tail >= before.volume.tail
+    and @volume.root.horizon >= before.volume.root.horizon
+    and (not before.has_reserve() or @has_reserve() or @volume.is_in_doubt)
+}
+
 spec fn Store.has_nothing_ahead_of(self, now: Moment) -> Bool {
   @current.latest() <= now and every sealed in @sealed() { sealed.latest() <= now }
 }
@@ -101,6 +110,12 @@ spec fn Store.adds_nothing_to(self, before: Store, log: [u8]) -> Bool {
   every record: Record {
     if @remembers(log, record) { before.remembers(log, record) }
   }
+}
+
+// What each step of expiry keeps. The store is still laid out, and has the same outcomes, less some
+// whose period is over.
+spec fn Store.loses_only_expired(self, before: Store, log: [u8], now: Moment) -> Bool {
+  @is_laid_out(log) and @keeps_outcomes_of(before, log, now) and @adds_nothing_to(before, log)
 }
 
 spec fn Store.adds_no_release_to(self, before: Store, log: [u8]) -> Bool {
