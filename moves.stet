@@ -64,12 +64,9 @@ fn Store.is_move_waiting(self, now: Moment) -> Bool {
     and not @can_move(move, now)
 }
 
-// A move may write in the reserve, so long as the room that it frees makes that up.
 fn Store.can_move(self, move: Move, now: Moment) -> Bool {
   size = @seal_size(now) + (move.size else return false)
-  reserve = @load().after_seal().reserve(@volume.root.settings)
-  freed = @sealed()[@count_freed_by_move(now) - 1].summary.end() - @volume.root.head
-  move.time > now and size <= @volume.room() and size + reserve <= @volume.room() + freed
+  move.time > now and @has_room_to_end(size, @count_freed_by_move(now))
 }
 
 // The oldest generation goes, along with the expired ones right after it.
@@ -90,8 +87,6 @@ fn Store.move_oldest(edit self, move: Move, owed: [Owed], now: Moment) fails Pro
   claim if succeeds { not @volume.is_in_doubt }
   claim if not @volume.is_in_doubt { has_synced_each_write() }
   claim never fails :full
-
-  // The reserve is whole as soon as the one root is written, so a crash can't find it short.
   claim Volume.commit.calls.size <= 1
 
   spec cutoff = now.micros() - (old @volume).root.settings.retention.micros()
@@ -107,89 +102,23 @@ fn Store.move_oldest(edit self, move: Move, owed: [Owed], now: Moment) fails Pro
     }
   }
 
-  var out = List<u8>(), ended: Sealed? = none
+  var out = List<u8>(), added = List<Sealed>()
   if @current.span is not none {
-    ended = @current.seal(@volume, @volume.root.newest_summary, now, edit out)
+    added.push(@current.seal(@volume, @volume.root.newest_summary, now, edit out))
   }
 
-  previous = ended?.summary else @volume.root.newest_summary
-  prove out.size == @current.seal_size(@volume.root.settings, now)
-  moved = ahead.put_moved(owed, @volume, previous, now, edit out)
-  carried = @unfinished.carry(@volume.tail, edit out)
-  prove out.size <= @seal_size(now) + ahead.most_written(owed, @volume.root.settings)
-  prove out.size <= @volume.room()
-  _ = @volume.append(out)
-
+  previous = added.last()?.summary else @volume.root.newest_summary
+  added.push(ahead.put_moved(owed, @volume, previous, now, edit out))
   count = @count_freed_by_move(now)
-  head = @sealed()[count - 1].summary.end()
-  @volume.commit(Root {
-    ..@volume.root,
-    head,
-    newest_summary: moved.summary,
-    carried,
-    slice_ended: now,
-  })
-
-  @generations.remove_oldest(count)
-  if take ended is some(sealed) { @generations.push(sealed) }
-  spec last = moved
-  @generations.push(moved)
-  @current = Current.new()
-
-  // The generations that are left, and then the new ones, still follow one another in the log.
+  spec listed = added
   spec before = old self
-  spec kept = before.sealed().size - count
-  prove every at in 0..kept { identical(@sealed()[at], before.sealed()[at + count]) }
-  prove if before.is_in_order() { @is_in_order() }
-  prove every log: List<u8> {
-    if runs_on(log) and before.is_laid_out(log) {
-      every at in 0..kept {
-        @sealed()[at].is_bounded(log, if at == 0 { head } else { @sealed()[at - 1].end() })
-      }
-    }
-  }
-
-  prove every log: List<u8> {
-    if runs_on(log) and before.is_laid_out(log) {
-      @sealed()[kept].is_bounded(log, before.volume.root.carried.position)
-    }
-  }
-
-  prove every log: List<u8> {
-    if runs_on(log) and before.is_laid_out(log) and before.current.span is not none {
-      @sealed()[kept + 1].is_bounded(log, @sealed()[kept].end())
-    }
-  }
-
-  prove every log: List<u8> {
-    if runs_on(log) and before.is_laid_out(log) {
-      every at, sealed in @sealed() {
-        sealed.is_bounded(log, if at == 0 { head } else { @sealed()[at - 1].end() })
-      }
-    }
-  }
-
-  prove identical(@sealed()[@sealed().size - 1], last)
-  prove every log: List<u8> {
-    if runs_on(log) and before.current.span is not none {
-      every hash: u64 {
-        every record: Record {
-          @sealed()[kept].holds(log, hash, record) == before.current.holds(log, hash, record)
-        }
-      }
-    }
-  }
-
+  @end_generation(count, added, out, now)
   prove every log: List<u8> {
     if runs_on(log) {
       every hash: u64 {
         every record: Record {
-          @holds(log, hash, record)
-            == (last.holds(log, hash, record)
-              or before.current.holds(log, hash, record)
-              or any at in count..before.sealed().size {
-                before.sealed()[at].holds(log, hash, record)
-              })
+          (any sealed in listed { sealed.holds(log, hash, record) })
+            == (before.current.holds(log, hash, record) or ahead.lists(owed, hash, record))
         }
       }
     }
@@ -204,18 +133,6 @@ fn Store.move_oldest(edit self, move: Move, owed: [Owed], now: Moment) fails Pro
             record.time.micros() < cutoff
           }
         }
-      }
-    }
-  }
-
-  prove every log: List<u8> {
-    if runs_on(log)
-        and before.is_laid_out(log)
-        and ahead.are_owed_by(owed, before.sealed()[0], log, cutoff) {
-      every record: Record {
-        hash = key_hash(@volume, record.key)
-        last.holds(log, hash, record)
-          == (before.sealed()[0].holds(log, hash, record) and record.time.micros() >= cutoff)
       }
     }
   }

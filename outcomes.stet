@@ -652,7 +652,15 @@ pub fn Store.expire(edit self, now: Moment) fails Problem uses device.Device {
     if @has_room_to_seal(now) { @seal(now) }
   }
 
+  prove every log: List<u8> {
+    if runs_on(log) and (old self).is_laid_out(log) { @loses_only_expired(old self, log, now) }
+  }
+
   @drop_expired(now)
+  prove every log: List<u8> {
+    if runs_on(log) and (old self).is_laid_out(log) { @loses_only_expired(old self, log, now) }
+  }
+
   prove if Store.seal called { not @sealed().is_empty() }
   @let_expired_pass(now)
 }

@@ -7,12 +7,17 @@ spec fn has_synced_each_write() -> Bool {
   after device.Device.write returned _ { device.Device.sync returned _ }
 }
 
-// The sealed generations end one after another, between the log's head and the current generation.
+// The sealed generations lie between the log's head and the current generation.
 spec fn Store.is_in_order(self) -> Bool {
   root = @volume.root
-  root.head <= root.carried.position <= @volume.tail and every j in 0..@sealed().size {
-    root.head <= @sealed()[j].end() <= root.carried.position
-      and every i in 0..j { @sealed()[i].end() <= @sealed()[j].end() }
+  root.head <= root.carried.position <= @volume.tail
+    and are_in_order(@sealed(), root.head, root.carried.position)
+}
+
+// True if the generations end one after another, between the two positions.
+spec fn are_in_order(sealed: [Sealed], start: Int, end: Int) -> Bool {
+  every j in 0..sealed.size {
+    start <= sealed[j].end() <= end and every i in 0..j { sealed[i].end() <= sealed[j].end() }
   }
 }
 
@@ -25,6 +30,15 @@ spec fn Store.has_reserve(self) -> Bool {
     and @unfinished.reply_room == root.settings.reply_room
     and (load.reserve(root.settings) <= @volume.room() or load.outcomes + load.unfinished == 0)
     and (load.unfinished == 0 or @unfinished.carried_size() <= @volume.tail - root.carried.position)
+}
+
+// True if there's room to end the generation with these bytes and a copy of the unfinished
+// requests.
+spec fn Store.can_afford(self, out: [u8], dropped: Size) -> Bool {
+  root = @volume.root
+  room = @volume.room() - out.size - @unfinished.carried_size()
+  head = if dropped == 0 { root.head } else { @sealed()[dropped - 1].end() }
+  room >= 0 and @load().after_seal().reserve(root.settings) <= room + head - root.head
 }
 
 // What each step of a call keeps, even if it fails. The settings stay, neither the tail nor the
@@ -52,9 +66,15 @@ spec fn Store.is_laid_out(self, log: [u8]) -> Bool {
     and root.carried.is_within(root.head, @volume.tail)
     and @current.is_bounded(log, root.carried.position, @volume.tail)
     and @current.has_serials_before(log, @volume.tail)
-    and every at, sealed in @sealed() {
-      sealed.is_bounded(log, if at == 0 { root.head } else { @sealed()[at - 1].end() })
-    }
+    and are_bounded(@sealed(), log, root.head)
+}
+
+// True if each generation keeps to the log after the one before it, and the first to that after
+// `start`.
+spec fn are_bounded(sealed: [Sealed], log: [u8], start: Int) -> Bool {
+  every at, one in sealed {
+    one.is_bounded(log, if at == 0 { start } else { sealed[at - 1].end() })
+  }
 }
 
 // True if a search for the record's key is led to it, and it isn't a release that has been taken

@@ -13,10 +13,10 @@ pub fn Generations.new(take oldest_first: List<Sealed>) -> Generations {
 
 pub fn Generations.oldest_first(self) -> [Sealed] { @items[@removed..] }
 
-pub fn Generations.push(edit self, take sealed: Sealed) {
-  claim identical(@oldest_first(), (old self).oldest_first() + [sealed])
+pub fn Generations.append(edit self, take newer: List<Sealed>) {
+  claim identical(@oldest_first(), (old self).oldest_first() + old newer)
 
-  @items.push(sealed)
+  @items.append(newer)
 }
 
 // Clearing them away shifts the rest, so it waits until that's no more than 64 for each.
