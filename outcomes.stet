@@ -20,7 +20,7 @@ import ./storage/journal { Fingerprint, Record, Remembered }
 import ./storage/problem
 import ./storage/releases { Stamp }
 import ./storage/reserve { Load }
-import ./storage/root { Root }
+import ./storage/root as roots { Root }
 import ./storage/settings
 import ./storage/table { Entry }
 import ./storage/unfinished { Intention, Unfinished }
@@ -118,51 +118,8 @@ pub fn Store.open() -> Store fails Problem uses device.Device {
   claim if succeeds { has_synced_each_write() }
   tested claim if succeeds { result.has_reserve() }
 
-  var volume = volumes.open()
-  var unfinished = Unfinished.read_carried(volume), current = Current.new()
-  var new_keys = List<List<u8>>()
-  tail = journal.replay(volume, volume.root.carried.end(), (record, extent) => {
-    room = volume.root.room_of(extent.position)
-    match record.kind {
-      :intention => {
-        unfinished.add(record.key, Intention.of(record, extent, room, is_running: false))
-        if volume.may_have_lost_root { new_keys.push(copy record.key) }
-      }
-      :note(note) => {
-        unfinished.set_note(record.key, note)
-        current.mark(record.time)
-      }
-      :again(stamp) => {
-        unfinished.add(record.key, Intention.of(record, extent, room, is_running: false))
-        hash = key_hash(volume, record.key)
-        current.take_up(
-          stamp,
-          Entry { hash, extent: journal.first_extent(stamp, record.key) },
-          record.time,
-        )
-      }
-      :reply(_) | :release(_) => {
-        unfinished.remove(record.key)
-        current.add(Entry { hash: key_hash(volume, record.key), extent }, record)
-      }
-    }
-  })
-
-  // The records before a change of the reply room were synced, so no crash tore one of those.
-  if volume.root.changed_at() is some(end) and tail < end { fail :damaged }
-
-  prove every _, intention in unfinished.by_key { not intention.is_running }
-  volume.resume_at(tail)
-  generations = Generations(generation.read_sealed(volume, current))
-  var store = Store { volume, unfinished, current, generations }
-
-  // Records that reach into this root's reserve were written under a newer one.
-  if store.is_short_of_reserve() and store.volume.may_have_lost_root { fail :damaged }
-
-  store.volume.mend_roots()
-  if store.volume.may_have_lost_root { store.replace_lost_root(new_keys) }
-  journal.erase_torn_record(edit store.volume)
-  store
+  volume = volumes.open()
+  if volume.may_have_lost_root { recover_from_lost_root(volume) } else { recover(volume) }
 }
 
 // Says what's known of a request, and records the intention to carry it out if it's new or
@@ -678,8 +635,6 @@ fn Store.load(self) -> Load {
     extra_room: @unfinished.extra_room,
   }
 }
-
-fn Store.is_short_of_reserve(self) -> Bool { @load().is_short(@settings(), @volume.room()) }
 
 // A record's tag starts its hash with a position, and no position is this large.
 fn key_hash(volume: Volume, key: [u8]) -> u64 {

@@ -154,11 +154,12 @@ fn crash_everywhere(disk: SimulatedDisk, call: Call, seed: Int) -> List<Simulate
 
     crashed.lose_power(seed)
 
+    was_torn = with Device = edit crashed { volumes.open().may_have_lost_root }
     opened = with Device = edit crashed { Store.open() }
     expect opened.load().reserve(opened.volume.root.settings) <= opened.volume.room()
     expect store.volume.is_in_doubt or opened.snapshot() == store.snapshot()
     held.push(store.snapshot())
-    recovered.push((opened.snapshot(), opened.volume.may_have_lost_root))
+    recovered.push((opened.snapshot(), was_torn))
     disks.push(crashed)
   }
 

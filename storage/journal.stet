@@ -19,7 +19,7 @@ import ./releases { Releases, Stamp, stamp_size }
 import ./root { Secret }
 import ./volume { Extent, Volume, between, reads_from, runs_on, window_size }
 
-const header_size = 24
+pub const header_size = 24
 const tag_offset = 16
 const intention_kind: u8 = 1
 const reply_kind: u8 = 2
@@ -283,10 +283,6 @@ pub fn replay(volume: Volume, start: Size, visit: fn(Record, Extent)) -> Size fa
   check_nothing_follows(volume, position)
   position
 }
-
-// A torn record has to stay torn. If its header were left, the next write to tear there could
-// supply the bytes that it lacks, and bring back a record that the store had denied.
-pub fn erase_torn_record(edit volume: Volume) fails Problem { volume.erase_past_tail(header_size) }
 
 // Each record is synced before the next is written, so a crash can only tear the last. If a header
 // follows a broken record, ending the log there would forget requests that were answered.

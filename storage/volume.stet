@@ -36,7 +36,7 @@ pub type Volume {
   pub readonly tail: Size,
   // True from the start of a write until it's synced, and so for good if either fails.
   pub readonly is_in_doubt: Bool = false,
-  // True if the root that was opened may not be the last that was written.
+  // True if this root may not be the last that was written. Writing another settles that.
   pub readonly may_have_lost_root: Bool,
 }
 
@@ -95,8 +95,8 @@ pub fn create(settings: Settings, secret: Secret) fails Problem {
   write_root(Root { ..root, sequence: 1 })
 }
 
-// Opens the log with its tail at its head. The caller finds the real one, and calls `resume_at`.
-// If it finds no damage, it then calls `mend_roots`, before it writes anything else.
+// Opens the log with its tail at its head. Before anything is appended, recovery.stet finds the
+// real tail, and makes the repairs that it lists.
 pub fn open() -> Volume fails Problem {
   // A program that crashed may have left a write that can be read but could still be lost. Nothing
   // may be answered from it until it's safe.
@@ -213,6 +213,7 @@ pub fn Volume.commit(edit self, changed: Root) fails Problem {
   write_root(root)
   @is_in_doubt = false
   @root = root
+  @may_have_lost_root = false
 }
 
 // Makes sure that a record may start at the tail. The horizon has to be past it, and both slots
@@ -232,19 +233,12 @@ pub fn Volume.search_end(self) -> Int {
   if @may_have_lost_root { max(@root.horizon, @limit()) } else { @root.horizon }
 }
 
-// Gives the root both of its copies again. It also puts it over any broken copy in the other slot,
-// which the next write to tear there could otherwise complete. It never overwrites a copy of the
-// root, so another crash can't lose that.
-pub fn Volume.mend_roots(self) fails Problem {
-  right = @root.slot_bytes()[..roots.copy_size]
-  slots = read_slots()
-  for offset in 0..roots.area_size by roots.copy_size {
-    found = slots[offset..offset + roots.copy_size]
-    is_own_slot = @root.offset() <= offset < @root.offset() + roots.slot_size
-    if found == right or (not is_own_slot and roots.is_whole(found)) { continue }
-    write_at(offset, right)
-    sync()
-  }
+// Writes one copy of the present root over the copy at this offset, in either slot.
+pub fn Volume.copy_root_to(self, offset: Size) fails Problem {
+  require offset < roots.area_size and offset % roots.copy_size == 0
+
+  write_at(offset, @root.slot_bytes()[..roots.copy_size])
+  sync()
 }
 
 // The horizon is kept near enough for one read to reach it.
@@ -287,7 +281,7 @@ fn write_root(root: Root) fails Problem {
   sync()
 }
 
-fn read_slots() -> [u8; roots.area_size] fails Problem {
+pub fn read_slots() -> [u8; roots.area_size] fails Problem {
   var slots = [u8(0); roots.area_size]
   read_at(0, edit slots)
   slots

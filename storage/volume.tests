@@ -45,18 +45,6 @@ test "one damaged byte doesn't bring back an older root" {
   }
 }
 
-test "one damaged byte doesn't undo a root that a crash left half written" {
-  var volume = new_volume()
-  _ = volume.append("abc")
-  Device.fail_after(0)
-  expect volume.commit(Root { ..volume.root, head: 3 }) fails :disk_failed(_)
-  Device.restart()
-  expect open().root.head == 3
-  open().mend_roots()
-  Device.damage(each(0..roots.slot_size))
-  expect open().root.head == 3
-}
-
 test "a store is never created over another, even a damaged one" {
   expect open() fails :no_store
   _ = new_volume()
