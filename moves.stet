@@ -76,7 +76,7 @@ fn Store.count_freed_by_move(self, now: Moment) -> Size {
 
 // Ends the current generation, and puts the oldest one's outcomes after it. As with a seal, nothing
 // has happened until the one root is written.
-fn Store.move_oldest(edit self, move: Move, owed: [Owed], now: Moment) fails Problem {
+fn Store.move_oldest(edit self, move: Move, owed: [Outcome], now: Moment) fails Problem {
   proved require not @sealed().is_empty() and not @volume.is_in_doubt
   proved require @can_move(move, now)
   proved require move.size is some(size) and size >= ahead.most_written(owed, @volume.root.settings)

@@ -11,12 +11,12 @@ part expiry, moves, recovery, requests, rules
 import sha256
 import siphash
 import ./device
-import ./storage/ahead { Move, Owed }
+import ./storage/ahead { Move }
 import ./storage/eras
 import ./storage/filter { Probe }
 import ./storage/generation { Current, Sealed }
 import ./storage/generations { Generations }
-import ./storage/journal { Fingerprint, Record, Remembered }
+import ./storage/journal { Fingerprint, Outcome, Record }
 import ./storage/problem
 import ./storage/releases { Stamp }
 import ./storage/reserve { Load }
@@ -256,13 +256,9 @@ pub fn Store.begin(edit self, key: [u8], body: [u8], now: Moment) -> Answer fail
   hash = key_hash(@volume, key)
   earlier = @recall(key, hash) else return :new(@begin_new(key, hash, fingerprint, now))
   if earlier.fingerprint != fingerprint { return :conflict }
-  match take earlier.outcome {
-    :reply(reply) => :finished(reply)
-    :release(serial) => {
-      stamp = Stamp { time: earlier.time, serial }
-      :again(@begin_again(key, Entry { hash, extent: earlier.extent }, fingerprint, stamp, now))
-    }
-  }
+  serial = earlier.release_serial else return :finished(copy earlier.reply())
+  stamp = Stamp { time: earlier.time, serial }
+  :again(@begin_again(key, earlier.entry, fingerprint, stamp, now))
 }
 
 // Records how far a request's work has got, in place of its last note. The note is safely on the

@@ -22,7 +22,7 @@ test "keys with the same hash keep their own replies" {
 
   if each(false, true) { store.seal(now) }
   for key in ["a", "b"] {
-    expect store.recall(key, 7)?.outcome == :reply(copy key.bytes)
+    expect store.recall(key, 7) is some(found) and found.record().kind == :reply(key)
   }
 
   expect store.recall("c", 7) is none

@@ -206,13 +206,11 @@ fn Store.intention_for(self, ticket: Ticket) -> read Intention fails Problem {
   intention
 }
 
-fn Store.recall(self, key: [u8], hash: u64) -> Remembered? fails Problem {
+fn Store.recall(self, key: [u8], hash: u64) -> Outcome? fails Problem {
   claim every log: List<u8> {
     if succeeds and reads_from(log) {
       match result {
-        some(found) => any record: Record {
-          @holds(log, hash, record) and found.is_of(log, record, key)
-        }
+        some(found) => @holds(log, hash, found.record()) and found.is_for(log, hash, key)
         none => every record: Record {
           if @holds(log, hash, record) { record.key != key }
         }
@@ -224,8 +222,8 @@ fn Store.recall(self, key: [u8], hash: u64) -> Remembered? fails Problem {
   probe = Probe.new(hash)
   for sealed in @sealed() { sealed.filter.prefetch(probe) }
 
-  recent =
-    journal.find_outcome(@volume, @current.outcomes.extents_with(hash), key, @current.releases)
+  extents = @current.outcomes.extents_with(hash)
+  recent = journal.find_outcome(@volume, extents, hash, key, @current.releases)
   if recent is not none { return recent }
   for at, sealed in reverse @sealed() {
     invariant every log: List<u8> {

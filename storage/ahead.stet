@@ -4,21 +4,18 @@
 
 import ./filter { Probe }
 import ./generation { Current, Sealed, long_ago }
-import ./journal { Record, Stored }
+import ./journal { Outcome, Record }
 import ./problem { Problem }
 import ./settings { Settings, has_expired }
 import ./table { Entry }
 import ./volume { Extent, Volume, reads_from }
 
-// An outcome that has to be moved, and its key's hash.
-pub data Owed { hash: u64, stored: Stored }
-
-pub spec fn lists(owed: [Owed], hash: u64, record: Record) -> Bool {
-  any one in owed { one.hash == hash and one.stored.record() == record }
+pub spec fn lists(owed: [Outcome], hash: u64, record: Record) -> Bool {
+  any one in owed { one.entry.hash == hash and one.record() == record }
 }
 
 // True if these are the generation's outcomes, less those from before the cutoff.
-pub spec fn are_owed_by(owed: [Owed], sealed: Sealed, log: [u8], cutoff: Int) -> Bool {
+pub spec fn are_owed_by(owed: [Outcome], sealed: Sealed, log: [u8], cutoff: Int) -> Bool {
   every hash: u64 {
     every record: Record {
       lists(owed, hash, record)
@@ -39,27 +36,25 @@ pub data Move {
   time: Moment,
 }
 
-pub fn Move.new(oldest: Sealed, owed: [Owed], settings: Settings, now: Moment) -> Move {
+pub fn Move.new(oldest: Sealed, owed: [Outcome], settings: Settings, now: Moment) -> Move {
   claim result.size is some(room) and room >= most_written(owed, settings)
 
-  copies = owed.sum(one => one.size())
+  copies = owed.sum(one => one.record().size())
   size = copies + most_to_seal(owed, settings)
-  times = owed.map(one => one.stored.time)
+  times = owed.map(one => one.time)
   time = times.filter(stamp => stamp <= now).max() else times.min()
   Move { summary: oldest.summary, size, time: time else panic("the latest outcome is ahead") }
 }
 
-pub spec fn most_written(owed: [Owed], settings: Settings) -> Int {
-  owed.sum(one => one.size()) + most_to_seal(owed, settings)
+pub spec fn most_written(owed: [Outcome], settings: Settings) -> Int {
+  owed.sum(one => one.record().size()) + most_to_seal(owed, settings)
 }
 
-fn most_to_seal(owed: [Owed], settings: Settings) -> Int {
-  releases = owed.count(one => one.stored.outcome is :release(_))
+fn most_to_seal(owed: [Outcome], settings: Settings) -> Int {
+  releases = owed.count(one => one.release_serial is not none)
   generation.seal_size(settings, owed.size)
     + max(generation.moment_size, generation.lists_size(releases, 0))
 }
-
-fn Owed.size(self) -> Int { @stored.record().size() }
 
 // A damaged generation stays where it is, since dropping it could make a request new. It's read
 // again after a period.
@@ -86,7 +81,7 @@ pub fn find_held_up(sealed: [Sealed], settings: Settings, now: Moment) -> Size? 
 }
 
 // Reads each of a generation's outcomes that hasn't expired or been taken up.
-pub fn read_owed(sealed: Sealed, volume: Volume, now: Moment) -> List<Owed> fails Problem {
+pub fn read_owed(sealed: Sealed, volume: Volume, now: Moment) -> List<Outcome> fails Problem {
   claim never fails :full
   claim every log: List<u8> {
     if succeeds and reads_from(log) {
@@ -95,14 +90,14 @@ pub fn read_owed(sealed: Sealed, volume: Volume, now: Moment) -> List<Owed> fail
   }
 
   // In the index's order the reads would be scattered, and the copies would pile up in their table.
-  var entries = sealed.index.entries(volume), owed = List<Owed>()
+  var entries = sealed.index.entries(volume), owed = List<Outcome>()
   entries.sort_by_int(entry => entry.extent.position)
   spec cutoff = now.micros() - volume.root.settings.retention.micros()
   for at, entry in entries {
     invariant every log: List<u8> {
       if reads_from(log) {
         every one in owed {
-          sealed.holds(log, one.hash, one.stored.record()) and one.stored.time.micros() >= cutoff
+          sealed.holds(log, one.entry.hash, one.record()) and one.time.micros() >= cutoff
         }
       }
     }
@@ -122,10 +117,10 @@ pub fn read_owed(sealed: Sealed, volume: Volume, now: Moment) -> List<Owed> fail
     }
 
     if not sealed.filter.may_have(Probe.new(entry.hash)) { fail :damaged }
-    stored = journal.read_outcome(volume, entry.extent)
-    if stored.record().counts(sealed.releases)
-        and not has_expired(volume.root.settings, stored.time, now) {
-      owed.push(Owed { hash: entry.hash, stored })
+    outcome = journal.read_outcome(volume, entry)
+    if outcome.record().counts(sealed.releases)
+        and not has_expired(volume.root.settings, outcome.time, now) {
+      owed.push(outcome)
     }
   }
 
@@ -134,7 +129,7 @@ pub fn read_owed(sealed: Sealed, volume: Volume, now: Moment) -> List<Owed> fail
 
 // Puts the outcomes in `out` as a sealed generation. It has to be appended at the volume's tail.
 pub fn put_moved(
-  owed: [Owed],
+  owed: [Outcome],
   volume: Volume,
   previous: Extent,
   now: Moment,
@@ -156,10 +151,11 @@ pub fn put_moved(
   copies.seal(volume, previous, now, edit out)
 }
 
-fn put_copies(owed: [Owed], volume: Volume, edit out: List<u8>) -> Current {
-  claim out.size == old out.size + owed.sum(one => one.size()) and appears_at(out, old out, 0)
+fn put_copies(owed: [Outcome], volume: Volume, edit out: List<u8>) -> Current {
+  claim out.size == old out.size + owed.sum(one => one.record().size())
+    and appears_at(out, old out, 0)
   claim result.outcomes.size == owed.size
-  claim result.releases.size() <= owed.count(one => one.stored.outcome is :release(_))
+  claim result.releases.size() <= owed.count(one => one.release_serial is not none)
   claim result.taken_up.is_empty()
   claim every log: List<u8> {
     if appears_at(log, out, volume.tail) {
@@ -177,7 +173,7 @@ fn put_copies(owed: [Owed], volume: Volume, edit out: List<u8>) -> Current {
         every entry: Entry {
           if copies.outcomes.has(entry) {
             any done in owed[..at] {
-              done.hash == entry.hash and done.stored.record().is_at(log, entry.extent)
+              done.entry.hash == entry.hash and done.record().is_at(log, entry.extent)
             }
           }
         }
@@ -187,12 +183,12 @@ fn put_copies(owed: [Owed], volume: Volume, edit out: List<u8>) -> Current {
     // That says that no copy is invented, and this that none is lost.
     invariant every log: List<u8> {
       if appears_at(log, out, volume.tail) {
-        every done in owed[..at] { copies.holds(log, done.hash, done.stored.record()) }
+        every done in owed[..at] { copies.holds(log, done.entry.hash, done.record()) }
       }
     }
 
-    extent = journal.put_copy(one.stored.record(), volume, edit out)
-    copies.add(Entry { hash: one.hash, extent }, one.stored.record())
+    extent = journal.put_copy(one.record(), volume, edit out)
+    copies.add(Entry { hash: one.entry.hash, extent }, one.record())
   }
 
   copies

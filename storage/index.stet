@@ -2,7 +2,7 @@
 // with a checksum. Only each page's first hash stays in memory, so a search reads one page.
 
 import ./fields
-import ./journal { Remembered, lacks_key }
+import ./journal { Outcome, lacks_key }
 import ./problem { Problem }
 import ./releases { Releases }
 import ./table { Entry, is_sorted }
@@ -154,13 +154,13 @@ pub fn Index.find_outcome(
   hash: u64,
   key: [u8],
   releases: Releases,
-) -> Remembered? fails Problem {
+) -> Outcome? fails Problem {
   claim every log: List<u8> {
     if succeeds and reads_from(log) {
       match result {
-        some(found) => any extent: Extent {
-          @has(log, Entry { hash, extent }) and found.is_at(log, extent, key, releases)
-        }
+        some(found) => @has(log, found.entry)
+          and found.is_for(log, hash, key)
+          and found.record().counts(releases)
         none => every extent: Extent {
           if @has(log, Entry { hash, extent }) { lacks_key(log, extent, key, releases) }
         }
@@ -180,7 +180,7 @@ pub fn Index.find_outcome(
       }
     }
 
-    found = journal.find_outcome(volume, @extents_with(volume, page, hash), key, releases)
+    found = journal.find_outcome(volume, @extents_with(volume, page, hash), hash, key, releases)
     prove @spans(page, hash)
     if found is not none { return found }
   }

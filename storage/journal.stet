@@ -17,6 +17,7 @@ import ./fields
 import ./problem { Problem }
 import ./releases { Releases, Stamp, stamp_size }
 import ./root { Secret }
+import ./table { Entry }
 import ./volume { Extent, Volume, between, reads_from, runs_on, window_size }
 
 pub const header_size = 24
@@ -57,32 +58,25 @@ pub fn first_extent(stamp: Stamp, key: [u8]) -> Extent {
   Extent { position: stamp.serial, size: release_overhead + key.size }
 }
 
-// The kinds of record that end an attempt, and that an index leads to.
-pub type Outcome = reply(List<u8>) | release(Size)
+// A reply or a release that was read back, and the entry that led to it. It keeps the bytes that
+// were read, so that its key and its reply needn't be copied out of them.
+pub type Outcome {
+  pub readonly entry: Entry,
+  pub readonly fingerprint: Fingerprint,
+  pub readonly time: Moment,
+  // It's a reply if it has none.
+  pub readonly release_serial: Size?,
+  bytes: List<u8>,
+  key_end: Size,
+} where overhead <= key_end <= bytes.size
 
-pub fn Outcome.kind(self) -> Kind {
-  match self {
-    :reply(bytes) => :reply(bytes)
-    :release(serial) => :release(serial)
-  }
-}
+pub fn Outcome.key(self) -> [u8] { @bytes[overhead..@key_end] }
 
-fn Kind.outcome(self) -> Outcome fails Problem {
-  match self {
-    :reply(bytes) => :reply(copy bytes)
-    :release(serial) => :release(serial)
-    :intention | :note(_) | :again(_) => fail :damaged
-  }
-}
+pub fn Outcome.reply(self) -> [u8] { @bytes[@key_end..] }
 
-// An outcome that was read back, where it is, and the body that it was for.
-pub data Remembered { extent: Extent, fingerprint: Fingerprint, time: Moment, outcome: Outcome }
-
-// An outcome's record that was read back to be copied.
-pub data Stored { key: List<u8>, fingerprint: Fingerprint, time: Moment, outcome: Outcome }
-
-pub fn Stored.record(self) -> Record {
-  Record { key: @key, fingerprint: @fingerprint, time: @time, kind: @outcome.kind() }
+pub fn Outcome.record(self) -> Record {
+  kind: Kind = if @release_serial is some(serial) { :release(serial) } else { :reply(@reply()) }
+  Record { key: @key(), fingerprint: @fingerprint, time: @time, kind }
 }
 
 pub fn Record.size(self) -> Int {
@@ -132,22 +126,9 @@ pub spec fn Record.is_at(self, log: [u8], extent: Extent) -> Bool {
   spells(between(log, extent.position, extent.position + extent.size), self)
 }
 
-pub spec fn Remembered.is_at(
-  self,
-  log: [u8],
-  extent: Extent,
-  key: [u8],
-  releases: Releases,
-) -> Bool {
-  extent == @extent and any record: Record { @is_of(log, record, key) and record.counts(releases) }
-}
-
-pub spec fn Remembered.is_of(self, log: [u8], record: Record, key: [u8]) -> Bool {
-  record.is_at(log, @extent)
-    and record.key == key
-    and record.fingerprint == @fingerprint
-    and record.time == @time
-    and record.kind == @outcome.kind()
+// True if it's the key's record in the log, at its entry.
+pub spec fn Outcome.is_for(self, log: [u8], hash: u64, key: [u8]) -> Bool {
+  @entry.hash == hash and @key() == key and @record().is_at(log, @entry.extent)
 }
 
 pub spec fn lacks_key(log: [u8], extent: Extent, key: [u8], releases: Releases) -> Bool {
@@ -186,44 +167,51 @@ pub inline fn append(edit volume: Volume, record: Record) -> Extent fails Proble
   volume.append(bytes)
 }
 
-// Reads each of these records, until it comes to one for the key that counts.
-pub fn find_outcome(volume: Volume, extents: [Extent], key: [u8], releases: Releases) -> Remembered?
-    fails Problem {
+// Reads each of the records with this hash, until it comes to one for the key that counts.
+pub fn find_outcome(
+  volume: Volume,
+  extents: [Extent],
+  hash: u64,
+  key: [u8],
+  releases: Releases,
+) -> Outcome? fails Problem {
   claim every log: List<u8> {
     if succeeds and reads_from(log) {
       match result {
-        some(found) => any extent in extents { found.is_at(log, extent, key, releases) }
+        some(found) => extents.has(found.entry.extent)
+          and found.is_for(log, hash, key)
+          and found.record().counts(releases)
         none => every extent in extents { lacks_key(log, extent, key, releases) }
       }
     }
   }
 
   for extent in extents {
-    bytes = volume.read(extent)
-    record = decode_indexed(bytes, volume.root.secret, extent.position)
-    prove every log: List<u8> {
-      if reads_from(log) { record.is_at(log, extent) }
-    }
-
-    outcome = record.kind.outcome()
-    if record.key == key and record.counts(releases) {
-      return Remembered { extent, fingerprint: record.fingerprint, time: record.time, outcome }
-    }
+    outcome = read_outcome(volume, Entry { hash, extent })
+    if outcome.key() == key and outcome.record().counts(releases) { return outcome }
   }
 
   none
 }
 
-pub fn read_outcome(volume: Volume, extent: Extent) -> Stored fails Problem {
+pub fn read_outcome(volume: Volume, entry: Entry) -> Outcome fails Problem {
   claim never fails :full
+  claim if succeeds { result.entry == entry }
   claim every log: List<u8> {
-    if succeeds and reads_from(log) { result.record().is_at(log, extent) }
+    if succeeds and reads_from(log) { result.record().is_at(log, entry.extent) }
   }
 
-  bytes = volume.read(extent)
-  record = decode_indexed(bytes, volume.root.secret, extent.position)
-  outcome = record.kind.outcome()
-  Stored { key: record.key, fingerprint: record.fingerprint, time: record.time, outcome }
+  bytes = volume.read(entry.extent)
+  record = decode_indexed(bytes, volume.root.secret, entry.extent.position)
+  release_serial: Size? = match record.kind {
+    :reply(_) => none
+    :release(serial) => serial
+    :intention | :note(_) | :again(_) => fail :damaged
+  }
+
+  Record { key, fingerprint, time, .. } = record
+  key_end = overhead + key.size
+  Outcome { entry, fingerprint, time, release_serial, bytes, key_end }
 }
 
 // Puts a copy of the record in `out`, which has to be appended at the volume's tail.
