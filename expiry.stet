@@ -2,7 +2,8 @@
 
 part of outcomes
 
-// If a move can't read another request's reply, this one goes ahead, and the next call tries again.
+// If a move can't read another request's outcome, this one goes ahead, and the next call tries
+// again.
 fn Store.expire_before_request(edit self, now: Moment) fails Problem {
   claim @carries_on_from(old self) and identical(@unfinished, old @unfinished)
   claim if succeeds { not @volume.is_in_doubt and has_synced_each_write() }
@@ -25,7 +26,7 @@ fn Store.expire_before_request(edit self, now: Moment) fails Problem {
 // On a disk that's too full for a seal, it waits for older generations to be dropped, or until it
 // can be dropped itself.
 fn Store.has_room_to_seal(self, now: Moment) -> Bool {
-  @has_room_to_end(@seal_size(now), dropped: 0)
+  @has_room_to_end(@size_to_end_generation(now), dropped: 0)
 }
 
 // Ending a generation copies the unfinished requests, and then needs the room to copy them again.
@@ -36,8 +37,8 @@ fn Store.has_room_to_end(self, written: Int, dropped: Size) -> Bool {
   written <= @volume.room() and written + reserve <= @volume.room() + freed
 }
 
-// The bytes that it would take to end the current generation, and begin the next.
-fn Store.seal_size(self, now: Moment) -> Int {
+// The bytes of the current generation's seal, and of the copy of the unfinished requests after it.
+fn Store.size_to_end_generation(self, now: Moment) -> Int {
   @current.seal_size(@volume.root.settings, now) + @unfinished.carried_size()
 }
 
@@ -52,7 +53,7 @@ fn Store.drop_expired(edit self, now: Moment) fails Problem {
   claim if (old self).has_reserve() { @has_reserve() }
   claim if (old self).has_nothing_ahead_of(now) { @has_nothing_ahead_of(now) }
 
-  // It drops generations whose latest reply is past its period, up to the first whose isn't.
+  // It drops generations whose latest outcome is past its period, up to the first whose isn't.
   spec before = (old self).sealed()
   spec cutoff = now.micros() - (old @volume).root.settings.retention.micros()
   claim @sealed().size <= before.size

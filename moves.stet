@@ -65,7 +65,7 @@ fn Store.is_move_waiting(self, now: Moment) -> Bool {
 }
 
 fn Store.can_move(self, move: Move, now: Moment) -> Bool {
-  size = @seal_size(now) + (move.size else return false)
+  size = @size_to_end_generation(now) + (move.size else return false)
   move.time > now and @has_room_to_end(size, @count_freed_by_move(now))
 }
 

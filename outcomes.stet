@@ -78,7 +78,7 @@ pub unique type Store {
   }
   // No call moves the horizon back, and so leaves a record past it.
   claim every pub method { @volume.root.horizon >= (old @volume).root.horizon }
-  // No position is used twice, so a stale ticket stays stale.
+  // No call moves the tail back, so an open store never gives out the same serial twice.
   claim every pub method { @volume.tail >= (old @volume).tail }
   // No call gives a key a second outcome, or frees a part of the log that's needed.
   claim every pub method {
@@ -143,8 +143,8 @@ pub fn Store.begin(edit self, key: [u8], body: [u8], now: Moment) -> Answer fail
       and record.kind is :intention | :again(_)
   }
 
-  // Each attempt begins now, with the present reply room, no note, and a serial that no earlier
-  // record had. Its ticket has its key, body and time.
+  // Each attempt begins now, with the present reply room, no note, and a serial that no record in
+  // the log has. Its ticket has its key, body and time.
   claim if succeeds and result is :new(ticket) | :again(ticket) {
     ticket.key == key
       and ticket.is_for(@unfinished)
@@ -580,7 +580,7 @@ pub fn Store.expire(edit self, now: Moment) fails Problem uses device.Device {
   claim if (old @volume).is_in_doubt { fails :needs_reopening }
   claim if (old self).has_reserve() { never fails :full }
 
-  // It reads nothing and moves nothing, unless a reply is stamped later than now.
+  // It reads nothing and moves nothing, unless an outcome is stamped later than now.
   claim if (old self).has_nothing_ahead_of(now) {
     device.Device.read never called and Store.move_oldest never called
   }
@@ -594,7 +594,7 @@ pub fn Store.expire(edit self, now: Moment) fails Problem uses device.Device {
     device.Device.write.calls.size <= 1
   }
 
-  // It loses no reply that's within its period, even if it fails.
+  // It loses no outcome that's within its period, even if it fails.
   claim every log: List<u8> {
     if runs_on(log) and (old self).is_laid_out(log) { @loses_only_expired(old self, log, now) }
   }

@@ -41,7 +41,7 @@ test "a seal takes exactly the room that was worked out for it" (replies: u8, ke
     if n % 5 == 4 { store.release(ticket, now) } else { store.finish(ticket, "", now) }
   }
 
-  expected = store.volume.tail + store.seal_size(now)
+  expected = store.volume.tail + store.size_to_end_generation(now)
   store.seal(now)
   expect store.volume.tail == expected
 }

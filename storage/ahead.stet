@@ -52,7 +52,7 @@ pub spec fn most_written(owed: [Outcome], settings: Settings) -> Int {
 
 fn most_to_seal(owed: [Outcome], settings: Settings) -> Int {
   releases = owed.count(one => one.release_serial is not none)
-  generation.seal_size(settings, owed.size)
+  generation.least_to_seal(settings, owed.size)
     + max(generation.moment_size, generation.lists_size(releases, 0))
 }
 
@@ -74,7 +74,7 @@ pub fn find_held_up(sealed: [Sealed], settings: Settings, now: Moment) -> Size? 
       return if has_expired(settings, one.latest(), now) { one.summary.end() } else { none }
     }
 
-    if has_expired(settings, one.earliest, now) { return one.summary.end() }
+    if has_expired(settings, one.reclaim_time, now) { return one.summary.end() }
   }
 
   none

@@ -4,9 +4,9 @@
 //     the requests that were unfinished when it began | its records | index pages | a summary
 //
 // The last two are written when it's sealed. A summary has the place of the summary before it, the
-// time of the latest reply, the index's first hashes, the filter, `earliest` and the lists of
-// releases. It leaves out the lists if they're empty, and then `earliest` too if that's the latest
-// reply's time. A generation that has been moved has copies in place of its records.
+// time of the latest reply, the index's first hashes, the filter, `reclaim_time` and the lists of
+// releases. It leaves out the lists if they're empty, and then `reclaim_time` too if that's the
+// latest reply's time. A generation that has been moved has copies in place of its records.
 
 import ./fields
 import ./filter as filters { Filter, Probe }
@@ -45,7 +45,7 @@ pub type Sealed {
   pub readonly latest_reply: Moment,
   pub readonly releases: Releases,
   // Once this time has expired, there's room to get back from the generation.
-  pub readonly earliest: Moment,
+  pub readonly reclaim_time: Moment,
   pub readonly filter: Filter,
   pub readonly index: Index,
 }
@@ -166,7 +166,7 @@ pub fn Current.mark(edit self, time: Moment) {
   }
 }
 
-// True if the clock has gone back by more than a period, and one of these replies can expire while
+// True if the clock has gone back by more than a period, and one of these outcomes can expire while
 // another is still ahead. That takes a seal that was put off, or a slice as long as the period.
 fn Current.is_mixed(self, settings: Settings, now: Moment) -> Bool {
   @span is some(span)
@@ -174,7 +174,9 @@ fn Current.is_mixed(self, settings: Settings, now: Moment) -> Bool {
     and max(span.setback, span.latest - now) > settings.retention
 }
 
-fn Current.earliest(self, settings: Settings, now: Moment) -> Moment {
+// It's usually the latest record's time. It's the earliest one's if the generation has no outcome
+// that counts, or if some of its outcomes can expire while others are ahead.
+fn Current.reclaim_time(self, settings: Settings, now: Moment) -> Moment {
   span = @span else panic("only a generation with a slice is sealed")
   if @is_mixed(settings, now) or @latest() == long_ago { span.earliest } else { span.latest }
 }
@@ -236,22 +238,22 @@ pub fn Current.seal(
   fields.put_moment(edit out, @latest_reply)
   index.put(edit out)
   filter.put(edit out)
-  earliest = @earliest(volume.root.settings, now)
-  if earliest != @latest_reply or @has_lists() { fields.put_moment(edit out, earliest) }
+  reclaim_time = @reclaim_time(volume.root.settings, now)
+  if reclaim_time != @latest_reply or @has_lists() { fields.put_moment(edit out, reclaim_time) }
   if @has_lists() { @releases.put(@taken_up, edit out) }
   fields.put_checksum(edit out, position, from: summary_at)
 
   summary = Extent { position, size: out.size - summary_at }
-  Sealed { summary, latest_reply: @latest_reply, releases: @releases, earliest, filter, index }
+  Sealed { summary, latest_reply: @latest_reply, releases: @releases, reclaim_time, filter, index }
 }
 
 // The bytes that it takes to seal this generation, if there's anything to seal.
 pub fn Current.seal_size(self, settings: Settings, now: Moment) -> Int {
   if @span is none { return 0 }
-  seal_size(settings, @outcomes.size)
+  least_to_seal(settings, @outcomes.size)
     + if @has_lists() {
       lists_size(@releases.size(), @taken_up.size)
-    } else if @earliest(settings, now) != @latest_reply {
+    } else if @reclaim_time(settings, now) != @latest_reply {
       moment_size
     } else {
       0
@@ -260,7 +262,7 @@ pub fn Current.seal_size(self, settings: Settings, now: Moment) -> Int {
 
 fn Current.has_lists(self) -> Bool { @releases.size() + @taken_up.size > 0 }
 
-// The bytes that a summary's lists add to it, along with the `earliest` before them.
+// The bytes that a summary's lists add to it, along with the `reclaim_time` before them.
 pub fn lists_size(releases: Size, taken_up: Size) -> Int {
   if releases + taken_up == 0 {
     0
@@ -270,7 +272,7 @@ pub fn lists_size(releases: Size, taken_up: Size) -> Int {
 }
 
 // The bytes that `seal` writes for this many outcomes, if the summary ends with its filter.
-pub fn seal_size(settings: Settings, count: Size) -> Int {
+pub fn least_to_seal(settings: Settings, count: Size) -> Int {
   indexes.stored_size(count)
     + filters.stored_size(filter_bits(settings, count))
     + 16
@@ -299,9 +301,9 @@ pub fn read_sealed(volume: Volume, current: Current) -> List<Sealed> fails Probl
     latest_reply = reader.moment()
     index = Index.read(edit reader)
     filter = Filter.read(edit reader)
-    earliest = if reader.rest.is_empty() { latest_reply } else { reader.moment() }
+    reclaim_time = if reader.rest.is_empty() { latest_reply } else { reader.moment() }
     releases = Releases.read(edit reader, edit taken_up)
-    sealed.push(Sealed { summary, latest_reply, releases, earliest, index, filter })
+    sealed.push(Sealed { summary, latest_reply, releases, reclaim_time, index, filter })
     summary = previous
   }
 

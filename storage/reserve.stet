@@ -56,7 +56,7 @@ pub fn Load.reserve(self, settings: Settings) -> i128 {
   replies = i128(@unfinished) * (journal.overhead + settings.reply_room) + @key_bytes
   replies
     + @extra_room
-    + generation.seal_size(settings, @outcomes + @unfinished)
+    + generation.least_to_seal(settings, @outcomes + @unfinished)
     + generation.lists_size(@releases, @taken_up)
     + carried_size(@unfinished, @key_bytes, @note_bytes)
 }

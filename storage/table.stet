@@ -1,5 +1,5 @@
-// The hash table that finds the current generation's replies. It holds no keys, so a search offers
-// every record whose key has the same hash.
+// The hash table that finds the current generation's replies and releases. It holds no keys, so a
+// search offers every record whose key has the same hash.
 
 import ./volume { Extent }
 

@@ -1,5 +1,6 @@
-// The requests that have begun and have no reply yet. They're all kept in memory, and each
-// generation begins with a copy of them, so dropping an older generation never forgets one.
+// The requests that have begun, and haven't been finished or released. They're all kept in memory,
+// and each generation begins with a copy of them, so dropping an older generation never forgets
+// one.
 //
 //     the fingerprint (32), when it began (8), the serial (8), the key's size (8), the key
 //
@@ -17,7 +18,7 @@ pub const carried_overhead = 32 + 8 + 8 + 8
 pub data Intention {
   fingerprint: Fingerprint,
   began: Moment,
-  // Where its record was first written, which tells it from any other use of the same key.
+  // Where its record was first written, which tells it from the log's other attempts with its key.
   serial: Size,
   // The reply room that it was accepted with, which it keeps if the store's is lowered.
   room: Size,

@@ -1,8 +1,10 @@
 // A log that runs around a ring on the disk, and the root that says where it begins. Every write
 // that the store makes is made here, and is synced before the call returns.
 //
-// A position counts the bytes of the log that came before it, so it's never used twice, although
-// its place in the ring is.
+// A position counts the bytes of the log that came before it. So an open volume never uses one
+// twice, although it reuses its place in the ring. A log that has lost its end, to a crash, to
+// damage or to a restored backup, opens with an earlier tail, and uses the positions after that
+// again.
 
 import ../device { Device }
 import ./fields
@@ -47,9 +49,9 @@ pub spec fn Volume.has_settings_of(self, other: Volume) -> Bool {
     and @root.capacity == other.root.capacity
 }
 
-// Since no position is used twice, claims can picture the log as one list of all the bytes that are
-// ever appended. This says that a call's reads agree with that list. It's what the proofs assume of
-// the ring and the disk.
+// While a volume is open its tail only goes forward, so claims can picture the log as one list of
+// all the bytes that are appended. This says that a call's reads agree with that list. It's what
+// the proofs assume of the ring and the disk.
 pub spec fn reads_from(log: [u8]) -> Bool {
   every Volume.read(_, extent) returned bytes { appears_at(log, bytes, extent.position) }
 }
