@@ -3,10 +3,14 @@
 //
 //     the requests that were unfinished when it began | its records | index pages | a summary
 //
-// The last two are written when it's sealed. A summary has the place of the summary before it, the
-// time of the latest reply, the index's first hashes, the filter, `reclaim_time` and the lists of
-// releases. It leaves out the lists if they're empty, and then `reclaim_time` too if that's the
-// latest reply's time. A generation that has been moved has copies in place of its records.
+// The last two are written when it's sealed. A generation that has been moved has copies in place
+// of its records. A summary is
+//
+//     the place of the summary before it (16), the time of the latest reply (8),
+//     the index's place and first hashes, the filter,
+//     `reclaim_time` (8), the lists of releases, a checksum (4)
+//
+// `Current.summary_end` says when it leaves out the lists, or both them and `reclaim_time`.
 
 import ./fields
 import ./filter as filters { Filter, Probe }
@@ -17,7 +21,7 @@ import ./releases as release_lists { Releases, Stamp }
 import ./root { Root }
 import ./settings { Settings, has_expired }
 import ./table { Entry, Table }
-import ./volume { Extent, Volume }
+import ./volume { Extent, Volume, extent_size }
 
 pub const moment_size = 8
 
@@ -239,8 +243,15 @@ pub fn Current.seal(
   index.put(edit out)
   filter.put(edit out)
   reclaim_time = @reclaim_time(volume.root.settings, now)
-  if reclaim_time != @latest_reply or @has_lists() { fields.put_moment(edit out, reclaim_time) }
-  if @has_lists() { @releases.put(@taken_up, edit out) }
+  match @summary_end(volume.root.settings, now) {
+    :filter => {}
+    :reclaim_time => fields.put_moment(edit out, reclaim_time)
+    :lists => {
+      fields.put_moment(edit out, reclaim_time)
+      @releases.put(@taken_up, edit out)
+    }
+  }
+
   fields.put_checksum(edit out, position, from: summary_at)
 
   summary = Extent { position, size: out.size - summary_at }
@@ -250,14 +261,21 @@ pub fn Current.seal(
 // The bytes that it takes to seal this generation, if there's anything to seal.
 pub fn Current.seal_size(self, settings: Settings, now: Moment) -> Int {
   if @span is none { return 0 }
-  least_to_seal(settings, @outcomes.size)
-    + if @has_lists() {
-      lists_size(@releases.size(), @taken_up.size)
-    } else if @reclaim_time(settings, now) != @latest_reply {
-      moment_size
-    } else {
-      0
-    }
+  least_to_seal(settings, @outcomes.size) + match @summary_end(settings, now) {
+    :filter => 0
+    :reclaim_time => moment_size
+    :lists => lists_size(@releases.size(), @taken_up.size)
+  }
+}
+
+// The last field of a summary, before its checksum.
+type SummaryEnd = filter | reclaim_time | lists
+
+// A reader takes missing lists to be empty, and a missing `reclaim_time` to be the latest reply's
+// time, so a summary stops as soon as that's right.
+fn Current.summary_end(self, settings: Settings, now: Moment) -> SummaryEnd {
+  if @has_lists() { return :lists }
+  if @reclaim_time(settings, now) == @latest_reply { :filter } else { :reclaim_time }
 }
 
 fn Current.has_lists(self) -> Bool { @releases.size() + @taken_up.size > 0 }
@@ -275,7 +293,7 @@ pub fn lists_size(releases: Size, taken_up: Size) -> Int {
 pub fn least_to_seal(settings: Settings, count: Size) -> Int {
   indexes.stored_size(count)
     + filters.stored_size(filter_bits(settings, count))
-    + 16
+    + extent_size
     + moment_size
     + fields.checksum_size
 }

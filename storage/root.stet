@@ -3,7 +3,23 @@
 //
 // The disk begins with two slots, which roots take in turn, so a torn write leaves the last root
 // whole. A slot has its root twice, since falling back on the older root after one damaged byte
-// would silently forget requests.
+// would silently forget requests. Each copy takes 512 bytes:
+//
+//         offset   field
+//              0   "outcome1" (8)
+//              8   the sequence (8)
+//             16   the secret (16)
+//             32   the retention, the slice and the reply room (8 each)
+//             56   the capacity (8)
+//             64   the head (8)
+//             72   the newest summary's position and size (8 each)
+//             88   the carried requests' position and size (8 each)
+//            104   the horizon (8)
+//            112   the number of eras (1)
+//            113   1 if the root has `slice_ended`, or else 0 (1)
+//            114   `slice_ended` (8), or else zeros (6)
+//     122 or 120   each era's end and room (8 each), and then zeros
+//            508   a CRC-32C of all that (4)
 
 import crc
 import ./eras as era_lists { Eras }
@@ -14,8 +30,14 @@ import ./volume { Extent }
 
 const magic: [u8] = "outcome1"
 pub const copy_size = 512
+const checksum_offset = copy_size - fields.checksum_size
 pub const slot_size = 2 * copy_size
 pub const area_size = 2 * slot_size
+
+// Earlier versions gave the number of eras eight bytes, of which only the first was ever used. A
+// root with 24 eras has no space for both those and `slice_ended`, so the second byte became a
+// flag, and the time starts right after it. A root with no time keeps the other six.
+const unused_count_bytes = 6
 
 pub type Secret = [u8; 16]
 pub type Capacity = Size where it > 0
@@ -56,7 +78,9 @@ pub fn Root.offset(self) -> Size { (@sequence % 2) * slot_size }
 pub fn Root.slot_bytes(self) -> List<u8> {
   claim result.size == slot_size
 
-  var out = copy magic
+  var out = List<u8>()
+  out.reserve_exact(copy_size)
+  out.extend(magic)
   fields.put_number(edit out, @sequence)
   out.extend(@secret)
   put_settings(edit out, @settings)
@@ -66,18 +90,15 @@ pub fn Root.slot_bytes(self) -> List<u8> {
   @carried.put(edit out)
   fields.put_number(edit out, @horizon)
 
-  // Earlier versions gave this count eight bytes. A full root needs some of them for the time.
   out.push(u8(@eras.size))
+  out.push(u8(@slice_ended is not none))
   match @slice_ended {
-    some(time) => {
-      out.push(1)
-      fields.put_moment(edit out, time)
-    }
-    none => out.grow_by(7, 0)
+    some(time) => fields.put_moment(edit out, time)
+    none => out.grow_by(unused_count_bytes, 0)
   }
 
   era_lists.put(edit out, @eras)
-  out.grow_to(copy_size - 4, 0)
+  out.grow_to(checksum_offset, 0)
   out.put_le32(crc.crc32c(0, out))
   out + out
 }
@@ -101,7 +122,7 @@ fn whole_roots(slots: [u8]) -> List<Root> fails Problem {
 pub fn is_whole(bytes: [u8]) -> Bool {
   bytes.size == copy_size
     and bytes.starts_with(magic)
-    and bytes.le32(copy_size - 4) == crc.crc32c(0, bytes[..copy_size - 4])
+    and bytes.le32(checksum_offset) == crc.crc32c(0, bytes[..checksum_offset])
 }
 
 fn decode(bytes: [u8]) -> Root fails Problem {
@@ -119,7 +140,12 @@ fn decode(bytes: [u8]) -> Root fails Problem {
   }
 
   [era_count, has_time] = reader.array<2>()
-  if has_time == 1 { root.slice_ended = reader.moment() } else { _ = reader.bytes(6) }
+  if has_time == 1 {
+    root.slice_ended = reader.moment()
+  } else {
+    _ = reader.bytes(unused_count_bytes)
+  }
+
   root.eras = era_lists.read(edit reader, era_count)
   root
 }

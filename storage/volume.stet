@@ -23,6 +23,9 @@ pub spec fn Extent.is_within(self, from: Int, to: Int) -> Bool {
   from <= @position and @position + @size <= to
 }
 
+// The bytes that `put` writes.
+pub const extent_size = 16
+
 pub fn Extent.put(self, edit out: List<u8>) {
   fields.put_number(edit out, @position)
   fields.put_number(edit out, @size)
@@ -231,6 +234,7 @@ pub fn Volume.prepare_for_record(edit self) fails Problem {
 // No record starts at this position or past it. It can be past the limit, since a newer root that
 // has been lost may have freed more room. Or that root may have moved the horizon, but not both.
 pub fn Volume.search_end(self) -> Int {
+  // An early store's root has no horizon, so any place in the ring has to be tried on two laps.
   if @root.horizon == 0 { return @limit() + @root.capacity }
   if @may_have_lost_root { max(@root.horizon, @limit()) } else { @root.horizon }
 }
