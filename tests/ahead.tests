@@ -6,18 +6,15 @@ import ../outcomes { Settings, Store }
 import ../simulated_disk { Counts, SimulatedDisk }
 import ../storage/journal
 import ../storage/root { area_size }
-import ./helpers { ask, at, pay, start }
+import ./helpers { ask, at, day, serve, start, year }
 
 with Device = SimulatedDisk.new(1 << 20)
-
-const day = 24h
-const year = 365 * day
 
 fn long_reply(n: Int) -> Text { "{n}".pad_end(300) }
 
 // Serves one request every 36 seconds, which is a hundred in an hour.
 fn serve_traffic(edit store: Store, from: Int, to: Int) {
-  for n in from..to { pay(edit store, "k{n}", n * 36s, long_reply(n)) }
+  for n in from..to { serve(edit store, "k{n}", at(n * 36s), long_reply(n)) }
 }
 
 test "one reply that's a year ahead doesn't fill the disk" {
@@ -25,7 +22,7 @@ test "one reply that's a year ahead doesn't fill the disk" {
   loses_power = each(false, true)
   with Device = SimulatedDisk.new(each(3_600_000, 1_500_000)) {
     var store = Store.create()
-    pay(edit store, "odd", year)
+    serve(edit store, "odd", at(year), "paid")
     for n in 0..24_000 by 500 {
       serve_traffic(edit store, n, n + 500)
       if loses_power {
@@ -45,7 +42,7 @@ test "a reply is like any other once the clock reaches its time" {
   set_time_limit(120s)
   with Device = SimulatedDisk.new(3_600_000) {
     var store = Store.create()
-    pay(edit store, "odd", 7 * day)
+    serve(edit store, "odd", at(7 * day), "paid")
     serve_traffic(edit store, 0, 19_200)
     expect ask(edit store, "odd", at(8 * day)) == "paid"
     serve_traffic(edit store, 19_200, 24_000)
@@ -55,9 +52,9 @@ test "a reply is like any other once the clock reaches its time" {
 
 fn store_with_three_replies() -> Store {
   var store = Store.create()
-  pay(edit store, "odd", year)
-  pay(edit store, "a", 0s)
-  pay(edit store, "b", 2h)
+  serve(edit store, "odd", at(year), "paid")
+  serve(edit store, "a", at(0s), "paid")
+  serve(edit store, "b", at(2h), "paid")
   store
 }
 
@@ -87,9 +84,9 @@ test "a crash at any point of expiring past a reply that's ahead loses nothing" 
 
 test "several generations that are ahead hold up nothing" {
   var store = Store.create()
-  pay(edit store, "a", year)
-  pay(edit store, "b", year + 2h)
-  pay(edit store, "c", 0s)
+  serve(edit store, "a", at(year), "paid")
+  serve(edit store, "b", at(year + 2h), "paid")
+  serve(edit store, "c", at(0s), "paid")
   expect ask(edit store, "c", at(25h + 1us)) == "new"
   store = Store.open()
   for key in ["a", "b"] { expect ask(edit store, key, at(year + day)) == "paid" }
@@ -102,7 +99,7 @@ test "a disk that an earlier version let fill up behind such a reply takes reque
   with Device = SimulatedDisk.new(clogged_store.size) {
     Device.write(0, clogged_store)
     var store = Store.open()
-    for n in 7..50 { pay(edit store, "{n}", n * 12h) }
+    for n in 7..50 { serve(edit store, "{n}", at(n * 12h), "paid") }
     store = Store.open()
     expect ["odd", "carried", "49", "0"].map(key => ask(edit store, key, at(600h)))
       == ["reply to odd", "unresolved", "paid", "new"]
@@ -112,13 +109,13 @@ test "a disk that an earlier version let fill up behind such a reply takes reque
 fn cost_of_ten_days_of_expiry(has_odd_reply: Bool) -> Counts {
   with Device = SimulatedDisk.new(100_000) {
     var store = Store.create(), spent = Counts {}
-    if has_odd_reply { pay(edit store, "odd", year) }
+    if has_odd_reply { serve(edit store, "odd", at(year), "paid") }
     for n in 0..960 {
       before = copy Device.counts
       store.expire(at(n * 15m))
       spent.reads += Device.counts.reads - before.reads
       spent.writes += Device.counts.writes - before.writes
-      pay(edit store, "{n}", n * 15m)
+      serve(edit store, "{n}", at(n * 15m), "paid")
     }
 
     spent
@@ -141,7 +138,7 @@ test "expiry reads nothing if the clock is never back by more than a period" (se
     reads = Device.counts.reads
     store.expire(at(time))
     expect Device.counts.reads == reads
-    pay(edit store, "{n}", time)
+    serve(edit store, "{n}", at(time), "paid")
   }
 }
 
@@ -149,8 +146,8 @@ test "expiry waits without reading while there's no room for a copy, and accepte
   with Device = SimulatedDisk.new(30_000) {
     var store = Store.create()
     odd = "r".repeat(15_000)
-    pay(edit store, "odd", year, odd)
-    pay(edit store, "a", 0s)
+    serve(edit store, "odd", at(year), odd)
+    serve(edit store, "a", at(0s), "paid")
     ticket = start(edit store, "slow", at(0s))
     store.expire(at(25h))
 
@@ -166,7 +163,7 @@ test "expiry waits without reading while there's no room for a copy, and accepte
 
 test "a move keeps the replies of the slice that it ends" {
   var store = store_with_three_replies()
-  pay(edit store, "recent", day - 1m)
+  serve(edit store, "recent", at(day - 1m), "paid")
   expect ask(edit store, "a", at(day + 1m)) == "new"
   store = Store.open()
   for key in ["odd", "b", "recent"] { expect ask(edit store, key, at(day + 1m)) == "paid" }
@@ -176,7 +173,10 @@ test "a day of replies that are ahead is moved with room for a few hours of them
   set_time_limit(120s)
   with Device = SimulatedDisk.new(2_700_000) {
     var store = Store.create()
-    for n in 0..2400 { pay(edit store, "odd{n}", year + n * 36s, long_reply(n)) }
+    for n in 0..2400 {
+      serve(edit store, "odd{n}", at(year + n * 36s), long_reply(n))
+    }
+
     serve_traffic(edit store, 0, 10_000)
     store = Store.open()
     for n in 0..2400 {
@@ -218,7 +218,7 @@ test "a reply that's ahead doesn't keep those that share its generation" {
 test "a reply whose time has come isn't moved, and so made to wait for later ones" {
   with Device = SimulatedDisk.new(35_000) {
     var store = store_with_one_generation_of([year, 0s, 5h], 0s)
-    pay(edit store, "later", 20h)
+    serve(edit store, "later", at(20h), "paid")
     store.expire(at(25h))
     expect ask(edit store, "2", at(29h + 1us)) == "new"
   }
@@ -269,8 +269,8 @@ test "no damaged byte, before a move or after, makes a request new or stops anot
   is_moved = each(false, true)
   var store = with Device = edit disk { Store.create(Settings { reply_room: 20 }) }
   ticket = with Device = edit disk {
-    pay(edit store, "odd", year)
-    pay(edit store, "a", 0s)
+    serve(edit store, "odd", at(year), "paid")
+    serve(edit store, "a", at(0s), "paid")
     store.expire(at(if is_moved { 25h } else { 1h }))
     start(edit store, "last", at(1h))
   }
@@ -307,7 +307,7 @@ test "a reply that can't be read for a move stops no other request, and is moved
   now = at(25h + 1us)
   with Device = BadSector {} {
     expect store.expire(now) fails :disk_failed(_)
-    pay(edit store, "c", 25h + 1us)
+    serve(edit store, "c", at(25h + 1us), "paid")
     expect ask(edit store, "c", now) == "paid"
     expect store.begin("odd", "body", now) fails :disk_failed(_)
   }
@@ -319,11 +319,11 @@ test "hundreds of generations are moved in one call, wherever a crash or a bad r
   var store = Store.create(Settings { slice: 1s })
   store.release(start(edit store, "released", at(year)), at(year))
   for n in 0..300 {
-    pay(edit store, "odd{n}", year + n * 1s)
-    if n % 100 == 99 { pay(edit store, "expired{n}", 0s) }
+    serve(edit store, "odd{n}", at(year + n * 1s), "paid")
+    if n % 100 == 99 { serve(edit store, "expired{n}", at(0s), "paid") }
   }
 
-  pay(edit store, "recent", 2h)
+  serve(edit store, "recent", at(2h), "paid")
   Device.fail_after(each(0..12) + each(0, 600, 10_000))
   store.expire(at(25h)) catch :disk_failed(_) {}
   Device.lose_power(1)

@@ -4,7 +4,7 @@ import ../outcomes { Settings, Store }
 import ../simulated_disk { SimulatedDisk }
 import ../storage/journal
 import ../storage/root as roots
-import ./helpers { ask, at, listed, pay, restart, serve, start }
+import ./helpers { ask, at, listed, serve, start, take_up }
 
 // Gives "damaged" for a request that the store refuses to answer.
 fn answers_after_opening() -> List<Text> {
@@ -48,8 +48,8 @@ test "no damaged byte loses a release, or offers a request twice for one" {
       store.release(start(edit store, key, at(-2h)), at(-2h))
     }
 
-    store.note(restart(edit store, "carried", at(0s)), "ch_1", at(0s))
-    store.note(restart(edit store, "interrupted", at(1h)), "ch_2", at(1h))
+    store.note(take_up(edit store, "carried", at(0s)), "ch_1", at(0s))
+    store.note(take_up(edit store, "interrupted", at(1h)), "ch_2", at(1h))
     store.release(start(edit store, "recent", at(1h)), at(1h))
     _ = start(edit store, "last", at(1h))
   }
@@ -229,8 +229,8 @@ test "damage to the last note undoes it, and damage to the one before is reporte
 test "damage to a summary stops the store from opening, and from being created again" {
   with Device = SimulatedDisk.new(1 << 20) {
     var store = Store.create()
-    pay(edit store, "a", 0s)
-    pay(edit store, "b", 2h)
+    serve(edit store, "a", at(0s), "paid")
+    serve(edit store, "b", at(2h), "paid")
     Device.damage(2228)
     expect Store.open() fails :damaged
     expect Store.create() fails :disk_in_use

@@ -1,7 +1,7 @@
 import ../device { Device }
 import ../outcomes { Settings, Store }
 import ../simulated_disk { SimulatedDisk }
-import ./helpers { ask, at, listed, serve, start }
+import ./helpers { ask, at, listed, serve, start, year }
 
 // A disk that was written by the first version of the format. Don't make it again with this one.
 const early_store: [u8] = embed "early_store.bin"
@@ -87,7 +87,7 @@ test "the calls that made that store still write the same bytes" {
     // A root has its secret after its magic and its sequence.
     Random.bytes.answer_next(copy varied_store[16..32])
     var store = Store.create(Settings { reply_room: 100 })
-    for (key, now) in [("odd", at(365 * 24h)), ("a", at(0s))] {
+    for (key, now) in [("odd", at(year)), ("a", at(0s))] {
       store.finish(start(edit store, key, now, "b"), "paid", now)
     }
 

@@ -1,7 +1,7 @@
 import ../device { Device }
 import ../outcomes { Settings, Store }
 import ../simulated_disk { SimulatedDisk }
-import ./helpers { ask, at, pay, serve, start }
+import ./helpers { ask, at, serve, start }
 
 with Device = SimulatedDisk.new(100_000)
 
@@ -91,7 +91,7 @@ test "a reply whose own time is behind has its period counted from that time" {
 test "a reply whose own time is behind lasts as long as the one before it in the log" {
   with Device = SimulatedDisk.new(1 << 20) {
     var store = Store.create()
-    pay(edit store, "x", 98h)
+    serve(edit store, "x", at(98h), "paid")
     store.finish(start(edit store, "a", at(100h)), "paid", at(0s))
     expect ask(edit store, "a", at(122h)) == "paid"
     expect ask(edit store, "a", at(122h + 1us)) == "new"

@@ -1,22 +1,12 @@
 import ../device { Device }
 import ../outcomes { Settings, Store, Ticket }
 import ../simulated_disk { SimulatedDisk }
-import ./helpers { ask, at, listed, serve, start }
+import ./helpers { ask, at, fill, listed, serve, start }
 
 with Device = SimulatedDisk.new(20_000)
 
 const settings = Settings { reply_room: 100 }
 const longest_reply = [u8('r'); 100]
-
-// Begins requests until the disk is full.
-fn fill(edit store: Store, prefix: Str, now: Moment) -> List<Ticket> {
-  var tickets = List<Ticket>()
-  loop {
-    answer = store.begin("{prefix}{tickets.size}", "body", now) catch :full { return tickets }
-    :new(ticket) = answer else panic("each key is new")
-    tickets.push(ticket)
-  }
-}
 
 test "all accepted work can finish on a full disk, however slowly" (key_size: u8) {
   var store = Store.create(settings)

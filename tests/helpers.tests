@@ -1,5 +1,8 @@
 import ../outcomes { Answer, Store, Ticket }
 
+pub const day = 24h
+pub const year = 365 * day
+
 pub fn at(since_start: Duration) -> Moment { Moment.from_seconds(1_800_000_000) + since_start }
 
 // Begins a request that has to be new.
@@ -8,19 +11,23 @@ pub fn start(edit store: Store, key: Str, now: Moment, body: Str = "body") -> Ti
   ticket
 }
 
-// Begins a request that has to be offered again.
-pub fn restart(edit store: Store, key: Str, now: Moment) -> Ticket {
+// Takes up a release, by beginning a request that has to be offered again.
+pub fn take_up(edit store: Store, key: Str, now: Moment) -> Ticket {
   :again(ticket) = store.begin(key, "body", now) else panic("{key} isn't offered again")
   ticket
 }
 
-// Carries out a new request, whose reply names its key.
-pub fn serve(edit store: Store, key: Str, now: Moment) {
-  store.finish(start(edit store, key, now), "reply to {key}", now)
+// Carries out a new request. Unless a reply is given, it has one that names its key.
+pub fn serve(edit store: Store, key: Str, now: Moment, reply: Str? = none) {
+  store.finish(start(edit store, key, now), reply else "reply to {key}", now)
 }
 
-pub fn pay(edit store: Store, key: Str, time: Duration, reply: Str = "paid") {
-  store.finish(start(edit store, key, at(time)), reply, at(time))
+// Begins requests until the disk is full.
+pub fn fill(edit store: Store, prefix: Str = "k", now: Moment = at(0s)) -> List<Ticket> {
+  var tickets = List<Ticket>()
+  loop {
+    tickets.push(start(edit store, "{prefix}{tickets.size}", now) catch :full { return tickets })
+  }
 }
 
 // Sends a request, and returns the answer in words, or the reply if there is one.

@@ -1,7 +1,7 @@
 import ../device { Device }
 import ../outcomes { Settings, Store }
 import ../simulated_disk { SimulatedDisk }
-import ./helpers { ask, at, listed, serve, start }
+import ./helpers { ask, at, listed, serve, start, year }
 
 with Device = SimulatedDisk.new(1 << 20)
 
@@ -77,8 +77,8 @@ test "a note can be replaced every minute for ten days, whatever else the store 
   ticket = start(edit store, "a", now)
   match each(0..4) {
     1 => serve(edit store, "ordinary", now)
-    2 => serve(edit store, "ahead", at(365 * 24h))
-    3 => store.note(ticket, "ahead", at(365 * 24h))
+    2 => serve(edit store, "ahead", at(year))
+    3 => store.note(ticket, "ahead", at(year))
     else => {}
   }
 
@@ -101,7 +101,7 @@ test "replaced notes don't keep their room until a much later reply expires" {
 
 test "a note's time holds up no reply's expiry" {
   var store = Store.create()
-  if each(false, true) { serve(edit store, "ahead", at(365 * 24h)) }
+  if each(false, true) { serve(edit store, "ahead", at(year)) }
   ticket = start(edit store, "a", now)
   serve(edit store, "before", at(-1h))
   store.note(ticket, "ch_1", at(20h))
@@ -113,7 +113,7 @@ test "a note's time holds up no reply's expiry" {
 
 test "notes behind a reply that's ahead move it about once a period" {
   var store = Store.create()
-  serve(edit store, "ahead", at(365 * 24h))
+  serve(edit store, "ahead", at(year))
   ticket = start(edit store, "a", now)
   reads = Device.counts.reads
   for n in 0..960 { store.note(ticket, "{n}", at(n * 15m)) }

@@ -4,7 +4,7 @@ import random
 import ../device { Device }
 import ../outcomes { Settings, Store, Ticket }
 import ../simulated_disk { SimulatedDisk }
-import ./helpers { ask, at, pay, start }
+import ./helpers { ask, at, serve, start }
 
 test "workers that finish with the time that they began with don't fill the disk" {
   set_time_limit(120s)
@@ -28,7 +28,10 @@ test "two callers whose clocks differ take no more writes than one" {
   apart = each(1h + 1s, 23h)
   with Device = SimulatedDisk.new(64 << 20) {
     var store = Store.create()
-    for n in 0..20_000 { pay(edit store, "k{n}", n * 100ms + (n % 2) * apart) }
+    for n in 0..20_000 {
+      serve(edit store, "k{n}", at(n * 100ms + (n % 2) * apart), "paid")
+    }
+
     expect Device.counts.writes <= 41_000
   }
 }
@@ -38,7 +41,7 @@ test "replies still expire while two callers' clocks differ" {
   reply = "r".repeat(300)
   with Device = SimulatedDisk.new(1_600_000) {
     var store = Store.create()
-    for n in 0..24_000 { pay(edit store, "k{n}", n * 36s + (n % 2) * 2h, reply) }
+    for n in 0..24_000 { serve(edit store, "k{n}", at(n * 36s + (n % 2) * 2h), reply) }
     Device.lose_power(1)
     store = Store.open()
     expect ask(edit store, "k21800", at(242h)) == reply
@@ -105,10 +108,10 @@ test "one call that's ahead by less than a period keeps the next replies that mu
   (has_call_ahead, last) = each((true, 44h + 30m), (false, 24h + 1s))
   with Device = SimulatedDisk.new(1 << 20) {
     var store = Store.create()
-    pay(edit store, "x", 0s)
+    serve(edit store, "x", at(0s), "paid")
     if has_call_ahead { store.expire(at(20h)) }
-    pay(edit store, "a", 1s)
-    pay(edit store, "b", 20h + 30m)
+    serve(edit store, "a", at(1s), "paid")
+    serve(edit store, "b", at(20h + 30m), "paid")
     expect ask(edit store, "a", at(last)) == "paid"
     expect ask(edit store, "a", at(last + 1us)) == "new"
   }

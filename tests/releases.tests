@@ -1,12 +1,9 @@
 import ../device { Device }
 import ../outcomes { Settings, Store }
 import ../simulated_disk { SimulatedDisk }
-import ./helpers { ask, at, listed, restart, serve, start }
+import ./helpers { ask, at, day, listed, serve, start, take_up, year }
 
 with Device = SimulatedDisk.new(1 << 20)
-
-const day = 24h
-const year = 365 * day
 
 test "interrupted work is settled from its note, and its retry is a fresh attempt" {
   var store = Store.create()
@@ -48,10 +45,10 @@ test "interrupted work is settled from its note, and its retry is a fresh attemp
 test "a release lasts for a period, and can follow another" {
   var store = Store.create()
   for key in ["a", "b"] { store.release(start(edit store, key, at(0s)), at(0s)) }
-  store.release(restart(edit store, "a", at(day)), at(day))
+  store.release(take_up(edit store, "a", at(day)), at(day))
   now = at(25h + 1us)
   expect ask(edit store, "b", now, "other") == "new"
-  store.finish(restart(edit store, "a", now), "paid", now)
+  store.finish(take_up(edit store, "a", now), "paid", now)
   Device.lose_power(1)
   store = Store.open()
   expect ask(edit store, "a", now + day) == "paid"
@@ -61,7 +58,7 @@ test "a release that was ahead and has been taken up neither comes back nor hold
   var store = Store.create()
   store.release(start(edit store, "a", at(0s)), at(year))
   serve(edit store, "x", at(0s))
-  store.finish(restart(edit store, "a", at(10h)), "paid", at(10h))
+  store.finish(take_up(edit store, "a", at(10h)), "paid", at(10h))
   expect ask(edit store, "x", at(25h + 1us)) == "new"
   expect ask(edit store, "a", at(34h)) == "paid"
   Device.lose_power(1)
@@ -79,17 +76,17 @@ test "a release takes one write, one sync and no reads" {
   expect Device.counts.writes == before.writes + 1 and Device.counts.syncs == before.syncs + 1
 }
 
-fn release(edit store: Store, key: Str, time: Duration) {
-  store.release(start(edit store, key, at(time)), at(time))
+fn release(edit store: Store, key: Str, now: Moment) {
+  store.release(start(edit store, key, now), now)
 }
 
 test "a release that's ahead is moved, and is taken up once wherever it is" {
   var store = Store.create()
-  release(edit store, "a", year)
+  release(edit store, "a", at(year))
   reopens = each(false, true)
   taken_up_on = each(0..4)
   for n in 0..8 {
-    if n == taken_up_on { _ = restart(edit store, "a", at(n * 13h)) }
+    if n == taken_up_on { _ = take_up(edit store, "a", at(n * 13h)) }
     serve(edit store, "{n}", at(n * 13h))
     if reopens { store = Store.open() }
   }
@@ -101,9 +98,9 @@ test "a release that's ahead is moved, and is taken up once wherever it is" {
 
 test "a move leaves behind a release that was taken up, and keeps its neighbors" {
   var store = Store.create()
-  for key in ["a", "b"] { release(edit store, key, year) }
+  for key in ["a", "b"] { release(edit store, key, at(year)) }
   serve(edit store, "c", at(year))
-  store.finish(restart(edit store, "a", at(0s)), "paid", at(0s))
+  store.finish(take_up(edit store, "a", at(0s)), "paid", at(0s))
   store.expire(at(each(0s, 2h, 25h)))
   if each(false, true) { store = Store.open() }
   expect ["a", "b", "c"].map(key => ask(edit store, key, at(25h))) == ["new", "again", "reply to c"]
@@ -112,10 +109,10 @@ test "a move leaves behind a release that was taken up, and keeps its neighbors"
 test "a release whose time has come holds up later replies only until it's taken up" {
   var store = Store.create()
   serve(edit store, "before", at(-1h))
-  release(edit store, "a", 20h)
+  release(edit store, "a", at(20h))
   serve(edit store, "x", at(0s))
   expect ask(edit store, "x", at(25h)) == "reply to x"
-  _ = restart(edit store, "a", at(25h))
+  _ = take_up(edit store, "a", at(25h))
   if each(false, true) { store = Store.open() }
   expect ask(edit store, "x", at(25h)) == "new"
 }
@@ -131,16 +128,16 @@ test "a move that waits for a release's period to end is made once that's taken 
     store.finish(tickets[2], "paid", at(0s))
     store.finish(large, "paid", at(0s))
     expect ask(edit store, "x", at(25h)) == "paid"
-    _ = restart(edit store, "a", at(25h))
+    _ = take_up(edit store, "a", at(25h))
     expect ["x", "ahead"].map(key => ask(edit store, key, at(25h))) == ["new", "paid"]
   }
 }
 
 test "a key that's released over and over is still found with one read" {
   var store = Store.create()
-  release(edit store, "a", 0s)
+  release(edit store, "a", at(0s))
   reads = Device.counts.reads
-  for _ in 0..1000 { store.release(restart(edit store, "a", at(0s)), at(0s)) }
+  for _ in 0..1000 { store.release(take_up(edit store, "a", at(0s)), at(0s)) }
   expect Device.counts.reads - reads == 1000
 }
 
@@ -179,7 +176,7 @@ test "a note, a release or a fresh attempt that fails happened wholly or not at 
     possible = ["a: two", "again"]
     store.release(ticket, at(4h))
     possible = ["again", "a"]
-    _ = restart(edit store, "a", now)
+    _ = take_up(edit store, "a", now)
     possible = ["a"]
   } catch :disk_failed(_) {
     expect calls < 24

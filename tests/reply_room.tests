@@ -1,17 +1,9 @@
 import ../device { Device }
 import ../outcomes { Settings, Store, Ticket }
 import ../simulated_disk { SimulatedDisk }
-import ./helpers { ask, at, listed, restart, serve, start }
+import ./helpers { ask, at, fill, listed, serve, start, take_up }
 
 with Device = SimulatedDisk.new(20_000)
-
-// Begins requests until the disk is full.
-fn fill(edit store: Store, prefix: Str = "k", now: Moment = at(0s)) -> List<Ticket> {
-  var tickets = List<Ticket>()
-  loop {
-    tickets.push(start(edit store, "{prefix}{tickets.size}", now) catch :full { return tickets })
-  }
-}
 
 fn finish_each(edit store: Store, tickets: [Ticket], size: Size, now: Moment = at(0s)) {
   for ticket in tickets { expect store.finish(ticket, "r".repeat(size), now) succeeds }
@@ -169,7 +161,7 @@ test "a raise is refused just when the unfinished requests couldn't all have it"
 test "accepted requests keep their room when it's lowered, through crashes and expiry" {
   var store = Store.create()
   store.release(start(edit store, "again", at(0s)), at(0s))
-  first = [start(edit store, "new", at(0s)), restart(edit store, "again", at(0s))]
+  first = [start(edit store, "new", at(0s)), take_up(edit store, "again", at(0s))]
   store.set_reply_room(2000)
   second = start(edit store, "second", at(0s))
   store.set_reply_room(100)
@@ -194,7 +186,7 @@ test "a request gives back the room that it kept, and is offered again with the 
   store.set_reply_room(4096)
   expect fill(edit store).is_empty()
   store.release(ticket, at(0s))
-  _ = restart(edit store, "a", at(0s))
+  _ = take_up(edit store, "a", at(0s))
   if each(false, true) { store = Store.open() }
   expect fill(edit store).size == 3
 }

@@ -5,7 +5,7 @@ import ../device { Device }
 import ../outcomes { Settings, Store }
 import ../simulated_disk { SimulatedDisk }
 import ../storage/root { copy_size, slot_size }
-import ./helpers { ask, at, describe, pay, serve, start }
+import ./helpers { ask, at, describe, serve, start, year }
 
 test "losing the root of a large seal doesn't make the requests after it new" {
   with Device = SimulatedDisk.new(5 << 20) {
@@ -161,7 +161,7 @@ test "losing a root doesn't undo a change of the room that a record follows" {
 test "zeroing a root and the start of the ring is reported" {
   with Device = SimulatedDisk.new(1 << 20) {
     var store = Store.create()
-    for n in 0..4380 { pay(edit store, "k{n}", n * 1m, "r".repeat(300)) }
+    for n in 0..4380 { serve(edit store, "k{n}", at(n * 1m), "r".repeat(300)) }
     Device.write(1024, List.filled(1536, u8(0)))
     expect Store.open() fails :damaged
   }
@@ -172,7 +172,7 @@ fn disk_of_ten_thousand_replies() -> SimulatedDisk {
   var disk = SimulatedDisk.new(8 << 20)
   with Device = edit disk {
     var store = Store.create()
-    for n in 0..10_000 { pay(edit store, "k{n}", 0s) }
+    for n in 0..10_000 { serve(edit store, "k{n}", at(0s), "paid") }
   }
 
   disk
@@ -258,18 +258,16 @@ test "only the first opening after a lost root searches all the free room" {
   }
 }
 
-const year = 365 * 24h
-
 test "losing the root of a drop doesn't bring back a reused key's earlier outcome" {
   with Device = SimulatedDisk.new(1 << 20) {
     var store = Store.create()
     (first_body, is_released) = each(("body", false), ("body", true), ("other", false))
     :new(first) = store.begin("a", first_body, at(year)) else panic("the store is empty")
     if is_released { store.release(first, at(year)) } else { store.finish(first, "old", at(year)) }
-    pay(edit store, "x", year + 2h)
+    serve(edit store, "x", at(year + 2h), "paid")
     store.expire(at(year + 25h))
     second = start(edit store, "a", at(0s))
-    pay(edit store, "y", 0s)
+    serve(edit store, "y", at(0s), "paid")
 
     for offset in [0, copy_size] { Device.damage(offset) }
     store = Store.open()
@@ -323,15 +321,15 @@ test "a store that goes on from lost roots gives each key its latest outcome" (s
 test "a reused key keeps its reply if its earlier one is damaged, as well as the root of its drop" {
   with Device = SimulatedDisk.new(1 << 20) {
     var store = Store.create()
-    pay(edit store, "a", year, "the earlier reply")
-    pay(edit store, "x", year + 2h)
+    serve(edit store, "a", at(year), "the earlier reply")
+    serve(edit store, "x", at(year + 2h), "paid")
     store.expire(at(year + 25h))
-    pay(edit store, "a", year + 2h)
+    serve(edit store, "a", at(year + 2h), "paid")
 
     Device.write(each(0, slot_size), [u8(0); slot_size])
     Device.damage(Device.bytes.find_bytes("the earlier reply") else panic("it's still there"))
     store = Store.open()
-    pay(edit store, "y", 0s)
+    serve(edit store, "y", at(0s), "paid")
     for time in [25h, 50h, year + 26h] { expect ask(edit store, "a", at(time)) == "paid" }
   }
 }
@@ -340,8 +338,8 @@ test "replies that a lost root had dropped come back until they expire again" {
   (slot, time, answer) = each((0, 3h, "paid"), (0, 25h, "new"), (slot_size, 3h, "new"))
   with Device = SimulatedDisk.new(1 << 20) {
     var store = Store.create()
-    pay(edit store, "a", 0s)
-    pay(edit store, "b", 2h)
+    serve(edit store, "a", at(0s), "paid")
+    serve(edit store, "b", at(2h), "paid")
     store.expire(at(25h))
     for offset in [slot, slot + copy_size] { Device.damage(offset) }
     store = Store.open()

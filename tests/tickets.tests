@@ -3,23 +3,18 @@
 import ../device { Device }
 import ../outcomes { Store, Ticket }
 import ../simulated_disk { SimulatedDisk }
-import ./helpers { ask, at, listed }
+import ./helpers { ask, at, listed, start }
 
 with Device = SimulatedDisk.new(1 << 20)
-
-fn accept(edit store: Store, body: Str, now: Moment) -> Ticket {
-  :new(ticket) = store.begin("a", body, now) else panic("it isn't new")
-  ticket
-}
 
 test "a lost attempt's ticket is refused for one with another body or time" {
   var store = Store.create()
   backup = copy Device.bytes
-  lost = accept(edit store, "$20", at(0s))
+  lost = start(edit store, "a", at(0s), "$20")
   if each(false, true) { Device.damage(2088) } else { Device.write(0, backup) }
   store = Store.open()
   (body, began) = each(("$999", at(0s)), ("$20", at(1s)))
-  ticket = accept(edit store, body, began)
+  ticket = start(edit store, "a", began, body)
 
   now = at(1s)
   expect store.note(lost, "ch_1", now) fails :stale_ticket
