@@ -1,6 +1,7 @@
 import random
-import ./device { Device, DeviceError }
+import ./device { Device }
 import ./simulated_disk { SimulatedDisk }
+import ./storage/fixtures { FailingReads }
 
 with Device = SimulatedDisk.new(100_000)
 
@@ -105,24 +106,12 @@ fn Store.make(edit self, call: Call) {
   }
 }
 
-type FailingReads { reads_left: Int }
-
-FailingReads is Device {
-  forward size, write, sync
-
-  fn read(edit self, offset: Size, edit into: [u8]) fails DeviceError {
-    if @reads_left == 0 { fail DeviceError { reason: "a bad read" } }
-    @reads_left -= 1
-    Device.read(offset, edit into)
-  }
-}
-
 // A call whose move can't read goes on without it, and so is about to hold states that no other run
 // reaches: one when it has moved the horizon, and one at its end.
 fn states_without_move(disk: SimulatedDisk, call: Call, reads: Int) -> List<Snapshot> {
   [false, true].map(goes_to_end => with Device = copy disk {
     var store = Store.open()
-    with Device = FailingReads { reads_left: reads } {
+    with Device = FailingReads { bad: :from_number(reads) } {
       if goes_to_end {
         store.make(call) catch :disk_failed(_) {}
       } else {

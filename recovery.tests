@@ -1,6 +1,6 @@
 import ./device { Device }
 import ./simulated_disk { SimulatedDisk }
-import ./storage/fixtures { new_volume }
+import ./storage/fixtures { new_volume, zero_slot }
 
 with Device = SimulatedDisk.new(roots.area_size + 10)
 
@@ -19,7 +19,7 @@ test "one damaged byte doesn't undo a root that a crash left half written" {
 test "a root may be lost only until opening has replaced it" {
   with Device = SimulatedDisk.new(20_000) {
     _ = Store.create()
-    Device.write(each(0, roots.slot_size), [u8(0); roots.slot_size])
+    zero_slot(each(0, 1))
     expect volumes.open().may_have_lost_root
     expect not Store.open().volume.may_have_lost_root
     expect not volumes.open().may_have_lost_root

@@ -1,14 +1,8 @@
 import ../simulated_disk { SimulatedDisk }
 import ./eras { Era }
-
-const secret = [u8(7); 16]
+import ./fixtures { new_volume, secret }
 
 with Device = SimulatedDisk.new(roots.area_size + 10)
-
-fn new_volume() -> Volume {
-  create(Settings { retention: 5m, slice: 1m }, secret)
-  open()
-}
 
 test "the log wraps around the ring, and stops short of its own head" {
   var volume = new_volume()

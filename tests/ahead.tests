@@ -1,9 +1,10 @@
 // Replies that were stamped while the clock was ahead.
 
 import random
-import ../device { Device, DeviceError }
+import ../device { Device }
 import ../outcomes { Settings, Store }
 import ../simulated_disk { Counts, SimulatedDisk }
+import ../storage/fixtures { FailingReads }
 import ../storage/journal
 import ../storage/root { area_size }
 import ./helpers { ask, at, day, serve, start, year }
@@ -90,20 +91,6 @@ test "several generations that are ahead hold up nothing" {
   expect ask(edit store, "c", at(25h + 1us)) == "new"
   store = Store.open()
   for key in ["a", "b"] { expect ask(edit store, key, at(year + day)) == "paid" }
-}
-
-// It was written before replies could be moved, and refused "7". Don't make it again.
-const clogged_store: [u8] = embed "clogged_store.bin"
-
-test "a disk that an earlier version let fill up behind such a reply takes requests again" {
-  with Device = SimulatedDisk.new(clogged_store.size) {
-    Device.write(0, clogged_store)
-    var store = Store.open()
-    for n in 7..50 { serve(edit store, "{n}", at(n * 12h), "paid") }
-    store = Store.open()
-    expect ["odd", "carried", "49", "0"].map(key => ask(edit store, key, at(600h)))
-      == ["reply to odd", "unresolved", "paid", "new"]
-  }
 }
 
 fn cost_of_ten_days_of_expiry(has_odd_reply: Bool) -> Counts {
@@ -290,22 +277,12 @@ test "no damaged byte, before a move or after, makes a request new or stops anot
   }
 }
 
-// The start of the log can't be read.
-type BadSector {}
-
-BadSector is Device {
-  forward size, write, sync
-
-  fn read(self, offset: Size, edit into: [u8]) fails DeviceError {
-    if area_size <= offset < area_size + 200 { fail DeviceError { reason: "a bad sector" } }
-    Device.read(offset, edit into)
-  }
-}
-
 test "a reply that can't be read for a move stops no other request, and is moved once it can be" {
   var store = store_with_three_replies()
   now = at(25h + 1us)
-  with Device = BadSector {} {
+
+  // The start of the log can't be read.
+  with Device = FailingReads { bad: :starting_between(area_size, area_size + 200) } {
     expect store.expire(now) fails :disk_failed(_)
     serve(edit store, "c", at(25h + 1us), "paid")
     expect ask(edit store, "c", now) == "paid"

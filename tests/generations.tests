@@ -1,6 +1,7 @@
-import ../device { Device, DeviceError }
+import ../device { Device }
 import ../outcomes { Settings, Store }
 import ../simulated_disk { SimulatedDisk }
+import ../storage/fixtures { FailingReads }
 import ./helpers { ask, at, serve, start }
 
 with Device = SimulatedDisk.new(1_000_000)
@@ -79,24 +80,14 @@ test "opening fails if the disk stops at any point, and can then be tried again"
   expect ask(edit store, "interrupted", at(23h)) == "unresolved"
 }
 
-// Fails one read only, so that a later failure can't cover for a store that ignored it.
-type OneBadRead { reads_before: Int }
-
-OneBadRead is Device {
-  forward size, write, sync
-
-  fn read(edit self, offset: Size, edit into: [u8]) fails DeviceError {
-    @reads_before -= 1
-    if @reads_before == -1 { fail DeviceError { reason: "a bad read" } }
-    Device.read(offset, edit into)
-  }
-}
-
+// Only one read fails, so that a later failure can't cover for a store that ignored it.
 test "opening never passes over a read that failed" {
   _ = store_with_a_day_of_requests(1)
   before = Device.counts.reads
   _ = Store.open()
-  for reads_before in 0..Device.counts.reads - before {
-    with Device = OneBadRead { reads_before } { expect Store.open() fails :disk_failed(_) }
+  for number in 0..Device.counts.reads - before {
+    with Device = FailingReads { bad: :only_number(number) } {
+      expect Store.open() fails :disk_failed(_)
+    }
   }
 }

@@ -4,6 +4,7 @@ import random
 import ../device { Device }
 import ../outcomes { Settings, Store }
 import ../simulated_disk { SimulatedDisk }
+import ../storage/fixtures { zero_slot }
 import ../storage/root { copy_size, slot_size }
 import ./helpers { ask, at, describe, serve, start, year }
 
@@ -15,7 +16,7 @@ test "losing the root of a large seal doesn't make the requests after it new" {
     _ = start(edit store, "l".repeat(600_000), at(0s))
     serve(edit store, "later", at(1h))
 
-    Device.write(each(0, slot_size), List.filled(slot_size, u8(0)))
+    zero_slot(each(0, 1))
     store = Store.open() catch :damaged { return }
     expect ask(edit store, "later", at(1h)) == "reply to later"
   }
@@ -23,9 +24,9 @@ test "losing the root of a large seal doesn't make the requests after it new" {
 
 // With either slot ruined, the key has to get its latest reply, or no answer.
 fn expect_no_wrong_answer(disk: SimulatedDisk, key: Str, reply: Str, now: Moment) {
-  for slot in [0, slot_size] {
+  for slot in [0, 1] {
     with Device = copy disk {
-      Device.write(slot, List.filled(slot_size, u8(0)))
+      zero_slot(slot)
       var store = Store.open() catch :damaged { continue }
       expect (ask(edit store, key, now) catch :damaged { continue }) == reply
     }
@@ -151,7 +152,7 @@ test "losing a root doesn't undo a change of the room that a record follows" {
     _ = start(edit store, "c", at(0s))
     expect Device.counts.writes == before + 1
 
-    Device.write(each(0, slot_size), List.filled(slot_size, u8(0)))
+    zero_slot(each(0, 1))
     store = Store.open()
     expect store.settings().reply_room == 8000
     expect ask(edit store, "b", at(0s)) == "unresolved"
@@ -227,7 +228,7 @@ test "whatever befell the roots, damage that a record follows changes no finishe
     }
 
     for _ in 0..=rng.below(2) {
-      with Device = edit damaged { Device.write(rng.below(2) * slot_size, [u8(0); slot_size]) }
+      with Device = edit damaged { zero_slot(rng.below(2)) }
       if rng.below(2) == 0 { break }
       carry_on_without_a_record(edit damaged, edit rng)
     }
@@ -250,7 +251,7 @@ test "only the first opening after a lost root searches all the free room" {
   with Device = SimulatedDisk.new(8 << 20) {
     var store = Store.create()
     serve(edit store, "a", at(0s))
-    Device.write(each(0, slot_size), [u8(0); slot_size])
+    zero_slot(each(0, 1))
     _ = Store.open()
     before = Device.counts.reads
     _ = Store.open()
@@ -282,7 +283,7 @@ type Promise { body: Text, answer: Text, until: Moment }
 // Carries on with either slot ruined, unless opening reports that. The first opening may crash.
 fn lose_a_root(edit disk: SimulatedDisk, edit store: Store, edit rng: random.Rng) {
   var damaged = copy disk
-  with Device = edit damaged { Device.write(rng.below(2) * slot_size, [u8(0); slot_size]) }
+  with Device = edit damaged { zero_slot(rng.below(2)) }
   if rng.below(2) == 0 { carry_on_without_a_record(edit damaged, edit rng) }
   store = with Device = edit damaged { Store.open() } catch :damaged { return }
   disk = damaged
@@ -326,7 +327,7 @@ test "a reused key keeps its reply if its earlier one is damaged, as well as the
     store.expire(at(year + 25h))
     serve(edit store, "a", at(year + 2h), "paid")
 
-    Device.write(each(0, slot_size), [u8(0); slot_size])
+    zero_slot(each(0, 1))
     Device.damage(Device.bytes.find_bytes("the earlier reply") else panic("it's still there"))
     store = Store.open()
     serve(edit store, "y", at(0s), "paid")

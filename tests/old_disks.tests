@@ -1,3 +1,5 @@
+// Disks that earlier versions wrote. DESIGN.md lists what's kept for them.
+
 import ../device { Device }
 import ../outcomes { Settings, Store }
 import ../simulated_disk { SimulatedDisk }
@@ -18,6 +20,20 @@ test "an early store keeps its answers, and takes new requests" {
     for key in ["sealed", "recent", "added"] {
       expect ask(edit store, key, now) == "reply to {key}"
     }
+  }
+}
+
+// It was written before replies could be moved, and refused "7". Don't make it again.
+const clogged_store: [u8] = embed "clogged_store.bin"
+
+test "a disk that an earlier version let fill up behind such a reply takes requests again" {
+  with Device = SimulatedDisk.new(clogged_store.size) {
+    Device.write(0, clogged_store)
+    var store = Store.open()
+    for n in 7..50 { serve(edit store, "{n}", at(n * 12h), "paid") }
+    store = Store.open()
+    expect ["odd", "carried", "49", "0"].map(key => ask(edit store, key, at(600h)))
+      == ["reply to odd", "unresolved", "paid", "new"]
   }
 }
 
