@@ -33,60 +33,60 @@ None.
 14. Every write is synced before its call returns.
 
 ## Other rules
-- Bodies are compared by their SHA-256, and aren't stored. Bodies that differ in any byte conflict.
-- A different body is a conflict whether the key is in progress, unresolved, released or finished.
-- Once a key's reply has expired, the key is new again, with any body.
-- The retention period starts when the reply is recorded, and not when the request began.
-- Unresolved work never expires. It stays until the caller records a reply or a release.
-- Each generation has a copy of unresolved work and its note, so with the default settings it takes about
-  25 times its size.
-- Damage at the log's end is taken for a crash, unless a change of the reply room follows it.
-- If both copies of a root are damaged or torn, the next opening searches all the free room, and writes
-  a root in its place. Replies that a lost root had dropped come back until they expire again, except
-  in a generation one of whose keys has been new since, and those before it.
-- The first record after a change of the reply room takes one more write, which puts the change in the
-  other root too. Until then, damage to both copies of its root is taken for a crash, and undoes it.
-- A reply is still given at the exact end of its period, and may be given for up to one slice more.
-  On a nearly full disk a seal can be put off, and then it may be given for longer, as it may when
-  times are out of order. A retry doesn't extend the period.
-- A slice starts with its first reply, release, note or "again", but not before the last slice ended,
-  unless that was more than a period later. A clock that goes back ends it only by going back by more
-  than a period, to at least a slice before that first record.
+### Answers
+- A different body is a conflict whether the key is in progress, unresolved, released or finished. Once
+  its reply or release has expired, the key is new with any body.
 - A reply is never replaced: a second `finish` fails with `:stale_ticket`.
-- A disk is blank if it has no root and is all zeros past its first 1,024 bytes, which an interrupted
-  creation may have written. Any other disk with no root is `:damaged`, and `create` refuses it.
-- A full disk refuses new keys with `:full`, and still answers known ones that needn't be offered again.
-  Nothing is dropped early to make room.
-- A call that fails on a write happened wholly or not at all. Opening settles which for good, and may write
-  to the disk to do so. If a `begin` happened, its request is then unresolved. If a `finish` did, its ticket
-  is stale, and `begin` gives the reply.
-- A note is any 0 to 256 bytes, and an empty one differs from none. It replaces the one before, and
-  lasts until its request is finished or released.
+- A release makes all of its request's earlier tickets stale for good, and gives back its reply's room.
+- "Again" starts an attempt like any other, with no note and the reply room of that moment. It begins at
+  that call's time, and goes to the end of the `unresolved` list, which is in the order that attempts were
+  accepted. If a full disk refuses it, the request stays released.
+- A full disk still answers the keys that it knows, if they needn't be offered again.
+- An empty note differs from none. A note lasts until the next, or until its request is finished or released.
 - A note is refused, and the old one stays, for the first of these that applies: the ticket is stale,
   the request is unresolved, the note is too long, the disk is full.
-- A replaced note's room is used again no later than that of a reply recorded when it was replaced.
-- The time of a note or an "again" holds up no expiry, except by making its slice end later.
-- After a failed write, a note, a release or a change of the reply room fails with `:needs_reopening`
-  before any other problem, even if the size is the one that the store has. Giving up still works, and
-  `settings` gives those from before the failure.
-- Giving up affects the requests that began strictly before the moment, and doesn't touch the disk.
-- A release makes all of its request's earlier tickets stale for good, and gives back its reply's room.
-- "Again" starts an attempt like any other, with no note, which begins at that call's time and goes to
-  the end of the list. If a full disk refuses it, the request stays released.
-- A release that nobody takes up is remembered, moved and expired just as a reply with its time is.
-  One that has been taken up counts for nothing: it isn't moved, and holds up no expiry.
 - A note or a release ordinarily takes one write, and no reads.
-- An "again" is accepted with the reply room of its own time. A room that was raised and lowered again
-  while a request was unfinished leaves it no more than it was accepted with.
-- A root lists the rooms of unfinished requests from up to 24 changes. Past that, some keep more than
-  they were accepted with, and a change that can't spare that fails with `:full`, even a lowering.
+- Giving up affects the requests that began strictly before the moment, returns how many there were, and
+  doesn't touch the disk.
+
+### Expiry
+- A reply is still given at the exact end of its period, and may be given for up to one slice more, or
+  longer if a nearly full disk puts off a seal. A retry doesn't extend the period.
+- A slice starts with its first reply, release, note or "again", but not before the last slice ended,
+  unless that was more than a period later. A clock that goes back ends it only by going back by more
+  than a period, to at least a slice before that first record. A move ends it early.
 - A clock that goes back doesn't bring back what has expired. It expires nothing early, except that a reply
   or a release whose own time is behind has its period counted from that time, and so may expire at once.
 - Once the clock reaches a reply's time, it keeps those after it in the log until its own period has
   passed. A reply that has been moved is after all that were recorded before the move.
-- A move ends the current slice early. A call's moves take time in step with the replies that they move.
+- A release that nobody takes up is remembered, moved and expired just as a reply with its time is.
+  One that has been taken up counts for nothing: it isn't moved, and holds up no expiry.
+- The time of a note or an "again" holds up no expiry, except by making its slice end later. A replaced
+  note's room is used again no later than that of a reply recorded when it was replaced.
+- A call's moves take time in step with the replies that they move.
 - If a reply that has to be moved is damaged, expiry waits, and tries again after a period or a
-  reopening. If the disk fails to read it, `expire` fails, and each call tries again. Either way, the
-  other calls carry on for other keys.
+  reopening. If the disk fails to read it, `expire` fails. Either way, the other calls carry on for other keys.
 - If an earlier version sealed a reply that's ahead in one generation with others, those are kept
   until a later generation expires.
+
+### The reply room
+- A change takes one write and no reads, and expires nothing. Setting the size that the store has doesn't
+  touch the disk. With no request unfinished any size is accepted, even one that refuses all new work.
+- The first record after a change takes one more write, which puts the change in the other root too. Until
+  then, damage to both copies of its root is taken for a crash, and undoes it.
+- A room that was raised and lowered again while a request was unfinished leaves it no more than it was
+  accepted with.
+- A root lists the rooms of unfinished requests from up to 24 changes. Past that, some keep more than
+  they were accepted with, and a change that can't spare that fails with `:full`, even a lowering.
+
+### Failures and damage
+- A call that fails on a write happened wholly or not at all. Opening settles which for good, and may write
+  to the disk to do so. If a `begin` happened, its request is then unresolved. If a `finish` did, its ticket
+  is stale, and `begin` gives the reply.
+- After a failed write, each call that may write fails with `:needs_reopening` before any other problem, even
+  a change to the room that the store has. Giving up still works, and `settings` gives those from before.
+- Damage at the log's end is reported if a change of the reply room follows it.
+- If both copies of a root are damaged or torn, the next opening searches all the free room, and writes
+  a root in its place. Replies that a lost root had dropped come back until they expire again, except
+  in a generation one of whose keys has been new since, and those before it.
+- A disk with no root is `:damaged` unless it's all zeros past its first 1,024 bytes, and `create` refuses it.
