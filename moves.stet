@@ -113,6 +113,8 @@ fn Store.move_oldest(edit self, move: Move, owed: [Outcome], now: Moment) fails 
   spec listed = added
   spec before = old self
   @end_generation(count, added, out, now)
+
+  // The added generations have the current one's outcomes, and those that the oldest owed.
   prove every log: List<u8> {
     if runs_on(log) {
       every hash: u64 {
@@ -124,6 +126,7 @@ fn Store.move_oldest(edit self, move: Move, owed: [Outcome], now: Moment) fails 
     }
   }
 
+  // The others that were dropped had only expired outcomes.
   prove every at in 1..count { before.sealed()[at].latest().micros() < cutoff }
   prove every log: List<u8> {
     if before.is_laid_out(log) {
