@@ -50,6 +50,7 @@ fn Store.has_every_outcome_expired(self, now: Moment) -> Bool {
 
 fn Store.drop_expired(edit self, now: Moment) fails Problem {
   claim device.Device.write.calls.size <= 1 and device.Device.read never called
+  claim @carries_on_from(old self) and identical(@unfinished, old @unfinished)
   claim never fails :full
   claim if (old self).has_reserve() { @has_reserve() }
   claim if (old self).has_nothing_ahead_of(now) { @has_nothing_ahead_of(now) }
